@@ -1,0 +1,61 @@
+// These tests run the real main on a simulated network, disk and clock.
+import tasks
+import server/scenarios { checkpoint, close, send_sigterm, wait, write_bytes }
+
+with scenarios
+
+fn with_server(scenario: fn()) {
+  scenarios.run(main, settings: ["--listen", "127.0.0.1:8090"], scenario)
+}
+
+// Sends text on the named connection, which stays open, and returns what arrives next.
+fn send(connection: Str, text: Str) -> Text {
+  write_bytes(connection, text, 1s).bytes().utf8_lossy()
+}
+
+fn board(name: Str) {
+  expect send(name, "{name}\n").contains("Welcome aboard, {name}.")
+}
+
+test "a name is held until its player leaves" {
+  with_server(() => {
+    board("ann")
+    expect send("other", "Ann\r\n").contains("Someone aboard has that name.")
+    expect send("other", "bo\r\n").contains("Welcome aboard, bo.")
+    expect send("other", "crew\n") == "ann is on the deck.\nbo is on the deck.\n"
+
+    close("ann")
+    wait(1s)
+    board("ann")
+    expect write_bytes("ann", "quit\n", 1s).is_closed()
+  })
+}
+
+test "when several players ask for one name at once, only one gets it" {
+  with_server(() => {
+    replies = simulate(only: [], () => tasks.map_index(3, i => send("client-{i}", "ann\n")))
+    expect replies.count(reply => reply.contains("Welcome aboard")) == 1
+  })
+}
+
+test "a first line that can't be a name closes the connection" {
+  with_server(() => {
+    reply = write_bytes(
+      "stranger",
+      each("EHLO mail\ncrew\n", "\ncrew\n", "POST / HTTP/1.1\r\ncrew\n"),
+      1s,
+    )
+    expect reply.is_closed()
+    expect not reply.contains("Welcome")
+  })
+}
+
+test "a shutdown doesn't wait for an idle player" {
+  with_server(() => {
+    board("ann")
+    since = checkpoint()
+    send_sigterm()
+    expect since.exit_codes() == [0]
+    expect checkpoint().at - since.at < 1000
+  })
+}
