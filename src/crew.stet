@@ -1,5 +1,9 @@
-// The players who are aboard now. None of this is saved.
-import shared_state { SharedState, Table, Visitor }
+// The players who are aboard now, and the news that each has yet to hear. None of this is saved.
+import shared_state { SharedState, Table, Tx, Visitor }
+import tasks
+
+const max_unread_size = 32 << 10  // A player who is further behind than this misses some news.
+const news_added = tasks.Notify.new()
 
 // Everyone sees a name, so it mustn't be able to pass for a message.
 pub type Name = Text where 1 <= it.size <= 16 and it.bytes.all(c => c is 'a'..='z' | '0'..='9')
@@ -10,7 +14,7 @@ pub table Post | place: Str {
   bow          | "at the bow"
 }
 
-data Hand { post: Post = :deck }
+data Hand { post: Post = :deck, unread: Text = "", has_missed_news: Bool = false }
 
 pub type Crew { hands: Table<Name, Hand> = Table() }
 pub shared port Aboard = SharedState<Crew>
@@ -24,8 +28,9 @@ pub unique type Member { pub readonly name: Name } cleanup leave(name)
 
 // Returns none if someone aboard has that name.
 pub fn join(name: Name) -> Member? {
-  has_joined = shared_state.change(Aboard, (crew, _) => {
+  has_joined = shared_state.change(Aboard, (crew, tx) => {
     if crew.hands.has(name) { return false }
+    crew.announce(edit tx, "{name} climbs aboard.")
     crew.hands.put(name, Hand {})
     true
   })
@@ -34,11 +39,48 @@ pub fn join(name: Name) -> Member? {
 }
 
 fn leave(name: Name) {
-  shared_state.change(Aboard, (crew, _) => crew.hands.remove(name))
+  shared_state.change(Aboard, (crew, tx) => {
+    crew.hands.remove(name)
+    crew.announce(edit tx, "{name} steps down.")
+  })
 }
 
 pub fn roll_call() -> Text {
   shared_state.read(Aboard, crew => {
     crew.hands.keys().sorted().map(name => "{name} is {crew.hands.at(name).post.place}.").join("\n")
+  })
+}
+
+// ## News
+
+fn Crew.announce(edit self, edit tx: Tx, news: Str, except: Str = "") {
+  for name in @hands.keys() {
+    hand = @hands.at(name)
+    if name == except or hand.has_missed_news { continue }
+    edit hearer = @hands.at_to_edit(name)
+    hearer.has_missed_news = hearer.unread.size + news.size > max_unread_size
+    hearer.unread.add(
+      if hearer.has_missed_news { "* You missed some news.\n" } else { "* {news}\n" }
+    )
+    tx.wake_all(news_added.derive_from_text(name))
+  }
+}
+
+// Tells the rest of the crew what this member has done.
+pub fn Member.tell_others(self, deed: Str) {
+  shared_state.change(Aboard, (crew, tx) => crew.announce(edit tx, "{@name} {deed}", except: @name))
+}
+
+pub fn Member.news_signal(self) -> tasks.Notify { news_added.derive_from_text(@name) }
+
+pub fn Member.has_news(self) -> Bool {
+  shared_state.read(Aboard, crew => not crew.hands.at(@name).unread.is_empty())
+}
+
+pub fn Member.take_news(self) -> Text {
+  shared_state.change(Aboard, (crew, _) => {
+    edit hand = crew.hands.at_to_edit(@name)
+    hand.has_missed_news = false
+    replace(edit hand.unread, "")
   })
 }

@@ -17,6 +17,18 @@ fn board(name: Str) {
   expect send(name, "{name}\n").contains("Welcome aboard, {name}.")
 }
 
+test "the crew hears who comes, speaks and goes" {
+  with_server(() => {
+    board("ann")
+    board("bo")
+    expect send("bo", "say Lake ahead!\n") == "You say: Lake ahead!\n"
+    expect send("bo", "dance\n") == "No: that isn't a command. Try `help`.\n"
+    expect send("bo", "quit\n") == "You step down.\n"
+    close("bo")
+    expect send("ann", "") == "* bo climbs aboard.\n* bo says: Lake ahead!\n* bo steps down.\n"
+  })
+}
+
 test "a name is held until its player leaves" {
   with_server(() => {
     board("ann")

@@ -2,8 +2,10 @@
 import net
 import server/listener
 import ./crew { Member, Name }
+import ./protocol { Command }
+import ./session { max_line_size }
 
-const max_line_size = 400
+const speaking_time = 500ms  // so that one player can't drown out the rest
 
 pub const options: listener.Options = listener.Options {
   max_connections: 200,
@@ -17,13 +19,30 @@ pub fn handle_connection(edit connection: listener.Connection) {
   member = sign_on(edit connection) else return
   connection.send("Welcome aboard, {member.name}.\n")
   loop {
-    connection.mark_idle()
-    match connection.read_line(max_line_size).utf8_lossy().trim() {
-      "crew" => connection.send("{crew.roll_call()}\n")
-      "quit" => return connection.send("You step down.\n")
-      else => connection.send("No: that isn't a command.\n")
+    command = protocol.parse(session.next_line(edit connection, member)) catch protocol.Unclear(e) {
+      connection.send("No: {e.advice}.\n")
+      continue
     }
+
+    obey(edit connection, member, command)
+    if command is :quit { return }
   }
+}
+
+fn obey(edit connection: listener.Connection, member: Member, command: Command) {
+  reply: Text = match command {
+    :nothing => return
+    :help => protocol.help
+    :crew => crew.roll_call()
+    :say(words) => {
+      session.spend_time(edit connection, member, speaking_time)
+      member.tell_others("says: {words}")
+      "You say: {words}"
+    }
+    :quit => "You step down."
+  }
+
+  connection.send("{reply}\n")
 }
 
 // Returns none after a line that can't be a name, since that client may be speaking some other

@@ -1,0 +1,31 @@
+// A player's side of a connection, on which replies and news are kept in order.
+import server/listener { Connection }
+import ./crew { Member }
+
+pub const max_line_size = 400
+
+// Waits for the player's next line, and passes on any news meanwhile.
+pub fn next_line(edit connection: Connection, member: Member) -> List<u8> {
+  loop {
+    connection.send(member.take_news())
+    connection.mark_idle()
+    return connection.read_line_or(max_line_size, member.news_signal(), () => member.has_news())
+      else continue
+  }
+}
+
+// Keeps the player busy for a while. They still hear the news, and what they type waits its turn.
+pub fn spend_time(edit connection: Connection, member: Member, time: Duration) {
+  done_at = Clock.monotonic() + time
+  loop {
+    connection.send(member.take_news())
+    connection.flush()
+    connection.mark_idle()
+    if listener.is_draining() { fail listener.EndReason.draining }
+    left = done_at - Clock.monotonic()
+    if left <= 0s { return }
+
+    // A client that has finished sending may still be reading, so :peer_closed isn't the end.
+    _ = connection.wait_for(member.news_signal(), left, () => member.has_news())
+  }
+}
