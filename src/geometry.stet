@@ -1,0 +1,81 @@
+// The grid that track is laid on. Each piece fills one square. East is +x, and north is +y.
+
+pub data Square { x: Int, y: Int }
+
+// The number of moves between two squares, if a move may be diagonal.
+pub fn Square.distance_to(self, other: Square) -> Int {
+  max((other.x - @x).abs(), (other.y - @y).abs())
+}
+
+pub table Heading | dx: Int | dy: Int {
+  north           | 0       | 1
+  east            | 1       | 0
+  south           | 0       | -1
+  west            | -1      | 0
+}
+
+table left_of(heading: Heading) -> Heading {
+  :north => :west
+  :west  => :south
+  :south => :east
+  :east  => :north
+}
+
+table right_of(heading: Heading) -> Heading {
+  :north => :east
+  :east  => :south
+  :south => :west
+  :west  => :north
+}
+
+// What a rail is. A curve can be laid either way round, and so can a ramp.
+pub table Kind | letter: Str {
+  straight     | "S"
+  curve        | "C"
+  ramp         | "R"
+}
+
+// How a rail is laid.
+pub table Shape | kind: Kind | rise: Int {
+  straight      | :straight  | 0
+  left          | :curve     | 0
+  right         | :curve     | 0
+  up            | :ramp      | 1
+  down          | :ramp      | -1
+}
+
+// A place where two pieces meet: the square that a wheel is entering, and its heading and height.
+pub data Joint { square: Square, heading: Heading, height: Int }
+
+pub data Piece { start: Joint, shape: Shape }
+
+// Where the next piece has to start.
+pub fn Piece.end(self) -> Joint {
+  // A piece leads to a square that shares a side with its own.
+  claim (result.square.x - @start.square.x).abs() + (result.square.y - @start.square.y).abs() == 1
+
+  // Only a curve turns, and only a ramp changes height, by one level.
+  claim (result.heading != @start.heading) == (@shape.kind == :curve)
+  claim (result.height - @start.height).abs() == if @shape.kind == :ramp { 1 } else { 0 }
+
+  heading = match @shape {
+    :left => left_of(@start.heading)
+    :right => right_of(@start.heading)
+    :straight | :up | :down => @start.heading
+  }
+
+  square = Square { x: @start.square.x + heading.dx, y: @start.square.y + heading.dy }
+  Joint { square, heading, height: @start.height + @shape.rise }
+}
+
+// Places each piece of a route at the end of the one before.
+pub fn trace_route(start: Joint, route: [Shape]) -> List<Piece> {
+  var pieces = List<Piece>(), next = start
+  for shape in route {
+    piece = Piece { start: next, shape }
+    next = piece.end()
+    pieces.push(piece)
+  }
+
+  pieces
+}

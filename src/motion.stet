@@ -1,0 +1,32 @@
+// How fast the engine may go. Distances are in paces, and a speed is the paces rolled in one tick.
+
+pub const top_speed = 8
+
+pub type Speed = Int where 0 <= it <= top_speed
+
+// How much further the engine rolls with its brakes on. They take off one pace in each tick.
+pub fn braking_distance(speed: Speed) -> Int {
+  claim result == range_list(0, speed).sum()
+
+  speed * (speed - 1) / 2
+}
+
+// Chooses the next tick's speed, given the speed that's wanted and the paces of track that are
+// left.
+pub fn next_speed(speed: Speed, wanted: Speed, room: Int) -> Speed {
+  proved require braking_distance(speed) <= room
+
+  // After this tick there's still room to stop, and that takes no sudden change of speed.
+  claim result + braking_distance(result) <= room
+  claim speed - 1 <= result <= speed + 1
+
+  // The brakes always work, and the engine never stalls while it has track.
+  claim if speed > wanted { result == speed - 1 } else { result <= wanted }
+  claim if wanted > 0 and room > 0 { result > 0 }
+
+  if speed < wanted and has_room_for(speed + 1, room) { return speed + 1 }
+  if speed <= wanted and has_room_for(speed, room) { return speed }
+  speed - 1
+}
+
+fn has_room_for(speed: Speed, room: Int) -> Bool { speed + braking_distance(speed) <= room }
