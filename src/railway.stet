@@ -1,0 +1,213 @@
+// The forty rails and the engine that stands on them. Other modules can't write these fields.
+//
+// A rail goes round: it's lifted from the rear of the track onto the stern, passed along the deck
+// to the bow, and laid at the railhead, which is the front of the track.
+import server/store
+import ./geometry { Joint, Kind, Piece, Square }
+import ./motion { Speed, braking_distance }
+
+pub const rail_count = 40
+pub const reach = 4  // How many of the rails at the bow the crew can choose from.
+pub const rail_length = 8  // In paces.
+pub const engine_length = 3 * rail_length  // From the last wheel to the first.
+
+pub const opening_height = 3
+const opening_rails = 8
+
+// Each rail's kind, by its number. Saved journeys depend on this.
+const kinds: Str = "SSSSSSSSSCSRCSSRSCSCSSRCSRSCCSSRCSRSCSCS"
+
+pub type Rail = Int where 0 <= it < rail_count
+
+pub fn kind_of(rail: Rail) -> Kind {
+  match kinds[rail] {
+    'C' => :curve
+    'R' => :ramp
+    else => :straight
+  }
+}
+
+pub data Laid { rail: Rail, piece: Piece }
+
+pub type Snag =
+  | under_a_wheel
+  | needed_to_stop
+  | nothing_to_pass
+  | does_not_join(railhead: Joint)
+  | square_taken
+  | out_of_reach(Kind)
+
+pub type Railway {
+  pub readonly track: List<Laid>,  // From the rear to the railhead.
+  pub readonly stern: List<Rail>,  // The first of these was lifted first.
+  pub readonly bow: List<Rail>,    // The first of these arrived first.
+  pub readonly nose: Int,          // Paces from the rear of the track to the engine's first wheel.
+  pub readonly speed: Speed,
+}
+  // **Every rail is in exactly one place.**
+  claim every rail in 0..rail_count {
+    @track.count(laid => laid.rail == rail)
+        + @stern.count(it => it == rail)
+        + @bow.count(it => it == rail)
+      == 1
+  }
+  claim @track.size + @stern.size + @bow.size == rail_count
+
+  // **Every wheel is on the track, and the engine can stop before the track ends.**
+  claim engine_length <= @nose <= @track.size * rail_length - braking_distance(@speed)
+
+  // **The track is unbroken,** and no two pieces share a square.
+  claim every i in 1..@track.size { joins(@track[i - 1].piece, @track[i].piece.start) }
+  // allow(slow-guard): there are only forty rails.
+  claim every i in 0..@track.size {
+    every j in 0..i { @track[i].piece.start.square != @track[j].piece.start.square }
+  }
+
+  // A rail is never bent into another kind.
+  claim every laid in @track { laid.piece.shape.kind == kind_of(laid.rail) }
+
+pub Railway is store.Row
+
+// Whether a piece that starts at `next` joins `last`, in heading, position and height.
+spec fn joins(last: Piece, next: Joint) -> Bool {
+  before = last.start.heading
+  heading = match last.shape {
+    :left => (-before.dy, before.dx)
+    :right => (before.dy, -before.dx)
+    else => (before.dx, before.dy)
+  }
+
+  rise = match last.shape {
+    :up => 1
+    :down => -1
+    else => 0
+  }
+
+  (next.heading.dx, next.heading.dy) == heading
+    and next.square.x == last.start.square.x + next.heading.dx
+    and next.square.y == last.start.square.y + next.heading.dy
+    and next.height == last.start.height + rise
+}
+
+// The engine stands at the rear of a straight that runs east, with its front on square 0 0.
+pub fn Railway.new() -> Railway {
+  track = List.filled_by(opening_rails, i => {
+    start = Joint { square: Square { x: i - 2, y: 0 }, heading: :east, height: opening_height }
+    Laid { rail: i, piece: Piece { start, shape: :straight } }
+  })
+
+  bow = List.filled_by(rail_count - opening_rails, i => Rail(opening_rails + i))
+  Railway { track, stern: [], bow, nose: engine_length, speed: 0 }
+}
+
+// Where the next piece has to start.
+pub fn Railway.railhead(self) -> Joint { @track[@track.size - 1].piece.end() }
+
+pub fn Railway.paces_ahead(self) -> Int { @track.size * rail_length - @nose }
+
+// The place in the track of the rail under the first wheel.
+pub fn Railway.front_index(self) -> Int { (@nose - 1) / rail_length }
+
+// The place in the track of the rail under the last wheel. The rails before it can be lifted.
+pub fn Railway.rear_index(self) -> Int { (@nose - engine_length) / rail_length }
+
+// All the rails, in the order in which they come up to be laid.
+pub fn Railway.circuit(self) -> List<Rail> { @bow + @stern + @track.map(laid => laid.rail) }
+
+// Returns the place in the queue of the first rail of this kind, if it's within reach.
+pub fn find_in_reach(queue: [Rail], kind: Kind) -> Int? {
+  queue.first_items(reach).find_where(rail => kind_of(rail) == kind)
+}
+
+// The rail that's under the engine, this many paces behind its first wheel.
+spec fn Railway.rail_under(self, paces: Int) -> Laid? {
+  @track.get((@nose - 1 - paces) / rail_length)
+}
+
+// Lifts the rearmost rail onto the stern.
+pub fn Railway.lift(edit self) -> Rail fails Snag {
+  // **No rail is lifted from under a wheel,** and one that the engine has cleared can always be.
+  claim every paces in 0..engine_length { @rail_under(paces) == (old self).rail_under(paces) }
+  claim succeeds == (old @nose - engine_length >= rail_length)
+  claim if succeeds {
+    @track == (old @track)[1..] and @stern == old @stern + [result]
+  }
+
+  claim if fails { self == old self }
+
+  // **Rails come back in the order they were used.**
+  claim @circuit() == (old self).circuit()
+
+  if @rear_index() == 0 { fail Snag.under_a_wheel }
+  rail = @track.remove(0).rail
+  @stern.push(rail)
+  @nose -= rail_length
+  rail
+}
+
+// Passes one rail along the deck, from the stern to the bow.
+pub fn Railway.pass(edit self) -> Rail fails Snag {
+  claim succeeds == (old @stern.size > 0)
+  claim if succeeds { @bow == old @bow + [result] }
+  claim @circuit() == (old self).circuit()
+  claim @track == old @track and @nose == old @nose
+
+  if @stern.is_empty() { fail Snag.nothing_to_pass }
+  rail = @stern.remove(0)
+  @bow.push(rail)
+  rail
+}
+
+pub fn Railway.lay(edit self, piece: Piece) fails Snag {
+  // **A piece is accepted only if its position, heading and height join the last.** It's refused
+  // for just two other reasons.
+  claim succeeds
+    == (joins((old @track)[old @track.size - 1].piece, piece.start)
+      and (every laid in old @track { laid.piece.start.square != piece.start.square })
+      and any i in 0..min(reach, old @bow.size) { kind_of((old @bow)[i]) == piece.shape.kind })
+
+  // It's made of one of the first four rails at the bow, and the others keep their order.
+  claim if succeeds {
+    any i in 0..min(reach, old @bow.size) {
+      @track == old @track + [Laid { rail: (old @bow)[i], piece }]
+        and @bow == (old @bow)[..i] + (old @bow)[i + 1..]
+    }
+  }
+
+  claim @stern == old @stern and @nose == old @nose
+  claim if fails { self == old self }
+
+  if piece.start != @railhead() { fail Snag.does_not_join(@railhead()) }
+  if @track.any(laid => laid.piece.start.square == piece.start.square) { fail Snag.square_taken }
+  index = find_in_reach(@bow, piece.shape.kind) else fail Snag.out_of_reach(piece.shape.kind)
+  @track.push(Laid { rail: @bow.remove(index), piece })
+}
+
+// Takes back the piece that was laid last, and puts its rail first at the bow.
+pub fn Railway.take_back(edit self) -> Piece fails Snag {
+  claim every paces in 0..engine_length { @rail_under(paces) == (old self).rail_under(paces) }
+  claim succeeds == ((old self).paces_ahead() - rail_length >= braking_distance(@speed))
+  claim if succeeds {
+    old @track == @track + [Laid { rail: @bow[0], piece: result }] and @bow[1..] == old @bow
+  }
+
+  claim if fails { self == old self }
+
+  room = @paces_ahead() - rail_length
+  if room < 0 { fail Snag.under_a_wheel }
+  if room < braking_distance(@speed) { fail Snag.needed_to_stop }
+  laid = @track.remove(@track.size - 1)
+  @bow.insert(0, laid.rail)
+  laid.piece
+}
+
+// Rolls for one tick, as near to the wanted speed as is safe.
+pub fn Railway.roll(edit self, wanted: Speed) {
+  // **The engine brakes in time.** It keeps the type's claims with no sudden stop.
+  claim old @speed - 1 <= @speed <= old @speed + 1 and @nose == old @nose + @speed
+  claim if wanted > 0 and (old self).paces_ahead() > 0 { @nose > old @nose }
+  claim @track == old @track and @stern == old @stern and @bow == old @bow
+
+  @speed = motion.next_speed(@speed, wanted, @paces_ahead())
+  @nose += @speed
+}
