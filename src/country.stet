@@ -1,0 +1,161 @@
+// The endless country. All of it is worked out from a seed, so changing any number here would move
+// the ground under a saved journey.
+import random
+import ./geometry { Piece, Square }
+import ./railway { opening_height }
+
+pub table Cover | timber: Size {
+  meadow        | 0
+  lake          | 2
+  crag          | 4
+}
+
+pub data Ground { height: Int, cover: Cover }
+pub data Supplies { coal: Size = 0, timber: Size = 0, food: Size = 0 }
+pub data Outpost { name: Text, square: Square, supplies: Supplies, settler: Text }
+
+pub data Country { seed: Int }
+
+// ## The ground
+
+const level_size = 125  // Elevations run from 0 to 1,000, and this many make one level of height.
+const lake_height = 2
+const crag_roughness = 820
+const yard_center = Square { x: 1, y: 0 }
+const yard_radius = 5  // The ground is flat and clear this far around the opening track.
+const yard_slope_size = 6
+
+pub fn Country.ground(self, square: Square) -> Ground {
+  wild = (3 * @smooth_noise(:hills, square, 13) + @smooth_noise(:bumps, square, 5)) / 4
+  flat = opening_height * level_size + level_size / 2
+  wildness = (square.distance_to(yard_center) - yard_radius).clamp(0, yard_slope_size)
+  height = (flat + (wild - flat) * wildness / yard_slope_size) / level_size
+
+  is_clear = wildness == 0 or @outpost_site(square) == square
+  is_rough = @smooth_noise(:crags, square, 3) > crag_roughness
+  cover: Cover = if is_clear {
+    :meadow
+  } else if height < lake_height {
+    :lake
+  } else if is_rough {
+    :crag
+  } else {
+    :meadow
+  }
+
+  Ground { height: max(height, lake_height), cover }
+}
+
+// A piece takes one timber for each level of trestle under it or of cutting above it, and more to
+// cross a lake or a crag. A ramp needs neither if one of its ends is level with the ground.
+pub fn Country.timber_for(self, piece: Piece) -> Size {
+  ground = @ground(piece.start.square)
+  gap_at_start = (piece.start.height - ground.height).abs()
+  gap_at_end = (piece.end().height - ground.height).abs()
+  min(gap_at_start, gap_at_end) + ground.cover.timber
+}
+
+// ## Outposts
+
+const region_size = 12  // The country is divided into regions, and each has one outpost.
+const hailing_distance = 1
+
+const first_words: List<Text> = [
+  "Ash", "Badger", "Bitter", "Cinder", "Cold", "Copper", "Crow", "Dusk", "Elder", "Far", "Flint",
+  "Fox", "Gull", "Hare", "Heron", "Lantern", "Lark", "Lost", "Mallow", "Moth", "Otter", "Rook",
+  "Salt", "Slate", "Thistle", "Tin", "Widow", "Wren",
+]
+
+const last_words: List<Text> = [
+  "Barrow", "Camp", "Cross", "End", "Fold", "Folly", "Gap", "Halt", "Hollow", "Kiln", "Landing",
+  "Mill", "Rest", "Ridge", "Tower", "Well",
+]
+
+const given_names: List<Text> = [
+  "Abel", "Bryn", "Cass", "Dov", "Edda", "Fen", "Greta", "Hob", "Ines", "Jory", "Kit", "Lark",
+  "Mabel", "Nico", "Orla", "Pim", "Quill", "Rue", "Sunniva", "Tam", "Una", "Vesper", "Wil", "Yara",
+  "Zeb",
+]
+
+const trades: List<Text> = [
+  "baker", "beekeeper", "cobbler", "cooper", "fiddler", "goatherd", "midwife", "poet", "potter",
+  "smith", "stargazer", "tailor", "teacher", "tinker",
+]
+
+// The square of the outpost in this square's region. It's never near the region's edge, so it can
+// only be hailed from inside the region.
+fn Country.outpost_site(self, square: Square) -> Square {
+  (x, y) = (square.x.floor_div(region_size), square.y.floor_div(region_size))
+  var dice = @dice(:sites, x, y)
+  margin = hailing_distance + 1
+  Square {
+    x: x * region_size + dice.between(margin, region_size - 1 - margin),
+    y: y * region_size + dice.between(margin, region_size - 1 - margin),
+  }
+}
+
+// The outpost in this square's region.
+pub fn Country.outpost_of(self, square: Square) -> Outpost {
+  site = @outpost_site(square)
+  var dice = @dice(:outposts, site.x, site.y)
+  Outpost {
+    name: "{pick(edit dice, first_words)} {pick(edit dice, last_words)}",
+    square: site,
+    supplies: Supplies {
+      coal: dice.between(15, 35),
+      timber: dice.between(3, 10),
+      food: dice.between(10, 24),
+    },
+    settler: "{pick(edit dice, given_names)} the {pick(edit dice, trades)}",
+  }
+}
+
+// The outpost that an engine on this square can take supplies from.
+pub fn Country.outpost_beside(self, square: Square) -> Outpost? {
+  if @outpost_site(square).distance_to(square) > hailing_distance { return none }
+  @outpost_of(square)
+}
+
+// The outposts of this square's region and the eight around it, the nearest first.
+pub fn Country.outposts_around(self, square: Square) -> List<Outpost> {
+  var found = List<Outpost>()
+  for dx in -1..=1 {
+    for dy in -1..=1 {
+      found.push(@outpost_of(Square {
+        x: square.x + dx * region_size,
+        y: square.y + dy * region_size,
+      }))
+    }
+  }
+
+  found.sorted_by(it => (it.square.x - square.x).abs() + (it.square.y - square.y).abs())
+}
+
+fn pick(edit dice: random.Rng, words: [Text]) -> Text { words[dice.below(words.size)] }
+
+// ## Noise
+
+type Layer = hills | bumps | crags | sites | outposts
+
+// Random numbers that are always the same for one layer at one point.
+fn Country.dice(self, layer: Layer, x: Int, y: Int) -> random.Rng {
+  var mixed = u64.wrap(@seed)
+  for part in [Int(layer), x, y] { mixed = random.new(mixed ^ u64.wrap(part)).next() }
+
+  random.new(mixed)
+}
+
+// A value from 0 to 1,000 that slopes evenly between random ones, which are `spacing` squares
+// apart.
+fn Country.smooth_noise(self, layer: Layer, square: Square, spacing: Int) -> Int {
+  (x, y) = (square.x.floor_div(spacing), square.y.floor_div(spacing))
+  (east, north) = (square.x.floor_mod(spacing), square.y.floor_mod(spacing))
+  var total = 0
+  for (dx, x_weight) in [(0, spacing - east), (1, east)] {
+    for (dy, y_weight) in [(0, spacing - north), (1, north)] {
+      total += x_weight * y_weight * @dice(layer, x + dx, y + dy).below(1_001)
+    }
+  }
+
+  total / (spacing * spacing)
+}
