@@ -3,6 +3,7 @@ import shared_state { SharedState, Table, Tx, Visitor }
 import tasks
 
 const max_unread_size = 32 << 10  // A player who is further behind than this misses some news.
+const attention_span = 5m
 const news_added = tasks.Notify.new()
 
 // Everyone sees a name, so it mustn't be able to pass for a message.
@@ -16,7 +17,7 @@ pub table Post | place: Str {
 
 data Hand { post: Post = :deck, unread: Text = "", has_missed_news: Bool = false }
 
-pub type Crew { hands: Table<Name, Hand> = Table() }
+pub type Crew { hands: Table<Name, Hand> = Table(), last_line_at: MonotonicTime? = none }
 pub shared port Aboard = SharedState<Crew>
 
 fn Crew.visit_tables(edit self, edit visitor: Visitor) { @hands.visit(edit visitor) }
@@ -51,6 +52,20 @@ pub fn roll_call() -> Text {
   })
 }
 
+// Records that a player has typed something.
+pub fn note_activity() {
+  now = Clock.monotonic()
+  shared_state.change(Aboard, (crew, _) => { crew.last_line_at = now })
+}
+
+// Whether anyone is aboard, and someone has typed lately.
+pub fn is_awake() -> Bool {
+  now = Clock.monotonic()
+  shared_state.read(Aboard, crew => {
+    not crew.hands.is_empty() and crew.last_line_at is some(then) and now - then < attention_span
+  })
+}
+
 // ## News
 
 fn Crew.announce(edit self, edit tx: Tx, news: Str, except: Str = "") {
@@ -64,6 +79,10 @@ fn Crew.announce(edit self, edit tx: Tx, news: Str, except: Str = "") {
     )
     tx.wake_all(news_added.derive_from_text(name))
   }
+}
+
+pub fn tell_everyone(news: Str) {
+  shared_state.change(Aboard, (crew, tx) => crew.announce(edit tx, news))
 }
 
 // Tells the rest of the crew what this member has done.

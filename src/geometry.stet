@@ -29,10 +29,10 @@ table right_of(heading: Heading) -> Heading {
 }
 
 // What a rail is. A curve can be laid either way round, and so can a ramp.
-pub table Kind | letter: Str {
-  straight     | "S"
-  curve        | "C"
-  ramp         | "R"
+pub table Kind | symbol: Str {
+  straight     | "="
+  curve        | "("
+  ramp         | "/"
 }
 
 // How a rail is laid.

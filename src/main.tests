@@ -1,11 +1,11 @@
 // These tests run the real main on a simulated network, disk and clock.
 import tasks
-import server/scenarios { checkpoint, close, send_sigterm, wait, write_bytes }
+import server/scenarios { checkpoint, close, power_loss, send_sigterm, start, wait, write_bytes }
 
 with scenarios
 
 fn with_server(scenario: fn()) {
-  scenarios.run(main, settings: ["--listen", "127.0.0.1:8090"], scenario)
+  scenarios.run(main, settings: ["--listen", "127.0.0.1:8090", "--seed", "1"], scenario)
 }
 
 // Sends text on the named connection, which stays open, and returns what arrives next.
@@ -69,5 +69,53 @@ test "a shutdown doesn't wait for an idle player" {
     send_sigterm()
     expect since.exit_codes() == [0]
     expect checkpoint().at - since.at < 1000
+  })
+}
+
+// Sends a command once the player has heard all the news so far, and returns its reply.
+fn ask(name: Str, command: Str) -> Text {
+  _ = write_bytes(name, "", 10ms)
+  send(name, "{command}\n")
+}
+
+test "the engine runs to the end of the track, and stops there by itself" {
+  with_server(() => {
+    board("ann")
+    expect ask("ann", "go full") == "You set the throttle to full.\n"
+    wait(30s)
+    expect send("ann", "")
+      == "* Only 4 rails ahead!\n* The engine stands at the end of the track.\n"
+    expect ask("ann", "status").contains("Engine at 5 0, standing, throttle full.")
+  })
+}
+
+test "time stands still while nobody is aboard, or nobody types" {
+  with_server(() => {
+    board("ann")
+    _ = send("ann", "go slow\nquit\n")
+    close("ann")
+    wait(3m)
+    board("ann")
+    expect ask("ann", "status").contains("Day 1. Engine at 0 0")
+
+    // Half a day passes, and then five more after the last line.
+    wait(30s)
+    _ = ask("ann", "crew")
+    wait(10m)
+    expect ask("ann", "status").contains("Day 6.")
+  })
+}
+
+test "the journey survives a power failure, and keeps its seed" {
+  with_server(() => {
+    board("ann")
+    _ = ask("ann", "go")
+    wait(30s)
+    before = ask("ann", "status")
+
+    power_loss()
+    start(["--listen", "127.0.0.1:8090"])
+    board("bo")
+    expect ask("bo", "status") == before
   })
 }

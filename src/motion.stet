@@ -4,6 +4,13 @@ pub const top_speed = 8
 
 pub type Speed = Int where 0 <= it <= top_speed
 
+pub table Throttle | speed: Speed {
+  stop             | 0
+  slow             | 2
+  half             | 4
+  full             | 8
+}
+
 // How much further the engine rolls with its brakes on. They take off one pace in each tick.
 pub fn braking_distance(speed: Speed) -> Int {
   claim result == range_list(0, speed).sum()

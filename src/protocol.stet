@@ -1,11 +1,17 @@
 // Parses a player's line into a command.
+import ./motion { Throttle }
 
-pub type Command = nothing | help | crew | say(Text) | quit
+pub type Command = nothing | help | crew | say(Text) | quit | status | drive(Throttle)
 
 // A line that isn't a command, with advice for the player.
 pub data Unclear { advice: Text }
 
 pub const help: Str = """
+  DRIVE
+    go [slow|half|full]  open the throttle. The engine brakes by itself
+    stop                 bring it to a stand
+  SEE
+    status               the engine and the rails
   TALK
     say WORDS    crew    help    quit
   """
@@ -25,6 +31,11 @@ pub fn parse(line: [u8]) -> Command fails Unclear {
     ["crew"] => :crew
     ["say", _, ..] => :say(text.trim()["say".size..].trim())
     ["quit"] => :quit
+    ["status"] => :status
+    ["go"] => :drive(:half)
+    ["go", notch] =>
+      :drive(Throttle.from_name(notch) else fail Unclear { advice: "go slow, half or full" })
+    ["stop"] => :drive(:stop)
     else => fail Unclear { advice: "that isn't a command. Try `help`" }
   }
 }

@@ -108,6 +108,11 @@ pub fn Railway.paces_ahead(self) -> Int { @track.size * rail_length - @nose }
 // The place in the track of the rail under the first wheel.
 pub fn Railway.front_index(self) -> Int { (@nose - 1) / rail_length }
 
+pub fn Railway.front_piece(self) -> Piece { @track[@front_index()].piece }
+
+// How many rails the engine hasn't reached yet.
+pub fn Railway.rails_ahead(self) -> Int { @track.size - 1 - @front_index() }
+
 // The place in the track of the rail under the last wheel. The rails before it can be lifted.
 pub fn Railway.rear_index(self) -> Int { (@nose - engine_length) / rail_length }
 

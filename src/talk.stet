@@ -1,9 +1,13 @@
 // Handles one player's connection.
+import error
 import net
 import server/listener
+import server/rules
 import ./crew { Member, Name }
 import ./protocol { Command }
+import ./reports
 import ./session { max_line_size }
+import ./state { database }
 
 const speaking_time = 500ms  // so that one player can't drown out the rest
 
@@ -18,13 +22,26 @@ pub fn handle_connection(edit connection: listener.Connection) {
   connection.send("THE LAST FORTY RAILS\nWhat's your name?\n")
   member = sign_on(edit connection) else return
   connection.send("Welcome aboard, {member.name}.\n")
+  crew.note_activity()
   loop {
-    command = protocol.parse(session.next_line(edit connection, member)) catch protocol.Unclear(e) {
+    line = session.next_line(edit connection, member)
+    crew.note_activity()
+    command = protocol.parse(line) catch protocol.Unclear(e) {
       connection.send("No: {e.advice}.\n")
       continue
     }
 
-    obey(edit connection, member, command)
+    obey(edit connection, member, command) catch error.Error(e) {
+      Log.line("can't save a change: {e}")
+      outcome = if e.had_no_effect() {
+        "that couldn't be saved"
+      } else {
+        "that may not have been saved"
+      }
+
+      connection.send("No: {outcome}. Check `status`, and try again.\n")
+    }
+
     if command is :quit { return }
   }
 }
@@ -40,6 +57,12 @@ fn obey(edit connection: listener.Connection, member: Member, command: Command) 
       "You say: {words}"
     }
     :quit => "You step down."
+    :status => reports.status(database.state())
+    :drive(throttle) => {
+      database.change(rules.no_caller(), (state, _) => state.drive(throttle))
+      member.tell_others("sets the throttle to {throttle.name}.")
+      "You set the throttle to {throttle.name}."
+    }
   }
 
   connection.send("{reply}\n")

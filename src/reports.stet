@@ -1,0 +1,51 @@
+// Puts the journey into words.
+import ./geometry { Square }
+import ./railway { Rail, kind_of, reach }
+import ./state { Event, State }
+
+pub fn status(state: State) -> Text {
+  line = state.railway
+  pace: Text = if line.speed == 0 { "standing" } else { "speed {line.speed}" }
+  (behind, ahead) = (line.rear_index(), line.rails_ahead())
+  [
+    "Day {state.day()}. Engine at {place(line.front_piece().start.square)}, {pace}, throttle {state.throttle.name}. Traveled {rail_count(state.distance)}.",
+    "Track: {behind} behind, {line.track.size - behind - ahead} under the wheels, {ahead} ahead.",
+    "Stern: {symbols(line.stern)}",
+    "Bow:   {bow(line.bow)}",
+    railhead(state),
+  ].join("\n")
+}
+
+pub fn railhead(state: State) -> Text {
+  head = state.railway.railhead()
+  "Railhead at {place(head.square)}, heading {head.heading.name}, height {head.height}. In reach: {in_reach(state.railway.bow)}."
+}
+
+pub fn place(square: Square) -> Text { "{square.x} {square.y}" }
+
+pub fn rail_count(count: Int) -> Text { count.with_noun("rail", "rails") }
+
+fn in_reach(queue: [Rail]) -> Text {
+  if queue.is_empty() { return "nothing" }
+  queue.first_items(reach).map(rail => kind_of(rail).name).join(", ")
+}
+
+fn symbols(rails: [Rail]) -> Text {
+  if rails.is_empty() { return "empty" }
+  rails.map(rail => kind_of(rail).symbol).join(" ")
+}
+
+// The rails that are in reach are shown in brackets.
+fn bow(rails: [Rail]) -> Text {
+  if rails.is_empty() { return "empty" }
+  if rails.size <= reach { return "[{symbols(rails)}]" }
+  "[{symbols(rails[..reach])}] {symbols(rails[reach..])}"
+}
+
+pub fn news(event: Event) -> Text {
+  match event {
+    :track_is_short(rails) => "Only {rail_count(rails)} ahead!"
+    :out_of_track => "The engine stands at the end of the track."
+    :stopped => "The engine comes to a stand."
+  }
+}
