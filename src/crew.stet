@@ -9,6 +9,7 @@ const news_added = tasks.Notify.new()
 // Everyone sees a name, so it mustn't be able to pass for a message.
 pub type Name = Text where 1 <= it.size <= 16 and it.bytes.all(c => c is 'a'..='z' | '0'..='9')
 
+// These are in order along the engine.
 pub table Post | place: Str {
   stern        | "at the stern"
   deck         | "on the deck"
@@ -44,6 +45,13 @@ fn leave(name: Name) {
     crew.hands.remove(name)
     crew.announce(edit tx, "{name} steps down.")
   })
+}
+
+// Moves the member to a post, and returns how many posts away it was.
+pub fn Member.walk_to(self, post: Post) -> Int {
+  old_post =
+    shared_state.change(Aboard, (crew, _) => replace(edit crew.hands.at_to_edit(@name).post, post))
+  (Int(post) - Int(old_post)).abs()
 }
 
 pub fn roll_call() -> Text {

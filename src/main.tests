@@ -1,6 +1,9 @@
 // These tests run the real main on a simulated network, disk and clock.
 import tasks
-import server/scenarios { checkpoint, close, power_loss, send_sigterm, start, wait, write_bytes }
+import server/scenarios {
+  checkpoint, close, power_loss, send_sigterm, set_disk_fault, start, wait, write_bytes,
+  write_bytes_until,
+}
 
 with scenarios
 
@@ -117,5 +120,99 @@ test "the journey survives a power failure, and keeps its seed" {
     start(["--listen", "127.0.0.1:8090"])
     board("bo")
     expect ask("bo", "status") == before
+  })
+}
+
+// Sends a command that takes time, and returns its reply without the news that came meanwhile.
+fn work(name: Str, command: Str) -> Text {
+  // `say` marks the end of the reply, since commands are answered in order.
+  heard = write_bytes_until(name, "{command}\nsay done\n", 1m, reply => reply.contains("You say"))
+  lines = heard.bytes().utf8_lossy()
+  lines.lines().filter(line => not line.starts_with("* ") and line != "You say: done").join("\n")
+}
+
+test "a rail goes from the rear, along the deck, to the back of the queue at the bow" {
+  with_server(() => {
+    board("ann")
+    expect work("ann", "lift") == "No: that rail is under a wheel."
+    expect work("ann", "pass") == "No: there's no rail at the stern."
+    expect work("ann", "lay slr")
+      .starts_with("You laid straight, left, right.\nRailhead at 8 1, heading east, height 3.")
+    _ = ask("ann", "go half")
+    wait(40s)
+    expect work("ann", "lift 2") == "You lifted 2 rails: = ="
+    expect work("ann", "lift") == "You lifted 6 rails: = = = = = ="
+    expect work("ann", "pass 9")
+      == "You passed 8 rails to the bow: = = = = = = = =\nNo: there's no rail at the stern."
+    expect work("ann", "undo").starts_with("No: that rail is under a wheel.")
+    expect ask("ann", "status").contains("( = = = = = = = = =\nRailhead")
+    expect ask("ann", "crew") == "ann is at the bow.\n"
+  })
+}
+
+test "a piece that's placed by hand has to join in position, heading and height" {
+  with_server(() => {
+    board("ann")
+    for place in ["7 0 east 3", "6 1 east 3", "6 0 west 3", "6 0 east 4"] {
+      expect work("ann", "lay up at {place}")
+        .starts_with("No: that piece doesn't join the railhead.")
+    }
+
+    expect work("ann", "lay up at 6 0 east 3")
+      .starts_with("You laid up.\nRailhead at 7 0, heading east, height 4.")
+    expect work("ann", "undo")
+      .starts_with("You took back the ramp.\nRailhead at 6 0, heading east, height 3.")
+  })
+}
+
+test "when two players lay at once, their routes aren't mixed" {
+  with_server(() => {
+    for name in ["ann", "bo"] { board(name) }
+    (left, right) =
+      simulate(only: [], () => tasks.all(() => work("ann", "lay ls"), () => work("bo", "lay rs")))
+    (winner, loser) = if left.starts_with("You") { (left, right) } else { (right, left) }
+    expect winner.starts_with("You laid left, straight.")
+      or winner.starts_with("You laid right, straight.")
+    expect loser.starts_with("No: that piece doesn't join the railhead.")
+  })
+}
+
+test "when three players lift at once, each rail is lifted once" {
+  with_server(() => {
+    names: List<Text> = ["ann", "bo", "cy"]
+    for name in names { board(name) }
+    _ = ask("ann", "go half")
+    wait(20s)
+    replies = simulate(only: [], () => tasks.map(names, name => work(name, "lift")))
+    expect replies.sum(reply => reply.count("=")) == 5
+    expect ask("ann", "status").contains("Stern: = = = = =\n")
+  })
+}
+
+test "whatever fails, a rail is either laid or still at the bow, and a confirmed one stays laid" {
+  with_server(() => {
+    board("ann")
+    reply = simulate(() => work("ann", "lay left"))
+    board("bo")
+    status = ask("bo", "status")
+    was_laid = status.contains("6 ahead") and status.contains("[= = / (]")
+    was_not = status.contains("5 ahead") and status.contains("[= ( = /]")
+    expect was_laid or (was_not and not reply.contains("You laid"))
+  })
+}
+
+test "a full disk halts the work and the engine, and both go on once there's room" {
+  with_server(() => {
+    board("ann")
+    _ = ask("ann", "go slow")
+    set_disk_fault(:full)
+    expect work("ann", "lay s").starts_with("No: that couldn't be saved")
+    wait(30s)
+    expect ask("ann", "status").contains("Engine at 0 0")
+
+    set_disk_fault(:ok)
+    expect work("ann", "lay s").starts_with("You laid straight.")
+    wait(40s)
+    expect ask("ann", "status").contains("Engine at 6 0")
   })
 }

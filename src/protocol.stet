@@ -1,12 +1,29 @@
 // Parses a player's line into a command.
+import ./geometry { Heading, Joint, Piece, Shape, Square }
 import ./motion { Throttle }
+import ./railway { rail_count }
 
-pub type Command = nothing | help | crew | say(Text) | quit | status | drive(Throttle)
+const max_coordinate = 1_000_000_000_000_000  // Millions of years away at full speed.
+
+pub type Command = nothing | help | crew | say(Text) | quit | status | drive(Throttle) | work(Job)
+
+pub type Count = Int where 1 <= it <= rail_count
+
+// With no count, a job is for as many rails as there are.
+pub type Job = lift(Count?) | pass(Count?) | lay(List<Shape>) | lay_exactly(Piece) | undo
 
 // A line that isn't a command, with advice for the player.
 pub data Unclear { advice: Text }
 
 pub const help: Str = """
+  WORK
+    lift [N]             lift the rails that the engine has left behind
+    pass [N]             pass them along the deck to the bow
+    lay ROUTE            lay rails at the railhead, as in `lay straight left` or `lay sl`
+    lay SHAPE at X Y HEADING HEIGHT    lay one only if the railhead is there
+    undo                 take back the last rail laid
+    The shapes are straight =, left and right (, and up and down /.
+    Rails come round in order, and only the first four at the bow are in reach.
   DRIVE
     go [slow|half|full]  open the throttle. The engine brakes by itself
     stop                 bring it to a stand
@@ -25,7 +42,8 @@ pub fn parse(line: [u8]) -> Command fails Unclear {
   }
 
   lowered = text.lower_ascii()
-  match lowered.words().list()[..] {
+  words = lowered.words().list()
+  match words[..] {
     [] => :nothing
     ["help"] => :help
     ["crew"] => :crew
@@ -36,6 +54,63 @@ pub fn parse(line: [u8]) -> Command fails Unclear {
     ["go", notch] =>
       :drive(Throttle.from_name(notch) else fail Unclear { advice: "go slow, half or full" })
     ["stop"] => :drive(:stop)
+    ["lift"] => :work(:lift(none))
+    ["lift", count] => :work(:lift(parse_count(count)))
+    ["pass"] => :work(:pass(none))
+    ["pass", count] => :work(:pass(parse_count(count)))
+    ["lay", shape, "at", x, y, heading, height] => {
+      [only] = parse_route([shape]) else fail Unclear { advice: "`at` places just one piece" }
+      :work(:lay_exactly(Piece { start: parse_joint(x, y, heading, height), shape: only }))
+    }
+    ["lay", _, ..] => :work(:lay(parse_route(words[1..])))
+    ["undo"] => :work(:undo)
     else => fail Unclear { advice: "that isn't a command. Try `help`" }
   }
+}
+
+fn parse_count(word: Str) -> Count {
+  if word.to_int() is some(number) and Count.of(number) is some(count) { return count }
+  fail Unclear { advice: "give a number from 1 to {rail_count}" }
+}
+
+// Each word is a shape's name, or the initials of several.
+fn parse_route(words: [Str]) -> List<Shape> {
+  var route = List<Shape>()
+  for word in words {
+    if Shape.from_name(word) is some(shape) {
+      route.push(shape)
+      continue
+    }
+
+    for initial in word.bytes {
+      route.push(Shape.all.first_where(shape => shape.name[0] == initial) else fail Unclear {
+        advice: "a route is made of straight, left, right, up and down, or s l r u d",
+      })
+    }
+  }
+
+  if route.size > rail_count { fail Unclear { advice: "there are only {rail_count} rails" } }
+  route
+}
+
+fn parse_joint(x: Str, y: Str, heading: Str, height: Str) -> Joint {
+  Joint {
+    square: parse_square(x, y),
+    heading: Heading.from_name(heading)
+      else fail Unclear { advice: "a heading is north, east, south or west" },
+    height: parse_coordinate(height),
+  }
+}
+
+fn parse_square(x: Str, y: Str) -> Square {
+  Square { x: parse_coordinate(x), y: parse_coordinate(y) }
+}
+
+fn parse_coordinate(word: Str) -> Int {
+  number = word.to_int() else fail Unclear { advice: "a place is given in whole numbers" }
+  if not (-max_coordinate <= number <= max_coordinate) {
+    fail Unclear { advice: "that's too far away" }
+  }
+
+  number
 }

@@ -33,7 +33,7 @@ pub type Snag =
   | under_a_wheel
   | needed_to_stop
   | nothing_to_pass
-  | does_not_join(railhead: Joint)
+  | does_not_join
   | square_taken
   | out_of_reach(Kind)
 
@@ -182,7 +182,7 @@ pub fn Railway.lay(edit self, piece: Piece) fails Snag {
   claim @stern == old @stern and @nose == old @nose
   claim if fails { self == old self }
 
-  if piece.start != @railhead() { fail Snag.does_not_join(@railhead()) }
+  if piece.start != @railhead() { fail Snag.does_not_join }
   if @track.any(laid => laid.piece.start.square == piece.start.square) { fail Snag.square_taken }
   index = find_in_reach(@bow, piece.shape.kind) else fail Snag.out_of_reach(piece.shape.kind)
   @track.push(Laid { rail: @bow.remove(index), piece })

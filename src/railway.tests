@@ -34,7 +34,7 @@ test "a piece is refused if its position, heading or height is off" {
     Joint { ..head, heading: :north },
     Joint { ..head, height: head.height + 1 },
   )
-  expect railway.lay(Piece { start, shape: :straight }) fails :does_not_join(_)
+  expect railway.lay(Piece { start, shape: :straight }) fails :does_not_join
 }
 
 test "only the first four rails at the bow can be laid" {

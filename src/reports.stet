@@ -1,6 +1,6 @@
 // Puts the journey into words.
 import ./geometry { Square }
-import ./railway { Rail, kind_of, reach }
+import ./railway { Rail, Snag, kind_of, reach }
 import ./state { Event, State }
 
 pub fn status(state: State) -> Text {
@@ -40,6 +40,17 @@ fn bow(rails: [Rail]) -> Text {
   if rails.is_empty() { return "empty" }
   if rails.size <= reach { return "[{symbols(rails)}]" }
   "[{symbols(rails[..reach])}] {symbols(rails[reach..])}"
+}
+
+pub fn snag(reason: Snag) -> Text {
+  match reason {
+    :under_a_wheel => "that rail is under a wheel"
+    :needed_to_stop => "the engine needs that rail to stop on"
+    :nothing_to_pass => "there's no rail at the stern"
+    :does_not_join => "that piece doesn't join the railhead"
+    :square_taken => "our own track is in the way. Roll on, and lift it first"
+    :out_of_reach(kind) => "there's no {kind.name} in reach"
+  }
 }
 
 pub fn news(event: Event) -> Text {

@@ -1,4 +1,5 @@
 // A player's side of a connection, on which replies and news are kept in order.
+import error
 import server/listener { Connection }
 import ./crew { Member }
 
@@ -28,4 +29,11 @@ pub fn spend_time(edit connection: Connection, member: Member, time: Duration) {
     // A client that has finished sending may still be reading, so :peer_closed isn't the end.
     _ = connection.wait_for(member.news_signal(), left, () => member.has_news())
   }
+}
+
+// Logs why a change failed, and returns what the player is told.
+pub fn unsaved(failure: error.Error) -> Text {
+  Log.line("can't save a change: {failure}")
+  if failure.had_no_effect() { return "that couldn't be saved, so it wasn't done" }
+  "that may not have been saved. Check `status`"
 }

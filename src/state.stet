@@ -2,8 +2,9 @@
 import server/saved_state
 import server/store
 import ./country { Country }
+import ./geometry { Piece }
 import ./motion { Throttle }
-import ./railway { Railway }
+import ./railway { Railway, kind_of }
 
 const ticks_per_day = 60
 const warning_rails = 4  // The crew is warned when only this many are left ahead.
@@ -39,6 +40,23 @@ pub fn State.begin(edit self, seed: Int) {
 pub fn State.day(self) -> Int { @ticks / ticks_per_day + 1 }
 
 pub fn State.drive(edit self, throttle: Throttle) { @throttle = throttle }
+
+// ## Work
+
+pub type Task = lift | pass | lay(Piece) | take_back
+
+// Returns a label for the rail that was moved.
+pub fn State.perform(edit self, task: Task) -> Text {
+  match task {
+    :lift => kind_of(@railway.lift()).symbol
+    :pass => kind_of(@railway.pass()).symbol
+    :lay(piece) => {
+      @railway.lay(piece)
+      piece.shape.name
+    }
+    :take_back => @railway.take_back().shape.kind.name
+  }
+}
 
 // ## Time
 

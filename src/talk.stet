@@ -4,6 +4,7 @@ import net
 import server/listener
 import server/rules
 import ./crew { Member, Name }
+import ./jobs
 import ./protocol { Command }
 import ./reports
 import ./session { max_line_size }
@@ -32,14 +33,7 @@ pub fn handle_connection(edit connection: listener.Connection) {
     }
 
     obey(edit connection, member, command) catch error.Error(e) {
-      Log.line("can't save a change: {e}")
-      outcome = if e.had_no_effect() {
-        "that couldn't be saved"
-      } else {
-        "that may not have been saved"
-      }
-
-      connection.send("No: {outcome}. Check `status`, and try again.\n")
+      connection.send("No: {session.unsaved(e)}.\n")
     }
 
     if command is :quit { return }
@@ -58,6 +52,7 @@ fn obey(edit connection: listener.Connection, member: Member, command: Command) 
     }
     :quit => "You step down."
     :status => reports.status(database.state())
+    :work(job) => jobs.run(edit connection, member, job)
     :drive(throttle) => {
       database.change(rules.no_caller(), (state, _) => state.drive(throttle))
       member.tell_others("sets the throttle to {throttle.name}.")

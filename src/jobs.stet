@@ -1,0 +1,79 @@
+// Work that takes a player's time. They walk to the job's post, and then do it one task at a time.
+// Each task is a change of its own, so the others can work and the engine can roll in between.
+import error
+import server/listener { Connection }
+import server/rules
+import ./crew { Member, Post }
+import ./geometry
+import ./protocol { Job }
+import ./railway { Snag, rail_count }
+import ./reports
+import ./session
+import ./state { Task, database }
+
+const walking_time = 1s  // From one post to the next.
+const task_time = 400ms
+
+// Does as much of the job as can be done, and returns the reply.
+pub fn run(edit connection: Connection, member: Member, job: Job) -> Text {
+  planned = tasks_for(job)
+  session.spend_time(edit connection, member, walking_time * member.walk_to(post_for(job)))
+
+  var done = List<Text>(), refusal: Text? = none
+  for task in planned {
+    label = database.change(rules.no_caller(), (state, _) => state.perform(task)) catch e {
+      refusal = match e {
+        // A job with no count is meant to go on until it runs out of rails.
+        Snag(_) if not done.is_empty() and job is :lift(none) | :pass(none) => none
+        Snag(snag) => reports.snag(snag)
+        error.Error(failure) => session.unsaved(failure)
+      }
+
+      break
+    }
+
+    done.push(label)
+    session.spend_time(edit connection, member, task_time)
+  }
+
+  var lines = List<Text>()
+  if not done.is_empty() {
+    deed = describe(job, done)
+    member.tell_others(deed)
+    lines.push("You {deed}")
+  }
+
+  if refusal is some(reason) { lines.push("No: {reason}.") }
+  if post_for(job) is :bow { lines.push(reports.railhead(database.state())) }
+  lines.join("\n")
+}
+
+fn post_for(job: Job) -> Post {
+  match job {
+    :lift(_) => :stern
+    :pass(_) => :deck
+    :lay(_) | :lay_exactly(_) | :undo => :bow
+  }
+}
+
+// A route is placed once, from where the railhead is now. If someone else moves the railhead
+// meanwhile, the next piece is refused because it doesn't join, and isn't laid somewhere unplanned.
+fn tasks_for(job: Job) -> List<Task> {
+  match job {
+    :lift(count) => List.filled(count else rail_count, Task.lift)
+    :pass(count) => List.filled(count else rail_count, Task.pass)
+    :lay(route) =>
+      geometry.trace_route(database.state().railway.railhead(), route).map(piece => Task.lay(piece))
+    :lay_exactly(piece) => [:lay(piece)]
+    :undo => [:take_back]
+  }
+}
+
+fn describe(job: Job, done: [Text]) -> Text {
+  match job {
+    :lift(_) => "lifted {reports.rail_count(done.size)}: {done.join(" ")}"
+    :pass(_) => "passed {reports.rail_count(done.size)} to the bow: {done.join(" ")}"
+    :lay(_) | :lay_exactly(_) => "laid {done.join(", ")}."
+    :undo => "took back the {done.join(", ")}."
+  }
+}
