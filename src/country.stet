@@ -102,7 +102,7 @@ pub fn Country.outpost_of(self, square: Square) -> Outpost {
     name: "{pick(edit dice, first_words)} {pick(edit dice, last_words)}",
     square: site,
     supplies: Supplies {
-      coal: dice.between(15, 35),
+      coal: dice.between(8, 20),
       timber: dice.between(3, 10),
       food: dice.between(10, 24),
     },

@@ -9,10 +9,12 @@ import ./protocol { Job }
 import ./railway { Snag, rail_count }
 import ./reports
 import ./session
-import ./state { Task, database }
+import ./state { StillRolling, Task, database }
+import ./village { TooLittleTimber }
 
 const walking_time = 1s  // From one post to the next.
 const task_time = 400ms
+const foraging_time = 5s
 
 // Does as much of the job as can be done, and returns the reply.
 pub fn run(edit connection: Connection, member: Member, job: Job) -> Text {
@@ -26,6 +28,9 @@ pub fn run(edit connection: Connection, member: Member, job: Job) -> Text {
         // A job with no count is meant to go on until it runs out of rails.
         Snag(_) if not done.is_empty() and job is :lift(none) | :pass(none) => none
         Snag(snag) => reports.snag(snag)
+        TooLittleTimber(lack) =>
+          "that takes {lack.needed} timber, and we have {lack.in_store}. Try `forage`"
+        StillRolling(_) => "the engine has to be standing for that"
         error.Error(failure) => session.unsaved(failure)
       }
 
@@ -33,7 +38,11 @@ pub fn run(edit connection: Connection, member: Member, job: Job) -> Text {
     }
 
     done.push(label)
-    session.spend_time(edit connection, member, task_time)
+    session.spend_time(
+      edit connection,
+      member,
+      if task is :forage { foraging_time } else { task_time },
+    )
   }
 
   var lines = List<Text>()
@@ -51,7 +60,7 @@ pub fn run(edit connection: Connection, member: Member, job: Job) -> Text {
 fn post_for(job: Job) -> Post {
   match job {
     :lift(_) => :stern
-    :pass(_) => :deck
+    :pass(_) | :forage => :deck
     :lay(_) | :lay_exactly(_) | :undo => :bow
   }
 }
@@ -66,6 +75,7 @@ fn tasks_for(job: Job) -> List<Task> {
       geometry.trace_route(database.state().railway.railhead(), route).map(piece => Task.lay(piece))
     :lay_exactly(piece) => [:lay(piece)]
     :undo => [:take_back]
+    :forage => [:forage]
   }
 }
 
@@ -75,5 +85,6 @@ fn describe(job: Job, done: [Text]) -> Text {
     :pass(_) => "passed {reports.rail_count(done.size)} to the bow: {done.join(" ")}"
     :lay(_) | :lay_exactly(_) => "laid {done.join(", ")}."
     :undo => "took back the {done.join(", ")}."
+    :forage => "led the villagers out, and brought back {done.join(", ")}."
   }
 }

@@ -216,3 +216,25 @@ test "a full disk halts the work and the engine, and both go on once there's roo
     expect ask("ann", "status").contains("Engine at 6 0")
   })
 }
+
+test "a piece that there's no timber for stays at the bow until the crew has foraged" {
+  with_server(() => {
+    board("ann")
+    _ = work("ann", "lay u")
+
+    // The ground is a level below, and taking a piece back doesn't return its timber.
+    for _ in 0..20 {
+      expect work("ann", "lay s\nundo").starts_with("You laid straight (1 timber).")
+    }
+
+    before = ask("ann", "status")
+    expect work("ann", "lay s").starts_with("No: that takes 1 timber, and we have 0.")
+    expect ask("ann", "status") == before
+
+    expect work("ann", "forage") == "You led the villagers out, and brought back 2 timber."
+    expect work("ann", "lay s").starts_with("You laid straight (1 timber).")
+    _ = ask("ann", "go slow")
+    expect work("ann", "forage") == "No: the engine has to be standing for that."
+    expect ask("ann", "village").contains("  Old Moss\n")
+  })
+}

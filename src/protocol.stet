@@ -5,12 +5,21 @@ import ./railway { rail_count }
 
 const max_coordinate = 1_000_000_000_000_000  // Millions of years away at full speed.
 
-pub type Command = nothing | help | crew | say(Text) | quit | status | drive(Throttle) | work(Job)
+pub type Command =
+  | nothing
+  | help
+  | crew
+  | say(Text)
+  | quit
+  | status
+  | village
+  | drive(Throttle)
+  | work(Job)
 
 pub type Count = Int where 1 <= it <= rail_count
 
 // With no count, a job is for as many rails as there are.
-pub type Job = lift(Count?) | pass(Count?) | lay(List<Shape>) | lay_exactly(Piece) | undo
+pub type Job = lift(Count?) | pass(Count?) | lay(List<Shape>) | lay_exactly(Piece) | undo | forage
 
 // A line that isn't a command, with advice for the player.
 pub data Unclear { advice: Text }
@@ -22,13 +31,15 @@ pub const help: Str = """
     lay ROUTE            lay rails at the railhead, as in `lay straight left` or `lay sl`
     lay SHAPE at X Y HEADING HEIGHT    lay one only if the railhead is there
     undo                 take back the last rail laid
+    forage               gather timber while the engine stands
     The shapes are straight =, left and right (, and up and down /.
     Rails come round in order, and only the first four at the bow are in reach.
   DRIVE
     go [slow|half|full]  open the throttle. The engine brakes by itself
     stop                 bring it to a stand
   SEE
-    status               the engine and the rails
+    status               the engine, the stores and the rails
+    village              who lives aboard
   TALK
     say WORDS    crew    help    quit
   """
@@ -50,6 +61,7 @@ pub fn parse(line: [u8]) -> Command fails Unclear {
     ["say", _, ..] => :say(text.trim()["say".size..].trim())
     ["quit"] => :quit
     ["status"] => :status
+    ["village"] => :village
     ["go"] => :drive(:half)
     ["go", notch] =>
       :drive(Throttle.from_name(notch) else fail Unclear { advice: "go slow, half or full" })
@@ -64,6 +76,7 @@ pub fn parse(line: [u8]) -> Command fails Unclear {
     }
     ["lay", _, ..] => :work(:lay(parse_route(words[1..])))
     ["undo"] => :work(:undo)
+    ["forage"] => :work(:forage)
     else => fail Unclear { advice: "that isn't a command. Try `help`" }
   }
 }

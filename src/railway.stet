@@ -210,6 +210,7 @@ pub fn Railway.take_back(edit self) -> Piece fails Snag {
 pub fn Railway.roll(edit self, wanted: Speed) {
   // **The engine brakes in time.** It keeps the type's claims with no sudden stop.
   claim old @speed - 1 <= @speed <= old @speed + 1 and @nose == old @nose + @speed
+  claim @speed <= max(wanted, old @speed - 1)
   claim if wanted > 0 and (old self).paces_ahead() > 0 { @nose > old @nose }
   claim @track == old @track and @stern == old @stern and @bow == old @bow
 

@@ -9,11 +9,23 @@ pub fn status(state: State) -> Text {
   (behind, ahead) = (line.rear_index(), line.rails_ahead())
   [
     "Day {state.day()}. Engine at {place(line.front_piece().start.square)}, {pace}, throttle {state.throttle.name}. Traveled {rail_count(state.distance)}.",
+    stores(state),
     "Track: {behind} behind, {line.track.size - behind - ahead} under the wheels, {ahead} ahead.",
     "Stern: {symbols(line.stern)}",
     "Bow:   {bow(line.bow)}",
     railhead(state),
   ].join("\n")
+}
+
+fn stores(state: State) -> Text {
+  home = state.village
+  "Stores: {home.coal} coal, {home.timber} timber, {home.food} food for {home.population()} villagers."
+}
+
+pub fn village(state: State) -> Text {
+  calls = state.call_count().with_noun("outpost", "outposts")
+  people = state.village.people().map(person => "  {person}").join("\n")
+  "The village has called at {calls}. Its people are:\n{people}\n{stores(state)}"
 }
 
 pub fn railhead(state: State) -> Text {
@@ -58,5 +70,16 @@ pub fn news(event: Event) -> Text {
     :track_is_short(rails) => "Only {rail_count(rails)} ahead!"
     :out_of_track => "The engine stands at the end of the track."
     :stopped => "The engine comes to a stand."
+    :out_of_coal => "The coal has run out. The villagers can only crank the engine up to slow."
+    :called(outpost, has_settler_come) => {
+      goods = outpost.supplies
+      cargo =
+        "{outpost.name} hands up {goods.coal} coal, {goods.timber} timber and {goods.food} food."
+      if has_settler_come { "{cargo} {outpost.settler} moves in." } else { cargo }
+    }
+    :dawn(day, :enough, food) => "Day {day} dawns. The village eats, and has {food} food left."
+    :dawn(day, :too_little, _) => "Day {day} dawns on a hungry village."
+    :dawn(day, :too_little_so_leaves(settler), _) =>
+      "Day {day} dawns on a hungry village. {settler}, walks home."
   }
 }

@@ -1,21 +1,26 @@
 // The saved journey. Each method that edits runs as one change, which is dropped if it fails.
 import server/saved_state
 import server/store
-import ./country { Country }
-import ./geometry { Piece }
+import ./country { Country, Outpost }
+import ./geometry { Piece, Square }
 import ./motion { Throttle }
 import ./railway { Railway, kind_of }
+import ./village { Meal, Village, coal_per_gain }
 
 const ticks_per_day = 60
 const warning_rails = 4  // The crew is warned when only this many are left ahead.
+
+data Call { day: Int }
 
 pub type State {
   pub readonly has_begun: Bool = false,
   pub readonly country: Country = Country { seed: 0 },
   pub readonly railway: Railway = Railway.new(),
+  pub readonly village: Village = Village.new(),
   pub readonly throttle: Throttle = :stop,
   pub readonly ticks: Size = 0,
   pub readonly distance: Size = 0,  // How many rails the engine has rolled onto.
+  calls: store.Table<(Int, Int), Call> = store.Table(),  // By the outpost's square.
 }
 
 pub State is store.Tables
@@ -29,6 +34,10 @@ pub State is saved_state.Stored {
       "the country never changes",
       not before.has_begun or after.country == before.country,
     )
+    tx.guard_rule(
+      "a call at an outpost is never forgotten or repeated",
+      after.calls.all_old_rows(before.calls, _ => false),
+    )
   }
 }
 
@@ -41,37 +50,63 @@ pub fn State.day(self) -> Int { @ticks / ticks_per_day + 1 }
 
 pub fn State.drive(edit self, throttle: Throttle) { @throttle = throttle }
 
+pub fn State.has_called_at(self, square: Square) -> Bool { @calls.has((square.x, square.y)) }
+
+pub fn State.call_count(self) -> Int { @calls.size() }
+
 // ## Work
 
-pub type Task = lift | pass | lay(Piece) | take_back
+pub type Task = lift | pass | lay(Piece) | take_back | forage
 
-// Returns a label for the rail that was moved.
+pub data StillRolling {}
+
+// Returns a label for what was moved or found.
 pub fn State.perform(edit self, task: Task) -> Text {
   match task {
     :lift => kind_of(@railway.lift()).symbol
     :pass => kind_of(@railway.pass()).symbol
     :lay(piece) => {
       @railway.lay(piece)
-      piece.shape.name
+      timber = @country.timber_for(piece)
+      @village.spend_timber(timber)
+      if timber == 0 { piece.shape.name } else { "{piece.shape.name} ({timber} timber)" }
     }
     :take_back => @railway.take_back().shape.kind.name
+    :forage => {
+      if @railway.speed > 0 { fail StillRolling {} }
+      "{@village.forage()} timber"
+    }
   }
 }
 
 // ## Time
 
-pub type Event = track_is_short(rails: Int) | out_of_track | stopped
+pub type Event =
+  | track_is_short(rails: Int)
+  | out_of_track
+  | stopped
+  | out_of_coal
+  | called(outpost: Outpost, has_settler_come: Bool)
+  | dawn(day: Int, meal: Meal, food_left: Size)
 
 pub fn State.tick(edit self) -> List<Event> {
   var events = List<Event>()
   @ticks += 1
   @roll(edit events)
+  if @ticks % ticks_per_day == 0 {
+    meal = @village.eat()
+    events.push(:dawn(@day(), meal, @village.food))
+  }
+
   events
 }
 
 fn State.roll(edit self, edit events: List<Event>) {
   (old_speed, old_front) = (@railway.speed, @railway.front_index())
-  @railway.roll(@throttle.speed)
+  old_coal = @village.coal
+  @railway.roll(@village.affordable_speed(old_speed, @throttle.speed))
+  @village.burn_coal(old_speed, @railway.speed)
+  if @village.coal < coal_per_gain <= old_coal { events.push(:out_of_coal) }
   if @railway.front_index() > old_front { @enter_square(edit events) }
   if old_speed > 0 and @railway.speed == 0 {
     events.push(if @railway.paces_ahead() == 0 { :out_of_track } else { :stopped })
@@ -81,4 +116,10 @@ fn State.roll(edit self, edit events: List<Event>) {
 fn State.enter_square(edit self, edit events: List<Event>) {
   @distance += 1
   if @railway.rails_ahead() == warning_rails { events.push(:track_is_short(warning_rails)) }
+
+  square = @railway.front_piece().start.square
+  if @country.outpost_beside(square) is some(outpost) and not @has_called_at(outpost.square) {
+    @calls.insert((outpost.square.x, outpost.square.y), Call { day: @day() })
+    events.push(:called(outpost, @village.call_at(outpost)))
+  }
 }

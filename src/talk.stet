@@ -52,6 +52,7 @@ fn obey(edit connection: listener.Connection, member: Member, command: Command) 
     }
     :quit => "You step down."
     :status => reports.status(database.state())
+    :village => reports.village(database.state())
     :work(job) => jobs.run(edit connection, member, job)
     :drive(throttle) => {
       database.change(rules.no_caller(), (state, _) => state.drive(throttle))

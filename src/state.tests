@@ -1,0 +1,96 @@
+import ./geometry { Shape }
+
+fn new_journey(seed: Int = 1) -> State {
+  var state = State {}
+  state.begin(seed)
+  state
+}
+
+fn State.lay_route(edit self, route: [Shape]) -> List<Text> {
+  var labels = List<Text>()
+  for piece in geometry.trace_route(@railway.railhead(), route) {
+    labels.push(@perform(:lay(piece)))
+  }
+
+  labels
+}
+
+fn State.run(edit self, ticks: Int) -> List<Event> {
+  var events = List<Event>()
+  for _ in 0..ticks { events.append(@tick()) }
+  events
+}
+
+test "coal is burned only to gain speed above slow, and the engine still moves without it" {
+  var state = new_journey()
+  state.drive(:slow)
+  _ = state.run(2)
+  expect state.village.coal == 60
+
+  // Each spurt gains one pace, and then gives it up again.
+  var events = List<Event>()
+  while state.village.coal >= 4 {
+    if state.railway.rails_ahead() < 3 { _ = state.lay_route([next_shape(state)]) }
+    coal = state.village.coal
+    state.drive(:full)
+    events.append(state.run(1))
+    expect (state.railway.speed, state.village.coal) == (3, coal - 4)
+    state.drive(:slow)
+    _ = state.run(1)
+  }
+
+  expect events.count(event => event is :out_of_coal) == 1
+  state.drive(:full)
+  _ = state.run(3)
+  expect state.railway.speed == 2
+}
+
+// A way to lay the first rail at the bow that keeps to the east or the north.
+fn next_shape(state: State) -> Shape {
+  head = state.railway.railhead()
+  match kind_of(state.railway.bow[0]) {
+    :straight => :straight
+    :curve => if head.heading is :east { :left } else { :right }
+    :ramp => if head.height > state.country.ground(head.square).height { :down } else { :up }
+  }
+}
+
+test "an outpost gives its supplies once, however long the engine is beside it" {
+  var state = new_journey()
+  outpost = state.country.outpost_of(Square { x: 6, y: 0 })
+  expect outpost.square == Square { x: 6, y: 7 }
+
+  // This passes the outpost's west side, through three of the squares that it's hailed from.
+  _ = state.perform(:take_back)
+  _ = state.lay_route([
+    :left,
+    :straight,
+    :straight,
+    :straight,
+    :up,
+    :straight,
+    :straight,
+    :down,
+    :straight,
+  ])
+  state.drive(:slow)
+  timber = state.village.timber
+  expect state.run(59).filter(event => event is :called(..)) == [:called(outpost, true)]
+  expect state.railway.front_piece().start.square == Square { x: 5, y: 8 }
+  expect state.village.timber == timber + outpost.supplies.timber
+  expect state.call_count() == 1
+}
+
+test "the village eats once a day" {
+  var state = new_journey()
+  expect state.run(120) == [:dawn(2, :enough, 56), :dawn(3, :enough, 52)]
+}
+
+test "the store refuses to forget a call, or to change the country" {
+  var before = new_journey()
+  before.calls.insert((6, 7), Call { day: 1 })
+  var after = copy before, tx = saved_state.fake_tx("", Moment.epoch())
+  if each(true, false) { after.calls.remove((6, 7)) } else { after.begin(2) }
+  saved_state.run_rules(before, after, edit tx)
+  expect tx.broken_rule is not none
+}
