@@ -31,7 +31,7 @@ pub fn Country.ground(self, square: Square) -> Ground {
   wildness = (square.distance_to(yard_center) - yard_radius).clamp(0, yard_slope_size)
   height = (flat + (wild - flat) * wildness / yard_slope_size) / level_size
 
-  is_clear = wildness == 0 or @outpost_site(square) == square
+  is_clear = wildness == 0 or @has_outpost_at(square)
   is_rough = @smooth_noise(:crags, square, 3) > crag_roughness
   cover: Cover = if is_clear {
     :meadow
@@ -93,6 +93,8 @@ fn Country.outpost_site(self, square: Square) -> Square {
     y: y * region_size + dice.between(margin, region_size - 1 - margin),
   }
 }
+
+pub fn Country.has_outpost_at(self, square: Square) -> Bool { @outpost_site(square) == square }
 
 // The outpost in this square's region.
 pub fn Country.outpost_of(self, square: Square) -> Outpost {

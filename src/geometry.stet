@@ -7,6 +7,23 @@ pub fn Square.distance_to(self, other: Square) -> Int {
   max((other.x - @x).abs(), (other.y - @y).abs())
 }
 
+// A rectangle of squares, which includes both of these corners.
+pub data Area { low: Square, high: Square }
+
+pub fn Area.around(center: Square, x_radius: Int, y_radius: Int) -> Area {
+  Area {
+    low: Square { x: center.x - x_radius, y: center.y - y_radius },
+    high: Square { x: center.x + x_radius, y: center.y + y_radius },
+  }
+}
+
+pub fn Area.including(self, square: Square) -> Area {
+  Area {
+    low: Square { x: min(@low.x, square.x), y: min(@low.y, square.y) },
+    high: Square { x: max(@high.x, square.x), y: max(@high.y, square.y) },
+  }
+}
+
 pub table Heading | dx: Int | dy: Int {
   north           | 0       | 1
   east            | 1       | 0

@@ -238,3 +238,20 @@ test "a piece that there's no timber for stays at the bow until the crew has for
     expect ask("ann", "village").contains("  Old Moss\n")
   })
 }
+
+test "the map follows the engine, and land that nobody has seen is blank" {
+  with_server(() => {
+    board("ann")
+    expect ask("ann", "look").contains("[#][#][>]===============(>)")
+    _ = work("ann", "lay sl\ngo half")
+    wait(30s)
+    _ = work("ann", "lift 4")
+    expect ask("ann", "look").contains(" :  : =========[#][#][^]")
+    expect ask("ann", "look 0 0").contains(" :  : =========[#][#][^]")
+    expect ask("ann", "map").contains("SS############@@")
+
+    far = ask("ann", "look 1000000000000000 -1000000000000000")
+    expect far.lines().size == 16
+    expect far.lines()[1..].all(line => line.trim().to_int() is not none)
+  })
+}

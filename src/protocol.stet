@@ -13,6 +13,9 @@ pub type Command =
   | quit
   | status
   | village
+  | look
+  | look_at(Square)
+  | map
   | drive(Throttle)
   | work(Job)
 
@@ -38,6 +41,8 @@ pub const help: Str = """
     go [slow|half|full]  open the throttle. The engine brakes by itself
     stop                 bring it to a stand
   SEE
+    look [X Y]           the land around the engine, or any that we have seen
+    map                  the whole journey
     status               the engine, the stores and the rails
     village              who lives aboard
   TALK
@@ -62,6 +67,9 @@ pub fn parse(line: [u8]) -> Command fails Unclear {
     ["quit"] => :quit
     ["status"] => :status
     ["village"] => :village
+    ["look"] => :look
+    ["look", x, y] => :look_at(parse_square(x, y))
+    ["map"] => :map
     ["go"] => :drive(:half)
     ["go", notch] =>
       :drive(Throttle.from_name(notch) else fail Unclear { advice: "go slow, half or full" })

@@ -1,13 +1,15 @@
 // The saved journey. Each method that edits runs as one change, which is dropped if it fails.
 import server/saved_state
 import server/store
+import ./atlas { Atlas }
 import ./country { Country, Outpost }
-import ./geometry { Piece, Square }
+import ./geometry { Area, Piece, Square }
 import ./motion { Throttle }
 import ./railway { Railway, kind_of }
 import ./village { Meal, Village, coal_per_gain }
 
 const ticks_per_day = 60
+const sight = 4          // How many squares the village can see from the engine.
 const warning_rails = 4  // The crew is warned when only this many are left ahead.
 
 data Call { day: Int }
@@ -17,6 +19,7 @@ pub type State {
   pub readonly country: Country = Country { seed: 0 },
   pub readonly railway: Railway = Railway.new(),
   pub readonly village: Village = Village.new(),
+  pub readonly atlas: Atlas = Atlas.new(),
   pub readonly throttle: Throttle = :stop,
   pub readonly ticks: Size = 0,
   pub readonly distance: Size = 0,  // How many rails the engine has rolled onto.
@@ -38,12 +41,23 @@ pub State is saved_state.Stored {
       "a call at an outpost is never forgotten or repeated",
       after.calls.all_old_rows(before.calls, _ => false),
     )
+    tx.guard_rule("the map never loses anything", after.atlas.keeps_all_of(before.atlas))
   }
 }
 
 pub fn State.begin(edit self, seed: Int) {
   @has_begun = true
   @country = Country { seed }
+  @chart(@railway.front_piece().start.square)
+  @atlas.uncover(view_around(@railway.railhead().square))
+}
+
+// The squares that a close view shows.
+pub fn view_around(center: Square) -> Area { Area.around(center, 11, 7) }
+
+fn State.chart(edit self, square: Square) {
+  @atlas.mark(square, :trail)
+  @atlas.uncover(Area.around(square, sight, sight))
 }
 
 pub fn State.day(self) -> Int { @ticks / ticks_per_day + 1 }
@@ -118,8 +132,10 @@ fn State.enter_square(edit self, edit events: List<Event>) {
   if @railway.rails_ahead() == warning_rails { events.push(:track_is_short(warning_rails)) }
 
   square = @railway.front_piece().start.square
+  @chart(square)
   if @country.outpost_beside(square) is some(outpost) and not @has_called_at(outpost.square) {
     @calls.insert((outpost.square.x, outpost.square.y), Call { day: @day() })
+    @atlas.mark(outpost.square, :outpost)
     events.push(:called(outpost, @village.call_at(outpost)))
   }
 }

@@ -5,10 +5,11 @@ import server/listener
 import server/rules
 import ./crew { Member, Name }
 import ./jobs
+import ./maps
 import ./protocol { Command }
 import ./reports
 import ./session { max_line_size }
-import ./state { database }
+import ./state { database, view_around }
 
 const speaking_time = 500ms  // so that one player can't drown out the rest
 
@@ -53,6 +54,13 @@ fn obey(edit connection: listener.Connection, member: Member, command: Command) 
     :quit => "You step down."
     :status => reports.status(database.state())
     :village => reports.village(database.state())
+    :look => {
+      journey = database.state()
+      view = maps.close_view(journey, view_around(journey.railway.front_piece().start.square))
+      "{view}\n{maps.legend}\n{reports.railhead(journey)}"
+    }
+    :look_at(square) => maps.close_view(database.state(), view_around(square))
+    :map => maps.journey(database.state())
     :work(job) => jobs.run(edit connection, member, job)
     :drive(throttle) => {
       database.change(rules.no_caller(), (state, _) => state.drive(throttle))
