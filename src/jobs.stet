@@ -9,7 +9,9 @@ import ./protocol { Job }
 import ./railway { Snag, rail_count }
 import ./reports
 import ./session
-import ./state { StillRolling, Task, database }
+import ./stakes { BadRoute }
+import ./state { State, StillRolling, Task, database }
+import ./survey
 import ./village { TooLittleTimber }
 
 const walking_time = 1s  // From one post to the next.
@@ -18,7 +20,11 @@ const foraging_time = 5s
 
 // Does as much of the job as can be done, and returns the reply.
 pub fn run(edit connection: Connection, member: Member, job: Job) -> Text {
-  planned = tasks_for(job)
+  planned = tasks_for(job, database.state())
+  if planned.is_empty() {
+    return "No: {reports.bad_route(:no_stakes)}. Give a route, as in `lay ssl`."
+  }
+
   session.spend_time(edit connection, member, walking_time * member.walk_to(post_for(job)))
 
   var done = List<Text>(), refusal: Text? = none
@@ -30,6 +36,7 @@ pub fn run(edit connection: Connection, member: Member, job: Job) -> Text {
         Snag(snag) => reports.snag(snag)
         TooLittleTimber(lack) =>
           "that takes {lack.needed} timber, and we have {lack.in_store}. Try `forage`"
+        BadRoute(reason) => reports.bad_route(reason)
         StillRolling(_) => "the engine has to be standing for that"
         error.Error(failure) => session.unsaved(failure)
       }
@@ -53,7 +60,15 @@ pub fn run(edit connection: Connection, member: Member, job: Job) -> Text {
   }
 
   if refusal is some(reason) { lines.push("No: {reason}.") }
-  if post_for(job) is :bow { lines.push(reports.railhead(database.state())) }
+  match job {
+    :lay(_) | :lay_exactly(_) | :lay_stakes | :undo =>
+      lines.push(reports.railhead(database.state()))
+    :survey | :stake(_) | :unstake(_) => if refusal is none {
+      lines.push(survey.report(database.state()))
+    }
+    :lift(_) | :pass(_) | :forage => {}
+  }
+
   lines.join("\n")
 }
 
@@ -61,19 +76,23 @@ fn post_for(job: Job) -> Post {
   match job {
     :lift(_) => :stern
     :pass(_) | :forage => :deck
-    :lay(_) | :lay_exactly(_) | :undo => :bow
+    :lay(_) | :lay_exactly(_) | :lay_stakes | :undo | :survey | :stake(_) | :unstake(_) => :bow
   }
 }
 
 // A route is placed once, from where the railhead is now. If someone else moves the railhead
 // meanwhile, the next piece is refused because it doesn't join, and isn't laid somewhere unplanned.
-fn tasks_for(job: Job) -> List<Task> {
+fn tasks_for(job: Job, state: State) -> List<Task> {
   match job {
     :lift(count) => List.filled(count else rail_count, Task.lift)
     :pass(count) => List.filled(count else rail_count, Task.pass)
     :lay(route) =>
-      geometry.trace_route(database.state().railway.railhead(), route).map(piece => Task.lay(piece))
+      geometry.trace_route(state.railway.railhead(), route).map(piece => Task.lay(piece))
     :lay_exactly(piece) => [:lay(piece)]
+    :lay_stakes => state.stakes.pieces.map(piece => Task.lay(piece))
+    :survey => [:stake([])]
+    :stake(route) => [:stake(geometry.trace_route(state.stakes.end(state.railway), route))]
+    :unstake(count) => [:unstake(count else state.stakes.pieces.size)]
     :undo => [:take_back]
     :forage => [:forage]
   }
@@ -83,7 +102,10 @@ fn describe(job: Job, done: [Text]) -> Text {
   match job {
     :lift(_) => "lifted {reports.rail_count(done.size)}: {done.join(" ")}"
     :pass(_) => "passed {reports.rail_count(done.size)} to the bow: {done.join(" ")}"
-    :lay(_) | :lay_exactly(_) => "laid {done.join(", ")}."
+    :lay(_) | :lay_exactly(_) | :lay_stakes => "laid {done.join(", ")}."
+    :survey => "surveyed the land ahead."
+    :stake(_) => "staked {done.join(", ")}."
+    :unstake(_) => "pulled up {done.join(", ")}."
     :undo => "took back the {done.join(", ")}."
     :forage => "led the villagers out, and brought back {done.join(", ")}."
   }

@@ -155,7 +155,7 @@ test "a piece that's placed by hand has to join in position, heading and height"
     board("ann")
     for place in ["7 0 east 3", "6 1 east 3", "6 0 west 3", "6 0 east 4"] {
       expect work("ann", "lay up at {place}")
-        .starts_with("No: that piece doesn't join the railhead.")
+        .starts_with("No: that piece doesn't join the last one.")
     }
 
     expect work("ann", "lay up at 6 0 east 3")
@@ -173,7 +173,7 @@ test "when two players lay at once, their routes aren't mixed" {
     (winner, loser) = if left.starts_with("You") { (left, right) } else { (right, left) }
     expect winner.starts_with("You laid left, straight.")
       or winner.starts_with("You laid right, straight.")
-    expect loser.starts_with("No: that piece doesn't join the railhead.")
+    expect loser.starts_with("No: that piece doesn't join the last one.")
   })
 }
 
@@ -253,5 +253,36 @@ test "the map follows the engine, and land that nobody has seen is blank" {
     far = ask("ann", "look 1000000000000000 -1000000000000000")
     expect far.lines().size == 16
     expect far.lines()[1..].all(line => line.trim().to_int() is not none)
+  })
+}
+
+test "one player stakes a route, and another lays it" {
+  with_server(() => {
+    for name in ["ann", "bo"] { board(name) }
+    expect work("bo", "lay") == "No: nothing is staked. Give a route, as in `lay ssl`."
+    expect work("ann", "stake ud")
+      == "No: piece 2 needs a ramp, but in reach then will be straight, curve, straight, curve."
+    expect work("ann", "survey").contains("Smoke at 6 7, 0 east and 7 north: Mallow Cross, with ")
+
+    report = work("ann", "stake sslr")
+    expect report.contains("=============== *  *  * ")
+    expect report.contains("Staked: sslr.")
+    expect report.contains(
+      "Next piece at 9 1, heading east, height 3. The ground is meadow at height 2."
+    )
+    expect report.contains("It can be: straight (1 timber), up (1 timber), down.")
+    expect work("ann", "unstake 1").contains("Staked: ssl.")
+    expect work("bo", "lay").starts_with("You laid straight, straight, left.\nRailhead at 8 1")
+    expect work("ann", "unstake") == "No: nothing is staked."
+  })
+}
+
+test "the stakes stay joined to the track, or else are pulled up" {
+  with_server(() => {
+    board("ann")
+    _ = work("ann", "lay s\nstake sl\nundo")
+    expect work("ann", "survey").contains("Staked: ssl.")
+    expect work("ann", "lay r").starts_with("You laid right (off the stakes, which are pulled up).")
+    expect work("ann", "survey").contains("Nothing is staked.")
   })
 }

@@ -13,7 +13,7 @@ table arrow(heading: Heading) -> Str {
 }
 
 pub const legend: Str = """
-  [>] engine   [#] village   === track   (>) the next piece goes here   : our trail
+  [>] engine   [#] village   === track   * stake   (>) next piece   : old trail
   \{O} outpost  \{x} called at   ~~~ lake   ^^^ crag   . level   +1 -1 higher, lower
   """
 
@@ -49,8 +49,9 @@ fn draw_square(state: State, square: Square) -> Text {
     return if line.rear_index() <= index < line.front_index() { "[#]" } else { draw_piece(piece) }
   }
 
-  next = line.railhead()
+  next = state.stakes.end(line)
   if square == next.square { return "({arrow(next.heading)})" }
+  if state.stakes.pieces.any(piece => piece.start.square == square) { return " * " }
   if not state.atlas.has_seen(square) { return "   " }
   if state.country.has_outpost_at(square) {
     return if state.has_called_at(square) { "\{x}" } else { "\{O}" }

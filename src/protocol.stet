@@ -22,7 +22,17 @@ pub type Command =
 pub type Count = Int where 1 <= it <= rail_count
 
 // With no count, a job is for as many rails as there are.
-pub type Job = lift(Count?) | pass(Count?) | lay(List<Shape>) | lay_exactly(Piece) | undo | forage
+pub type Job =
+  | lift(Count?)
+  | pass(Count?)
+  | lay(List<Shape>)
+  | lay_exactly(Piece)
+  | lay_stakes
+  | undo
+  | forage
+  | survey
+  | stake(List<Shape>)
+  | unstake(Count?)
 
 // A line that isn't a command, with advice for the player.
 pub data Unclear { advice: Text }
@@ -31,7 +41,10 @@ pub const help: Str = """
   WORK
     lift [N]             lift the rails that the engine has left behind
     pass [N]             pass them along the deck to the bow
-    lay ROUTE            lay rails at the railhead, as in `lay straight left` or `lay sl`
+    survey               chart the land ahead, and look for outposts
+    stake ROUTE          plan further ahead, as in `stake straight left` or `stake sl`
+    unstake [N]          pull up the farthest stakes
+    lay [ROUTE]          lay rails along the stakes, or along this route
     lay SHAPE at X Y HEADING HEIGHT    lay one only if the railhead is there
     undo                 take back the last rail laid
     forage               gather timber while the engine stands
@@ -83,6 +96,11 @@ pub fn parse(line: [u8]) -> Command fails Unclear {
       :work(:lay_exactly(Piece { start: parse_joint(x, y, heading, height), shape: only }))
     }
     ["lay", _, ..] => :work(:lay(parse_route(words[1..])))
+    ["lay"] => :work(:lay_stakes)
+    ["survey"] => :work(:survey)
+    ["stake", _, ..] => :work(:stake(parse_route(words[1..])))
+    ["unstake"] => :work(:unstake(none))
+    ["unstake", count] => :work(:unstake(parse_count(count)))
     ["undo"] => :work(:undo)
     ["forage"] => :work(:forage)
     else => fail Unclear { advice: "that isn't a command. Try `help`" }

@@ -1,6 +1,8 @@
 // Puts the journey into words.
-import ./geometry { Square }
+import ./country { Supplies }
+import ./geometry { Joint, Square }
 import ./railway { Rail, Snag, kind_of, reach }
+import ./stakes { BadRoute }
 import ./state { Event, State }
 
 pub fn status(state: State) -> Text {
@@ -12,7 +14,7 @@ pub fn status(state: State) -> Text {
     stores(state),
     "Track: {behind} behind, {line.track.size - behind - ahead} under the wheels, {ahead} ahead.",
     "Stern: {symbols(line.stern)}",
-    "Bow:   {bow(line.bow)}",
+    "Bow:   {queue(line.bow)}",
     railhead(state),
   ].join("\n")
 }
@@ -29,17 +31,24 @@ pub fn village(state: State) -> Text {
 }
 
 pub fn railhead(state: State) -> Text {
-  head = state.railway.railhead()
-  "Railhead at {place(head.square)}, heading {head.heading.name}, height {head.height}. In reach: {in_reach(state.railway.bow)}."
+  "Railhead at {joint(state.railway.railhead())}. In reach: {in_reach(state.railway.bow)}."
+}
+
+pub fn joint(at: Joint) -> Text {
+  "{place(at.square)}, heading {at.heading.name}, height {at.height}"
+}
+
+pub fn supplies(goods: Supplies) -> Text {
+  "{goods.coal} coal, {goods.timber} timber and {goods.food} food"
 }
 
 pub fn place(square: Square) -> Text { "{square.x} {square.y}" }
 
 pub fn rail_count(count: Int) -> Text { count.with_noun("rail", "rails") }
 
-fn in_reach(queue: [Rail]) -> Text {
-  if queue.is_empty() { return "nothing" }
-  queue.first_items(reach).map(rail => kind_of(rail).name).join(", ")
+fn in_reach(rails: [Rail]) -> Text {
+  if rails.is_empty() { return "nothing" }
+  rails.first_items(reach).map(rail => kind_of(rail).name).join(", ")
 }
 
 fn symbols(rails: [Rail]) -> Text {
@@ -48,7 +57,7 @@ fn symbols(rails: [Rail]) -> Text {
 }
 
 // The rails that are in reach are shown in brackets.
-fn bow(rails: [Rail]) -> Text {
+pub fn queue(rails: [Rail]) -> Text {
   if rails.is_empty() { return "empty" }
   if rails.size <= reach { return "[{symbols(rails)}]" }
   "[{symbols(rails[..reach])}] {symbols(rails[reach..])}"
@@ -59,9 +68,18 @@ pub fn snag(reason: Snag) -> Text {
     :under_a_wheel => "that rail is under a wheel"
     :needed_to_stop => "the engine needs that rail to stop on"
     :nothing_to_pass => "there's no rail at the stern"
-    :does_not_join => "that piece doesn't join the railhead"
+    :does_not_join => "that piece doesn't join the last one"
     :square_taken => "our own track is in the way. Roll on, and lift it first"
     :out_of_reach(kind) => "there's no {kind.name} in reach"
+  }
+}
+
+pub fn bad_route(reason: BadRoute) -> Text {
+  match reason {
+    :too_long => "a staked route can't be longer than the rails we own"
+    :no_rail_for(number, piece, rails) =>
+      "piece {number} needs a {piece.shape.kind.name}, but in reach then will be {in_reach(rails)}"
+    :no_stakes => "nothing is staked"
   }
 }
 
@@ -72,9 +90,7 @@ pub fn news(event: Event) -> Text {
     :stopped => "The engine comes to a stand."
     :out_of_coal => "The coal has run out. The villagers can only crank the engine up to slow."
     :called(outpost, has_settler_come) => {
-      goods = outpost.supplies
-      cargo =
-        "{outpost.name} hands up {goods.coal} coal, {goods.timber} timber and {goods.food} food."
+      cargo = "{outpost.name} hands up {supplies(outpost.supplies)}."
       if has_settler_come { "{cargo} {outpost.settler} moves in." } else { cargo }
     }
     :dawn(day, :enough, food) => "Day {day} dawns. The village eats, and has {food} food left."

@@ -3,9 +3,10 @@ import server/saved_state
 import server/store
 import ./atlas { Atlas }
 import ./country { Country, Outpost }
-import ./geometry { Area, Piece, Square }
+import ./geometry { Area, Piece, Shape, Square }
 import ./motion { Throttle }
 import ./railway { Railway, kind_of }
+import ./stakes { Stakes }
 import ./village { Meal, Village, coal_per_gain }
 
 const ticks_per_day = 60
@@ -19,6 +20,7 @@ pub type State {
   pub readonly country: Country = Country { seed: 0 },
   pub readonly railway: Railway = Railway.new(),
   pub readonly village: Village = Village.new(),
+  pub readonly stakes: Stakes = Stakes.new(),
   pub readonly atlas: Atlas = Atlas.new(),
   pub readonly throttle: Throttle = :stop,
   pub readonly ticks: Size = 0,
@@ -49,11 +51,13 @@ pub fn State.begin(edit self, seed: Int) {
   @has_begun = true
   @country = Country { seed }
   @chart(@railway.front_piece().start.square)
-  @atlas.uncover(view_around(@railway.railhead().square))
+  @atlas.uncover(@survey_area())
 }
 
 // The squares that a close view shows.
 pub fn view_around(center: Square) -> Area { Area.around(center, 11, 7) }
+
+pub fn State.survey_area(self) -> Area { view_around(@stakes.end(@railway).square) }
 
 fn State.chart(edit self, square: Square) {
   @atlas.mark(square, :trail)
@@ -70,7 +74,7 @@ pub fn State.call_count(self) -> Int { @calls.size() }
 
 // ## Work
 
-pub type Task = lift | pass | lay(Piece) | take_back | forage
+pub type Task = lift | pass | lay(Piece) | take_back | forage | stake(List<Piece>) | unstake(Size)
 
 pub data StillRolling {}
 
@@ -83,14 +87,29 @@ pub fn State.perform(edit self, task: Task) -> Text {
       @railway.lay(piece)
       timber = @country.timber_for(piece)
       @village.spend_timber(timber)
-      if timber == 0 { piece.shape.name } else { "{piece.shape.name} ({timber} timber)" }
+      label = priced(piece.shape, timber)
+      if @stakes.follow(piece) { label } else { "{label} (off the stakes, which are pulled up)" }
     }
-    :take_back => @railway.take_back().shape.kind.name
+    :take_back => {
+      piece = @railway.take_back()
+      @stakes.retreat(piece)
+      piece.shape.kind.name
+    }
+    :stake(route) => {
+      @stakes.extend(@railway, route)
+      @atlas.uncover(@survey_area())
+      route.size.with_noun("piece", "pieces")
+    }
+    :unstake(count) => @stakes.pull_up(count).with_noun("stake", "stakes")
     :forage => {
       if @railway.speed > 0 { fail StillRolling {} }
       "{@village.forage()} timber"
     }
   }
+}
+
+pub fn priced(shape: Shape, timber: Size) -> Text {
+  if timber == 0 { shape.name } else { "{shape.name} ({timber} timber)" }
 }
 
 // ## Time

@@ -94,3 +94,50 @@ test "the store refuses to forget a call, or to change the country" {
   saved_state.run_rules(before, after, edit tx)
   expect tx.broken_rule is not none
 }
+
+// Tries a task as the server does, where a change that fails is dropped.
+fn State.attempt(edit self, task: Task) -> Bool {
+  var draft = copy self
+  _ = draft.perform(task) catch _ { return false }
+  self = draft
+  true
+}
+
+type Move = lift | pass | lay(Shape) | take_back | stake(Shape) | unstake | drive(Throttle) | tick
+
+test "after any play, the stakes can be laid, and the map has every square that was crossed" (
+  seed: u8,
+  moves: List<Move>,
+) {
+  var state = new_journey(seed), crossed = Set<Square>()
+  for move in moves {
+    (head, end) = (state.railway.railhead(), state.stakes.end(state.railway))
+    match move {
+      :lift => _ = state.attempt(:lift)
+      :pass => _ = state.attempt(:pass)
+      :lay(shape) => _ = state.attempt(:lay(Piece { start: head, shape }))
+      :take_back => _ = state.attempt(:take_back)
+      :stake(shape) => _ = state.attempt(:stake([Piece { start: end, shape }]))
+      :unstake => _ = state.attempt(:unstake(1))
+      :drive(throttle) => state.drive(throttle)
+      :tick => _ = state.tick()
+    }
+
+    crossed.add(state.railway.front_piece().start.square)
+  }
+
+  state.drive(:full)
+  for piece in copy state.stakes.pieces {
+    while state.railway.paces_ahead() > 0 or state.railway.speed > 0 {
+      _ = state.tick()
+      crossed.add(state.railway.front_piece().start.square)
+    }
+
+    while state.attempt(:lift) {}
+    while state.attempt(:pass) {}
+    while state.village.timber < state.country.timber_for(piece) { _ = state.perform(:forage) }
+    _ = state.perform(:lay(piece))
+  }
+
+  expect crossed.all(square => state.atlas.mark_at(square, 0) is not none)
+}

@@ -13,6 +13,22 @@ import ./state { database, view_around }
 
 const speaking_time = 500ms  // so that one player can't drown out the rest
 
+const banner: Str = """
+  THE LAST FORTY RAILS
+          _    _^_   _^_    ___  o O
+         |_|__|_#_|_|_#_|__|_ |_||_
+         |__________________________\\
+    . .  ==O=O====O=O====O=O====O=O========  . .
+  What's your name?
+
+  """
+
+const advice: Str = """
+  We own forty rails, and the village is hungry. Steer for the outposts' smoke:
+  `survey` ahead, `lay` track and `go`, then `lift` it behind and `pass` it forward.
+  `help` lists the commands.
+  """
+
 pub const options: listener.Options = listener.Options {
   max_connections: 200,
   idle_timeout: 30m,
@@ -21,9 +37,9 @@ pub const options: listener.Options = listener.Options {
 }
 
 pub fn handle_connection(edit connection: listener.Connection) {
-  connection.send("THE LAST FORTY RAILS\nWhat's your name?\n")
+  connection.send(banner)
   member = sign_on(edit connection) else return
-  connection.send("Welcome aboard, {member.name}.\n")
+  connection.send("Welcome aboard, {member.name}.\n{advice}\n{reports.status(database.state())}\n")
   crew.note_activity()
   loop {
     line = session.next_line(edit connection, member)
