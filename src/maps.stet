@@ -14,7 +14,7 @@ table arrow(heading: Heading) -> Str {
 
 pub const legend: Str = """
   [>] engine   [#] village   === track   * stake   (>) next piece   : old trail
-  \{O} outpost  \{x} called at   ~~~ lake   ^^^ crag   . level   +1 -1 higher, lower
+  \{O} outpost  \{x} called at   ~~~ lake   ^^^ crag   . level   +1 -1 against (>)
   """
 
 // The ground's height is shown against the next piece's, since that's what costs timber.

@@ -11,7 +11,7 @@ import ./village { Meal, Village, coal_per_gain }
 
 const ticks_per_day = 60
 const sight = 4          // How many squares the village can see from the engine.
-const warning_rails = 4  // The crew is warned when only this many are left ahead.
+const warning_rails = 4  // The crew is warned when only this many are left, and sooner at speed.
 
 data Call { day: Int }
 
@@ -148,7 +148,8 @@ fn State.roll(edit self, edit events: List<Event>) {
 
 fn State.enter_square(edit self, edit events: List<Event>) {
   @distance += 1
-  if @railway.rails_ahead() == warning_rails { events.push(:track_is_short(warning_rails)) }
+  ahead = @railway.rails_ahead()
+  if ahead == max(warning_rails, @railway.speed) { events.push(:track_is_short(ahead)) }
 
   square = @railway.front_piece().start.square
   @chart(square)

@@ -141,3 +141,13 @@ test "after any play, the stakes can be laid, and the map has every square that 
 
   expect crossed.all(square => state.atlas.mark_at(square, 0) is not none)
 }
+
+test "at full speed, the crew is warned before the brakes go on" {
+  var state = new_journey()
+  for _ in 0..50 { _ = state.perform(:forage) }
+  for _ in 0..16 { _ = state.lay_route([next_shape(state)]) }
+  state.drive(:full)
+  while not state.tick().any(event => event is :track_is_short(_)) {}
+  _ = state.run(3)
+  expect state.railway.speed == motion.top_speed
+}

@@ -79,6 +79,7 @@ fn obey(edit connection: listener.Connection, member: Member, command: Command) 
     :map => maps.journey(database.state())
     :work(job) => jobs.run(edit connection, member, job)
     :drive(throttle) => {
+      session.spend_time(edit connection, member, speaking_time)
       database.change(rules.no_caller(), (state, _) => state.drive(throttle))
       member.tell_others("sets the throttle to {throttle.name}.")
       "You set the throttle to {throttle.name}."
