@@ -47,6 +47,8 @@ pub State is saved_state.Stored {
   }
 }
 
+pub fn State.new() -> State { State {} }
+
 pub fn State.begin(edit self, seed: Int) {
   @has_begun = true
   @country = Country { seed }

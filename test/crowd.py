@@ -1,6 +1,7 @@
 #!/usr/bin/env python3
-"""Runs the built server with a full crew on real sockets."""
+"""Runs the built server with a full crew on real sockets, and kills it to see what's kept."""
 import os
+import re
 import socket
 import subprocess
 
@@ -8,39 +9,92 @@ PORT = int(os.environ["PORT"])
 CREW = 200
 
 
+def connect():
+    return socket.create_connection(("127.0.0.1", PORT), timeout=60)
+
+
 class Player:
     def __init__(self, name):
-        self.socket = socket.create_connection(("127.0.0.1", PORT), timeout=30)
+        self.socket = connect()
         self.lines = self.socket.makefile()
-        self.send(name)
-        self.read_until("Welcome aboard")
+        self.ask(name, "Railhead at")
 
     def send(self, line):
         self.socket.sendall(line.encode() + b"\n")
 
-    def read_until(self, text):
+    def read_until(self, pattern):
+        heard = ""
         for line in self.lines:
-            if text in line:
-                return line
-        raise AssertionError(f"the connection closed before {text!r}")
+            heard += line
+            if re.search(pattern, line):
+                return heard
+        raise AssertionError(f"the connection closed before {pattern!r}")
+
+    def ask(self, line, last_line):
+        self.send(line)
+        return self.read_until(last_line)
+
+    def rails(self):
+        """The lines of `status` that say where the rails are."""
+        return re.findall(r"^(?:Track|Stern|Bow):.*", self.ask("status", "^Railhead"), re.M)
 
 
-def start():
-    command = [os.environ["PROGRAM"], "--listen", f"127.0.0.1:{PORT}"]
-    server = subprocess.Popen(command, stdout=subprocess.PIPE, text=True)
-    assert server.stdout.readline().startswith("listening")
-    return server
+def ask_all(players, line, last_line):
+    for player in players:
+        player.send(line)
+    return [player.read_until(last_line) for player in players]
 
 
-server = start()
+def start(*options):
+    command = [os.environ["PROGRAM"], "--listen", f"127.0.0.1:{PORT}", *options]
+    return subprocess.Popen(command, stdout=subprocess.PIPE, text=True)
+
+
+server = start("--seed", "1")
 try:
+    assert server.stdout.readline().startswith("listening")
     players = [Player(f"hand{i:03}") for i in range(CREW)]
-    for player in players:
-        player.send("crew")
-    for player in players:
-        player.read_until(f"hand{CREW - 1} is on the deck")
+    ann = players[0]
+    with connect() as latecomer:
+        latecomer.sendall(b"latecomer\n")
+        assert "no room aboard" in latecomer.makefile().readline()
 
+    ask_all(players, "crew", f"^hand{CREW - 1} is on the deck")
+    ask_all(players, "look", "^Railhead")
+    ask_all(players, "map", "^From x")
+    ask_all(players, "say " + "x" * 396, "^You say")
+
+    # Everyone reaches for the same square, and then for the same rails.
+    replies = ask_all(players, "lay left at 6 0 east 3", "^Railhead")
+    assert sum("You laid" in reply for reply in replies) == 1
+    ann.ask("go full", "stands at the end of the track")
+    replies = ask_all(players, "lift", "^(You lifted|No:)")
+    assert sum(map(int, re.findall(r"^You lifted (\d+)", "".join(replies), re.M))) == 6
+    ann.ask("pass 2", "^You passed 2")
+
+    # The longest route takes every rail once, in the order that they come.
+    rails = ann.rails()
+    queue = re.findall(r"[=(/]", rails[2] + rails[1]) + list("==(")
+    assert len(queue) == 40
+    route = "".join({"=": "s", "(": "l", "/": "u"}[rail] for rail in queue)
+    assert "You staked 40" in ann.ask(f"stake {route}", "^(Staked|No:)")
+    players[1].ask("x" * 100_000, "too long")
+
+    server.kill()
+    server.wait()
+    server = start("--seed", "2")
+    assert server.wait(30) == 2, "a saved journey can't move to another country"
+
+    server = start()
+    assert server.stdout.readline().startswith("listening")
+    ann = Player("ann")
+    assert ann.rails() == rails
+    ann.ask("survey", f"^Staked: {route}")
+
+    # A shutdown doesn't wait for a long job.
+    ann.send("lay")
     server.terminate()
+    ann.read_until("The server is stopping")
     assert server.wait(10) == 0
 finally:
     server.kill()
