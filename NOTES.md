@@ -15,3 +15,22 @@ SPEC.md is a brief, so these were decided here. The owner may want them otherwis
 5. Rails come back in the order they were used.
 6. An outpost gives its supplies once, and nobody spends supplies that the village doesn't have.
 7. What the crew was told has happened is never lost, and the map keeps the whole journey.
+
+## Other rules
+- A tick is a second, and a day is 60 ticks. Time passes only while someone is aboard and a line has been typed in the last five minutes. Otherwise everything freezes, even a rolling engine.
+- A rail is 8 paces long, and the engine is three rails long. Slow, half and full are 2, 4 and 8 paces a tick, and plain `go` is half. The throttle stays open at the end of the track, so the engine moves on as soon as there's more.
+- Each pace of speed gained above slow burns 4 coal. Without coal, the engine can keep its speed, and can still reach slow.
+- A piece takes 1 timber for each level that it's above or below the ground, 2 more on a lake and 4 more in a crag. A ramp is measured at whichever end is nearer the ground. Timber is never given back.
+- The track can't cross itself, at any height, but it may cross its old trail or an outpost's square.
+- `undo` is refused if the engine is on that rail or needs it to stop. The rail goes to the front of the bow.
+- Each rail lifted, passed or laid takes 0.4 s, and walking takes 1 s for each post. Foraging takes 5 s, and brings 1 timber for every two villagers. Speech and throttle orders take 0.5 s.
+- What a busy player types waits its turn. A job stops at its first refusal, or when its player is found to have gone, and what it did stays done.
+- A route is placed from where the railhead is when its command is taken up. If someone else lays first, the rest of it is refused.
+- Up to 40 pieces can be staked, if the rails will come in an order that allows them. Timber and crossings are checked only when they're laid. Laying anything else pulls up all the stakes.
+- The village starts with four founders, 60 coal, 20 timber and 60 food. Each villager eats 1 food a day. On a day without enough, the newest settler leaves. Founders never do.
+- A settler joins at an outpost if there's then three days' food for everyone, up to 24 villagers.
+- There's one outpost in each region of 12 by 12 squares. Only the square under the engine's front counts for reaching it.
+- Land is blank on the map until the engine has come near it, or it has been surveyed.
+- A name is up to 16 letters or digits, in any case. A first line that can't be a name closes the connection.
+- Up to 200 players can connect. A line over 400 bytes, or 30 minutes of silence, ends a connection. A player who is 32 KB of news behind misses some, and is told so.
+- The server refuses to start if `--seed` isn't the saved journey's.

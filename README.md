@@ -1,3 +1,66 @@
 # The Last Forty Rails
 
-A game for a crew, played over TCP with any line-by-line client. SPEC.md describes it.
+A game for a crew, played over TCP with any line-by-line client. You drive a village on wheels across endless country, and you own forty rails. So you lift the track from behind, pass it along the deck, and lay it again before the wheels arrive.
+
+```
+ 10 -1 -1 -1 -1 -1 (^)-1 -1 -1      [>] engine, [#] village
+  9 ^^^-1 -1 -1 -1  * -1 -1 ^^^     === track, * stake, (^) next piece
+  8 -1 -1 [>]=======+ -1 -1 ^^^     {O} outpost, : old trail
+  7 -1 -1 [#]-1 -1 -1 -1 -1 ^^^     ~~~ lake, ^^^ crag
+  6  .  . [#] . -1 -1 -1 -1 ^^^     . level ground, -1 a level lower
+  5  .  .  :  . -1 -1 -1 ~~~~~~
+```
+
+## Running it
+    stet build
+    tmp/main --listen 127.0.0.1:4040 --seed 1
+
+Each player then connects, as with `nc 127.0.0.1 4040` or telnet, and types a name. The journey is saved in the folder `data`, or the one that `--data` names. `--seed` chooses the country for a new journey, which is otherwise random. There are no passwords and no encryption, so listen only where you trust everyone.
+
+## Playing
+With seed 1, this reaches the first outpost in half a minute:
+
+    stake lsssussd
+    lay
+    go
+
+Then `lift`, `pass`, `survey` for the next one, and keep going. `help` lists the commands.
+
+| Command | What it does |
+|-|-|
+| `lift [N]`, `pass [N]` | Lift the rails that the engine has left behind, and pass them to the bow |
+| `survey` | Chart the land ahead, price the next piece, and list nearby outposts |
+| `stake ROUTE`, `unstake [N]` | Plan the route, and see which rails will be in reach at its end |
+| `lay [ROUTE]`, `undo` | Lay rails along the stakes or a route, or take back the last one |
+| `lay SHAPE at X Y HEADING HEIGHT` | Lay one piece, if the railhead is exactly there |
+| `go [slow\|half\|full]`, `stop` | Set the throttle. The engine brakes by itself for the end of the track |
+| `forage` | Gather timber while the engine stands |
+| `look [X Y]`, `map` | See the land close up, or the whole journey |
+| `status`, `village`, `crew`, `say WORDS`, `quit` | See how things stand, talk, or leave |
+
+A route is made of `straight`, `left`, `right`, `up` and `down`, or their initials run together. A line that begins with `* ` is news, and one that begins with `No: ` is a refusal.
+
+- **Rails come round in order.** There are 24 straights `=`, 10 curves `(` and 6 ramps `/`, and only the first four at the bow are in reach. Use three curves in a row today, and they'll come back in a row tomorrow.
+- **Work takes time,** and so does walking between the stern, the deck and the bow. One player can manage in fits and starts. A crew that keeps to its posts can keep the engine rolling.
+- **Timber** pays for track that isn't on level meadow. **Coal** is burned only to gain speed, so braking wastes it. **Food** is eaten every day, which is a minute.
+- **Outposts** give all three, once, when the engine comes within a square. A well-fed village gains settlers there, and a hungry one loses them.
+
+## What's proved
+These hold for every state of the railway, and only src/railway.stet can change one.
+- Each of the forty rails is in exactly one place: in the track, at the stern or at the bow.
+- Lifting a rail or taking one back never changes what's under the engine's wheels. The rear rail can always be lifted once the last wheel has left it.
+- The railway accepts a piece exactly when its position, heading and height join the last, its square is free and its kind of rail is in reach. The track is never broken.
+- The engine always has room to stop before the track ends, and its speed never changes by more than one pace in a tick.
+- Lifting and passing never change the order of the rails. Laying takes one of the first four at the bow, and leaves the others in order.
+
+It's also proved that the village never spends timber or coal that it doesn't have.
+
+## What's checked or tested
+Every change is checked before it's saved: the map never loses anything, a call at an outpost is never forgotten, and the country never changes.
+
+The rest is only tested. That includes parsing, that each command calls the right rule, the prices, that an outpost gives its supplies once, the stakes, that the journey can always go on, the drawing of maps, players acting at once, and that confirmed work survives a crash or a power failure.
+
+## The code
+- **The rules** never wait: geometry, motion, railway, country, village, stakes and atlas. state joins them into the saved journey.
+- **The words and pictures** are in reports, survey and maps.
+- **The server** is main, with talk and session for each connection, protocol to parse a line, jobs for work that takes time, crew for who's aboard, and clock to move the engine.
