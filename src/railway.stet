@@ -139,6 +139,7 @@ pub fn Railway.lift(edit self) -> Rail fails Snag {
   }
 
   claim if fails { self == old self }
+  claim @speed == old @speed and @paces_ahead() == (old self).paces_ahead()
 
   // **Rails come back in the order they were used.**
   claim @circuit() == (old self).circuit()
@@ -155,7 +156,7 @@ pub fn Railway.pass(edit self) -> Rail fails Snag {
   claim succeeds == (old @stern.size > 0)
   claim if succeeds { @bow == old @bow + [result] }
   claim @circuit() == (old self).circuit()
-  claim @track == old @track and @nose == old @nose
+  claim @track == old @track and @nose == old @nose and @speed == old @speed
 
   if @stern.is_empty() { fail Snag.nothing_to_pass }
   rail = @stern.remove(0)
@@ -179,7 +180,7 @@ pub fn Railway.lay(edit self, piece: Piece) fails Snag {
     }
   }
 
-  claim @stern == old @stern and @nose == old @nose
+  claim @stern == old @stern and @nose == old @nose and @speed == old @speed
   claim if fails { self == old self }
 
   if piece.start != @railhead() { fail Snag.does_not_join }
@@ -196,6 +197,7 @@ pub fn Railway.take_back(edit self) -> Piece fails Snag {
     old @track == @track + [Laid { rail: @bow[0], piece: result }] and @bow[1..] == old @bow
   }
 
+  claim @stern == old @stern and @nose == old @nose and @speed == old @speed
   claim if fails { self == old self }
 
   room = @paces_ahead() - rail_length
