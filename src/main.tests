@@ -286,3 +286,111 @@ test "the stakes stay joined to the track, or else are pulled up" {
     expect work("ann", "survey").contains("Nothing is staked.")
   })
 }
+
+const opening_bow = "[= ( = /] ( = = / = ( = ( = = / ( = / = ( ( = = / ( = / = ( = ( ="
+
+fn bow(name: Str) -> Text {
+  status = ask(name, "status")
+  status.lines().filter_map(line => line.strip_prefix("Bow:   ")).join("\n")
+}
+
+fn undo(name: Str, times: Int) {
+  for _ in 0..times { expect work(name, "undo").starts_with("You took back the ") }
+}
+
+test "a crew that takes its rails back has the same choices as before" {
+  with_server(() => {
+    board("ann")
+    _ = work("ann", "lay ssss")
+    undo("ann", 4)
+    expect bow("ann") == opening_bow
+    expect work("ann", "lay l") == """
+      You laid left.
+      Railhead at 6 1, heading north, height 3. In reach: straight, straight, ramp, curve.
+      """
+  })
+}
+
+test "laying rails and taking them back doesn't sort the bow" {
+  with_server(() => {
+    board("ann")
+    _ = work("ann", "lay lsssss")
+    undo("ann", 6)
+    expect bow("ann") == opening_bow
+    expect work("ann", "lay sssss") == """
+      You laid straight, straight, straight, straight.
+      No: there's no straight in reach.
+      Railhead at 10 0, heading east, height 3. In reach: curve, ramp, curve, ramp.
+      """
+  })
+}
+
+test "taking back part of a route leaves the same reach as laying just the rest" {
+  with_server(() => {
+    board("ann")
+    railhead = "Railhead at 8 0, heading east, height 3. In reach: curve, ramp, curve, straight."
+    expect work("ann", "lay ss") == "You laid straight, straight.\n{railhead}"
+    undo("ann", 2)
+    _ = work("ann", "lay ssss")
+    undo("ann", 1)
+    expect work("ann", "undo") == "You took back the straight.\n{railhead}"
+  })
+}
+
+test "rails that were passed forward stay behind those that are taken back" {
+  with_server(() => {
+    board("ann")
+    _ = ask("ann", "go full")
+    wait(30s)
+    expect send("ann", "").contains("The engine stands at the end of the track.")
+    _ = work("ann", "stop\nlay ssss\nlift\npass")
+    undo("ann", 4)
+    expect bow("ann") == "{opening_bow} = = = = ="
+  })
+}
+
+test "rails go back to their places after a restart, whoever laid them" {
+  with_server(() => {
+    board("ann")
+    _ = work("ann", "lay ssss")
+    if each(true, false) { send_sigterm() } else { power_loss() }
+    start(["--listen", "127.0.0.1:8090"])
+    board("bo")
+    undo("bo", 4)
+    expect bow("bo") == opening_bow
+  })
+}
+
+test "when several players take rails back at once, each goes back to its place" {
+  with_server(() => {
+    names: List<Text> = ["ann", "bo", "cy"]
+    for name in names { board(name) }
+    _ = work("ann", "lay lsssss")
+    _ = simulate(only: [], () => tasks.map(names, name => undo(name, 2)))
+    expect bow("ann") == opening_bow
+  })
+}
+
+test "a staked route can be laid again after its rails were taken back" {
+  with_server(() => {
+    board("ann")
+    _ = work("ann", "lay ssl\nstake ss")
+    undo("ann", 3)
+    expect bow("ann") == opening_bow
+    expect work("ann", "survey").contains("Staked: sslss.")
+    expect work("ann", "lay") == """
+      You laid straight, straight, left, straight, straight.
+      Railhead at 8 3, heading north, height 3. In reach: ramp, curve, ramp, straight.
+      """
+  })
+}
+
+test "a rail of the opening track goes to the front of the bow" {
+  with_server(() => {
+    board("ann")
+    expect work("ann", "undo") == """
+      You took back the straight.
+      Railhead at 5 0, heading east, height 3. In reach: straight, straight, curve, straight.
+      """
+  })
+}
