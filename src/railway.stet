@@ -219,3 +219,43 @@ pub fn Railway.roll(edit self, wanted: Speed) {
   @speed = motion.next_speed(@speed, wanted, @paces_ahead())
   @nose += @speed
 }
+
+// Anything that can happen between laying a rail and taking it back.
+pub type Step = lay(Piece) | lift | pass | roll(Speed)
+
+// Only proofs use this. It takes the steps, skipping any that are refused, and then takes back
+// every rail that it laid. It fails if the engine has come to need one of those.
+// allow(deep-input): the program never calls this.
+pub fn Railway.lay_and_take_back(edit self, steps: [Step]) fails Snag {
+  // **Laying rails and taking them all back leaves every rail in the order that it had before.**
+  claim if succeeds { @circuit() == (old self).circuit() }
+
+  // The bow is as it was, ahead of any rails that were passed forward. The track has only lost
+  // those that were lifted.
+  claim if succeeds {
+    @bow.size >= old @bow.size and @bow[..old @bow.size] == old @bow
+  }
+
+  claim if succeeds {
+    @track.size <= old @track.size and @track == (old @track)[old @track.size - @track.size..]
+  }
+
+  // If the crew did nothing but lay, all of it can be taken back, and nothing has changed.
+  claim if (every step in steps { step is :lay(_) }) { succeeds and self == old self }
+  claim terminates
+
+  step = steps.first() else return
+  {
+    match step {
+      :lay(piece) => @lay(piece)
+      :lift => _ = @lift()
+      :pass => _ = @pass()
+      :roll(wanted) => @roll(wanted)
+    }
+  } catch _ {
+    return @lay_and_take_back(steps[1..])
+  }
+
+  @lay_and_take_back(steps[1..])
+  if step is :lay(_) { _ = @take_back() }
+}

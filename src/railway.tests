@@ -91,3 +91,37 @@ test "whatever the crew has done, the journey can go on" (moves: List<Move>) {
       else panic("each kind has a shape")
   )
 }
+
+test "undo gives back the bow from before that rail was laid, and then what was passed since" (
+  moves: List<Move>,
+) {
+  // For each rail that this crew has laid, the bow as it would be had they not laid it.
+  var railway = Railway.new(), bows = List<List<Rail>>()
+  for move in moves {
+    before = copy railway
+    {
+      match move {
+        :lift => _ = railway.lift()
+        :pass => {
+          rail = railway.pass()
+          for edit bow in bows { bow.push(rail) }
+        }
+        :lay(shape) => {
+          railway.lay_next(shape)
+          bows.push(before.bow)
+        }
+        :take_back => {
+          piece = railway.take_back()
+          rail = before.track[before.track.size - 1].rail
+          expect railway.bow == (bows.pop() else ([rail] + before.bow))
+
+          // The same piece takes the same rail again, which a staked route relies on.
+          var again = copy railway
+          expect again.lay(piece) succeeds
+          expect again.circuit() == before.circuit()
+        }
+        :roll(wanted) => railway.roll(wanted)
+      }
+    } catch _ {}
+  }
+}
