@@ -9,12 +9,14 @@ SPEC.md is a brief, so these were decided here. The owner may want them otherwis
 
 ## Rules that must always hold
 1. Every one of the forty rails is in exactly one place.
-2. No rail is lifted from under a wheel.
+2. No rail is lifted or taken back from under a wheel, or from the track that the engine needs to stop on.
 3. A piece is accepted only if its position, heading and height join the last.
 4. The engine brakes in time to stop before the track ends.
 5. Rails come back in the order they were used.
 6. An outpost gives its supplies once, and nobody spends supplies that the village doesn't have.
 7. What the crew was told has happened is never lost, and the map keeps the whole journey.
+8. Laying rails and then taking them all back leaves every rail in the order that it had before.
+9. A staked route still finds its rails in reach after any `undo`.
 
 ## Other rules
 - A tick is a second, and a day is 60 ticks. Time passes only while someone is aboard and a line has been typed in the last five minutes. Otherwise everything freezes, even a rolling engine.
@@ -22,7 +24,8 @@ SPEC.md is a brief, so these were decided here. The owner may want them otherwis
 - Each pace of speed gained above slow burns 4 coal. Without coal, the engine can keep its speed, and can still reach slow.
 - A piece takes 1 timber for each level that it's above or below the ground, 2 more on a lake and 4 more in a crag. A ramp is measured at whichever end is nearer the ground. Timber is never given back.
 - The track can't cross itself, at any height, but it may cross its old trail or an outpost's square.
-- `undo` is refused if the engine is on that rail or needs it to stop. The rail goes to the front of the bow.
+- `undo` puts the rail back in the place at the bow that it was taken from, whoever laid it, and across a restart. Rails that were passed forward since then stay behind the others, in their order.
+- A rail of the opening track has no such place, so `undo` puts it at the front of the bow. So it does with a rail that was laid by a release that didn't save places.
 - Each rail lifted, passed or laid takes 0.4 s, and walking takes 1 s for each post. Foraging takes 5 s, and brings 1 timber for every two villagers. Speech and throttle orders take 0.5 s.
 - What a busy player types waits its turn. A job stops at its first refusal, or when its player is found to have gone, and what it did stays done.
 - A route is placed from where the railhead is when its command is taken up. If someone else lays first, the rest of it is refused.

@@ -31,7 +31,7 @@ Then `lift`, `pass`, `survey` for the next one, and keep going. `help` lists the
 | `lift [N]`, `pass [N]` | Lift the rails that the engine has left behind, and pass them to the bow |
 | `survey` | Chart the land ahead, price the next piece, and list nearby outposts |
 | `stake ROUTE`, `unstake [N]` | Plan the route, and see which rails will be in reach at its end |
-| `lay [ROUTE]`, `undo` | Lay rails along the stakes or a route, or take back the last one |
+| `lay [ROUTE]`, `undo` | Lay rails along the stakes or a route, or take the last one back to its place at the bow |
 | `lay SHAPE at X Y HEADING HEIGHT` | Lay one piece, if the railhead is exactly there |
 | `go [slow\|half\|full]`, `stop` | Set the throttle. The engine brakes by itself for the end of the track |
 | `forage` | Gather timber while the engine stands |
@@ -52,13 +52,14 @@ These hold for every state of the railway, and only src/railway.stet can change 
 - The railway accepts a piece exactly when its position, heading and height join the last, its square is free and its kind of rail is in reach. The track is never broken.
 - The engine always has room to stop before the track ends, and its speed never changes by more than one pace in a tick.
 - Lifting and passing never change the order of the rails. Laying takes one of the first four at the bow, and leaves the others in order.
+- Laying any number of rails and then taking them all back leaves every rail in the order that it had before. Any that were passed forward before the taking back began stay behind the others at the bow.
 
 It's also proved that the village never spends timber or coal that it doesn't have.
 
 ## What's checked or tested
 Every change is checked before it's saved: the map never loses anything, a call at an outpost is never forgotten, and the country never changes.
 
-The rest is only tested. That includes parsing, that each command calls the right rule, the prices, that an outpost gives its supplies once, the stakes, that the journey can always go on, the drawing of maps, players acting at once, and that confirmed work survives a crash or a power failure.
+The rest is only tested. That includes parsing, that each command calls the right rule, the prices, that an outpost gives its supplies once, the stakes and that their rails stay in reach after `undo`, that an older saved journey opens, that the journey can always go on, the drawing of maps, players acting at once, and that confirmed work survives a crash or a power failure.
 
 ## The code
 - **The rules** never wait: geometry, motion, railway, country, village, stakes and atlas. state joins them into the saved journey.

@@ -394,3 +394,24 @@ test "a rail of the opening track goes to the front of the bow" {
       """
   })
 }
+
+// A release whose rails didn't record their places saved this, after `lay ss` and `stake sl`.
+const old_journey = embed "old_journey/"
+
+test "an older journey opens, and the rails that it had laid go to the front of the bow" {
+  scenarios.run(main, autostart: false, () => {
+    for (name, contents) in old_journey { scenarios.write_file("data/{name}", contents) }
+    start(["--listen", "127.0.0.1:8090"])
+    board("ann")
+    rest = "= / = ( = ( = = / ( = / = ( ( = = / ( = / = ( = ( ="
+    expect bow("ann") == "[( / ( =] {rest}"
+
+    expect work("ann", "lay s").starts_with("You laid straight.")
+    undo("ann", 1)
+    expect bow("ann") == "[( / ( =] {rest}"
+
+    undo("ann", 2)
+    expect bow("ann") == "[= = ( /] ( = {rest}"
+    expect work("ann", "lay").starts_with("You laid straight, straight, straight, left.\n")
+  })
+}

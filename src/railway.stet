@@ -27,7 +27,13 @@ pub fn kind_of(rail: Rail) -> Kind {
   }
 }
 
-pub data Laid { rail: Rail, piece: Piece }
+pub data Laid {
+  rail: Rail,
+  piece: Piece,
+  // The place at the bow that the rail was taken from, and goes back to. It's the front for the
+  // opening track, and in saved rails that don't have one.
+  bow_index: Size = 0,
+}
 
 pub type Snag =
   | under_a_wheel
@@ -65,6 +71,9 @@ pub type Railway {
 
   // A rail is never bent into another kind.
   claim every laid in @track { laid.piece.shape.kind == kind_of(laid.rail) }
+
+  // Once the rails after it have been taken back, the bow is long enough for a rail's place.
+  claim every i in 0..@track.size { @track[i].bow_index <= @bow.size + (@track.size - 1 - i) }
 
 pub Railway is store.Row
 
@@ -175,7 +184,7 @@ pub fn Railway.lay(edit self, piece: Piece) fails Snag {
   // It's made of one of the first four rails at the bow, and the others keep their order.
   claim if succeeds {
     any i in 0..min(reach, old @bow.size) {
-      @track == old @track + [Laid { rail: (old @bow)[i], piece }]
+      @track == old @track + [Laid { rail: (old @bow)[i], piece, bow_index: i }]
         and @bow == (old @bow)[..i] + (old @bow)[i + 1..]
     }
   }
@@ -186,15 +195,18 @@ pub fn Railway.lay(edit self, piece: Piece) fails Snag {
   if piece.start != @railhead() { fail Snag.does_not_join }
   if @track.any(laid => laid.piece.start.square == piece.start.square) { fail Snag.square_taken }
   index = find_in_reach(@bow, piece.shape.kind) else fail Snag.out_of_reach(piece.shape.kind)
-  @track.push(Laid { rail: @bow.remove(index), piece })
+  @track.push(Laid { rail: @bow.remove(index), piece, bow_index: index })
 }
 
-// Takes back the piece that was laid last, and puts its rail first at the bow.
+// Takes back the piece that was laid last, and returns its rail to the place that it came from.
 pub fn Railway.take_back(edit self) -> Piece fails Snag {
   claim every paces in 0..engine_length { @rail_under(paces) == (old self).rail_under(paces) }
   claim succeeds == ((old self).paces_ahead() - rail_length >= braking_distance(@speed))
   claim if succeeds {
-    old @track == @track + [Laid { rail: @bow[0], piece: result }] and @bow[1..] == old @bow
+    last = (old @track)[old @track.size - 1]
+    old @track == @track + [last]
+      and result == last.piece
+      and @bow == (old @bow)[..last.bow_index] + [last.rail] + (old @bow)[last.bow_index..]
   }
 
   claim @stern == old @stern and @nose == old @nose and @speed == old @speed
@@ -204,7 +216,7 @@ pub fn Railway.take_back(edit self) -> Piece fails Snag {
   if room < 0 { fail Snag.under_a_wheel }
   if room < braking_distance(@speed) { fail Snag.needed_to_stop }
   laid = @track.remove(@track.size - 1)
-  @bow.insert(0, laid.rail)
+  @bow.insert(laid.bow_index, laid.rail)
   laid.piece
 }
 
@@ -220,7 +232,7 @@ pub fn Railway.roll(edit self, wanted: Speed) {
   @nose += @speed
 }
 
-// Anything that can happen between laying a rail and taking it back.
+// What can happen before the crew begins to take its rails back.
 pub type Step = lay(Piece) | lift | pass | roll(Speed)
 
 // Only proofs use this. It takes the steps, skipping any that are refused, and then takes back

@@ -1,0 +1,2 @@
+
+3181268482 5049 10 2 3252

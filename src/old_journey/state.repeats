@@ -1,0 +1,1 @@
+£¦Uύρf#‡φ)³σο|°ΩLPÿΔΎ~®ΰκ¤±
