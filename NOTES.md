@@ -1,24 +1,22 @@
 # Notes
 
 ## Open questions
-SPEC.md is a brief, so these were decided here. The owner may want them otherwise.
-
-- **How strict is "in the order they were used"?** With no choice at all, nobody could steer. So rails reach the bow in exactly that order, and the crew may lay any of the first four that wait there.
-- **Can the crew lose?** No. Bad planning costs time, supplies and villagers, but the journey can always go on.
-- **Who may play?** Anyone who can reach the port. There's one engine for each server, and a name needs no password.
+None.
 
 ## Rules that must always hold
 1. Every one of the forty rails is in exactly one place.
 2. No rail is lifted or taken back from under a wheel, or from the track that the engine needs to stop on.
 3. A piece is accepted only if its position, heading and height join the last.
 4. The engine brakes in time to stop before the track ends.
-5. Rails come back in the order they were used.
+5. Rails come back to the bow in the order they were used, and only the first four there are in reach.
 6. An outpost gives its supplies once, and nobody spends supplies that the village doesn't have.
 7. What the crew was told has happened is never lost, and the map keeps the whole journey.
 8. Laying rails and then taking them all back leaves every rail in the order that it had before.
 9. A staked route still finds its rails in reach after any `undo`.
 
 ## Other rules
+- The crew can't lose. Bad planning costs time, supplies and villagers, but the journey can always go on.
+- There's one engine for each server, and anyone who can reach the port may play.
 - A tick is a second, and a day is 60 ticks. Time passes only while someone is aboard and a line has been typed in the last five minutes. Otherwise everything freezes, even a rolling engine.
 - A rail is 8 paces long, and the engine is three rails long. Slow, half and full are 2, 4 and 8 paces a tick, and plain `go` is half. The throttle stays open at the end of the track, so the engine moves on as soon as there's more.
 - Each pace of speed gained above slow burns 4 coal. Without coal, the engine can keep its speed, and can still reach slow.
