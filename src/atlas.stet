@@ -59,8 +59,10 @@ pub fn Atlas.uncover(edit self, area: Area) {
 }
 
 pub fn Atlas.keeps_all_of(self, before: Atlas) -> Bool {
-  @marks.all_changes(
-    before.marks,
-    (_, old_mark, new_mark) => old_mark is none or old_mark == new_mark or new_mark == :outpost,
-  ) and @patches.all_old_rows(before.patches, _ => false)
+  @bounds.contains(before.bounds)
+    and @marks.all_changes(
+      before.marks,
+      (_, old_mark, new_mark) => old_mark is none or old_mark == new_mark or new_mark == :outpost,
+    )
+    and @patches.all_old_rows(before.patches, _ => false)
 }

@@ -37,4 +37,9 @@ test "land stays hidden until it's uncovered, and the map can't shrink" {
   marked.mark(Square { x: 9, y: 9 }, :trail)
   expect marked.keeps_all_of(atlas)
   expect not atlas.keeps_all_of(marked)
+
+  // `map` only draws what's inside the bounds.
+  var cropped = copy marked
+  cropped.bounds = atlas.bounds
+  expect not cropped.keeps_all_of(marked)
 }

@@ -24,6 +24,13 @@ pub fn Area.including(self, square: Square) -> Area {
   }
 }
 
+pub fn Area.contains(self, other: Area) -> Bool {
+  @low.x <= other.low.x
+    and @low.y <= other.low.y
+    and other.high.x <= @high.x
+    and other.high.y <= @high.y
+}
+
 pub table Heading | dx: Int | dy: Int {
   north           | 0       | 1
   east            | 1       | 0

@@ -1,4 +1,6 @@
 // The saved journey. Each method that edits runs as one change, which is dropped if it fails.
+part state_rules
+
 import server/saved_state
 import server/store
 import ./atlas { Atlas }
@@ -32,24 +34,11 @@ pub State is store.Tables
 
 pub const database = saved_state.Database<State>.new()
 
-pub State is saved_state.Stored {
-  // This runs after every change, and nothing is saved if a rule is broken.
-  fn rules(before: State, after: State, edit tx: saved_state.Tx) {
-    tx.guard_rule(
-      "the country never changes",
-      not before.has_begun or after.country == before.country,
-    )
-    tx.guard_rule(
-      "a call at an outpost is never forgotten or repeated",
-      after.calls.all_old_rows(before.calls, _ => false),
-    )
-    tx.guard_rule("the map never loses anything", after.atlas.keeps_all_of(before.atlas))
-  }
-}
-
 pub fn State.new() -> State { State {} }
 
+// Does nothing to a journey that has already begun.
 pub fn State.begin(edit self, seed: Int) {
+  if @has_begun { return }
   @has_begun = true
   @country = Country { seed }
   @chart(@railway.front_piece().start.square)

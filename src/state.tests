@@ -86,13 +86,31 @@ test "the village eats once a day" {
   expect state.run(120) == [:dawn(2, :enough, 56), :dawn(3, :enough, 52)]
 }
 
-test "the store refuses to forget a call, or to change the country" {
+// The rule for which the store would refuse this change, or else "".
+fn broken_rule(before: State, change: fn(edit State)) -> Text {
+  var after = copy before, tx = saved_state.fake_tx("", Moment.epoch())
+  change(edit after)
+  saved_state.run_rules(before, after, edit tx)
+  "{tx.broken_rule?.text() else ""}"
+}
+
+test "the store refuses to forget a call, to change the country or to wipe the map" {
   var before = new_journey()
   before.calls.insert((6, 7), Call { day: 1 })
-  var after = copy before, tx = saved_state.fake_tx("", Moment.epoch())
-  if each(true, false) { after.calls.remove((6, 7)) } else { after.begin(2) }
-  saved_state.run_rules(before, after, edit tx)
-  expect tx.broken_rule is not none
+  expect broken_rule(before, (edit state) => state.calls.remove((6, 7)))
+    == "a call at an outpost is never forgotten or repeated"
+  expect broken_rule(before, (edit state) => { state.country = Country { seed: 2 } })
+    == "the country never changes"
+  expect broken_rule(before, (edit state) => { state.has_begun = false })
+    == "the country never changes"
+  expect broken_rule(before, (edit state) => { state.atlas = Atlas.new() })
+    == "the map never loses anything"
+}
+
+test "a journey begins only once" {
+  var state = new_journey(1)
+  state.begin(2)
+  expect state.country.seed == 1
 }
 
 // Tries a task as the server does, where a change that fails is dropped.
