@@ -49,6 +49,18 @@ pub fn Country.ground(self, square: Square) -> Ground {
 // A piece takes one timber for each level of trestle under it or of cutting above it, and more to
 // cross a lake or a crag. A ramp needs neither if one of its ends is level with the ground.
 pub fn Country.timber_for(self, piece: Piece) -> Size {
+  spec land = @ground(piece.start.square)
+  spec low = piece.start.height - if piece.shape is :down { 1 } else { 0 }
+  spec high = piece.start.height + if piece.shape is :up { 1 } else { 0 }
+  spec trestle = max(low - land.height, 0)
+  spec cutting = max(land.height - high, 0)
+  claim result
+    == trestle + cutting + match land.cover {
+      :meadow => 0
+      :lake => 2
+      :crag => 4
+    }
+
   ground = @ground(piece.start.square)
   gap_at_start = (piece.start.height - ground.height).abs()
   gap_at_end = (piece.end().height - ground.height).abs()

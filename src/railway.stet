@@ -173,13 +173,17 @@ pub fn Railway.pass(edit self) -> Rail fails Snag {
   rail
 }
 
+// Whether the piece joins the last, its square is free and its kind of rail is in reach.
+pub spec fn Railway.accepts(self, piece: Piece) -> Bool {
+  joins(@track[@track.size - 1].piece, piece.start)
+    and (every laid in @track { laid.piece.start.square != piece.start.square })
+    and any i in 0..min(reach, @bow.size) { kind_of(@bow[i]) == piece.shape.kind }
+}
+
 pub fn Railway.lay(edit self, piece: Piece) fails Snag {
   // **A piece is accepted only if its position, heading and height join the last.** It's refused
   // for just two other reasons.
-  claim succeeds
-    == (joins((old @track)[old @track.size - 1].piece, piece.start)
-      and (every laid in old @track { laid.piece.start.square != piece.start.square })
-      and any i in 0..min(reach, old @bow.size) { kind_of((old @bow)[i]) == piece.shape.kind })
+  claim succeeds == (old self).accepts(piece)
 
   // It's made of one of the first four rails at the bow, and the others keep their order.
   claim if succeeds {

@@ -71,6 +71,30 @@ pub data StillRolling {}
 
 // Returns a label for what was moved or found.
 pub fn State.perform(edit self, task: Task) -> Text {
+  // **Laying a piece takes its price in timber, and foraging brings one for every two villagers.**
+  // No other work touches the stores, so taking a piece back returns nothing.
+  claim if succeeds {
+    @village.timber - old @village.timber == match task {
+      :lay(piece) => -(old @country).timber_for(piece)
+      :forage => (old @village).population() / 2
+      else => 0
+    }
+  }
+
+  claim @village.coal == old @village.coal and @village.food == old @village.food
+  claim @village.settlers == old @village.settlers
+
+  // A piece is laid exactly when the railway accepts it and the village can pay for it.
+  claim if task is :lay(piece) and succeeds {
+    (old @railway).accepts(piece) and @railway.track.last()?.piece == piece
+  }
+
+  claim if task is :lay(piece) and (old @railway).accepts(piece) {
+    succeeds == ((old @country).timber_for(piece) <= old @village.timber)
+  }
+
+  claim if task is :forage { succeeds == (old @railway.speed == 0) }
+
   match task {
     :lift => kind_of(@railway.lift()).symbol
     :pass => kind_of(@railway.pass()).symbol

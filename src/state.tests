@@ -87,7 +87,7 @@ test "the village eats once a day" {
 }
 
 // The rule for which the store would refuse this change, or else "".
-fn broken_rule(before: State, change: fn(edit State)) -> Text {
+fn broken_rule<E>(before: State, change: fn(edit State) fails E) -> Text {
   var after = copy before, tx = saved_state.fake_tx("", Moment.epoch())
   change(edit after)
   saved_state.run_rules(before, after, edit tx)
@@ -105,6 +105,21 @@ test "the store refuses to forget a call, to change the country or to wipe the m
     == "the country never changes"
   expect broken_rule(before, (edit state) => { state.atlas = Atlas.new() })
     == "the map never loses anything"
+}
+
+test "the store refuses track that wasn't paid for" {
+  var before = new_journey()
+  _ = before.lay_route([:up])
+  piece = Piece { start: before.railway.railhead(), shape: :straight }
+  expect before.country.timber_for(piece) == 1
+  expect broken_rule(before, (edit state) => { _ = state.perform(:lay(piece)) }) == ""
+  expect broken_rule(before, (edit state) => state.railway.lay(piece)) == "new track is paid for"
+
+  // Nor can one piece be swapped for another.
+  expect broken_rule(before, (edit state) => {
+    _ = state.railway.take_back()
+    state.railway.lay(Piece { start: state.railway.railhead(), shape: :down })
+  }) == "new track is paid for"
 }
 
 test "a journey begins only once" {

@@ -16,9 +16,23 @@ pub State is saved_state.Stored {
 
     kept_map = tx.keeps_rule("the map never loses anything", after.atlas.keeps_all_of(before.atlas))
     proved require kept_map
+
+    kept_price = tx.keeps_rule("new track is paid for", pays_for_track(before, after))
+    proved require kept_price
   }
 }
 
 fn keeps_country(before: State, after: State) -> Bool {
   not before.has_begun or (after.has_begun and after.country == before.country)
+}
+
+// Track can only be added one piece at a time, and the timber goes down by that piece's price.
+fn pays_for_track(before: State, after: State) -> Bool {
+  (old_track, track) = (before.railway.track, after.railway.track)
+  if track.size <= old_track.size {
+    return track == old_track[..track.size] or track == old_track[old_track.size - track.size..]
+  }
+
+  price = before.country.timber_for(track[track.size - 1].piece)
+  track[..track.size - 1] == old_track and after.village.timber == before.village.timber - price
 }
