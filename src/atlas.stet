@@ -32,6 +32,8 @@ pub fn Atlas.mark_at(self, block: Square, zoom: Zoom) -> Mark? {
 
 // Where a block has both kinds of mark, it shows the outpost.
 pub fn Atlas.mark(edit self, square: Square, mark: Mark) {
+  claim @mark_at(square, 0) == mark or @mark_at(square, 0) == :outpost
+
   @bounds = @bounds.including(square)
   for zoom in 0..=max_zoom {
     block = block_of(square, zoom)
@@ -50,10 +52,27 @@ fn patch_of(square: Square) -> (Int, Int) {
 pub fn Atlas.has_seen(self, square: Square) -> Bool { @patches.has(patch_of(square)) }
 
 pub fn Atlas.uncover(edit self, area: Area) {
+  claim every square: Square {
+    if area.has(square) { @has_seen(square) }
+  }
+
   (low, high) = (patch_of(area.low), patch_of(area.high))
-  for x in low.0..=high.0 {
-    for y in low.1..=high.1 {
+  for x in low.0..high.0 + 1 {
+    invariant @has_patches(low, x, high.1 + 1)
+
+    for y in low.1..high.1 + 1 {
+      invariant @has_patches(low, x, high.1 + 1)
+      invariant every j in low.1..y { @patches.has((x, j)) }
+
       if not @patches.has((x, y)) { @patches.insert((x, y), Seen {}) }
+    }
+  }
+}
+
+spec fn Atlas.has_patches(self, low: (Int, Int), x_end: Int, y_end: Int) -> Bool {
+  every i: Int {
+    every j: Int {
+      if low.0 <= i < x_end and low.1 <= j < y_end { @patches.has((i, j)) }
     }
   }
 }

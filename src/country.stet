@@ -94,10 +94,16 @@ const trades: List<Text> = [
   "smith", "stargazer", "tailor", "teacher", "tinker",
 ]
 
-// The square of the outpost in this square's region. It's never near the region's edge, so it can
-// only be hailed from inside the region.
+// The square of the outpost in this square's region.
 fn Country.outpost_site(self, square: Square) -> Square {
-  (x, y) = (square.x.floor_div(region_size), square.y.floor_div(region_size))
+  @site_in_region(square.x.floor_div(region_size), square.y.floor_div(region_size))
+}
+
+fn Country.site_in_region(self, x: Int, y: Int) -> Square {
+  // It's never near the region's edge, so it can only be hailed from inside the region.
+  claim hailing_distance <= result.x - x * region_size < region_size - hailing_distance
+  claim hailing_distance <= result.y - y * region_size < region_size - hailing_distance
+
   var dice = @dice(:sites, x, y)
   margin = hailing_distance + 1
   Square {
@@ -110,6 +116,8 @@ pub fn Country.has_outpost_at(self, square: Square) -> Bool { @outpost_site(squa
 
 // The outpost in this square's region.
 pub fn Country.outpost_of(self, square: Square) -> Outpost {
+  claim result.square == @outpost_site(square)
+
   site = @outpost_site(square)
   var dice = @dice(:outposts, site.x, site.y)
   Outpost {
@@ -124,8 +132,22 @@ pub fn Country.outpost_of(self, square: Square) -> Outpost {
   }
 }
 
+spec fn is_beside(a: Square, b: Square) -> Bool { -1 <= a.x - b.x <= 1 and -1 <= a.y - b.y <= 1 }
+
 // The outpost that an engine on this square can take supplies from.
 pub fn Country.outpost_beside(self, square: Square) -> Outpost? {
+  // It's within a square, and it's the same outpost whichever side it's hailed from.
+  claim if result is some(outpost) {
+    is_beside(outpost.square, square)
+      and @has_outpost_at(outpost.square)
+      and outpost == @outpost_of(outpost.square)
+  }
+
+  // No outpost within a square is missed, even in another region.
+  claim every site: Square {
+    if @has_outpost_at(site) returns true and is_beside(site, square) { result?.square == site }
+  }
+
   if @outpost_site(square).distance_to(square) > hailing_distance { return none }
   @outpost_of(square)
 }

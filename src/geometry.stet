@@ -24,6 +24,10 @@ pub fn Area.including(self, square: Square) -> Area {
   }
 }
 
+pub fn Area.has(self, square: Square) -> Bool {
+  @low.x <= square.x <= @high.x and @low.y <= square.y <= @high.y
+}
+
 pub fn Area.contains(self, other: Area) -> Bool {
   @low.x <= other.low.x
     and @low.y <= other.low.y

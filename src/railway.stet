@@ -232,6 +232,9 @@ pub fn Railway.roll(edit self, wanted: Speed) {
   claim if wanted > 0 and (old self).paces_ahead() > 0 { @nose > old @nose }
   claim @track == old @track and @stern == old @stern and @bow == old @bow
 
+  // It rolls onto at most one new rail, so looking once a tick misses no square.
+  claim 0 <= @front_index() - (old self).front_index() <= 1
+
   @speed = motion.next_speed(@speed, wanted, @paces_ahead())
   @nose += @speed
 }

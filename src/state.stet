@@ -138,6 +138,13 @@ pub type Event =
   | dawn(day: Int, meal: Meal, food_left: Size)
 
 pub fn State.tick(edit self) -> List<Event> {
+  // **Every square that the engine rolls onto is charted, and its outpost is hailed.**
+  claim every i in (old @railway).front_index() + 1..=@railway.front_index() {
+    @has_visited(@railway.track[i].piece.start.square)
+  }
+
+  claim @distance - old @distance == @railway.front_index() - (old @railway).front_index()
+
   var events = List<Event>()
   @ticks += 1
   @roll(edit events)
@@ -162,6 +169,8 @@ fn State.roll(edit self, edit events: List<Event>) {
 }
 
 fn State.enter_square(edit self, edit events: List<Event>) {
+  claim @has_visited(@railway.front_piece().start.square)
+
   @distance += 1
   ahead = @railway.rails_ahead()
   if ahead == max(warning_rails, @railway.speed) { events.push(:track_is_short(ahead)) }

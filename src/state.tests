@@ -122,6 +122,19 @@ test "the store refuses track that wasn't paid for" {
   }) == "new track is paid for"
 }
 
+test "the store refuses to let the engine cross a square unnoticed" {
+  var before = new_journey()
+  before.drive(:slow)
+  expect broken_rule(before, (edit state) => { _ = state.tick() }) == ""
+  expect broken_rule(before, (edit state) => state.railway.roll(2)) == "the engine skips no square"
+
+  // This jumps over a square, and charts only the one that it ends on.
+  expect broken_rule(before, (edit state) => {
+    while state.railway.front_piece().start.square.x < 2 { state.railway.roll(2) }
+    state.chart(Square { x: 2, y: 0 })
+  }) == "the engine skips no square"
+}
+
 test "a journey begins only once" {
   var state = new_journey(1)
   state.begin(2)

@@ -19,6 +19,9 @@ pub State is saved_state.Stored {
 
     kept_price = tx.keeps_rule("new track is paid for", pays_for_track(before, after))
     proved require kept_price
+
+    kept_trail = tx.keeps_rule("the engine skips no square", skips_no_square(before, after))
+    proved require kept_trail
   }
 }
 
@@ -35,4 +38,19 @@ fn pays_for_track(before: State, after: State) -> Bool {
 
   price = before.country.timber_for(track[track.size - 1].piece)
   track[..track.size - 1] == old_track and after.village.timber == before.village.timber - price
+}
+
+// The engine's front stays where it is, or moves on to the next square and visits it.
+fn skips_no_square(before: State, after: State) -> Bool {
+  (from, to) = (before.railway.front_piece(), after.railway.front_piece())
+  to == from or (to.start == from.end() and after.has_visited(to.start.square))
+}
+
+// Whether this square is on the map, and any outpost beside it has been called at.
+fn State.has_visited(self, square: Square) -> Bool {
+  if @country.outpost_beside(square) is some(outpost) and not @has_called_at(outpost.square) {
+    return false
+  }
+
+  @atlas.mark_at(square, 0) is not none and @atlas.has_seen(square) and @atlas.bounds.has(square)
 }
