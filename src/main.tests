@@ -415,3 +415,26 @@ test "an older journey opens, and the rails that it had laid go to the front of 
     expect work("ann", "lay").starts_with("You laid straight, straight, straight, left.\n")
   })
 }
+
+test "whatever fails as the engine reaches an outpost, its supplies come aboard once" {
+  with_server(() => {
+    board("ann")
+    _ = work("ann", "lay lsssussd\ngo slow")
+    wait(40s)
+    before = ask("ann", "village")
+    expect before.contains("called at 0 outposts") and before.contains("60 coal, 17 timber")
+
+    heard = simulate(() => {
+      wait(8s)
+      send("ann", "")
+    })
+
+    board("bo")
+    if heard.contains("hands up") { expect ask("bo", "village").contains("called at 1 outpost.") }
+    wait(30s)
+    report = ask("bo", "village")
+
+    // Mallow Cross has 11 coal and 10 timber.
+    expect report.contains("called at 1 outpost.") and report.contains("71 coal, 27 timber")
+  })
+}

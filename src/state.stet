@@ -4,7 +4,7 @@ part state_rules
 import server/saved_state
 import server/store
 import ./atlas { Atlas }
-import ./country { Country, Outpost }
+import ./country { Country, Outpost, Supplies }
 import ./geometry { Area, Piece, Shape, Square }
 import ./motion { Throttle }
 import ./railway { Railway, kind_of }
@@ -144,6 +144,34 @@ pub fn State.tick(edit self) -> List<Event> {
   }
 
   claim @distance - old @distance == @railway.front_index() - (old @railway).front_index()
+
+  // **An outpost's supplies come aboard in full at its first call, and at no other time.** Apart
+  // from those, coal is burned to gain speed above slow, and the village eats at dawn.
+  claim @village.timber == old @village.timber + supplies_due(old self, self).timber
+  claim @village.coal
+    == old @village.coal
+      + supplies_due(old self, self).coal
+      - 4 * max(@railway.speed - max(old @railway.speed, 2), 0)
+  claim {
+    mouths = if @ticks % 60 == 0 {
+      max((old @village).population(), @village.population())
+    } else {
+      0
+    }
+
+    @village.food == max(old @village.food + supplies_due(old self, self).food - mouths, 0)
+  }
+
+  // No other call is recorded, and the crew hears of just that one.
+  claim every square: Square {
+    @has_called_at(square)
+      == ((old self).has_called_at(square) or first_call(old self, self)?.square == square)
+  }
+
+  claim every outpost: Outpost {
+    (first_call(old self, self) == outpost)
+      == any event in result { event is :called(called, _) and called == outpost }
+  }
 
   var events = List<Event>()
   @ticks += 1

@@ -81,6 +81,53 @@ test "an outpost gives its supplies once, however long the engine is beside it" 
   expect state.call_count() == 1
 }
 
+// Lays whichever piece in reach heads most nearly for the goal, and rolls onto it.
+fn State.steer_for(edit self, goal: Square) -> List<Event> {
+  while @attempt(:lift) {}
+  while @attempt(:pass) {}
+  pieces = Shape.all.map(shape => Piece { start: @railway.railhead(), shape }).sorted_by(piece => {
+    (square, heading) = (piece.end().square, piece.end().heading)
+    (
+      (square.x + heading.dx - goal.x).abs() + (square.y + heading.dy - goal.y).abs(),
+      @country.timber_for(piece),
+    )
+  })
+
+  for piece in pieces {
+    while @village.timber < @country.timber_for(piece) { _ = @perform(:forage) }
+    if @attempt(:lay(piece)) { break }
+  }
+
+  var events = List<Event>()
+  while @railway.paces_ahead() > 0 or @railway.speed > 0 { events.append(@tick()) }
+  events
+}
+
+test "an engine that keeps coming back to an outpost gets its supplies just the first time" {
+  var state = new_journey(each(1..=8))
+  goal = state.country.outpost_of(Square { x: each(0, -1), y: each(0, -1) })
+  state.drive(:slow)
+
+  var calls = List<Outpost>(), arrivals = 0, was_beside = false
+  for _ in 0..300 {
+    for event in state.steer_for(goal.square) {
+      if event is :called(outpost, _) { calls.push(outpost) }
+    }
+
+    is_beside = state.railway.front_piece().start.square.distance_to(goal.square) <= 1
+    if is_beside and not was_beside { arrivals += 1 }
+    was_beside = is_beside
+  }
+
+  expect arrivals >= 2
+  expect calls.has(goal)
+  expect calls.all(outpost => calls.count(it => it.square == outpost.square) == 1)
+  expect state.call_count() == calls.size
+
+  // No coal is burned at this speed, so all that was handed up is still there.
+  expect state.village.coal == 60 + calls.sum(outpost => outpost.supplies.coal)
+}
+
 test "the village eats once a day" {
   var state = new_journey()
   expect state.run(120) == [:dawn(2, :enough, 56), :dawn(3, :enough, 52)]
@@ -133,6 +180,23 @@ test "the store refuses to let the engine cross a square unnoticed" {
     while state.railway.front_piece().start.square.x < 2 { state.railway.roll(2) }
     state.chart(Square { x: 2, y: 0 })
   }) == "the engine skips no square"
+}
+
+test "the store refuses supplies from an outpost that's far off, or already called at" {
+  var before = new_journey()
+  outpost = before.country.outpost_of(Square { x: 6, y: 0 })
+  if each(true, false) {
+    _ = before.lay_route([:left, :straight, :straight, :straight, :up, :straight, :straight])
+    before.drive(:slow)
+    _ = before.run(59)
+    expect before.has_called_at(outpost.square)
+  }
+
+  // Each kind of supply is tried by itself.
+  supplies = each(Supplies { coal: 1 }, Supplies { timber: 3 }, Supplies { food: 1 })
+  expect broken_rule(before, (edit state) => {
+    _ = state.village.call_at(Outpost { ..outpost, supplies })
+  }) == "an outpost gives its supplies once"
 }
 
 test "a journey begins only once" {

@@ -22,6 +22,10 @@ pub State is saved_state.Stored {
 
     kept_trail = tx.keeps_rule("the engine skips no square", skips_no_square(before, after))
     proved require kept_trail
+
+    kept_supplies =
+      tx.keeps_rule("an outpost gives its supplies once", gains_only_what_is_due(before, after))
+    proved require kept_supplies
   }
 }
 
@@ -53,4 +57,25 @@ fn State.has_visited(self, square: Square) -> Bool {
   }
 
   @atlas.mark_at(square, 0) is not none and @atlas.has_seen(square) and @atlas.bounds.has(square)
+}
+
+// The stores grow only by a first call's supplies, or by what a standing village can forage. No
+// call is ever forgotten, so no outpost has a first call twice.
+fn gains_only_what_is_due(before: State, after: State) -> Bool {
+  due = supplies_due(before, after)
+  foraged = if after.railway.speed == 0 { before.village.population() / 2 } else { 0 }
+  after.village.coal - before.village.coal <= due.coal
+    and after.village.food - before.village.food <= due.food
+    and after.village.timber - before.village.timber <= due.timber + foraged
+}
+
+// The outpost beside the engine, if this is the change that recorded a call there.
+fn first_call(before: State, after: State) -> Outpost? {
+  outpost = try after.country.outpost_beside(after.railway.front_piece().start.square)
+  if before.has_called_at(outpost.square) or not after.has_called_at(outpost.square) { return none }
+  outpost
+}
+
+fn supplies_due(before: State, after: State) -> Supplies {
+  first_call(before, after)?.supplies else Supplies {}
 }
