@@ -77,8 +77,31 @@ pub data Joint { square: Square, heading: Heading, height: Int }
 
 pub data Piece { start: Joint, shape: Shape }
 
+// Whether a piece that starts at `next` joins `last`, in heading, position and height.
+pub spec fn joins(last: Piece, next: Joint) -> Bool {
+  before = last.start.heading
+  heading = match last.shape {
+    :left => (-before.dy, before.dx)
+    :right => (before.dy, -before.dx)
+    else => (before.dx, before.dy)
+  }
+
+  rise = match last.shape {
+    :up => 1
+    :down => -1
+    else => 0
+  }
+
+  (next.heading.dx, next.heading.dy) == heading
+    and next.square.x == last.start.square.x + next.heading.dx
+    and next.square.y == last.start.square.y + next.heading.dy
+    and next.height == last.start.height + rise
+}
+
 // Where the next piece has to start.
 pub fn Piece.end(self) -> Joint {
+  claim joins(self, result)
+
   // A piece leads to a square that shares a side with its own.
   claim (result.square.x - @start.square.x).abs() + (result.square.y - @start.square.y).abs() == 1
 
@@ -106,4 +129,16 @@ pub fn trace_route(start: Joint, route: [Shape]) -> List<Piece> {
   }
 
   pieces
+}
+
+// Whether the route begins at this joint, and each of its pieces starts at the end of the last.
+pub fn runs_from(start: Joint, route: [Piece]) -> Bool {
+  claim if result { route.is_empty() or route[0].start == start }
+  claim if result {
+    every i in 1..route.size { joins(route[i - 1], route[i].start) }
+  }
+
+  every i, piece in route {
+    piece.start == if i == 0 { start } else { route[i - 1].end() }
+  }
 }

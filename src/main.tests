@@ -438,3 +438,13 @@ test "whatever fails as the engine reaches an outpost, its supplies come aboard 
     expect report.contains("called at 1 outpost.") and report.contains("71 coal, 27 timber")
   })
 }
+
+test "when two players stake at once, one's route is refused and the other's can be laid" {
+  with_server(() => {
+    for name in ["ann", "bo"] { board(name) }
+    replies = simulate(only: [], () => tasks.map(["ann", "bo"], name => work(name, "stake ls")))
+    expect replies.count(reply => reply.contains("Staked: ls.")) == 1
+    expect replies.has("No: that piece doesn't join the last one.")
+    expect work("ann", "lay").starts_with("You laid left, straight.\n")
+  })
+}

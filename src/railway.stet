@@ -3,7 +3,7 @@
 // A rail goes round: it's lifted from the rear of the track onto the stern, passed along the deck
 // to the bow, and laid at the railhead, which is the front of the track.
 import server/store
-import ./geometry { Joint, Kind, Piece, Square }
+import ./geometry { Joint, Kind, Piece, Square, joins }
 import ./motion { Speed, braking_distance }
 
 pub const rail_count = 40
@@ -76,27 +76,6 @@ pub type Railway {
   claim every i in 0..@track.size { @track[i].bow_index <= @bow.size + (@track.size - 1 - i) }
 
 pub Railway is store.Row
-
-// Whether a piece that starts at `next` joins `last`, in heading, position and height.
-spec fn joins(last: Piece, next: Joint) -> Bool {
-  before = last.start.heading
-  heading = match last.shape {
-    :left => (-before.dy, before.dx)
-    :right => (before.dy, -before.dx)
-    else => (before.dx, before.dy)
-  }
-
-  rise = match last.shape {
-    :up => 1
-    :down => -1
-    else => 0
-  }
-
-  (next.heading.dx, next.heading.dy) == heading
-    and next.square.x == last.start.square.x + next.heading.dx
-    and next.square.y == last.start.square.y + next.heading.dy
-    and next.height == last.start.height + rise
-}
 
 // The engine stands at the rear of a straight that runs east, with its front on square 0 0.
 pub fn Railway.new() -> Railway {

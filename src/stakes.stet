@@ -1,6 +1,6 @@
 // The route that has been staked out beyond the railhead. Stakes cost nothing and hold no rails.
 import server/store
-import ./geometry { Joint, Piece }
+import ./geometry { Joint, Piece, joins }
 import ./railway { Rail, Railway, Snag, find_in_reach, rail_count }
 
 pub type Stakes { pub readonly pieces: List<Piece> = [] }
@@ -11,6 +11,12 @@ pub Stakes is store.Row
 pub type BadRoute = too_long | no_rail_for(number: Int, piece: Piece, queue: List<Rail>) | no_stakes
 
 pub fn Stakes.new() -> Stakes { Stakes {} }
+
+// Whether the first stake joins the last piece of track, and each of the others the one before it.
+pub spec fn Stakes.join(self, line: Railway) -> Bool {
+  (@pieces.is_empty() or joins(line.track[line.track.size - 1].piece, @pieces[0].start))
+    and every i in 1..@pieces.size { joins(@pieces[i - 1], @pieces[i].start) }
+}
 
 // Where the next stake goes.
 pub fn Stakes.end(self, line: Railway) -> Joint {
@@ -37,7 +43,10 @@ fn use_rail(edit queue: List<Rail>, piece: Piece) -> Bool {
 
 // Adds the whole route, if the rails will come in an order that allows it.
 pub fn Stakes.extend(edit self, line: Railway, route: [Piece]) {
-  if route.first() is some(first) and first.start != @end(line) { fail Snag.does_not_join }
+  claim @pieces == if succeeds { old @pieces + route } else { old @pieces }
+  claim if (old self).join(line) { @join(line) }
+
+  if not geometry.runs_from(@end(line), route) { fail Snag.does_not_join }
   if not route.is_empty() and @pieces.size + route.size > rail_count { fail BadRoute.too_long }
   var queue = @queue_at_end(line)
   for index, piece in route {

@@ -95,6 +95,8 @@ pub fn State.perform(edit self, task: Task) -> Text {
 
   claim if task is :forage { succeeds == (old @railway.speed == 0) }
 
+  claim if succeeds and (old self).has_sound_stakes() { @has_sound_stakes() }
+
   match task {
     :lift => kind_of(@railway.lift()).symbol
     :pass => kind_of(@railway.pass()).symbol

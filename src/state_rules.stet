@@ -26,8 +26,18 @@ pub State is saved_state.Stored {
     kept_supplies =
       tx.keeps_rule("an outpost gives its supplies once", gains_only_what_is_due(before, after))
     proved require kept_supplies
+
+    // This one is only proved, and never runs.
+    if not tx.skips_proof {
+      proved require if before.has_sound_stakes() { after.has_sound_stakes() }
+    }
   }
 }
+
+// **The stakes join the track.**
+spec fn State.has_sound_stakes(self) -> Bool { @stakes.join(@railway) }
+
+pub proof fn a_new_journey_has_sound_stakes() { claim State.new().has_sound_stakes() }
 
 fn keeps_country(before: State, after: State) -> Bool {
   not before.has_begun or (after.has_begun and after.country == before.country)
