@@ -2,6 +2,8 @@
 //
 // A rail goes round: it's lifted from the rear of the track onto the stern, passed along the deck
 // to the bow, and laid at the railhead, which is the front of the track.
+part railway_lemmas
+
 import server/store
 import ./geometry { Joint, Kind, Piece, Square, joins }
 import ./motion { Speed, braking_distance }
@@ -79,6 +81,8 @@ pub Railway is store.Row
 
 // The engine stands at the rear of a straight that runs east, with its front on square 0 0.
 pub fn Railway.new() -> Railway {
+  claim result.can_retrace()
+
   track = List.filled_by(opening_rails, i => {
     start = Joint { square: Square { x: i - 2, y: 0 }, heading: :east, height: opening_height }
     Laid { rail: i, piece: Piece { start, shape: :straight } }
@@ -112,6 +116,26 @@ pub fn find_in_reach(queue: [Rail], kind: Kind) -> Int? {
   queue.first_items(reach).find_where(rail => kind_of(rail) == kind)
 }
 
+// The order of the rails once the first one of this kind has gone to the back, if it's in reach.
+pub spec fn after_using(queue: [Rail], kind: Kind) -> [Rail]? {
+  i = try queue.find_where(rail => kind_of(rail) == kind)
+  if i >= reach { return none }
+  queue[..i] + queue[i + 1..] + [queue[i]]
+}
+
+// Whether each rail of the track, as it's taken back in turn, will be the first of its kind at the
+// bow, and in reach. It isn't one of the type's claims, since those have to run when it's loaded.
+pub spec fn Railway.can_retrace(self) -> Bool { retraces(@track, @bow) }
+
+spec fn retraces(track: [Laid], bow: [Rail]) -> Bool {
+  last = track.last() else return true
+  at = last.bow_index
+  at < reach
+    and at <= bow.size
+    and (every i in 0..at { kind_of(bow[i]) != kind_of(last.rail) })
+    and retraces(track[..track.size - 1], bow[..at] + [last.rail] + bow[at..])
+}
+
 // The rail that's under the engine, this many paces behind its first wheel.
 spec fn Railway.rail_under(self, paces: Int) -> Laid? {
   @track.get((@nose - 1 - paces) / rail_length)
@@ -131,6 +155,9 @@ pub fn Railway.lift(edit self) -> Rail fails Snag {
 
   // **Rails come back in the order they were used.**
   claim @circuit() == (old self).circuit()
+  claim if (old self).can_retrace() { @can_retrace() } by {
+    retraces_after_lift(old @track, old @bow)
+  }
 
   if @rear_index() == 0 { fail Snag.under_a_wheel }
   rail = @track.remove(0).rail
@@ -145,8 +172,10 @@ pub fn Railway.pass(edit self) -> Rail fails Snag {
   claim if succeeds { @bow == old @bow + [result] }
   claim @circuit() == (old self).circuit()
   claim @track == old @track and @nose == old @nose and @speed == old @speed
+  claim if (old self).can_retrace() { @can_retrace() }
 
   if @stern.is_empty() { fail Snag.nothing_to_pass }
+  proof if @can_retrace() { retraces_after_pass(@track, @bow, @stern[0]) }
   rail = @stern.remove(0)
   @bow.push(rail)
   rail
@@ -172,6 +201,13 @@ pub fn Railway.lay(edit self, piece: Piece) fails Snag {
     }
   }
 
+  // It's the first of its kind, which is the one that a staked route counts on.
+  claim if succeeds {
+    after_using((old self).circuit(), piece.shape.kind) == @circuit()
+  }
+
+  claim if (old self).can_retrace() { @can_retrace() }
+
   claim @stern == old @stern and @nose == old @nose and @speed == old @speed
   claim if fails { self == old self }
 
@@ -191,6 +227,13 @@ pub fn Railway.take_back(edit self) -> Piece fails Snag {
       and result == last.piece
       and @bow == (old @bow)[..last.bow_index] + [last.rail] + (old @bow)[last.bow_index..]
   }
+
+  // **Laying the piece again would take the same rail.**
+  claim if succeeds and (old self).can_retrace() {
+    after_using(@circuit(), result.shape.kind) == (old self).circuit()
+  }
+
+  claim if (old self).can_retrace() { @can_retrace() }
 
   claim @stern == old @stern and @nose == old @nose and @speed == old @speed
   claim if fails { self == old self }
