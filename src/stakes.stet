@@ -1,7 +1,9 @@
 // The route that has been staked out beyond the railhead. Stakes cost nothing and hold no rails.
+part stakes_lemmas
+
 import server/store
 import ./geometry { Joint, Piece, joins }
-import ./railway { Rail, Railway, Snag, find_in_reach, rail_count }
+import ./railway { Rail, Railway, Snag, after_using, find_in_reach, rail_count, reach }
 
 pub type Stakes { pub readonly pieces: List<Piece> = [] }
 
@@ -18,6 +20,27 @@ pub spec fn Stakes.join(self, line: Railway) -> Bool {
     and every i in 1..@pieces.size { joins(@pieces[i - 1], @pieces[i].start) }
 }
 
+// Whether each stake will find its kind of rail in reach when its turn comes.
+pub spec fn Stakes.fit(self, line: Railway) -> Bool {
+  after_laying(line.circuit(), @pieces) is not none
+}
+
+// The order of the rails after this route, or none if some piece's rail wouldn't be in reach.
+spec fn after_laying(queue: [Rail], route: [Piece]) -> [Rail]? {
+  first = route.first() else return queue
+  after_laying(try after_using(queue, first.shape.kind), route[1..])
+}
+
+// **The railway accepts the next stake's piece,** once the rails are at the bow and its square is
+// free.
+pub proof fn next_stake_can_be_laid(stakes: Stakes, line: Railway) {
+  require stakes.join(line) and stakes.fit(line) and stakes.pieces.size > 0
+  require line.bow.size >= reach
+  require every laid in line.track { laid.piece.start.square != stakes.pieces[0].start.square }
+
+  claim line.accepts(stakes.pieces[0])
+}
+
 // Where the next stake goes.
 pub fn Stakes.end(self, line: Railway) -> Joint {
   @pieces.last().map(piece => piece.end()) else line.railhead()
@@ -25,16 +48,31 @@ pub fn Stakes.end(self, line: Railway) -> Joint {
 
 // The order that the rails will come in once the stakes have been laid.
 pub fn Stakes.queue_at_end(self, line: Railway) -> List<Rail> {
+  claim after_laying(line.circuit(), @pieces) == result
+
   var queue = line.circuit()
-  for piece in @pieces {
+  for index, piece in @pieces {
+    invariant queue.size == rail_count
+    invariant after_laying(queue, @pieces[index..]) == after_laying(line.circuit(), @pieces)
+
     if not use_rail(edit queue, piece) { panic("each stake was checked against the queue") }
   }
 
   queue
 }
 
+// Only proofs use this. **Stakes that fit never reach the panic in `queue_at_end`.**
+pub fn Stakes.queue_at_end_if_fit(self, line: Railway) -> List<Rail> {
+  proved require @fit(line)
+  claim never panics
+
+  @queue_at_end(line)
+}
+
 // Sends the rail for this piece to the back of the queue. Returns false if it isn't in reach.
 fn use_rail(edit queue: List<Rail>, piece: Piece) -> Bool {
+  claim after_using(old queue, piece.shape.kind) == if result { queue } else { none }
+
   index = find_in_reach(queue, piece.shape.kind) else return false
   rail = queue.remove(index)
   queue.push(rail)
@@ -45,11 +83,21 @@ fn use_rail(edit queue: List<Rail>, piece: Piece) -> Bool {
 pub fn Stakes.extend(edit self, line: Railway, route: [Piece]) {
   claim @pieces == if succeeds { old @pieces + route } else { old @pieces }
   claim if (old self).join(line) { @join(line) }
+  claim if succeeds { @fit(line) }
+
+  // A route that joins and isn't too long is refused only if its rails wouldn't be in reach.
+  claim if geometry.runs_from((old self).end(line), route)
+      and old @pieces.size + route.size <= rail_count {
+    succeeds == (after_laying(line.circuit(), old @pieces + route) is not none)
+  }
 
   if not geometry.runs_from(@end(line), route) { fail Snag.does_not_join }
   if not route.is_empty() and @pieces.size + route.size > rail_count { fail BadRoute.too_long }
   var queue = @queue_at_end(line)
+  proof laying_in_two_parts(line.circuit(), @pieces, route)
   for index, piece in route {
+    invariant after_laying(queue, route[index..]) == after_laying(line.circuit(), @pieces + route)
+
     if not use_rail(edit queue, piece) { fail BadRoute.no_rail_for(index + 1, piece, queue) }
   }
 
@@ -58,8 +106,20 @@ pub fn Stakes.extend(edit self, line: Railway, route: [Piece]) {
 
 // Pulls up the farthest stakes, and returns how many there were.
 pub fn Stakes.pull_up(edit self, count: Size) -> Size {
+  claim every line: Railway {
+    if (old self).fit(line) { @fit(line) }
+  }
+
   if @pieces.is_empty() { fail BadRoute.no_stakes }
   pulled = min(count, @pieces.size)
+  spec kept = @pieces.size - pulled
+  prove every line: Railway {
+    if @fit(line) { after_laying(line.circuit(), @pieces[..kept]) is not none }
+  } by {
+    laying_in_two_parts(line.circuit(), @pieces[..kept], @pieces[kept..])
+    prove @pieces[..kept] + @pieces[kept..] == @pieces
+  }
+
   @pieces.truncate(@pieces.size - pulled)
   pulled
 }

@@ -21,3 +21,20 @@ test "a route that was planned before someone else staked theirs is refused" {
   stakes.stake(line, [:straight])
   expect stakes.extend(line, planned) fails Snag.does_not_join
 }
+
+test "forty pieces can be staked, and undo can add more, which can still be surveyed" {
+  var line = Railway.new(), stakes = Stakes.new()
+  stakes.stake(line, line.circuit().map(rail => match railway.kind_of(rail) {
+    :straight => Shape.straight
+    :curve => Shape.left
+    :ramp => Shape.up
+  }))
+
+  expect stakes.stake(line, [:straight]) fails BadRoute.too_long
+
+  queue = stakes.queue_at_end(line)
+  for _ in 0..5 { stakes.retreat(line.take_back()) }
+  expect stakes.pieces.size == 45
+  expect stakes.stake(line, []) succeeds
+  expect stakes.queue_at_end(line) == queue
+}

@@ -95,7 +95,19 @@ pub fn State.perform(edit self, task: Task) -> Text {
 
   claim if task is :forage { succeeds == (old @railway.speed == 0) }
 
+  // The stakes stay sound, and are only pulled up by `unstake`, or by laying something else.
   claim if succeeds and (old self).has_sound_stakes() { @has_sound_stakes() }
+  claim if succeeds {
+    was = old @stakes.pieces
+    last_laid = (old @railway.track)[old @railway.track.size - 1].piece
+    match task {
+      :lay(piece) => @stakes.pieces == if was.first() == piece { was[1..] } else { [] }
+      :take_back => @stakes.pieces == if was.is_empty() { [] } else { [last_laid] + was }
+      :stake(route) => @stakes.pieces == was + route
+      :unstake(count) => @stakes.pieces == was[..max(was.size - count, 0)]
+      else => @stakes.pieces == was
+    }
+  }
 
   match task {
     :lift => kind_of(@railway.lift()).symbol
@@ -174,6 +186,8 @@ pub fn State.tick(edit self) -> List<Event> {
     (first_call(old self, self) == outpost)
       == any event in result { event is :called(called, _) and called == outpost }
   }
+
+  claim @stakes == old @stakes
 
   var events = List<Event>()
   @ticks += 1

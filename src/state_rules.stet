@@ -34,8 +34,10 @@ pub State is saved_state.Stored {
   }
 }
 
-// **The stakes join the track.**
-spec fn State.has_sound_stakes(self) -> Bool { @stakes.join(@railway) }
+// **The stakes join the track, and their rails will be in reach,** and `undo` won't spoil that.
+spec fn State.has_sound_stakes(self) -> Bool {
+  @stakes.join(@railway) and @stakes.fit(@railway) and @railway.can_retrace()
+}
 
 pub proof fn a_new_journey_has_sound_stakes() { claim State.new().has_sound_stakes() }
 
