@@ -84,6 +84,11 @@ pub fn State.perform(edit self, task: Task) -> Text {
   claim @village.coal == old @village.coal and @village.food == old @village.food
   claim @village.settlers == old @village.settlers
 
+  // No work moves the engine, and only laying and taking back change the order of the rails.
+  claim @railway.speed == old @railway.speed
+    and @railway.front_piece() == (old @railway).front_piece()
+  claim if task is not :lay(_) | :take_back { @railway.circuit() == (old @railway).circuit() }
+
   // A piece is laid exactly when the railway accepts it and the village can pay for it.
   claim if task is :lay(piece) and succeeds {
     (old @railway).accepts(piece) and @railway.track.last()?.piece == piece
@@ -152,6 +157,14 @@ pub type Event =
   | dawn(day: Int, meal: Meal, food_left: Size)
 
 pub fn State.tick(edit self) -> List<Event> {
+  // The engine rolls once. It always obeys the brakes, and moves if it may, even without coal.
+  claim old @railway.speed - 1 <= @railway.speed <= max(@throttle.speed, old @railway.speed - 1)
+  claim @railway.speed <= old @railway.speed + 1
+    and @railway.nose == old @railway.nose + @railway.speed
+  claim if @throttle is not :stop and (old @railway).paces_ahead() > 0 { @railway.speed > 0 }
+  claim @ticks == old @ticks + 1 and @throttle == old @throttle
+  claim @railway.track == old @railway.track and @stakes == old @stakes
+
   // **Every square that the engine rolls onto is charted, and its outpost is hailed.**
   claim every i in (old @railway).front_index() + 1..=@railway.front_index() {
     @has_visited(@railway.track[i].piece.start.square)
@@ -186,8 +199,6 @@ pub fn State.tick(edit self) -> List<Event> {
     (first_call(old self, self) == outpost)
       == any event in result { event is :called(called, _) and called == outpost }
   }
-
-  claim @stakes == old @stakes
 
   var events = List<Event>()
   @ticks += 1
