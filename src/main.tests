@@ -448,3 +448,48 @@ test "when two players stake at once, one's route is refused and the other's can
     expect work("ann", "lay").starts_with("You laid left, straight.\n")
   })
 }
+
+// Each is a command, what the crew hears of it, a view, and what that shows once it's done.
+const orders: List<(Text, Text, Text, Text)> = [
+  ("lift 2", "lifted 2 rails", "status", "Stern: = = =\n"),
+  ("pass", "passed 1 rail", "status", "Stern: empty\n"),
+  ("lay ss", "laid straight, straight.", "status", "Railhead at 9 0"),
+  ("undo", "took back the straight", "status", "Railhead at 6 0"),
+  ("stake l", "staked 1 piece", "survey", "Staked: sl."),
+  ("unstake", "pulled up 1 stake", "survey", "Nothing is staked."),
+  ("forage", "brought back 2 timber", "status", "22 timber"),
+  ("go slow", "the throttle to slow", "status", "throttle slow"),
+]
+
+// Boards ann and bo, and gets the journey to where any of those orders can be carried out.
+fn prepare_for_orders() {
+  for name in ["ann", "bo"] { board(name) }
+  _ = ask("ann", "go half")
+  wait(20s)
+  _ = work("ann", "stop\nlift 1\nlay s\nstake s")
+  _ = send("bo", "")
+}
+
+test "the player and the rest of the crew are told of each kind of work" {
+  (command, deed, view, outcome) = orders[each(0..orders.size)]
+  with_server(() => {
+    prepare_for_orders()
+    expect not work("bo", view).contains(outcome)
+    expect work("ann", command).contains(deed)
+    expect send("bo", "").contains(deed)
+    expect work("bo", view).contains(outcome)
+  })
+}
+
+test "whatever fails, work that anyone was told of survives a power failure" {
+  set_time_limit(120s)
+  (command, deed, view, outcome) = orders[each(0..orders.size)]
+  with_server(() => {
+    prepare_for_orders()
+    heard = simulate(() => work("ann", command) + send("bo", ""))
+    power_loss()
+    start(["--listen", "127.0.0.1:8090"])
+    board("cy")
+    if heard.contains(deed) { expect work("cy", view).contains(outcome) }
+  })
+}
