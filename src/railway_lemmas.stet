@@ -12,7 +12,6 @@ proof fn retraces_after_lift(track: [Laid], bow: [Rail]) {
       track[..track.size - 1],
       bow[..last.bow_index] + [last.rail] + bow[last.bow_index..],
     )
-    prove track[1..][..track.size - 2] == track[..track.size - 1][1..]
   }
 }
 
@@ -24,7 +23,5 @@ proof fn retraces_after_pass(track: [Laid], bow: [Rail], rail: Rail) {
   if track.last() is some(last) {
     at = last.bow_index
     retraces_after_pass(track[..track.size - 1], bow[..at] + [last.rail] + bow[at..], rail)
-    prove (bow + [rail])[..at] + [last.rail] + (bow + [rail])[at..]
-      == bow[..at] + [last.rail] + bow[at..] + [rail]
   }
 }

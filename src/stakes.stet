@@ -52,7 +52,6 @@ pub fn Stakes.queue_at_end(self, line: Railway) -> List<Rail> {
 
   var queue = line.circuit()
   for index, piece in @pieces {
-    invariant queue.size == rail_count
     invariant after_laying(queue, @pieces[index..]) == after_laying(line.circuit(), @pieces)
 
     if not use_rail(edit queue, piece) { panic("each stake was checked against the queue") }
@@ -117,7 +116,6 @@ pub fn Stakes.pull_up(edit self, count: Size) -> Size {
     if @fit(line) { after_laying(line.circuit(), @pieces[..kept]) is not none }
   } by {
     laying_in_two_parts(line.circuit(), @pieces[..kept], @pieces[kept..])
-    prove @pieces[..kept] + @pieces[kept..] == @pieces
   }
 
   @pieces.truncate(@pieces.size - pulled)

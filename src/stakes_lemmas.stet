@@ -8,6 +8,5 @@ proof fn laying_in_two_parts(queue: [Rail], near: [Piece], far: [Piece]) {
 
   if near.first() is some(first) and after_using(queue, first.shape.kind) is some(next) {
     laying_in_two_parts(next, near[1..], far)
-    prove (near + far)[1..] == near[1..] + far
   }
 }
