@@ -98,7 +98,11 @@ pub fn Railway.railhead(self) -> Joint { @track[@track.size - 1].piece.end() }
 pub fn Railway.paces_ahead(self) -> Int { @track.size * rail_length - @nose }
 
 // The place in the track of the rail under the first wheel.
-pub fn Railway.front_index(self) -> Int { (@nose - 1) / rail_length }
+pub fn Railway.front_index(self) -> Int {
+  claim result * rail_length < @nose <= (result + 1) * rail_length
+
+  (@nose - 1) / rail_length
+}
 
 pub fn Railway.front_piece(self) -> Piece { @track[@front_index()].piece }
 

@@ -82,7 +82,7 @@ pub fn State.perform(edit self, task: Task) -> Text {
   }
 
   claim @village.coal == old @village.coal and @village.food == old @village.food
-  claim @village.settlers == old @village.settlers
+  claim @village.settlers == old @village.settlers and identical(@calls, old @calls)
 
   // No work moves the engine, and only laying and taking back change the order of the rails.
   claim @railway.speed == old @railway.speed

@@ -41,6 +41,10 @@ spec fn State.has_sound_stakes(self) -> Bool {
 
 pub proof fn a_new_journey_has_sound_stakes() { claim State.new().has_sound_stakes() }
 
+pub proof fn a_new_journey_has_called_nowhere() {
+  claim every square: Square { not State.new().has_called_at(square) }
+}
+
 fn keeps_country(before: State, after: State) -> Bool {
   not before.has_begun or (after.has_begun and after.country == before.country)
 }
