@@ -12,7 +12,10 @@ None.
 6. An outpost gives its supplies once, and nobody spends supplies that the village doesn't have.
 7. What the crew was told has happened is never lost, and the map keeps the whole journey.
 8. Laying rails and then taking them all back leaves every rail in the order that it had before.
-9. A staked route still finds its rails in reach after any `undo`.
+9. The stakes join the track and each other, and a staked route still finds its rails in reach after any `undo`.
+10. Every piece that's laid is paid for, and no other work but foraging touches the stores.
+11. Every square that the engine rolls onto is charted, and any outpost beside it is called at.
+12. The country never changes.
 
 ## Other rules
 - The crew can't lose. Bad planning costs time, supplies and villagers, but the journey can always go on.
@@ -27,7 +30,7 @@ None.
 - Each rail lifted, passed or laid takes 0.4 s, and walking takes 1 s for each post. Foraging takes 5 s, and brings 1 timber for every two villagers. Speech and throttle orders take 0.5 s.
 - What a busy player types waits its turn. A job stops at its first refusal, or when its player is found to have gone, and what it did stays done.
 - A route is placed from where the railhead is when its command is taken up. If someone else lays first, the rest of it is refused.
-- Up to 40 pieces can be staked, if the rails will come in an order that allows them. Timber and crossings are checked only when they're laid. Laying anything else pulls up all the stakes.
+- Up to 40 pieces can be staked, if the rails will come in an order that allows them. Timber and crossings are checked only when they're laid. Laying anything else pulls up all the stakes. If any are staked, `undo` stakes the piece that it takes back, even beyond 40.
 - The village starts with four founders, 60 coal, 20 timber and 60 food. Each villager eats 1 food a day. On a day without enough, the newest settler leaves. Founders never do.
 - A settler joins at an outpost if there's then three days' food for everyone, up to 24 villagers.
 - There's one outpost in each region of 12 by 12 squares. Only the square under the engine's front counts for reaching it.

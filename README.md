@@ -54,14 +54,29 @@ These hold for every state of the railway, and only src/railway.stet can change 
 - Lifting and passing never change the order of the rails. Laying takes one of the first four at the bow, and leaves the others in order.
 - Laying any number of rails and then taking them all back leaves every rail in the order that it had before. Any that were passed forward before the taking back began stay behind the others at the bow.
 
-It's also proved that the village never spends timber or coal that it doesn't have.
+These hold for each task of work and each tick.
+- A tick rolls the engine once, by the throttle, and onto at most one new rail. No work moves it.
+- A piece is laid exactly when the railway accepts it and the village can pay, and it takes just its price in timber. Foraging brings one timber for every two villagers. No other work touches the stores.
+- An outpost's supplies come aboard in full when the engine first comes within a square of it, and never again. Otherwise a tick only burns coal for speed and feeds the village at dawn. The village never spends timber or coal that it doesn't have.
+- A route of up to 40 stakes that joins on is accepted exactly when its rails will be in reach. Stakes are only pulled up by `unstake`, or by laying something else.
 
-## What's checked or tested
-Every change is checked before it's saved: the map never loses anything, a call at an outpost is never forgotten, and the country never changes.
+These hold for every change that's saved, so a command that's added later has to prove them too. They're in src/state_rules.stet, and all but the last are also checked before each save.
+- The country never changes, the map never loses anything, and a call at an outpost is never forgotten.
+- New track is paid for.
+- The engine skips no square. Each one that it rolls onto is charted, and any outpost beside it has been called at.
+- The stores grow only by an outpost's first call, or by what a standing village can forage.
+- The stakes join the track and each other, and each will find its rail in reach, even after `undo`. So working out their rails never panics, and the railway accepts the next one once four rails are at the bow and its square is free.
 
-The rest is only tested. That includes parsing, that each command calls the right rule, the prices, that an outpost gives its supplies once, the stakes and that their rails stay in reach after `undo`, that an older saved journey opens, that the journey can always go on, the drawing of maps, players acting at once, and that confirmed work survives a crash or a power failure.
+### Where the proofs stop
+- The rule about stakes is proved of a new journey, and of each change to one that obeys it. It isn't checked when a saved journey is opened. That an older release's journey obeys it is only tested, on one.
+- Prices and supplies are proved against the country as it's generated. What ground and outposts a seed gives is only tested.
+- The map is proved to keep each square at its closest zoom. The wider zooms are only tested.
+- The proofs take Stet's store at its word, including that a change which fails is dropped whole. Apart from the stakes' rails, they don't rule out a panic.
+
+## What's only tested
+That includes parsing, that each command asks for the right tasks, the wording of replies and news, when settlers come and go, that an older saved journey opens, that the journey can always go on, the drawing of maps, and players acting at once. So is that confirmed work survives a crash, a power failure or a bad disk, which is simulated for each kind of work, for the throttle and for a call at an outpost.
 
 ## The code
-- **The rules** never wait: geometry, motion, railway, country, village, stakes and atlas. state joins them into the saved journey.
+- **The rules** never wait: geometry, motion, railway, country, village, stakes and atlas. state joins them into the saved journey, and state_rules says how that may change. The files named _lemmas hold only proofs.
 - **The words and pictures** are in reports, survey and maps.
 - **The server** is main, with talk and session for each connection, protocol to parse a line, jobs for work that takes time, crew for who's aboard, and clock to move the engine.
