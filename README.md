@@ -57,7 +57,7 @@ These hold for every state of the railway, and only src/railway.stet can change 
 These hold for each task of work and each tick.
 - A tick rolls the engine once, by the throttle, and onto at most one new rail. No work moves it.
 - A piece is laid exactly when the railway accepts it and the village can pay, and it takes just its price in timber. Foraging brings one timber for every two villagers. No other work touches the stores.
-- An outpost's supplies come aboard in full when the engine first comes within a square of it, and never again. Otherwise a tick only burns coal for speed and feeds the village at dawn. The village never spends timber or coal that it doesn't have.
+- An outpost's supplies come aboard in full when the engine first rolls onto a square beside it, and never again. Otherwise a tick only burns coal for speed and feeds the village at dawn. The village never spends timber or coal that it doesn't have.
 - A route of up to 40 stakes that joins on is accepted exactly when its rails will be in reach. Stakes are only pulled up by `unstake`, or by laying something else.
 
 These hold for every change that's saved, so a command that's added later has to prove them too. They're in src/state_rules.stet, and all but the last are also checked before each save.
@@ -69,6 +69,7 @@ These hold for every change that's saved, so a command that's added later has to
 
 ### Where the proofs stop
 - The rule about stakes is proved of a new journey, and of each change to one that obeys it. It isn't checked when a saved journey is opened. That an older release's journey obeys it is only tested, on one.
+- That the tasks of lifting, passing, taking back and staking are never refused when the railway or the stakes would allow them is only tested.
 - Prices and supplies are proved against the country as it's generated. What ground and outposts a seed gives is only tested.
 - The map is proved to keep each square at its closest zoom. The wider zooms are only tested.
 - The proofs take Stet's store at its word, including that a change which fails is dropped whole. Apart from the stakes' rails, they don't rule out a panic.
