@@ -493,3 +493,33 @@ test "whatever fails, work that anyone was told of survives a power failure" {
     if heard.contains(deed) { expect work("cy", view).contains(outcome) }
   })
 }
+
+// Returns the reply to work that was begun earlier.
+fn finish(name: Str) -> Text { work(name, "") }
+
+test "a route that's pulled up isn't laid, and the one that replaces it stays staked" {
+  with_server(() => {
+    for name in ["ann", "bo"] { board(name) }
+    _ = work("ann", "stake ssusssdsl")
+
+    // Ann changes her mind while Bo is on his way to the bow.
+    _ = ask("bo", "crew")
+    _ = write_bytes("bo", "lay\n", 10ms)
+    _ = work("ann", "unstake\nstake l")
+    expect finish("bo").starts_with("No: the stakes have changed since you began.\n")
+    expect work("ann", "survey").contains("Staked: l. That takes 0 timber, and we have 20.")
+  })
+}
+
+test "plain unstake also pulls up what was staked on the way to the bow" {
+  with_server(() => {
+    for name in ["ann", "bo"] { board(name) }
+    _ = work("ann", "stake ss")
+
+    _ = ask("bo", "crew")
+    _ = write_bytes("bo", "unstake\n", 10ms)
+    _ = work("ann", "stake lsr")
+    expect finish("bo").starts_with("You pulled up 5 stakes.\n")
+    expect work("ann", "survey").contains("Nothing is staked.")
+  })
+}
