@@ -98,6 +98,23 @@ fn tasks_for(job: Job, state: State) -> List<Task> {
   }
 }
 
+// Only proofs use this. It does one task of a job that was taken up `earlier`, since when the rest
+// of the crew may have done anything.
+pub fn do_planned_task(job: Job, earlier: State, index: Size, edit state: State) {
+  proved require index < tasks_for(job, earlier).size
+
+  // **Plain `lay` lays only the piece that's staked next, and leaves the other stakes standing.**
+  claim if succeeds and job is :lay_stakes {
+    was = old state.stakes.pieces
+    was.size > 0 and state.railway.track.last()?.piece == was[0] and state.stakes.pieces == was[1..]
+  }
+
+  // **Plain `unstake` leaves no stakes.**
+  claim if succeeds and job is :unstake(none) { state.stakes.pieces.is_empty() }
+
+  _ = state.perform(tasks_for(job, earlier)[index])
+}
+
 fn describe(job: Job, done: [Text]) -> Text {
   match job {
     :lift(_) => "lifted {reports.rail_count(done.size)}: {done.join(" ")}"
