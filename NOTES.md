@@ -30,6 +30,7 @@ None.
 - Each rail lifted, passed or laid takes 0.4 s, and walking takes 1 s for each post. Foraging takes 5 s, and brings 1 timber for every two villagers. Speech and throttle orders take 0.5 s.
 - What a busy player types waits its turn. A job stops at its first refusal, or when its player is found to have gone, and what it did stays done.
 - A route is placed from where the railhead is when its command is taken up. If someone else lays first, the rest of it is refused.
+- Plain `lay` is for the stakes that stand when it's taken up, and stops at the first of them that's no longer staked next. Plain `unstake` pulls up all that stand when it's done.
 - Up to 40 pieces can be staked, if the rails will come in an order that allows them. Timber and crossings are checked only when they're laid. Laying anything else pulls up all the stakes. If any are staked, `undo` stakes the piece that it takes back, even beyond 40.
 - The village starts with four founders, 60 coal, 20 timber and 60 food. Each villager eats 1 food a day. On a day without enough, the newest settler leaves. Founders never do.
 - A settler joins at an outpost if there's then three days' food for everyone, up to 24 villagers.

@@ -82,6 +82,7 @@ fn post_for(job: Job) -> Post {
 
 // A route is placed once, from where the railhead is now. If someone else moves the railhead
 // meanwhile, the next piece is refused because it doesn't join, and isn't laid somewhere unplanned.
+// Likewise, laying along the stakes stops at the first piece that's no longer staked next.
 fn tasks_for(job: Job, state: State) -> List<Task> {
   match job {
     :lift(count) => List.filled(count else rail_count, Task.lift)
@@ -89,10 +90,10 @@ fn tasks_for(job: Job, state: State) -> List<Task> {
     :lay(route) =>
       geometry.trace_route(state.railway.railhead(), route).map(piece => Task.lay(piece))
     :lay_exactly(piece) => [:lay(piece)]
-    :lay_stakes => state.stakes.pieces.map(piece => Task.lay(piece))
+    :lay_stakes => state.stakes.pieces.map(piece => Task.lay_stake(piece))
     :survey => [:stake([])]
     :stake(route) => [:stake(geometry.trace_route(state.stakes.end(state.railway), route))]
-    :unstake(count) => [:unstake(count else state.stakes.pieces.size)]
+    :unstake(count) => [:unstake(count)]
     :undo => [:take_back]
     :forage => [:forage]
   }

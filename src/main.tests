@@ -523,3 +523,17 @@ test "plain unstake also pulls up what was staked on the way to the bow" {
     expect work("ann", "survey").contains("Nothing is staked.")
   })
 }
+
+test "pulling up the far stakes stops a player who is already laying them at the last that stands" {
+  with_server(() => {
+    for name in ["ann", "bo"] { board(name) }
+    _ = work("ann", "stake ssusssdsl")
+    _ = ask("bo", "crew")
+    _ = write_bytes("bo", "lay\n", 1500ms)
+    _ = work("ann", "unstake 4")
+    expect finish("bo").starts_with("""
+      You laid straight, straight, up, straight (1 timber), straight (2 timber).
+      No: the stakes have changed since you began.
+      """)
+  })
+}

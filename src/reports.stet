@@ -80,6 +80,7 @@ pub fn bad_route(reason: BadRoute) -> Text {
     :no_rail_for(number, piece, rails) =>
       "piece {number} needs a {piece.shape.kind.name}, but in reach then will be {in_reach(rails)}"
     :no_stakes => "nothing is staked"
+    :stakes_changed => "the stakes have changed since you began"
   }
 }
 

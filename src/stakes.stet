@@ -10,7 +10,11 @@ pub type Stakes { pub readonly pieces: List<Piece> = [] }
 pub Stakes is store.Row
 
 // `number` counts the pieces that were being staked, from 1.
-pub type BadRoute = too_long | no_rail_for(number: Int, piece: Piece, queue: List<Rail>) | no_stakes
+pub type BadRoute =
+  | too_long
+  | no_rail_for(number: Int, piece: Piece, queue: List<Rail>)
+  | no_stakes
+  | stakes_changed
 
 pub fn Stakes.new() -> Stakes { Stakes {} }
 

@@ -8,7 +8,7 @@ import ./country { Country, Outpost, Supplies }
 import ./geometry { Area, Piece, Shape, Square }
 import ./motion { Throttle }
 import ./railway { Railway, kind_of }
-import ./stakes { Stakes }
+import ./stakes { BadRoute, Stakes }
 import ./village { Meal, Village, coal_per_gain }
 
 const ticks_per_day = 60
@@ -65,7 +65,15 @@ pub fn State.call_count(self) -> Int { @calls.size() }
 
 // ## Work
 
-pub type Task = lift | pass | lay(Piece) | take_back | forage | stake(List<Piece>) | unstake(Size)
+pub type Task =
+  | lift
+  | pass
+  | lay(Piece)
+  | lay_stake(Piece)  // It's refused unless this piece is still the one that's staked next.
+  | take_back
+  | forage
+  | stake(List<Piece>)
+  | unstake(Size?)  // With no count, it's for all of them.
 
 pub data StillRolling {}
 
@@ -75,7 +83,7 @@ pub fn State.perform(edit self, task: Task) -> Text {
   // No other work touches the stores, so taking a piece back returns nothing.
   claim if succeeds {
     @village.timber - old @village.timber == match task {
-      :lay(piece) => -(old @country).timber_for(piece)
+      :lay(piece) | :lay_stake(piece) => -(old @country).timber_for(piece)
       :forage => (old @village).population() / 2
       else => 0
     }
@@ -87,15 +95,24 @@ pub fn State.perform(edit self, task: Task) -> Text {
   // No work moves the engine, and only laying and taking back change the order of the rails.
   claim @railway.speed == old @railway.speed
     and @railway.front_piece() == (old @railway).front_piece()
-  claim if task is not :lay(_) | :take_back { @railway.circuit() == (old @railway).circuit() }
+  claim if task is not :lay(_) | :lay_stake(_) | :take_back {
+    @railway.circuit() == (old @railway).circuit()
+  }
 
   // A piece is laid exactly when the railway accepts it and the village can pay for it.
-  claim if task is :lay(piece) and succeeds {
+  claim if task is :lay(piece) | :lay_stake(piece) and succeeds {
     (old @railway).accepts(piece) and @railway.track.last()?.piece == piece
   }
 
   claim if task is :lay(piece) and (old @railway).accepts(piece) {
     succeeds == ((old @country).timber_for(piece) <= old @village.timber)
+  }
+
+  // Along the stakes, it also has to be the one that's staked next.
+  claim if task is :lay_stake(piece) and (old @railway).accepts(piece) {
+    succeeds
+      == ((old @stakes.pieces).first() == piece
+        and (old @country).timber_for(piece) <= old @village.timber)
   }
 
   claim if task is :forage { succeeds == (old @railway.speed == 0) }
@@ -107,9 +124,10 @@ pub fn State.perform(edit self, task: Task) -> Text {
     last_laid = (old @railway.track)[old @railway.track.size - 1].piece
     match task {
       :lay(piece) => @stakes.pieces == if was.first() == piece { was[1..] } else { [] }
+      :lay_stake(piece) => was.first() == piece and @stakes.pieces == was[1..]
       :take_back => @stakes.pieces == if was.is_empty() { [] } else { [last_laid] + was }
       :stake(route) => @stakes.pieces == was + route
-      :unstake(count) => @stakes.pieces == was[..max(was.size - count, 0)]
+      :unstake(count) => @stakes.pieces == was[..max(was.size - (count else was.size), 0)]
       else => @stakes.pieces == was
     }
   }
@@ -117,7 +135,8 @@ pub fn State.perform(edit self, task: Task) -> Text {
   match task {
     :lift => kind_of(@railway.lift()).symbol
     :pass => kind_of(@railway.pass()).symbol
-    :lay(piece) => {
+    :lay_stake(piece) if @stakes.pieces.first() != piece => fail BadRoute.stakes_changed
+    :lay(piece) | :lay_stake(piece) => {
       @railway.lay(piece)
       timber = @country.timber_for(piece)
       @village.spend_timber(timber)
@@ -134,7 +153,7 @@ pub fn State.perform(edit self, task: Task) -> Text {
       @atlas.uncover(@survey_area())
       route.size.with_noun("piece", "pieces")
     }
-    :unstake(count) => @stakes.pull_up(count).with_noun("stake", "stakes")
+    :unstake(count) => @stakes.pull_up(count else @stakes.pieces.size).with_noun("stake", "stakes")
     :forage => {
       if @railway.speed > 0 { fail StillRolling {} }
       "{@village.forage()} timber"
