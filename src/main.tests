@@ -537,3 +537,15 @@ test "pulling up the far stakes stops a player who is already laying them at the
       """)
   })
 }
+
+test "a player who keeps hanging up and coming back forages no faster" {
+  with_server(() => {
+    for i in 0..10 {
+      _ = write_bytes("hand{i}", "hand{i}\nforage\n", 10ms)
+      close("hand{i}")
+    }
+
+    board("ann")
+    expect ask("ann", "village").contains("60 coal, 20 timber")
+  })
+}
