@@ -449,16 +449,17 @@ test "when two players stake at once, one's route is refused and the other's can
   })
 }
 
-// Each is a command, what the crew hears of it, a view, and what that shows once it's done.
-const orders: List<(Text, Text, Text, Text)> = [
-  ("lift 2", "lifted 2 rails", "status", "Stern: = = =\n"),
-  ("pass", "passed 1 rail", "status", "Stern: empty\n"),
-  ("lay ss", "laid straight, straight.", "status", "Railhead at 9 0"),
-  ("undo", "took back the straight", "status", "Railhead at 6 0"),
-  ("stake l", "staked 1 piece", "survey", "Staked: sl."),
-  ("unstake", "pulled up 1 stake", "survey", "Nothing is staked."),
-  ("forage", "brought back 2 timber", "status", "22 timber"),
-  ("go slow", "the throttle to slow", "status", "throttle slow"),
+// Each is a command, what the crew hears of it, a view, what that shows once it's done, and how
+// long it takes a player who starts at the bow.
+const orders: List<(Text, Text, Text, Text, Duration)> = [
+  ("lift 2", "lifted 2 rails", "status", "Stern: = = =\n", 2800ms),
+  ("pass", "passed 1 rail", "status", "Stern: empty\n", 1400ms),
+  ("lay ss", "laid straight, straight.", "status", "Railhead at 9 0", 800ms),
+  ("undo", "took back the straight", "status", "Railhead at 6 0", 400ms),
+  ("stake l", "staked 1 piece", "survey", "Staked: sl.", 400ms),
+  ("unstake", "pulled up 1 stake", "survey", "Nothing is staked.", 400ms),
+  ("forage", "brought back 2 timber", "status", "22 timber", 6s),
+  ("go slow", "the throttle to slow", "status", "throttle slow", 500ms),
 ]
 
 // Boards ann and bo, and gets the journey to where any of those orders can be carried out.
@@ -471,7 +472,7 @@ fn prepare_for_orders() {
 }
 
 test "the player and the rest of the crew are told of each kind of work" {
-  (command, deed, view, outcome) = orders[each(0..orders.size)]
+  (command, deed, view, outcome, _) = orders[each(0..orders.size)]
   with_server(() => {
     prepare_for_orders()
     expect not work("bo", view).contains(outcome)
@@ -483,7 +484,7 @@ test "the player and the rest of the crew are told of each kind of work" {
 
 test "whatever fails, work that anyone was told of survives a power failure" {
   set_time_limit(120s)
-  (command, deed, view, outcome) = orders[each(0..orders.size)]
+  (command, deed, view, outcome, _) = orders[each(0..orders.size)]
   with_server(() => {
     prepare_for_orders()
     heard = simulate(() => work("ann", command) + send("bo", ""))
@@ -547,5 +548,22 @@ test "a player who keeps hanging up and coming back forages no faster" {
 
     board("ann")
     expect ask("ann", "village").contains("60 coal, 20 timber")
+  })
+}
+
+test "no kind of work is done until its time is up, and then it is" {
+  (command, _, view, outcome, time) = orders[each(0..orders.size)]
+  is_time_up = each(false, true)
+  with_server(() => {
+    prepare_for_orders()
+    _ = write_bytes("ann", "", 10ms)
+    _ = write_bytes("ann", "{command}\n", 10ms)
+    wait(if is_time_up { time + 100ms } else { time - 100ms })
+
+    // This holds the journey as it was at that moment.
+    scenarios.kill()
+    start(["--listen", "127.0.0.1:8090"])
+    board("cy")
+    expect work("cy", view).contains(outcome) == is_time_up
   })
 }
