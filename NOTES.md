@@ -28,6 +28,7 @@ None.
 - `undo` puts the rail back in the place at the bow that it was taken from, whoever laid it, and across a restart. Rails that were passed forward since then stay behind the others, in their order.
 - A rail of the opening track has no such place, so `undo` puts it at the front of the bow. So it does with a rail that was laid by a release that didn't save places.
 - Each rail lifted, passed or laid takes 0.4 s, and walking takes 1 s for each post. Foraging takes 5 s, and brings 1 timber for every two villagers. Speech and throttle orders take 0.5 s.
+- Work that can't be done is refused at once. Any other takes effect when its time is up, if it still can. So a forage brings nothing if the engine is rolling by then.
 - What a busy player types waits its turn. A job stops at its first refusal, or when its player is found to have gone, and what it did stays done.
 - A route is placed from where the railhead is when its command is taken up. If someone else lays first, the rest of it is refused.
 - Plain `lay` is for the stakes that stand when it's taken up, and stops at the first of them that's no longer staked next. Plain `unstake` pulls up all that stand when it's done.

@@ -1,7 +1,7 @@
 // Work that takes a player's time. They walk to the job's post, and then do it one task at a time.
 // Each task is a change of its own, so the others can work and the engine can roll in between.
 import error
-import server/listener { Connection }
+import server/listener { Connection, EndReason }
 import server/rules
 import ./crew { Member, Post }
 import ./geometry
@@ -29,7 +29,7 @@ pub fn run(edit connection: Connection, member: Member, job: Job) -> Text {
 
   var done = List<Text>(), refusal: Text? = none
   for task in planned {
-    label = database.change(rules.no_caller(), (state, _) => state.perform(task)) catch e {
+    label = do_task(edit connection, member, task) catch e {
       refusal = match e {
         // A job with no count is meant to go on until it runs out of rails.
         Snag(_) if not done.is_empty() and job is :lift(none) | :pass(none) => none
@@ -39,17 +39,13 @@ pub fn run(edit connection: Connection, member: Member, job: Job) -> Text {
         BadRoute(reason) => reports.bad_route(reason)
         StillRolling(_) => "the engine has to be standing for that"
         error.Error(failure) => session.unsaved(failure)
+        EndReason(reason) => fail reason
       }
 
       break
     }
 
     done.push(label)
-    session.spend_time(
-      edit connection,
-      member,
-      if task is :forage { foraging_time } else { task_time },
-    )
   }
 
   var lines = List<Text>()
@@ -70,6 +66,22 @@ pub fn run(edit connection: Connection, member: Member, job: Job) -> Text {
   }
 
   lines.join("\n")
+}
+
+// A task that can't be done is refused at once. Any other is done when its time has been spent, if
+// it still can be, so a player who hangs up gets nothing early.
+fn do_task(edit connection: Connection, member: Member, task: Task) -> Text {
+  var trial = copy database.state().value
+
+  // allow(lost-edit): this is only to see whether it's refused.
+  _ = trial.perform(task)
+
+  session.spend_time(
+    edit connection,
+    member,
+    if task is :forage { foraging_time } else { task_time },
+  )
+  database.change(rules.no_caller(), (state, _) => state.perform(task))
 }
 
 fn post_for(job: Job) -> Post {

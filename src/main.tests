@@ -567,3 +567,16 @@ test "no kind of work is done until its time is up, and then it is" {
     expect work("cy", view).contains(outcome) == is_time_up
   })
 }
+
+test "foraging is refused at once on a rolling engine, and at its end if the engine has moved off" {
+  with_server(() => {
+    for name in ["ann", "bo"] { board(name) }
+    refusal = "No: the engine has to be standing for that."
+    _ = ask("ann", "crew")
+    _ = write_bytes("ann", "forage\n", 10ms)
+    _ = ask("bo", "go slow")
+    expect finish("ann") == refusal
+    expect ask("ann", "forage") == "{refusal}\n"
+    expect ask("ann", "village").contains("60 coal, 20 timber")
+  })
+}
