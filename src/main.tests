@@ -580,3 +580,18 @@ test "foraging is refused at once on a rolling engine, and at its end if the eng
     expect ask("ann", "village").contains("60 coal, 20 timber")
   })
 }
+
+test "the crew hears what a player had laid before the connection dropped" {
+  with_server(() => {
+    for name in ["ann", "bo"] { board(name) }
+    _ = work("bo", "stake ss")
+    _ = write_bytes("ann", "lay lsssuss\n", 10ms)
+
+    // Closing with this news unread resets the connection, so the server finds out at once.
+    _ = ask("bo", "say Hello?")
+    wait(1400ms)
+    close("ann")
+    expect send("bo", "")
+      == "* ann laid left (off the stakes, which are pulled up), straight.\n* ann steps down.\n"
+  })
+}
