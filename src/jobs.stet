@@ -20,6 +20,9 @@ const foraging_time = 5s
 
 // Does as much of the job as can be done, and returns the reply.
 pub fn run(edit connection: Connection, member: Member, job: Job) -> Text {
+  // **The crew hears of any work that's done,** even if the player has gone before the job ends.
+  claim after do_task returned _ { Member.tell_others called }
+
   planned = tasks_for(job, database.state())
   if planned.is_empty() {
     return "No: {reports.bad_route(:no_stakes)}. Give a route, as in `lay ssl`."
