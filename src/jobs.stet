@@ -30,7 +30,7 @@ pub fn run(edit connection: Connection, member: Member, job: Job) -> Text {
 
   session.spend_time(edit connection, member, walking_time * member.walk_to(post_for(job)))
 
-  var done = List<Text>(), refusal: Text? = none
+  var done = List<Text>(), refusal: Text? = none, ending: EndReason? = none
   for task in planned {
     label = do_task(edit connection, member, task) catch e {
       refusal = match e {
@@ -42,7 +42,10 @@ pub fn run(edit connection: Connection, member: Member, job: Job) -> Text {
         BadRoute(reason) => reports.bad_route(reason)
         StillRolling(_) => "the engine has to be standing for that"
         error.Error(failure) => session.unsaved(failure)
-        EndReason(reason) => fail reason
+        EndReason(reason) => {
+          ending = reason
+          none
+        }
       }
 
       break
@@ -58,6 +61,7 @@ pub fn run(edit connection: Connection, member: Member, job: Job) -> Text {
     lines.push("You {deed}")
   }
 
+  if ending is some(reason) { fail reason }
   if refusal is some(reason) { lines.push("No: {reason}.") }
   match job {
     :lay(_) | :lay_exactly(_) | :lay_stakes | :undo =>
