@@ -595,3 +595,14 @@ test "the crew hears what a player had laid before the connection dropped" {
       == "* ann laid left (off the stakes, which are pulled up), straight.\n* ann steps down.\n"
   })
 }
+
+test "the crew is warned of short track while the engine is still gaining speed" {
+  with_server(() => {
+    board("ann")
+    _ = work("ann", "lay ss")
+    _ = ask("ann", "go full")
+    wait(30s)
+    expect send("ann", "")
+      == "* Only 5 rails ahead!\n* The engine stands at the end of the track.\n"
+  })
+}
