@@ -261,3 +261,34 @@ test "at full speed, the crew is warned before the brakes go on" {
   _ = state.run(3)
   expect state.railway.speed == motion.top_speed
 }
+
+// Sets a standing engine on a track with this many rails ahead, and the throttle closed.
+fn journey_with_track(rails_ahead: Int) -> State {
+  var state = new_journey()
+  for _ in 0..100 { _ = state.perform(:forage) }
+  while state.railway.rails_ahead() < rails_ahead { _ = state.lay_route([next_shape(state)]) }
+  state
+}
+
+test "on any track, however the throttle is worked, the crew is warned before the brakes go on" (
+  orders: List<Throttle>,
+) {
+  var state = journey_with_track(each(5..=37)), is_warned = false
+  for throttle in orders + List.filled(100, Throttle.full) {
+    state.drive(throttle)
+    speed = state.railway.speed
+    events = state.tick()
+
+    // The engine only slows below its throttle for the end of the track.
+    if state.railway.speed < min(speed, throttle.speed) { expect is_warned }
+    if events.any(event => event is :track_is_short(_)) { is_warned = true }
+  }
+
+  expect is_warned
+}
+
+test "at any one throttle, the crew is warned just once, with four to eight rails left" {
+  var state = journey_with_track(each(5..=37))
+  state.drive(each(Throttle.slow, :half, :full))
+  expect state.run(200).filter(event => event is :track_is_short(_)) is [:track_is_short(4..=8)]
+}
