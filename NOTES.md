@@ -22,6 +22,7 @@ None.
 - There's one engine for each server, and anyone who can reach the port may play.
 - A tick is a second, and a day is 60 ticks. Time passes only while someone is aboard and a line has been typed in the last five minutes. Otherwise everything freezes, even a rolling engine.
 - A rail is 8 paces long, and the engine is three rails long. Slow, half and full are 2, 4 and 8 paces a tick, and plain `go` is half. The throttle stays open at the end of the track, so the engine moves on as soon as there's more.
+- The crew is warned when a tick brings the rails ahead down to four, or to the engine's speed if that's more. There's no warning if the track was that short already, as when the engine starts, or after `undo`.
 - Each pace of speed gained above slow burns 4 coal. Without coal, the engine can keep its speed, and can still reach slow.
 - A piece takes 1 timber for each level that it's above or below the ground, 2 more on a lake and 4 more in a crag. A ramp is measured at whichever end is nearer the ground. Timber is never given back.
 - The track can't cross itself, at any height, but it may cross its old trail or an outpost's square.

@@ -232,23 +232,25 @@ pub fn State.tick(edit self) -> List<Event> {
 
 fn State.roll(edit self, edit events: List<Event>) {
   (old_speed, old_front) = (@railway.speed, @railway.front_index())
-  old_coal = @village.coal
+  (old_coal, was_short) = (@village.coal, @is_track_short())
   @railway.roll(@village.affordable_speed(old_speed, @throttle.speed))
   @village.burn_coal(old_speed, @railway.speed)
   if @village.coal < coal_per_gain <= old_coal { events.push(:out_of_coal) }
+  if @is_track_short() and not was_short { events.push(:track_is_short(@railway.rails_ahead())) }
   if @railway.front_index() > old_front { @enter_square(edit events) }
   if old_speed > 0 and @railway.speed == 0 {
     events.push(if @railway.paces_ahead() == 0 { :out_of_track } else { :stopped })
   }
 }
 
+fn State.is_track_short(self) -> Bool {
+  @railway.rails_ahead() <= max(warning_rails, @railway.speed)
+}
+
 fn State.enter_square(edit self, edit events: List<Event>) {
   claim @has_visited(@railway.front_piece().start.square)
 
   @distance += 1
-  ahead = @railway.rails_ahead()
-  if ahead == max(warning_rails, @railway.speed) { events.push(:track_is_short(ahead)) }
-
   square = @railway.front_piece().start.square
   @chart(square)
   if @country.outpost_beside(square) is some(outpost) and not @has_called_at(outpost.square) {
