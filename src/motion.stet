@@ -18,6 +18,9 @@ pub fn braking_distance(speed: Speed) -> Int {
   speed * (speed - 1) / 2
 }
 
+// Whether an engine that rolls one tick at this speed can still stop within this many paces.
+pub spec fn can_stop_from(speed: Int, room: Int) -> Bool { speed * (speed + 1) <= 2 * room }
+
 // Chooses the next tick's speed, given the speed that's wanted and the paces of track that are
 // left.
 pub fn next_speed(speed: Speed, wanted: Speed, room: Int) -> Speed {
@@ -30,6 +33,9 @@ pub fn next_speed(speed: Speed, wanted: Speed, room: Int) -> Speed {
   // The brakes always work, and the engine never stalls while it has track.
   claim if speed > wanted { result == speed - 1 } else { result <= wanted }
   claim if wanted > 0 and room > 0 { result > 0 }
+
+  // It's no slower than it has to be.
+  claim if result < min(wanted, speed + 1) { not can_stop_from(result + 1, room) }
 
   if speed < wanted and has_room_for(speed + 1, room) { return speed + 1 }
   if speed <= wanted and has_room_for(speed, room) { return speed }

@@ -256,6 +256,10 @@ pub fn Railway.roll(edit self, wanted: Speed) {
   claim old @speed - 1 <= @speed <= old @speed + 1 and @nose == old @nose + @speed
   claim @speed <= max(wanted, old @speed - 1)
   claim if wanted > 0 and (old self).paces_ahead() > 0 { @nose > old @nose }
+  claim if @speed < min(wanted, old @speed + 1) {
+    not motion.can_stop_from(@speed + 1, (old self).paces_ahead())
+  }
+
   claim @track == old @track and @stern == old @stern and @bow == old @bow
 
   // It rolls onto at most one new rail, so looking once a tick misses no square.

@@ -184,6 +184,12 @@ pub fn State.tick(edit self) -> List<Event> {
   claim @ticks == old @ticks + 1 and @throttle == old @throttle
   claim @railway.track == old @railway.track and @stakes == old @stakes
 
+  // It gains speed up to the throttle's, unless it has no room to, or no coal to go above slow.
+  claim if @railway.speed < min(@throttle.speed, old @railway.speed + 1) {
+    not motion.can_stop_from(@railway.speed + 1, (old @railway).paces_ahead())
+      or (old @village.coal < 4 and @railway.speed == old @railway.speed and @railway.speed >= 2)
+  }
+
   // **Every square that the engine rolls onto is charted, and its outpost is hailed.**
   claim every i in (old @railway).front_index() + 1..=@railway.front_index() {
     @has_visited(@railway.track[i].piece.start.square)
