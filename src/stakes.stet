@@ -29,6 +29,13 @@ pub spec fn Stakes.fit(self, line: Railway) -> Bool {
   after_laying(line.circuit(), @pieces) is not none
 }
 
+// Whether this route joins on, isn't too long, and will find its rails in reach.
+pub spec fn Stakes.can_add(self, line: Railway, route: [Piece]) -> Bool {
+  geometry.runs_from(@end(line), route)
+    and @pieces.size + route.size <= rail_count
+    and after_laying(line.circuit(), @pieces + route) is not none
+}
+
 // The order of the rails after this route, or none if some piece's rail wouldn't be in reach.
 spec fn after_laying(queue: [Rail], route: [Piece]) -> [Rail]? {
   first = route.first() else return queue
@@ -109,6 +116,7 @@ pub fn Stakes.extend(edit self, line: Railway, route: [Piece]) {
 
 // Pulls up the farthest stakes, and returns how many there were.
 pub fn Stakes.pull_up(edit self, count: Size) -> Size {
+  claim succeeds == (old @pieces.size > 0)
   claim every line: Railway {
     if (old self).fit(line) { @fit(line) }
   }

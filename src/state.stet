@@ -115,7 +115,18 @@ pub fn State.perform(edit self, task: Task) -> Text {
         and (old @country).timber_for(piece) <= old @village.timber)
   }
 
+  // No other work is refused without its reason.
   claim if task is :forage { succeeds == (old @railway.speed == 0) }
+  claim if task is :lift { succeeds == ((old @railway).rear_index() > 0) }
+  claim if task is :pass { succeeds == (old @railway.stern.size > 0) }
+  claim if task is :take_back {
+    succeeds
+      == ((old @railway).paces_ahead() - railway.rail_length
+        >= motion.braking_distance(old @railway.speed))
+  }
+
+  claim if task is :unstake(_) { succeeds == (old @stakes.pieces.size > 0) }
+  claim if task is :stake(route) and (old @stakes).can_add(old @railway, route) { succeeds }
 
   // The stakes stay sound, and are only pulled up by `unstake`, or by laying something else.
   claim if succeeds and (old self).has_sound_stakes() { @has_sound_stakes() }
