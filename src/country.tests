@@ -1,3 +1,5 @@
+import codec
+import sha256
 import ./geometry { Joint, Shape }
 import ./railway { Railway }
 
@@ -53,4 +55,22 @@ test "an outpost stands on meadow, and is hailed from the nine squares around it
   for square in squares_around(outpost.square, 2) {
     expect (country.outpost_beside(square) == outpost) == (square.distance_to(outpost.square) <= 1)
   }
+}
+
+// A saved journey holds only its seed, so if this fails, the ground has moved under its track.
+test "a seed gives the same ground and outposts as it did in earlier releases" {
+  var land = ""
+  for seed in [1, -7, 999_999_999] {
+    country = Country { seed }
+    for square in squares_around(Square { x: 0, y: 0 }, 40) {
+      ground = country.ground(square)
+      land.add("{ground.height} {ground.cover.name} ")
+      if not country.has_outpost_at(square) { continue }
+      outpost = country.outpost_of(square)
+      Supplies { coal, timber, food } = outpost.supplies
+      land.add("{outpost.name} {outpost.settler} {coal} {timber} {food} ")
+    }
+  }
+
+  expect codec.hex(sha256.sha256(land)).first_bytes(16) == "2b2743d8ce9b9290"
 }
