@@ -1,7 +1,9 @@
 # Notes
 
 ## Open questions
-None.
+- **May several players forage at once?** They may, and each brings back a full load, so one person with 100 connections gathers 200 timber in 5 s. The alternative is one party out at a time.
+- **Should the engine wait for foragers?** It doesn't, and a forage brings nothing if the engine is rolling when its time is up. The alternative is to hold the engine until they're back.
+- **May a name have letters outside ASCII?** It may not, so "José" is turned away. The alternative is any letter, though two names could then look alike.
 
 ## Rules that must always hold
 1. Every one of the forty rails is in exactly one place.
@@ -16,6 +18,8 @@ None.
 10. Every piece that's laid is paid for, and no other work but foraging touches the stores.
 11. Every square that the engine rolls onto is charted, and any outpost beside it is called at.
 12. The country never changes.
+13. Plain `lay` never lays a piece whose stake has been pulled up.
+14. No work takes effect before its time has been spent.
 
 ## Other rules
 - The crew can't lose. Bad planning costs time, supplies and villagers, but the journey can always go on.
@@ -30,7 +34,7 @@ None.
 - A rail of the opening track has no such place, so `undo` puts it at the front of the bow. So it does with a rail that was laid by a release that didn't save places.
 - Each rail lifted, passed or laid takes 0.4 s, and walking takes 1 s for each post. Foraging takes 5 s, and brings 1 timber for every two villagers. Speech and throttle orders take 0.5 s.
 - Work that can't be done is refused at once. Any other takes effect when its time is up, if it still can. So a forage brings nothing if the engine is rolling by then.
-- What a busy player types waits its turn. A job stops at its first refusal, or when its player is found to have gone, and what it did stays done.
+- What a busy player types waits its turn. A job stops at its first refusal, or when its player is found to have gone, and what it did stays done. The rest of the crew hears of it when the job stops.
 - A route is placed from where the railhead is when its command is taken up. If someone else lays first, the rest of it is refused.
 - Plain `lay` is for the stakes that stand when it's taken up, and stops at the first of them that's no longer staked next. Plain `unstake` pulls up all that stand when it's done.
 - Up to 40 pieces can be staked, if the rails will come in an order that allows them. Timber and crossings are checked only when they're laid. Laying anything else pulls up all the stakes. If any are staked, `undo` stakes the piece that it takes back, even beyond 40.
@@ -38,6 +42,6 @@ None.
 - A settler joins at an outpost if there's then three days' food for everyone, up to 24 villagers.
 - There's one outpost in each region of 12 by 12 squares. Only the square under the engine's front counts for reaching it.
 - Land is blank on the map until the engine has come near it, or it has been surveyed.
-- A name is up to 16 letters or digits, in any case. A first line that can't be a name closes the connection.
+- A name is up to 16 ASCII letters or digits, in any case. A first line that can't be a name closes the connection.
 - Up to 200 players can connect. A line over 400 bytes, or 30 minutes of silence, ends a connection. A player who is 32 KB of news behind misses some, and is told so.
 - The server refuses to start if `--seed` isn't the saved journey's.

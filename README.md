@@ -55,10 +55,15 @@ These hold for every state of the railway, and only src/railway.stet can change 
 - Laying any number of rails and then taking them all back leaves every rail in the order that it had before. Any that were passed forward before the taking back began stay behind the others at the bow.
 
 These hold for each task of work and each tick.
-- A tick rolls the engine once, by the throttle, and onto at most one new rail. No work moves it.
-- A piece is laid exactly when the railway accepts it and the village can pay, and it takes just its price in timber. Foraging brings one timber for every two villagers. No other work touches the stores.
+- A tick rolls the engine once, and onto at most one new rail. Its speed goes a pace toward the throttle's, unless the track is too short or there's no coal for that. No work moves it.
+- A piece is laid exactly when the railway accepts it and the village can pay, and it takes just its price in timber. For plain `lay`, it also has to be staked next. Foraging brings one timber for every two villagers. No other work touches the stores.
 - An outpost's supplies come aboard in full when the engine first rolls onto a square beside it, and never again. Otherwise a tick only burns coal for speed and feeds the village at dawn. The village never spends timber or coal that it doesn't have.
-- A route of up to 40 stakes that joins on is accepted exactly when its rails will be in reach. Stakes are only pulled up by `unstake`, or by laying something else.
+- Lifting, passing, taking back and pulling up stakes are never refused when the railway or the stakes allow them.
+- A route that joins on, and makes no more than 40 stakes in all, is accepted exactly when its rails will be in reach. Stakes are only pulled up by `unstake`, or by laying something else.
+
+These hold for each job, whatever the rest of the crew does meanwhile.
+- Plain `lay` only lays the piece that's staked next, and leaves the other stakes standing. Plain `unstake` leaves none.
+- If a job has done any work, the rest of the crew is sent news, even when its player's connection drops partway.
 
 These hold for every change that's saved, so a command that's added later has to prove them too. They're in src/state_rules.stet, and all but the last are also checked before each save.
 - The country never changes, the map never loses anything, and a call at an outpost is never forgotten.
@@ -69,13 +74,13 @@ These hold for every change that's saved, so a command that's added later has to
 
 ### Where the proofs stop
 - The rule about stakes is proved of a new journey, and of each change to one that obeys it. It isn't checked when a saved journey is opened. That an older release's journey obeys it is only tested, on one.
-- That the tasks of lifting, passing, taking back and staking are never refused when the railway or the stakes would allow them is only tested.
-- Prices and supplies are proved against the country as it's generated. What ground and outposts a seed gives is only tested.
+- The proofs about tasks don't say that a job goes on to do each of its tasks. That's only tested.
+- Prices and supplies are proved against the country as it's generated. That a seed gives the same ground and outposts in every release is only tested.
 - The map is proved to keep each square at its closest zoom. The wider zooms are only tested.
 - The proofs take Stet's store at its word, including that a change which fails is dropped whole. Apart from the stakes' rails, they don't rule out a panic.
 
 ## What's only tested
-That includes parsing, that each command asks for the right tasks, the wording of replies and news, when settlers come and go, that an older saved journey opens, that the journey can always go on, the drawing of maps, and players acting at once. So is that confirmed work survives a crash, a power failure or a bad disk, which is simulated for each kind of work, for the throttle and for a call at an outpost.
+That includes parsing, that each command asks for the right tasks, that work takes its time, the wording of replies and news, the warning of short track, when settlers come and go, that an older saved journey opens, that the journey can always go on, the drawing of maps, and players acting at once. So is that confirmed work survives a crash, a power failure or a bad disk, which is simulated for each kind of work, for the throttle and for a call at an outpost.
 
 ## The code
 - **The rules** never wait: geometry, motion, railway, country, village, stakes and atlas. state joins them into the saved journey, and state_rules says how that may change. The files named _lemmas hold only proofs.
