@@ -1,9 +1,7 @@
 # Notes
 
 ## Open questions
-- **May several players forage at once?** They may, and each brings back a full load, so one person with 100 connections gathers 200 timber in 5 s. The alternative is one party out at a time.
-- **Should the engine wait for foragers?** It doesn't, and a forage brings nothing if the engine is rolling when its time is up. The alternative is to hold the engine until they're back.
-- **May a name have letters outside ASCII?** It may not, so "José" is turned away. The alternative is any letter, though two names could then look alike.
+None.
 
 ## Rules that must always hold
 1. Every one of the forty rails is in exactly one place.
@@ -20,12 +18,14 @@
 12. The country never changes.
 13. Plain `lay` never lays a piece whose stake has been pulled up.
 14. No work takes effect before its time has been spent.
+15. The engine never moves while the villagers are out, and never waits for a party that's no longer out.
+16. However many players there are, and however they come and go, only one party is out at a time, and each load of timber takes its full 5 s.
 
 ## Other rules
 - The crew can't lose. Bad planning costs time, supplies and villagers, but the journey can always go on.
 - There's one engine for each server, and anyone who can reach the port may play.
 - A tick is a second, and a day is 60 ticks. Time passes only while someone is aboard and a line has been typed in the last five minutes. Otherwise everything freezes, even a rolling engine.
-- A rail is 8 paces long, and the engine is three rails long. Slow, half and full are 2, 4 and 8 paces a tick, and plain `go` is half. The throttle stays open at the end of the track, so the engine moves on as soon as there's more.
+- A rail is 8 paces long, and the engine is three rails long. Slow, half and full are 2, 4 and 8 paces a tick, and plain `go` is half. The throttle stays open at the end of the track, so the engine moves on as soon as there's more and no party is out.
 - The crew is warned when a tick brings the rails ahead down to four, or to the engine's speed if that's more. There's no warning if the track was that short already, as when the engine starts, or after `undo`.
 - Each pace of speed gained above slow burns 4 coal. Without coal, the engine can keep its speed, and can still reach slow.
 - A piece takes 1 timber for each level that it's above or below the ground, 2 more on a lake and 4 more in a crag. A ramp is measured at whichever end is nearer the ground. Timber is never given back.
@@ -33,7 +33,12 @@
 - `undo` puts the rail back in the place at the bow that it was taken from, whoever laid it, and across a restart. Rails that were passed forward since then stay behind the others, in their order.
 - A rail of the opening track has no such place, so `undo` puts it at the front of the bow. So it does with a rail that was laid by a release that didn't save places.
 - Each rail lifted, passed or laid takes 0.4 s, and walking takes 1 s for each post. Foraging takes 5 s, and brings 1 timber for every two villagers. Speech and throttle orders take 0.5 s.
-- Work that can't be done is refused at once. Any other takes effect when its time is up, if it still can. So a forage brings nothing if the engine is rolling by then.
+- Work that can't be done is refused at once. Any other takes effect when its time is up, if it still can.
+- A foraging party goes out when its leader has reached the deck, if the engine is standing and no party is out. If a tick is being saved just then, it waits to see whether that moves the engine.
+- While a party is out, other work, days and meals go on. Throttle orders are kept, and obeyed from the first tick at which no party is out, so forages back to back may keep the engine waiting.
+- `status`, `crew` and a newcomer's welcome name the leader of a party that's out.
+- A party comes back empty-handed as soon as its leader is found to have gone, or if its timber can't be saved. If the timber may have been saved, only the leader is told. A leader who has only stopped sending or reading hasn't gone, and the party is back on time.
+- After a restart no party is out, and an unfinished forage has brought nothing.
 - What a busy player types waits its turn. A job stops at its first refusal, or when its player is found to have gone, and what it did stays done. The rest of the crew hears of it when the job stops.
 - A route is placed from where the railhead is when its command is taken up. If someone else lays first, the rest of it is refused.
 - Plain `lay` is for the stakes that stand when it's taken up, and stops at the first of them that's no longer staked next. Plain `unstake` pulls up all that stand when it's done.
@@ -42,6 +47,6 @@
 - A settler joins at an outpost if there's then three days' food for everyone, up to 24 villagers.
 - There's one outpost in each region of 12 by 12 squares. Only the square under the engine's front counts for reaching it.
 - Land is blank on the map until the engine has come near it, or it has been surveyed.
-- A name is up to 16 ASCII letters or digits, in any case. A first line that can't be a name closes the connection.
+- A name is up to 16 ASCII letters or digits, in any case, so that no two look alike. A first line that can't be a name closes the connection.
 - Up to 200 players can connect. A line over 400 bytes, or 30 minutes of silence, ends a connection. A player who is 32 KB of news behind misses some, and is told so.
 - The server refuses to start if `--seed` isn't the saved journey's.
