@@ -65,6 +65,17 @@ test "a first line that can't be a name closes the connection" {
   })
 }
 
+test "a player whose name isn't allowed is told which letters are" {
+  with_server(() => {
+    for name in ["ann", "bo", "cy"] { board(name) }
+    reply = write_bytes("stranger", "{each("José", "", "mary ann", "abcdefghijklmnopq")}\n", 1s)
+    advice = "A name is one word of up to 16 plain letters (a to z) or digits. Come again."
+    expect reply.bytes().ends_with("What's your name?\n{advice}\n")
+    expect reply.is_closed()
+    expect send("jose", "Jose\n").contains("Welcome aboard, jose.")
+  })
+}
+
 test "a shutdown doesn't wait for an idle player" {
   with_server(() => {
     board("ann")

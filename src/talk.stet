@@ -96,7 +96,9 @@ fn sign_on(edit connection: listener.Connection) -> Member? {
     connection.mark_idle()
     line = connection.read_line(max_line_size).utf8_lossy()
     name = Name.of(line.trim().lower_ascii()) else {
-      connection.send("A name is one word of up to 16 letters or digits. Come again.\n")
+      connection.send(
+        "A name is one word of up to 16 plain letters (a to z) or digits. Come again.\n"
+      )
       return none
     }
 
