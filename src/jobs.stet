@@ -10,13 +10,11 @@ import ./railway { Snag, rail_count }
 import ./reports
 import ./session
 import ./stakes { BadRoute }
-import ./state { State, StillRolling, Task, database }
+import ./state { State, Task, database }
 import ./survey
 import ./village { TooLittleTimber }
 
-const walking_time = 1s  // From one post to the next.
 const task_time = 400ms
-const foraging_time = 5s
 
 // Does as much of the job as can be done, and returns the reply.
 pub fn run(edit connection: Connection, member: Member, job: Job) -> Text {
@@ -28,7 +26,7 @@ pub fn run(edit connection: Connection, member: Member, job: Job) -> Text {
     return "No: {reports.bad_route(:no_stakes)}. Give a route, as in `lay ssl`."
   }
 
-  session.spend_time(edit connection, member, walking_time * member.walk_to(post_for(job)))
+  session.walk_to(edit connection, member, post_for(job))
 
   var done = List<Text>(), refusal: Text? = none, ending: EndReason? = none
   for task in planned {
@@ -40,7 +38,6 @@ pub fn run(edit connection: Connection, member: Member, job: Job) -> Text {
         TooLittleTimber(lack) =>
           "that takes {lack.needed} timber, and we have {lack.in_store}. Try `forage`"
         BadRoute(reason) => reports.bad_route(reason)
-        StillRolling(_) => "the engine has to be standing for that"
         error.Error(failure) => session.unsaved(failure)
         EndReason(reason) => {
           ending = reason
@@ -69,7 +66,7 @@ pub fn run(edit connection: Connection, member: Member, job: Job) -> Text {
     :survey | :stake(_) | :unstake(_) => if refusal is none {
       lines.push(survey.report(database.state()))
     }
-    :lift(_) | :pass(_) | :forage => {}
+    :lift(_) | :pass(_) => {}
   }
 
   lines.join("\n")
@@ -83,18 +80,14 @@ fn do_task(edit connection: Connection, member: Member, task: Task) -> Text {
   // allow(lost-edit): this is only to see whether it's refused.
   _ = trial.perform(task)
 
-  session.spend_time(
-    edit connection,
-    member,
-    if task is :forage { foraging_time } else { task_time },
-  )
+  session.spend_time(edit connection, member, task_time)
   database.change(rules.no_caller(), (state, _) => state.perform(task))
 }
 
 fn post_for(job: Job) -> Post {
   match job {
     :lift(_) => :stern
-    :pass(_) | :forage => :deck
+    :pass(_) => :deck
     :lay(_) | :lay_exactly(_) | :lay_stakes | :undo | :survey | :stake(_) | :unstake(_) => :bow
   }
 }
@@ -114,7 +107,6 @@ fn tasks_for(job: Job, state: State) -> List<Task> {
     :stake(route) => [:stake(geometry.trace_route(state.stakes.end(state.railway), route))]
     :unstake(count) => [:unstake(count)]
     :undo => [:take_back]
-    :forage => [:forage]
   }
 }
 
@@ -144,6 +136,5 @@ fn describe(job: Job, done: [Text]) -> Text {
     :stake(_) => "staked {done.join(", ")}."
     :unstake(_) => "pulled up {done.join(", ")}."
     :undo => "took back the {done.join(", ")}."
-    :forage => "led the villagers out, and brought back {done.join(", ")}."
   }
 }

@@ -19,7 +19,7 @@ fn travel(edit state: State, rails: Int) -> List<Square> {
     }
 
     piece = Piece { start, shape }
-    while state.village.timber < state.country.timber_for(piece) { _ = state.perform(:forage) }
+    while state.village.timber < state.country.timber_for(piece) { _ = state.forage() }
     _ = state.perform(:lay(piece))
     while state.railway.paces_ahead() > 0 or state.railway.speed > 0 { _ = state.tick() }
     crossed.push(start.square)

@@ -17,6 +17,7 @@ pub type Command =
   | look_at(Square)
   | map
   | drive(Throttle)
+  | forage
   | work(Job)
 
 pub type Count = Int where 1 <= it <= rail_count
@@ -29,7 +30,6 @@ pub type Job =
   | lay_exactly(Piece)
   | lay_stakes
   | undo
-  | forage
   | survey
   | stake(List<Shape>)
   | unstake(Count?)
@@ -102,7 +102,7 @@ pub fn parse(line: [u8]) -> Command fails Unclear {
     ["unstake"] => :work(:unstake(none))
     ["unstake", count] => :work(:unstake(parse_count(count)))
     ["undo"] => :work(:undo)
-    ["forage"] => :work(:forage)
+    ["forage"] => :forage
     else => fail Unclear { advice: "that isn't a command. Try `help`" }
   }
 }

@@ -1,9 +1,10 @@
 // A player's side of a connection, on which replies and news are kept in order.
 import error
 import server/listener { Connection }
-import ./crew { Member }
+import ./crew { Member, Post }
 
 pub const max_line_size = 400
+const walking_time = 1s  // From one post to the next.
 
 // Waits for the player's next line, and passes on any news meanwhile.
 pub fn next_line(edit connection: Connection, member: Member) -> List<u8> {
@@ -29,6 +30,10 @@ pub fn spend_time(edit connection: Connection, member: Member, time: Duration) {
     // A client that has finished sending may still be reading, so :peer_closed isn't the end.
     _ = connection.wait_for(member.news_signal(), left, () => member.has_news())
   }
+}
+
+pub fn walk_to(edit connection: Connection, member: Member, post: Post) {
+  spend_time(edit connection, member, walking_time * member.walk_to(post))
 }
 
 // Logs why a change failed, and returns what the player is told.

@@ -71,20 +71,16 @@ pub type Task =
   | lay(Piece)
   | lay_stake(Piece)  // It's refused unless this piece is still the one that's staked next.
   | take_back
-  | forage
   | stake(List<Piece>)
   | unstake(Size?)  // With no count, it's for all of them.
 
-pub data StillRolling {}
-
 // Returns a label for what was moved or found.
 pub fn State.perform(edit self, task: Task) -> Text {
-  // **Laying a piece takes its price in timber, and foraging brings one for every two villagers.**
-  // No other work touches the stores, so taking a piece back returns nothing.
+  // **Laying a piece takes its price in timber.** No other task touches the stores, so taking a
+  // piece back returns nothing.
   claim if succeeds {
     @village.timber - old @village.timber == match task {
       :lay(piece) | :lay_stake(piece) => -(old @country).timber_for(piece)
-      :forage => (old @village).population() / 2
       else => 0
     }
   }
@@ -116,7 +112,6 @@ pub fn State.perform(edit self, task: Task) -> Text {
   }
 
   // No other work is refused without its reason.
-  claim if task is :forage { succeeds == (old @railway.speed == 0) }
   claim if task is :lift { succeeds == ((old @railway).rear_index() > 0) }
   claim if task is :pass { succeeds == (old @railway.stern.size > 0) }
   claim if task is :take_back {
@@ -165,15 +160,30 @@ pub fn State.perform(edit self, task: Task) -> Text {
       route.size.with_noun("piece", "pieces")
     }
     :unstake(count) => @stakes.pull_up(count else @stakes.pieces.size).with_noun("stake", "stakes")
-    :forage => {
-      if @railway.speed > 0 { fail StillRolling {} }
-      "{@village.forage()} timber"
-    }
   }
 }
 
 pub fn priced(shape: Shape, timber: Size) -> Text {
   if timber == 0 { shape.name } else { "{shape.name} ({timber} timber)" }
+}
+
+pub data StillRolling {}
+
+// Returns how much timber the villagers brought in.
+pub fn State.forage(edit self) -> Size fails StillRolling {
+  // **Foraging brings one timber for every two villagers,** unless the engine is rolling.
+  claim succeeds == (old @railway.speed == 0)
+  claim if succeeds {
+    result == (old @village).population() / 2 and @village.timber == old @village.timber + result
+  }
+
+  // It changes nothing else.
+  claim @village.coal == old @village.coal and @village.food == old @village.food
+  claim @village.settlers == old @village.settlers
+  claim identical(self, State { ..old self, village: @village })
+
+  if @railway.speed > 0 { fail StillRolling {} }
+  @village.forage()
 }
 
 // ## Time

@@ -94,7 +94,7 @@ fn State.steer_for(edit self, goal: Square) -> List<Event> {
   })
 
   for piece in pieces {
-    while @village.timber < @country.timber_for(piece) { _ = @perform(:forage) }
+    while @village.timber < @country.timber_for(piece) { _ = @forage() }
     if @attempt(:lay(piece)) { break }
   }
 
@@ -245,7 +245,7 @@ test "after any play, the stakes can be laid, and the map has every square that 
 
     while state.attempt(:lift) {}
     while state.attempt(:pass) {}
-    while state.village.timber < state.country.timber_for(piece) { _ = state.perform(:forage) }
+    while state.village.timber < state.country.timber_for(piece) { _ = state.forage() }
     _ = state.perform(:lay(piece))
   }
 
@@ -254,7 +254,7 @@ test "after any play, the stakes can be laid, and the map has every square that 
 
 test "at full speed, the crew is warned before the brakes go on" {
   var state = new_journey()
-  for _ in 0..50 { _ = state.perform(:forage) }
+  for _ in 0..50 { _ = state.forage() }
   for _ in 0..16 { _ = state.lay_route([next_shape(state)]) }
   state.drive(:full)
   while not state.tick().any(event => event is :track_is_short(_)) {}
@@ -265,7 +265,7 @@ test "at full speed, the crew is warned before the brakes go on" {
 // Sets a standing engine on a track with this many rails ahead, and the throttle closed.
 fn journey_with_track(rails_ahead: Int) -> State {
   var state = new_journey()
-  for _ in 0..100 { _ = state.perform(:forage) }
+  for _ in 0..100 { _ = state.forage() }
   while state.railway.rails_ahead() < rails_ahead { _ = state.lay_route([next_shape(state)]) }
   state
 }

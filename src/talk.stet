@@ -4,6 +4,7 @@ import net
 import server/listener
 import server/rules
 import ./crew { Member, Name }
+import ./foraging
 import ./jobs
 import ./maps
 import ./protocol { Command }
@@ -77,6 +78,7 @@ fn obey(edit connection: listener.Connection, member: Member, command: Command) 
     }
     :look_at(square) => maps.close_view(database.state(), view_around(square))
     :map => maps.journey(database.state())
+    :forage => foraging.run(edit connection, member)
     :work(job) => jobs.run(edit connection, member, job)
     :drive(throttle) => {
       session.spend_time(edit connection, member, speaking_time)
