@@ -1,4 +1,5 @@
-// The players who are aboard now, and the news that each has yet to hear. None of this is saved.
+// The players who are aboard now, who is out foraging, and the news that each has yet to hear. None
+// of this is saved, so neither a restart nor a bad disk can leave a party out.
 import shared_state { SharedState, Table, Tx, Visitor }
 import tasks
 
@@ -18,14 +19,20 @@ pub table Post | place: Str {
 
 data Hand { post: Post = :deck, unread: Text = "", has_missed_news: Bool = false }
 
-pub type Crew { hands: Table<Name, Hand> = Table(), last_line_at: MonotonicTime? = none }
+pub type Crew {
+  hands: Table<Name, Hand> = Table(),
+  party_leader: Name? = none,  // Who the villagers are out foraging with.
+  last_line_at: MonotonicTime? = none,
+}
+
 pub shared port Aboard = SharedState<Crew>
 
 fn Crew.visit_tables(edit self, edit visitor: Visitor) { @hands.visit(edit visitor) }
 
 pub fn new() -> SharedState<Crew> { shared_state.new(Crew {}, Crew.visit_tables) }
 
-// A place in the crew. However its connection ends, the cleanup frees the name.
+// A place in the crew. However its connection ends, the cleanup frees the name, and brings back any
+// party that the member was leading.
 pub unique type Member { pub readonly name: Name } cleanup leave(name)
 
 // Returns none if someone aboard has that name.
@@ -41,10 +48,13 @@ pub fn join(name: Name) -> Member? {
 }
 
 fn leave(name: Name) {
-  shared_state.change(Aboard, (crew, tx) => {
-    crew.hands.remove(name)
-    crew.announce(edit tx, "{name} steps down.")
-  })
+  shared_state.change(Aboard, (crew, tx) => crew.remove(edit tx, name))
+}
+
+fn Crew.remove(edit self, edit tx: Tx, name: Name) {
+  @hands.remove(name)
+  if @end_party(name) { @announce(edit tx, empty_handed) }
+  @announce(edit tx, "{name} steps down.")
 }
 
 // Moves the member to a post, and returns how many posts away it was.
@@ -72,6 +82,34 @@ pub fn is_awake() -> Bool {
   shared_state.read(Aboard, crew => {
     not crew.hands.is_empty() and crew.last_line_at is some(then) and now - then < attention_span
   })
+}
+
+// ## The foraging party
+
+pub const empty_handed: Str = "The villagers come back empty-handed."
+
+pub data AlreadyOut { leader: Name }
+
+pub fn party_leader() -> Name? { shared_state.read(Aboard, crew => crew.party_leader) }
+
+pub fn Member.begin_party(self) fails AlreadyOut {
+  shared_state.change(Aboard, (crew, _) => crew.begin_party(@name))
+}
+
+pub fn Member.end_party(self) {
+  _ = shared_state.change(Aboard, (crew, _) => crew.end_party(@name))
+}
+
+fn Crew.begin_party(edit self, name: Name) fails AlreadyOut {
+  if @party_leader is some(leader) { fail AlreadyOut { leader } }
+  @party_leader = name
+}
+
+// Returns false if that player wasn't leading one.
+fn Crew.end_party(edit self, name: Name) -> Bool {
+  if @party_leader != name { return false }
+  @party_leader = none
+  true
 }
 
 // ## News

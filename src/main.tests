@@ -617,3 +617,94 @@ test "the crew is warned of short track while the engine is still gaining speed"
       == "* Only 5 rails ahead!\n* The engine stands at the end of the track.\n"
   })
 }
+
+// ## Foraging parties
+
+const three_names: List<Text> = ["ann", "bo", "cy"]
+const full_load: Str = "You led the villagers out, and brought back 2 timber."
+
+// Begins a new journey with ann, bo and cy aboard, and no news unread.
+fn with_three_aboard(scenario: fn()) {
+  with_server(() => {
+    for name in three_names { board(name) }
+    for name in three_names { _ = write_bytes(name, "", 10ms) }
+    scenario()
+  })
+}
+
+// Sends a command, and doesn't wait for its reply.
+fn begin(name: Str, command: Str) { _ = write_bytes(name, "{command}\n", 10ms) }
+
+// Closing with news unread resets the connection, so the server finds out at once.
+fn cut_off(name: Str, speaker: Str) {
+  _ = ask(speaker, "say Hello?")
+  close(name)
+}
+
+test "of three who forage together, one leads, and the others are refused at once" {
+  with_three_aboard(() => {
+    replies = simulate(only: [], () => tasks.map(three_names, name => send(name, "forage\n")))
+    at = replies.find("") else panic("nobody is out")
+    leader = three_names[at]
+    refusal = "No: the villagers are already out with {leader}.\n"
+    expect replies.count(reply => reply.ends_with(refusal)) == 2
+    expect finish(leader) == full_load
+    expect ask(leader, "status").contains("22 timber")
+
+    expect work(three_names[(at + 1) % 3], "forage") == full_load
+    expect ask(leader, "status").contains("24 timber")
+  })
+}
+
+test "a party comes back empty-handed when its leader has gone, and another may go" {
+  with_three_aboard(() => {
+    begin("ann", "forage")
+    _ = ask("bo", "go")
+    cut_off("ann", speaker: "bo")
+    expect send("bo", "").contains("* The villagers come back empty-handed.\n* ann steps down.\n")
+    wait(20s)
+    status = ask("bo", "status")
+    expect status.contains("Engine at 5 0, standing") and status.contains("20 timber")
+    expect work("bo", "forage") == full_load
+    expect ask("bo", "status").contains("22 timber")
+  })
+}
+
+test "a party stays out when someone else is refused, or leaves" {
+  with_three_aboard(() => {
+    begin("ann", "forage")
+    _ = ask("cy", "forage\nquit")
+    expect ask("bo", "forage") == "No: the villagers are already out with ann.\n"
+    expect finish("ann") == full_load
+  })
+}
+
+test "a forage is judged when its player reaches the deck" {
+  with_three_aboard(() => {
+    // Bo asks first, but has further to walk.
+    _ = work("bo", "survey")
+    begin("bo", "forage")
+    begin("ann", "forage")
+    expect finish("bo") == "No: the villagers are already out with ann."
+    expect finish("ann") == full_load
+
+    // Now he asks while she's out, and she's back before he arrives.
+    _ = work("bo", "survey")
+    begin("ann", "forage")
+    wait(4500ms)
+    expect work("bo", "forage") == full_load
+    expect ask("bo", "status").contains("26 timber")
+  })
+}
+
+test "a party whose timber can't be saved comes back empty-handed, and another may go" {
+  with_three_aboard(() => {
+    begin("ann", "forage")
+    set_disk_fault(:full)
+    expect finish("ann") == "No: that couldn't be saved, so it wasn't done."
+    expect send("bo", "").contains("* The villagers come back empty-handed.\n")
+    set_disk_fault(:ok)
+    expect work("bo", "forage") == full_load
+    expect ask("bo", "status").contains("22 timber")
+  })
+}
