@@ -1,17 +1,34 @@
 // Moves the journey on, one tick each second, while the crew is awake.
+import semaphore
 import tasks
 import server/rules
 import ./crew
 import ./reports
-import ./state { database }
+import ./state { Event, database }
 
 const tick_time = 1s
+
+// A tick holds this from when it asks whether a party is out until it has been saved.
+pub shared port TickLock = semaphore.Semaphore
+
+pub fn new_lock() -> semaphore.Semaphore { semaphore.Semaphore.new(1) }
+
+// Runs `f` while no tick is under way. At any other time, the saved journey may show a standing
+// engine that a tick has already moved. It fails only as `f` does, or if the task is canceled.
+pub fn between_ticks<E>(f: fn() fails E) { semaphore.with_permit(TickLock, () => f()) }
+
+fn tick() -> List<Event> {
+  semaphore.with_permit(TickLock, () => {
+    is_party_out = crew.party_leader() is not none
+    database.change(rules.no_caller(), (state, _) => state.tick(is_party_out))
+  })
+}
 
 pub fn run() {
   var is_failing = false
   while tasks.sleep(tick_time) is :woke {
     if not crew.is_awake() { continue }
-    events = database.change(rules.no_caller(), (state, _) => state.tick()) catch e {
+    events = tick() catch e {
       if not is_failing and not tasks.is_canceled() {
         Log.line("can't save a tick: {e}")
         crew.tell_everyone("Time stands still until the journey can be saved again.")

@@ -93,16 +93,17 @@ pub data AlreadyOut { leader: Name }
 pub fn party_leader() -> Name? { shared_state.read(Aboard, crew => crew.party_leader) }
 
 pub fn Member.begin_party(self) fails AlreadyOut {
-  shared_state.change(Aboard, (crew, _) => crew.begin_party(@name))
+  shared_state.change(Aboard, (crew, tx) => crew.begin_party(edit tx, @name))
 }
 
 pub fn Member.end_party(self) {
   _ = shared_state.change(Aboard, (crew, _) => crew.end_party(@name))
 }
 
-fn Crew.begin_party(edit self, name: Name) fails AlreadyOut {
+fn Crew.begin_party(edit self, edit tx: Tx, name: Name) fails AlreadyOut {
   if @party_leader is some(leader) { fail AlreadyOut { leader } }
   @party_leader = name
+  @announce(edit tx, "{name} leads the villagers out. The engine will wait for them.", except: name)
 }
 
 // Returns false if that player wasn't leading one.

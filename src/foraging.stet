@@ -1,7 +1,9 @@
-// A player leads the villagers out from the deck to gather timber.
+// A player leads the villagers out from the deck to gather timber, and the engine waits for them.
 import error
-import server/listener { Connection }
+import tasks
+import server/listener { Connection, EndReason }
 import server/rules
+import ./clock
 import ./crew { AlreadyOut, Member }
 import ./session
 import ./state { StillRolling, database }
@@ -15,6 +17,7 @@ pub fn run(edit connection: Connection, member: Member) -> Text {
     return match e {
       AlreadyOut(party) => "No: the villagers are already out with {party.leader}."
       StillRolling(_) => "No: the engine has to be standing for that."
+      tasks.CancelReason(_) => fail EndReason.draining
     }
   }
 
@@ -23,15 +26,23 @@ pub fn run(edit connection: Connection, member: Member) -> Text {
 }
 
 fn set_out(member: Member) {
+  check_may_set_out()  // so that a refusal doesn't wait for the disk
+  clock.between_ticks(() => {
+    check_may_set_out()
+    member.begin_party()
+  })
+}
+
+fn check_may_set_out() {
+  if crew.party_leader() is some(leader) { fail AlreadyOut { leader } }
   if database.state().railway.speed > 0 { fail StillRolling {} }
-  member.begin_party()
 }
 
 fn come_back(member: Member) -> Text {
   timber = database.change(rules.no_caller(), (state, _) => state.forage()) catch e {
     member.end_party()
     match e {
-      StillRolling(_) => return "No: the engine has to be standing for that."
+      StillRolling(_) => panic("the engine left without its villagers")
       error.Error(failure) => {
         if failure.had_no_effect() { crew.tell_everyone(crew.empty_handed) }
         return "No: {session.unsaved(failure)}."

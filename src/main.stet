@@ -9,7 +9,7 @@ import server/config
 import server/listener
 import server/rules
 import server/saved_state
-import ./clock
+import ./clock { TickLock }
 import ./crew { Aboard }
 import ./state { database }
 import ./talk
@@ -36,7 +36,7 @@ fn begin_or_resume(seed: Int?) {
 }
 
 fn run_listener(address: net.Address) {
-  with Aboard = crew.new() {
+  with Aboard = crew.new(), TickLock = clock.new_lock() {
     has_listened = listener.serve(
       address.host,
       address.port,

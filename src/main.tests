@@ -579,19 +579,6 @@ test "no kind of work is done until its time is up, and then it is" {
   })
 }
 
-test "foraging is refused at once on a rolling engine, and at its end if the engine has moved off" {
-  with_server(() => {
-    for name in ["ann", "bo"] { board(name) }
-    refusal = "No: the engine has to be standing for that."
-    _ = ask("ann", "crew")
-    _ = write_bytes("ann", "forage\n", 10ms)
-    _ = ask("bo", "go slow")
-    expect finish("ann") == refusal
-    expect ask("ann", "forage") == "{refusal}\n"
-    expect ask("ann", "village").contains("60 coal, 20 timber")
-  })
-}
-
 test "the crew hears what a player had laid before the connection dropped" {
   with_server(() => {
     for name in ["ann", "bo"] { board(name) }
@@ -647,7 +634,7 @@ test "of three who forage together, one leads, and the others are refused at onc
     at = replies.find("") else panic("nobody is out")
     leader = three_names[at]
     refusal = "No: the villagers are already out with {leader}.\n"
-    expect replies.count(reply => reply.ends_with(refusal)) == 2
+    expect replies.count(reply => reply.contains(refusal)) == 2
     expect finish(leader) == full_load
     expect ask(leader, "status").contains("22 timber")
 
@@ -697,14 +684,132 @@ test "a forage is judged when its player reaches the deck" {
   })
 }
 
-test "a party whose timber can't be saved comes back empty-handed, and another may go" {
+test "a party whose timber can't be saved comes back empty-handed, and holds nothing up" {
   with_three_aboard(() => {
     begin("ann", "forage")
+    _ = ask("cy", "go")
     set_disk_fault(:full)
     expect finish("ann") == "No: that couldn't be saved, so it wasn't done."
     expect send("bo", "").contains("* The villagers come back empty-handed.\n")
     set_disk_fault(:ok)
+    wait(20s)
+    expect ask("bo", "status").contains("Engine at 5 0, standing")
     expect work("bo", "forage") == full_load
     expect ask("bo", "status").contains("22 timber")
+  })
+}
+
+test "the engine waits for a party, and then obeys an order that was given meanwhile" {
+  with_three_aboard(() => {
+    begin("ann", "forage")
+    expect send("bo", "") == "* ann leads the villagers out. The engine will wait for them.\n"
+    wait(1s)
+    expect ask("bo", "go") == "You set the throttle to half.\n"
+    wait(2300ms)
+    during = ask("bo", "status")
+    expect during.contains("Engine at 0 0, standing, throttle half.")
+      and during.contains("20 timber")
+
+    expect finish("ann") == full_load
+    expect send("bo", "").starts_with("* ann led the villagers out, and brought back 2 timber.\n")
+    wait(20s)
+    after = ask("bo", "status")
+    expect after.contains("Engine at 5 0, standing") and after.contains("52 coal, 22 timber")
+  })
+}
+
+test "a rail that's laid while a party is out doesn't move the engine until it's back" {
+  with_three_aboard(() => {
+    _ = ask("bo", "go")
+    wait(20s)
+    begin("ann", "forage")
+    wait(1s)
+    expect work("bo", "lay s").starts_with("You laid straight.")
+    wait(1700ms)
+    expect ask("bo", "status").contains("Engine at 5 0, standing")
+    expect finish("ann") == full_load
+    wait(10s)
+    status = ask("bo", "status")
+    expect status.contains("Engine at 6 0, standing") and status.contains("22 timber")
+  })
+}
+
+test "foraging is refused at once on a rolling engine, and holds nothing up" {
+  with_three_aboard(() => {
+    _ = ask("bo", "go slow")
+    wait(1s)
+    expect ask("ann", "forage") == "No: the engine has to be standing for that.\n"
+    expect scenarios.consistently(10s, () => not ask("bo", "status").contains("standing"))
+    wait(20s)
+    expect not send("cy", "").contains("villagers")
+    status = ask("bo", "status")
+    expect status.contains("Engine at 5 0, standing") and status.contains("60 coal, 20 timber")
+  })
+}
+
+test "after a restart no party is out, and an unfinished forage has brought nothing" {
+  with_three_aboard(() => {
+    begin("ann", "forage")
+    _ = ask("bo", "go")
+    wait(1400ms)
+    if each(true, false) {
+      scenarios.kill()
+    } else {
+      send_sigterm()
+      expect send("ann", "").ends_with("The server is stopping.\n")
+    }
+
+    start(["--listen", "127.0.0.1:8090"])
+    close("bo")
+    board("bo")
+    status = ask("bo", "status")
+    expect status.contains("20 timber") and not status.contains("foraging")
+    wait(20s)
+    later = ask("bo", "status")
+    expect later.contains("Engine at 5 0, standing") and later.contains("20 timber")
+  })
+}
+
+test "the day dawns on time while a party is out" {
+  with_three_aboard(() => {
+    wait(57500ms)
+    begin("ann", "forage")
+    wait(1500ms)
+    expect send("ann", "") == "* Day 2 dawns. The village eats, and has 56 food left.\n"
+    expect finish("ann") == full_load
+  })
+}
+
+test "a party doesn't go out while the tick that moves the engine is still being saved" {
+  with_three_aboard(() => {
+    _ = ask("bo", "go slow")
+    set_disk_fault(:slow(2s))
+    wait(1s)
+    expect ask("bo", "status").contains("Engine at 0 0, standing")
+    expect work("ann", "forage") == "No: the engine has to be standing for that."
+    expect not send("cy", "").contains("villagers")
+  })
+}
+
+test "a slow disk doesn't delay the refusal of a second party" {
+  with_three_aboard(() => {
+    begin("ann", "forage")
+    set_disk_fault(:slow(3s))
+    wait(1s)
+    expect ask("bo", "forage") == "No: the villagers are already out with ann.\n"
+    expect finish("ann") == full_load
+  })
+}
+
+test "a tick that failed to be saved doesn't move the engine after a party has gone out" {
+  with_three_aboard(() => {
+    _ = ask("bo", "go slow")
+    set_disk_fault(:error)
+    wait(1s)
+    begin("ann", "forage")
+    set_disk_fault(:ok)
+    wait(4s)
+    expect ask("bo", "status").contains("Engine at 0 0, standing")
+    expect finish("ann") == full_load
   })
 }

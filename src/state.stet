@@ -6,7 +6,7 @@ import server/store
 import ./atlas { Atlas }
 import ./country { Country, Outpost, Supplies }
 import ./geometry { Area, Piece, Shape, Square }
-import ./motion { Throttle }
+import ./motion { Speed, Throttle }
 import ./railway { Railway, kind_of }
 import ./stakes { BadRoute, Stakes }
 import ./village { Meal, Village, coal_per_gain }
@@ -196,17 +196,23 @@ pub type Event =
   | called(outpost: Outpost, has_settler_come: Bool)
   | dawn(day: Int, meal: Meal, food_left: Size)
 
-pub fn State.tick(edit self) -> List<Event> {
+pub fn State.tick(edit self, is_party_out: Bool = false) -> List<Event> {
+  // **A standing engine waits for a foraging party,** whatever the throttle and the track allow.
+  claim if is_party_out and old @railway.speed == 0 { @railway == old @railway }
+
   // The engine rolls once. It always obeys the brakes, and moves if it may, even without coal.
   claim old @railway.speed - 1 <= @railway.speed <= max(@throttle.speed, old @railway.speed - 1)
   claim @railway.speed <= old @railway.speed + 1
     and @railway.nose == old @railway.nose + @railway.speed
-  claim if @throttle is not :stop and (old @railway).paces_ahead() > 0 { @railway.speed > 0 }
+  claim if not is_party_out and @throttle is not :stop and (old @railway).paces_ahead() > 0 {
+    @railway.speed > 0
+  }
+
   claim @ticks == old @ticks + 1 and @throttle == old @throttle
   claim @railway.track == old @railway.track and @stakes == old @stakes
 
   // It gains speed up to the throttle's, unless it has no room to, or no coal to go above slow.
-  claim if @railway.speed < min(@throttle.speed, old @railway.speed + 1) {
+  claim if not is_party_out and @railway.speed < min(@throttle.speed, old @railway.speed + 1) {
     not motion.can_stop_from(@railway.speed + 1, (old @railway).paces_ahead())
       or (old @village.coal < 4 and @railway.speed == old @railway.speed and @railway.speed >= 2)
   }
@@ -248,7 +254,7 @@ pub fn State.tick(edit self) -> List<Event> {
 
   var events = List<Event>()
   @ticks += 1
-  @roll(edit events)
+  @roll(if is_party_out { 0 } else { @throttle.speed }, edit events)
   if @ticks % ticks_per_day == 0 {
     meal = @village.eat()
     events.push(:dawn(@day(), meal, @village.food))
@@ -257,10 +263,10 @@ pub fn State.tick(edit self) -> List<Event> {
   events
 }
 
-fn State.roll(edit self, edit events: List<Event>) {
+fn State.roll(edit self, wanted: Speed, edit events: List<Event>) {
   (old_speed, old_front) = (@railway.speed, @railway.front_index())
   (old_coal, was_short) = (@village.coal, @is_track_short())
-  @railway.roll(@village.affordable_speed(old_speed, @throttle.speed))
+  @railway.roll(@village.affordable_speed(old_speed, wanted))
   @village.burn_coal(old_speed, @railway.speed)
   if @village.coal < coal_per_gain <= old_coal { events.push(:out_of_coal) }
   if @is_track_short() and not was_short { events.push(:track_is_short(@railway.rails_ahead())) }
