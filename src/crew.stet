@@ -66,8 +66,12 @@ pub fn Member.walk_to(self, post: Post) -> Int {
 
 pub fn roll_call() -> Text {
   shared_state.read(Aboard, crew => {
-    crew.hands.keys().sorted().map(name => "{name} is {crew.hands.at(name).post.place}.").join("\n")
+    crew.hands.keys().sorted().map(name => "{name} is {crew.whereabouts(name)}.").join("\n")
   })
+}
+
+fn Crew.whereabouts(self, name: Name) -> Text {
+  if @party_leader == name { "out foraging" } else { @hands.at(name).post.place }
 }
 
 // Records that a player has typed something.

@@ -709,12 +709,23 @@ test "the engine waits for a party, and then obeys an order that was given meanw
     during = ask("bo", "status")
     expect during.contains("Engine at 0 0, standing, throttle half.")
       and during.contains("20 timber")
+    expect during.lines()[6..] == ["The villagers are out foraging with ann."]
+    expect ask("bo", "crew") == "ann is out foraging.\nbo is on the deck.\ncy is on the deck.\n"
 
     expect finish("ann") == full_load
     expect send("bo", "").starts_with("* ann led the villagers out, and brought back 2 timber.\n")
     wait(20s)
     after = ask("bo", "status")
     expect after.contains("Engine at 5 0, standing") and after.contains("52 coal, 22 timber")
+    expect after.lines().size == 6
+    expect ask("bo", "crew").starts_with("ann is on the deck.\n")
+  })
+}
+
+test "a newcomer is told of a party that's out" {
+  with_three_aboard(() => {
+    begin("ann", "forage")
+    expect send("di", "di\n").ends_with("\nThe villagers are out foraging with ann.\n")
   })
 }
 

@@ -1,15 +1,16 @@
 // Puts the journey into words.
 import ./country { Supplies }
+import ./crew { Name }
 import ./geometry { Joint, Square }
 import ./railway { Rail, Snag, kind_of, reach }
 import ./stakes { BadRoute }
 import ./state { Event, State }
 
-pub fn status(state: State) -> Text {
+pub fn status(state: State, party_leader: Name?) -> Text {
   line = state.railway
   pace: Text = if line.speed == 0 { "standing" } else { "speed {line.speed}" }
   (behind, ahead) = (line.rear_index(), line.rails_ahead())
-  [
+  report = [
     "Day {state.day()}. Engine at {place(line.front_piece().start.square)}, {pace}, throttle {state.throttle.name}. Traveled {rail_count(state.distance)}.",
     stores(state),
     "Track: {behind} behind, {line.track.size - behind - ahead} under the wheels, {ahead} ahead.",
@@ -17,6 +18,8 @@ pub fn status(state: State) -> Text {
     "Bow:   {queue(line.bow)}",
     railhead(state),
   ].join("\n")
+  leader = party_leader else return report
+  "{report}\nThe villagers are out foraging with {leader}."
 }
 
 fn stores(state: State) -> Text {

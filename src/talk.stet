@@ -40,7 +40,7 @@ pub const options: listener.Options = listener.Options {
 pub fn handle_connection(edit connection: listener.Connection) {
   connection.send(banner)
   member = sign_on(edit connection) else return
-  connection.send("Welcome aboard, {member.name}.\n{advice}\n{reports.status(database.state())}\n")
+  connection.send("Welcome aboard, {member.name}.\n{advice}\n{status()}\n")
   crew.note_activity()
   loop {
     line = session.next_line(edit connection, member)
@@ -69,7 +69,7 @@ fn obey(edit connection: listener.Connection, member: Member, command: Command) 
       "You say: {words}"
     }
     :quit => "You step down."
-    :status => reports.status(database.state())
+    :status => status()
     :village => reports.village(database.state())
     :look => {
       journey = database.state()
@@ -90,6 +90,8 @@ fn obey(edit connection: listener.Connection, member: Member, command: Command) 
 
   connection.send("{reply}\n")
 }
+
+fn status() -> Text { reports.status(database.state(), crew.party_leader()) }
 
 // Returns none after a line that can't be a name, since that client may be speaking some other
 // protocol, and its later lines mustn't run as commands.
