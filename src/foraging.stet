@@ -21,8 +21,12 @@ pub fn run(edit connection: Connection, member: Member) -> Text {
     }
   }
 
-  session.spend_time(edit connection, member, foraging_time)
-  come_back(member)
+  // The party has a task of its own, so a leader who stops reading can't keep the engine waiting.
+  (_, reply) = tasks.all(
+    () => session.spend_time(edit connection, member, foraging_time),
+    () => gather(member),
+  )
+  reply else fail EndReason.draining
 }
 
 fn set_out(member: Member) {
@@ -36,6 +40,13 @@ fn set_out(member: Member) {
 fn check_may_set_out() {
   if crew.party_leader() is some(leader) { fail AlreadyOut { leader } }
   if database.state().railway.speed > 0 { fail StillRolling {} }
+}
+
+// Returns none if the leader goes, or the server stops, before the time is up. After that, neither
+// interrupts the save.
+fn gather(member: Member) -> Text? {
+  if tasks.sleep(foraging_time) is not :woke or listener.is_draining() { return none }
+  as_cleanup(() => come_back(member))
 }
 
 fn come_back(member: Member) -> Text {

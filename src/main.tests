@@ -4,6 +4,7 @@ import server/scenarios {
   checkpoint, close, power_loss, send_sigterm, set_disk_fault, start, wait, write_bytes,
   write_bytes_until,
 }
+import ./protocol
 
 with scenarios
 
@@ -822,5 +823,32 @@ test "a tick that failed to be saved doesn't move the engine after a party has g
     wait(4s)
     expect ask("bo", "status").contains("Engine at 0 0, standing")
     expect finish("ann") == full_load
+  })
+}
+
+test "a party is back on time even if its leader has stopped reading" {
+  with_three_aboard(() => {
+    // These replies nearly fill her connection, and Bo's speeches do the rest once she's out.
+    helps = "help\n".repeat((64 << 10) / (protocol.help.size + 1))
+    begin("ann", "say Back soon.\n{helps}forage")
+    wait(1s)
+    begin("bo", "say {"x".repeat(390)}\n".repeat(6) + "go")
+    wait(4500ms)
+    expect send("cy", "").contains("* ann led the villagers out, and brought back 2 timber.\n")
+    wait(20s)
+    expect ask("cy", "status").contains("Engine at 5 0, standing")
+
+    // Whether she then reads on or hangs up, the next party is left alone.
+    begin("cy", "forage")
+    if each(true, false) {
+      expect write_bytes_until("ann", "", 1s, reply => reply.contains(full_load))
+        .contains(full_load)
+    } else {
+      close("ann")
+    }
+
+    expect ask("bo", "crew").contains("cy is out foraging.")
+    expect finish("cy") == full_load
+    expect ask("cy", "status").contains("24 timber")
   })
 }
