@@ -852,3 +852,75 @@ test "a party is back on time even if its leader has stopped reading" {
     expect ask("cy", "status").contains("24 timber")
   })
 }
+
+test "whatever fails during a forage, the engine is free again and another party may go" {
+  set_time_limit(120s)
+  with_three_aboard(() => {
+    begin("ann", "forage")
+    _ = ask("bo", "go")
+    wait(3500ms)
+    _ = simulate(() => finish("ann"))
+
+    board("di")
+    wait(30s)
+    status = ask("di", "status")
+    expect status.contains("Engine at 5 0, standing") and not status.contains("foraging")
+    expect work("di", "forage") == full_load
+  })
+}
+
+type Action = forage | go | stop | lay | hang_up | pause
+type Turn { player: Int where 0 <= it < 3, action: Action, delay_ms: u8 }
+type Turns = List<Turn> where it.size <= 25
+
+fn take_turn(turn: Turn) {
+  name = three_names[turn.player]
+  match turn.action {
+    :forage | :go | :stop => begin(name, turn.action.name)
+    :lay => begin(name, "lay s")
+    :hang_up => {
+      close(name)
+      wait(10ms)
+      begin(name, "{name}{checkpoint().at % 1_000_000}")  // The old name may still be held.
+    }
+    :pause => wait(2s)
+  }
+
+  wait(Duration.from_ms(turn.delay_ms))
+}
+
+test "however players come and go, parties take turns and the engine stands for each" (
+  turns: Turns,
+) {
+  set_time_limit(120s)
+  with_three_aboard(() => {
+    board("di")
+    began = checkpoint().at
+    var heard = ""
+    for turn in turns {
+      take_turn(turn)
+      heard.add(send("di", "status\n"))
+      expect heard.count("brought back") * 5000 <= checkpoint().at - began
+    }
+
+    wait(6s * (turns.size + 1))
+    heard.add(send("di", "") + send("di", "status\n"))
+
+    var is_out = false, loads = 0
+    for line in heard.lines() {
+      if line.contains("leads the villagers out") {
+        expect not is_out
+        is_out = true
+      } else if line.contains("brought back") or line.contains("empty-handed") {
+        expect is_out
+        is_out = false
+        if line.contains("brought back") { loads += 1 }
+      } else if is_out and line.contains("Engine at") {
+        expect line.contains("standing")
+      }
+    }
+
+    expect not is_out
+    expect ask("di", "status").contains(" {20 + 2 * loads - heard.count("(1 timber)")} timber")
+  })
+}

@@ -4,6 +4,7 @@ import os
 import re
 import socket
 import subprocess
+import time
 
 PORT = int(os.environ["PORT"])
 CREW = 200
@@ -63,6 +64,15 @@ try:
     ask_all(players, "look", "^Railhead")
     ask_all(players, "map", "^From x")
     ask_all(players, "say " + "x" * 396, "^You say")
+
+    # Everyone forages, and just one party goes out.
+    began = time.monotonic()
+    replies = ask_all(players, "forage", "^(You led|No:)")
+    assert time.monotonic() - began >= 5
+    [leader] = [i for i, reply in enumerate(replies) if "You led" in reply]
+    refusal = f"No: the villagers are already out with hand{leader:03}."
+    assert sum(refusal in reply for reply in replies) == CREW - 1
+    assert " 22 timber" in ann.ask("status", "^Railhead")
 
     # Everyone reaches for the same square, and then for the same rails.
     replies = ask_all(players, "lay left at 6 0 east 3", "^Railhead")
