@@ -4,7 +4,7 @@ import tasks
 import server/rules
 import ./crew
 import ./reports
-import ./state { Event, database }
+import ./state { Event, State, database }
 
 const tick_time = 1s
 
@@ -18,17 +18,20 @@ pub fn new_lock() -> semaphore.Semaphore { semaphore.Semaphore.new(1) }
 pub fn between_ticks<E>(f: fn() fails E) { semaphore.with_permit(TickLock, () => f()) }
 
 fn tick() -> List<Event> {
-  semaphore.with_permit(TickLock, () => {
-    is_party_out = crew.party_leader() is not none
-    database.change(rules.no_caller(), (state, _) => state.tick(is_party_out))
-  })
+  // **The engine is held exactly when a party is out as the tick begins.**
+  claim before State.tick(_, is_held) {
+    any crew.party_leader() returned leader { is_held == (leader is not none) }
+  }
+
+  is_party_out = crew.party_leader() is not none
+  database.change(rules.no_caller(), (state, _) => state.tick(is_party_out))
 }
 
 pub fn run() {
   var is_failing = false
   while tasks.sleep(tick_time) is :woke {
     if not crew.is_awake() { continue }
-    events = tick() catch e {
+    events = semaphore.with_permit(TickLock, () => tick()) catch e {
       if not is_failing and not tasks.is_canceled() {
         Log.line("can't save a tick: {e}")
         crew.tell_everyone("Time stands still until the journey can be saved again.")

@@ -52,6 +52,9 @@ fn leave(name: Name) {
 }
 
 fn Crew.remove(edit self, edit tx: Tx, name: Name) {
+  // **A party ends when its leader leaves,** and not when anyone else does.
+  claim @party_leader == if old @party_leader == name { none } else { old @party_leader }
+
   @hands.remove(name)
   if @end_party(name) { @announce(edit tx, empty_handed) }
   @announce(edit tx, "{name} steps down.")
@@ -105,6 +108,10 @@ pub fn Member.end_party(self) {
 }
 
 fn Crew.begin_party(edit self, edit tx: Tx, name: Name) fails AlreadyOut {
+  // **A party can go out exactly when no other is out.**
+  claim succeeds == (old @party_leader is none)
+  claim if succeeds { @party_leader == name } else { @party_leader == old @party_leader }
+
   if @party_leader is some(leader) { fail AlreadyOut { leader } }
   @party_leader = name
   @announce(edit tx, "{name} leads the villagers out. The engine will wait for them.", except: name)
@@ -112,6 +119,9 @@ fn Crew.begin_party(edit self, edit tx: Tx, name: Name) fails AlreadyOut {
 
 // Returns false if that player wasn't leading one.
 fn Crew.end_party(edit self, name: Name) -> Bool {
+  claim result == (old @party_leader == name)
+  claim @party_leader == if result { none } else { old @party_leader }
+
   if @party_leader != name { return false }
   @party_leader = none
   true

@@ -3,15 +3,20 @@ import error
 import tasks
 import server/listener { Connection, EndReason }
 import server/rules
+import server/saved_state
 import ./clock
 import ./crew { AlreadyOut, Member }
 import ./session
-import ./state { StillRolling, database }
+import ./state { State, StillRolling, database }
 
 const foraging_time = 5s
 
 // Returns the reply. A failure ends the connection, and leaving the crew then ends the party.
 pub fn run(edit connection: Connection, member: Member) -> Text {
+  // **Timber is only gathered by a party that has gone out,** and it brings at most one load.
+  claim before State.forage(_) { Member.begin_party returned _ }
+  claim saved_state.Database.change.calls.size <= 1
+
   session.walk_to(edit connection, member, :deck)
   set_out(member) catch e {
     return match e {
@@ -50,6 +55,10 @@ fn gather(member: Member) -> Text? {
 }
 
 fn come_back(member: Member) -> Text {
+  // **The party ends whether or not its timber is saved,** and the crew hears of any that is.
+  claim Member.end_party called
+  claim after saved_state.Database.change returned _ { Member.tell_others called }
+
   timber = database.change(rules.no_caller(), (state, _) => state.forage()) catch e {
     member.end_party()
     match e {
