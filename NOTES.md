@@ -37,7 +37,7 @@ None.
 - A foraging party goes out when its leader has reached the deck, if the engine is standing and no party is out. If a tick is being saved just then, it waits to see whether that moves the engine.
 - While a party is out, other work, days and meals go on. Throttle orders are kept, and obeyed from the first tick at which no party is out, so forages back to back may keep the engine waiting.
 - `status`, `crew` and a newcomer's welcome name the leader of a party that's out.
-- A party comes back empty-handed as soon as its leader is found to have gone, or if its timber can't be saved. If the timber may have been saved, only the leader is told. A leader who has only stopped sending or reading hasn't gone, and the party is back on time.
+- A party comes back empty-handed as soon as its leader is found to have gone, or if its timber can't be saved. If the timber may have been saved, only the leader is told. A leader who has only stopped sending or reading hasn't gone, and the party is back on time. A clean hang-up looks the same, until sending news to that player fails.
 - After a restart no party is out, and an unfinished forage has brought nothing.
 - What a busy player types waits its turn. A job stops at its first refusal, or when its player is found to have gone, and what it did stays done. The rest of the crew hears of it when the job stops.
 - A route is placed from where the railhead is when its command is taken up. If someone else lays first, the rest of it is refused.

@@ -34,7 +34,7 @@ Then `lift`, `pass`, `survey` for the next one, and keep going. `help` lists the
 | `lay [ROUTE]`, `undo` | Lay rails along the stakes or a route, or take the last one back to its place at the bow |
 | `lay SHAPE at X Y HEADING HEIGHT` | Lay one piece, if the railhead is exactly there |
 | `go [slow\|half\|full]`, `stop` | Set the throttle. The engine brakes by itself for the end of the track |
-| `forage` | Gather timber while the engine stands |
+| `forage` | Lead the villagers out for timber, if the engine is standing. One party goes at a time, and the engine waits for it |
 | `look [X Y]`, `map` | See the land close up, or the whole journey |
 | `status`, `village`, `crew`, `say WORDS`, `quit` | See how things stand, talk, or leave |
 
@@ -55,7 +55,8 @@ These hold for every state of the railway, and only src/railway.stet can change 
 - Laying any number of rails and then taking them all back leaves every rail in the order that it had before. Any that were passed forward before the taking back began stay behind the others at the bow.
 
 These hold for each task of work and each tick.
-- A tick rolls the engine once, and onto at most one new rail. Its speed goes a pace toward the throttle's, unless the track is too short or there's no coal for that. No work moves it.
+- A tick rolls the engine once, and onto at most one new rail. Its speed goes a pace toward the throttle's, unless the track is too short, there's no coal for that or a foraging party is out. No work moves it.
+- A tick that begins while a party is out leaves a standing engine where it is, and keeps the throttle, the days and the meals as usual. No other tick holds the engine.
 - A piece is laid exactly when the railway accepts it and the village can pay, and it takes just its price in timber. For plain `lay`, it also has to be staked next. Foraging brings one timber for every two villagers. No other work touches the stores.
 - An outpost's supplies come aboard in full when the engine first rolls onto a square beside it, and never again. Otherwise a tick only burns coal for speed and feeds the village at dawn. The village never spends timber or coal that it doesn't have.
 - Lifting, passing, taking back and pulling up stakes are never refused when the railway or the stakes allow them.
@@ -64,6 +65,12 @@ These hold for each task of work and each tick.
 These hold for each job, whatever the rest of the crew does meanwhile.
 - Plain `lay` only lays the piece that's staked next, and leaves the other stakes standing. Plain `unstake` leaves none.
 - If a job has done any work, the rest of the crew is sent news, even when its player's connection drops partway.
+
+These hold for each forage.
+- A second party can't go out while one is out.
+- Timber is only gathered once the party has gone out, and it brings at most one load.
+- The party ends once its timber has been saved, or the save has failed. The rest of the crew is sent news if the save succeeded.
+- Taking the leader off the crew ends the party, and taking anyone else off doesn't.
 
 These hold for every change that's saved, so a command that's added later has to prove them too. They're in src/state_rules.stet, and all but the last are also checked before each save.
 - The country never changes, the map never loses anything, and a call at an outpost is never forgotten.
@@ -75,6 +82,7 @@ These hold for every change that's saved, so a command that's added later has to
 ### Where the proofs stop
 - The rule about stakes is proved of a new journey, and of each change to one that obeys it. It isn't checked when a saved journey is opened. That an older release's journey obeys it is only tested, on one.
 - The proofs about tasks don't say that a job goes on to do each of its tasks. That's only tested.
+- The proofs about parties cover one tick or one forage, and not how they overlap. That a party only leaves a standing engine, even while a tick is being saved, is only tested. So is that it's out for 5 s, and that a leader who has gone is taken off the crew.
 - Prices and supplies are proved against the country as it's generated. That a seed gives the same ground and outposts in every release is only tested.
 - The map is proved to keep each square at its closest zoom. The wider zooms are only tested.
 - The proofs take Stet's store at its word, including that a change which fails is dropped whole. Apart from the stakes' rails, they don't rule out a panic.
@@ -85,4 +93,4 @@ That includes parsing, that each command asks for the right tasks, that work tak
 ## The code
 - **The rules** never wait: geometry, motion, railway, country, village, stakes and atlas. state joins them into the saved journey, and state_rules says how that may change. The files named _lemmas hold only proofs.
 - **The words and pictures** are in reports, survey and maps.
-- **The server** is main, with talk and session for each connection, protocol to parse a line, jobs for work that takes time, crew for who's aboard, and clock to move the engine.
+- **The server** is main, with talk and session for each connection, protocol to parse a line, jobs and foraging for work that takes time, crew for who's aboard and who's out, and clock to move the engine.
