@@ -1,7 +1,8 @@
 # Notes
 
 ## Open questions
-None.
+- Should `survey` list an outpost that has been called at while its crate still waits? The ticket only adds to the lines that there are, so it doesn't, and a crew has to remember such crates.
+- Should the crew be told when a load, and not a burn, leaves it out of coal? The ticket gives no news for that. It's told, since otherwise the engine would keep to slow with no reason given.
 
 ## Rules that must always hold
 1. Every one of the forty rails is in exactly one place.
@@ -20,6 +21,8 @@ None.
 14. No work takes effect before its time has been spent.
 15. The engine never moves while the villagers are out, and never waits for a party that's no longer out.
 16. However many players there are, and however they come and go, only one party is out at a time, and each load of timber takes its full 5 s.
+17. Every crate is in exactly one place: waiting at its outpost, aboard, or gone for good. None is loaded or paid for twice.
+18. Renown changes only when a crate reaches its own destination, by just what it earns, and the engine never carries a crate past there.
 
 ## Other rules
 - The crew can't lose. Bad planning costs time, supplies and villagers, but the journey can always go on.
@@ -27,7 +30,7 @@ None.
 - A tick is a second, and a day is 60 ticks. Time passes only while someone is aboard and a line has been typed in the last five minutes. Otherwise everything freezes, even a rolling engine.
 - A rail is 8 paces long, and the engine is three rails long. Slow, half and full are 2, 4 and 8 paces a tick, and plain `go` is half. The throttle stays open at the end of the track, so the engine moves on as soon as there's more and no party is out.
 - The crew is warned when a tick brings the rails ahead down to four, or to the engine's speed if that's more. There's no warning if the track was that short already, as when the engine starts, or after `undo`.
-- Each pace of speed gained above slow burns 4 coal. Without coal, the engine can keep its speed, and can still reach slow.
+- Each pace of speed gained above slow burns 4 coal, and 2 more for each crate aboard as the tick begins. With less than that, the village is out of coal: the engine can keep its speed, and can still reach slow. Everyone is told when a burn or a load brings that about.
 - A piece takes 1 timber for each level that it's above or below the ground, 2 more on a lake and 4 more in a crag. A ramp is measured at whichever end is nearer the ground. Timber is never given back.
 - The track can't cross itself, at any height, but it may cross its old trail or an outpost's square.
 - `undo` puts the rail back in the place at the bow that it was taken from, whoever laid it, and across a restart. Rails that were passed forward since then stay behind the others, in their order.
@@ -46,7 +49,14 @@ None.
 - The village starts with four founders, 60 coal, 20 timber and 60 food. Each villager eats 1 food a day. On a day without enough, the newest settler leaves. Founders never do.
 - A settler joins at an outpost if there's then three days' food for everyone, up to 24 villagers.
 - There's one outpost in each region of 12 by 12 squares. Only the square under the engine's front counts for reaching it.
-- Land is blank on the map until the engine has come near it, or it has been surveyed.
+- Each outpost has one crate, ever. It's bound for the outpost two regions north, east, south or west, as its own x + y is 0, 1, 2 or 3 above a multiple of 4. Its worth is the squares between the two, east-west plus north-south.
+- `load` and `drop` take 2 s on the deck, and the engine waits for neither. A load is judged when its player reaches the deck, and again when its time is up. The first refusal that applies is given: a rolling engine, no outpost, no crate left, a party out, no room.
+- There's room for one crate for every four villagers, rounded down. Crates stay aboard if settlers leave, so `freight` may show `2 of 1`.
+- `drop N` is for the crate that had that number when the command was taken up. If none had, as with 0 or 41, it's refused without the walk to the deck.
+- A crate is on time up to and including tick 3 × worth after its loading. It's shown as late from that tick, since the next is the soonest that it could arrive. Its clock runs while a party is out.
+- Crates that arrive together go down in the order loaded. Each is announced after any supplies and before any dawn, and a new title straight after the crate that earns it.
+- A journey from before there was freight opens with no renown and every crate waiting, even at outposts that it has called at.
+- Land is blank on the map until the engine has come near it, or it has been surveyed. A close view shows `{!}` even there, but the engine, track, stakes and next piece are drawn over it.
 - A name is up to 16 ASCII letters or digits, in any case, so that no two look alike. A first line that can't be a name closes the connection.
 - Up to 200 players can connect. A line over 400 bytes, or 30 minutes of silence, ends a connection. A player who is 32 KB of news behind misses some, and is told so.
 - The server refuses to start if `--seed` isn't the saved journey's.
