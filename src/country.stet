@@ -1,7 +1,7 @@
 // The endless country. All of it is worked out from a seed, so changing any number here would move
 // the ground under a saved journey.
 import random
-import ./geometry { Piece, Square }
+import ./geometry { Heading, Piece, Square }
 import ./railway { opening_height }
 
 pub table Cover | timber: Size {
@@ -164,10 +164,29 @@ pub fn Country.outposts_around(self, square: Square) -> List<Outpost> {
     }
   }
 
-  found.sorted_by(it => (it.square.x - square.x).abs() + (it.square.y - square.y).abs())
+  found.sorted_by(it => square.steps_to(it.square))
 }
 
 fn pick(edit dice: random.Rng, words: [Text]) -> Text { words[dice.below(words.size)] }
+
+// ## Where crates go
+
+const regions_to_destination = 2
+
+// Which way the crate of the outpost on this square goes.
+pub fn crate_heading(origin: Square) -> Heading {
+  match (origin.x + origin.y).floor_mod(4) {
+    0 => :north
+    1 => :east
+    2 => :south
+    else => :west
+  }
+}
+
+pub fn Country.crate_destination(self, origin: Square) -> Square {
+  (heading, span) = (crate_heading(origin), regions_to_destination * region_size)
+  @outpost_site(Square { x: origin.x + heading.dx * span, y: origin.y + heading.dy * span })
+}
 
 // ## Noise
 

@@ -74,3 +74,17 @@ test "a seed gives the same ground and outposts as it did in earlier releases" {
 
   expect codec.hex(sha256.sha256(land)).first_bytes(16) == "2b2743d8ce9b9290"
 }
+
+test "a crate goes north, east, south or west by its outpost's x + y, on either side of zero" {
+  y = each(-12, -4, 0, 8)
+  expect [0, 1, 2, 3].map(x => crate_heading(Square { x, y })) == [:north, :east, :south, :west]
+}
+
+test "a crate is bound for the outpost two regions away" (seed: Int, x: i32, y: i32) {
+  country = Country { seed }
+  from = country.outpost_of(Square { x, y }).square
+  (to, heading) = (country.crate_destination(from), crate_heading(from))
+  expect country.has_outpost_at(to)
+  expect to.x.floor_div(12) - from.x.floor_div(12) == 2 * heading.dx
+  expect to.y.floor_div(12) - from.y.floor_div(12) == 2 * heading.dy
+}

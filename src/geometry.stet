@@ -7,6 +7,9 @@ pub fn Square.distance_to(self, other: Square) -> Int {
   max((other.x - @x).abs(), (other.y - @y).abs())
 }
 
+// The squares between two, east-west plus north-south.
+pub fn Square.steps_to(self, other: Square) -> Int { (other.x - @x).abs() + (other.y - @y).abs() }
+
 // A rectangle of squares, which includes both of these corners.
 pub data Area { low: Square, high: Square }
 

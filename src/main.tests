@@ -924,3 +924,54 @@ test "however players come and go, parties take turns and the engine stands for 
     expect ask("di", "status").contains(" {20 + 2 * loads - heard.count("(1 timber)")} timber")
   })
 }
+
+// ## Freight
+
+// Begins a new journey with ann and bo aboard, and stands the engine at the first outpost, with
+// both of them on the deck and no news unread.
+fn at_mallow_cross(scenario: fn()) {
+  with_server(() => {
+    for name in ["ann", "bo"] { board(name) }
+    _ = work("ann", "lay lsssussd")
+    _ = drive_to_the_end("go")
+    _ = work("ann", "stop\nlift\npass")
+    expect ask("bo", "status").contains("63 coal, 27 timber, 78 food for 5 villagers")
+    scenario()
+  })
+}
+
+// Sends text, and returns all that the player hears until these words.
+fn hear_until(name: Str, words: Str, text: Str = "") -> Text {
+  heard = write_bytes_until(name, text, 4m, reply => reply.contains(words))
+  expect heard.contains(words)
+  heard.bytes().utf8_lossy()
+}
+
+// Has ann give this order, and returns all that she hears on the way.
+fn drive_to_the_end(order: Str) -> Text {
+  hear_until("ann", "stands at the end of the track.\n", "{order}\n")
+}
+
+test "a survey says which way each outpost's crate goes" {
+  with_server(() => {
+    board("ann")
+    expect sighting("Mallow Cross")
+      == "Smoke at 6 7, 0 east and 7 north: Mallow Cross, with 11 coal, 10 timber and 18 food. Its crate goes east."
+    expect sighting("Smoke at 6 -10, 0 east and 10 south: Bitter Landing")
+      .ends_with(" food. Its crate goes north.")
+  })
+}
+
+// The line of a survey that has these words.
+fn sighting(words: Str) -> Text {
+  report = work("ann", "survey")
+  report.lines().filter(line => line.contains(words)).join("\n")
+}
+
+test "a survey from an outpost shows the crates of those that haven't been called at" {
+  at_mallow_cross(() => {
+    expect sighting("Fox Well").ends_with(" food. Its crate goes west.")
+    expect sighting("Copper Fold").ends_with(" food. Its crate goes south.")
+    expect sighting("Mallow Cross") == ""
+  })
+}

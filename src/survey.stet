@@ -1,5 +1,5 @@
 // What a surveyor reports: the land around the last stake, and what can be laid there.
-import ./country { Outpost }
+import ./country { Outpost, crate_heading }
 import ./geometry { Joint, Piece, Shape, Square }
 import ./maps
 import ./railway { find_in_reach, reach }
@@ -52,5 +52,5 @@ fn sighting(outpost: Outpost, from: Square) -> Text {
   (dx, dy) = (outpost.square.x - from.x, outpost.square.y - from.y)
   east_or_west = if dx < 0 { "west" } else { "east" }
   north_or_south = if dy < 0 { "south" } else { "north" }
-  "Smoke at {reports.place(outpost.square)}, {dx.abs()} {east_or_west} and {dy.abs()} {north_or_south}: {outpost.name}, with {reports.supplies(outpost.supplies)}."
+  "Smoke at {reports.place(outpost.square)}, {dx.abs()} {east_or_west} and {dy.abs()} {north_or_south}: {outpost.name}, with {reports.supplies(outpost.supplies)}. Its crate goes {crate_heading(outpost.square).name}."
 }
