@@ -6,6 +6,7 @@ import server/rules
 import server/saved_state
 import ./clock
 import ./crew { AlreadyOut, Member }
+import ./reports
 import ./session
 import ./state { State, StillRolling, database }
 
@@ -21,7 +22,7 @@ pub fn run(edit connection: Connection, member: Member) -> Text {
   set_out(member) catch e {
     return match e {
       AlreadyOut(party) => "No: the villagers are already out with {party.leader}."
-      StillRolling(_) => "No: the engine has to be standing for that."
+      StillRolling(_) => "No: {reports.still_rolling}."
       tasks.CancelReason(_) => fail EndReason.draining
     }
   }

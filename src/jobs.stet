@@ -4,17 +4,19 @@ import error
 import server/listener { Connection, EndReason }
 import server/rules
 import ./crew { Member, Post }
+import ./freight { Hitch }
 import ./geometry
 import ./protocol { Job }
 import ./railway { Snag, rail_count }
 import ./reports
 import ./session
 import ./stakes { BadRoute }
-import ./state { State, Task, database }
+import ./state { State, StillRolling, Task, database }
 import ./survey
 import ./village { TooLittleTimber }
 
 const task_time = 400ms
+const crate_time = 2s
 
 // Does as much of the job as can be done, and returns the reply.
 pub fn run(edit connection: Connection, member: Member, job: Job) -> Text {
@@ -38,6 +40,8 @@ pub fn run(edit connection: Connection, member: Member, job: Job) -> Text {
         TooLittleTimber(lack) =>
           "that takes {lack.needed} timber, and we have {lack.in_store}. Try `forage`"
         BadRoute(reason) => reports.bad_route(reason)
+        StillRolling(_) => reports.still_rolling
+        Hitch(hitch) => reports.hitch(hitch)
         error.Error(failure) => session.unsaved(failure)
         EndReason(reason) => {
           ending = reason
@@ -66,7 +70,7 @@ pub fn run(edit connection: Connection, member: Member, job: Job) -> Text {
     :survey | :stake(_) | :unstake(_) => if refusal is none {
       lines.push(survey.report(database.state()))
     }
-    :lift(_) | :pass(_) => {}
+    :lift(_) | :pass(_) | :load => {}
   }
 
   lines.join("\n")
@@ -78,16 +82,21 @@ fn do_task(edit connection: Connection, member: Member, task: Task) -> Text {
   var trial = copy database.state().value
 
   // allow(lost-edit): this is only to see whether it's refused.
-  _ = trial.perform(task)
+  _ = trial.perform(task, crew.party_leader())
 
-  session.spend_time(edit connection, member, task_time)
-  database.change(rules.no_caller(), (state, _) => state.perform(task))
+  session.spend_time(edit connection, member, time_for(task))
+  party_leader = crew.party_leader()
+  database.change(rules.no_caller(), (state, _) => state.perform(task, party_leader))
+}
+
+fn time_for(task: Task) -> Duration {
+  if task is :load { crate_time } else { task_time }
 }
 
 fn post_for(job: Job) -> Post {
   match job {
     :lift(_) => :stern
-    :pass(_) => :deck
+    :pass(_) | :load => :deck
     :lay(_) | :lay_exactly(_) | :lay_stakes | :undo | :survey | :stake(_) | :unstake(_) => :bow
   }
 }
@@ -107,6 +116,7 @@ fn tasks_for(job: Job, state: State) -> List<Task> {
     :stake(route) => [:stake(geometry.trace_route(state.stakes.end(state.railway), route))]
     :unstake(count) => [:unstake(count)]
     :undo => [:take_back]
+    :load => [:load]
   }
 }
 
@@ -136,5 +146,6 @@ fn describe(job: Job, done: [Text]) -> Text {
     :stake(_) => "staked {done.join(", ")}."
     :unstake(_) => "pulled up {done.join(", ")}."
     :undo => "took back the {done.join(", ")}."
+    :load => "loaded a crate for {done.join(", ")}."
   }
 }

@@ -975,3 +975,75 @@ test "a survey from an outpost shows the crates of those that haven't been calle
     expect sighting("Mallow Cross") == ""
   })
 }
+
+const first_load: Str = "loaded a crate for Badger Landing at 32 8, worth 27 within 81 s."
+const none_left: Str = "No: Mallow Cross has no crate left."
+const not_standing: Str = "No: the engine has to be standing for that."
+
+test "a load needs a standing engine, and then an outpost" {
+  with_server(() => {
+    board("ann")
+    expect ask("ann", "load") == "No: there's no outpost here.\n"
+    _ = ask("ann", "go slow")
+    wait(1s)
+    expect work("ann", "load") == not_standing
+  })
+}
+
+test "of two who load together, one gets the crate" {
+  at_mallow_cross(() => {
+    heard = simulate(only: [], () => {
+      tasks.map(["ann", "bo"], name => hear_until(name, "You say", "load\nsay done\n"))
+    })
+
+    (winner, loser, name) = if heard[0].contains("You loaded") {
+      (0, 1, "ann")
+    } else {
+      (1, 0, "bo")
+    }
+
+    expect heard[winner].contains("You {first_load}\n")
+    expect heard[loser].contains("* {name} {first_load}\n") and heard[loser].contains(none_left)
+  })
+}
+
+test "nothing is loaded while a party is out, even one that left after the load began" {
+  at_mallow_cross(() => {
+    refusal = "No: the villagers are out with ann."
+    begin("bo", "load")
+    wait(1s)
+    begin("ann", "forage")
+    expect finish("bo") == refusal
+    expect ask("bo", "load") == "{refusal}\n"
+    expect finish("ann") == full_load
+    expect work("bo", "load") == "You {first_load}"
+
+    // An empty outpost is the earlier refusal.
+    begin("ann", "forage")
+    expect work("bo", "load") == none_left
+  })
+}
+
+test "the engine doesn't wait for a load, and the crate stays behind" {
+  at_mallow_cross(() => {
+    _ = work("ann", "lay s")
+    begin("bo", "load")
+    begin("ann", "go slow")
+    expect finish("bo") == not_standing
+    wait(10s)
+    expect work("bo", "load") == "You {first_load}"
+  })
+}
+
+// The last release without freight saved this, with the engine standing at Mallow Cross.
+const journey_before_freight = embed "journey_before_freight/"
+
+test "in an older journey, a crate waits even at an outpost that has been called at" {
+  scenarios.run(main, autostart: false, () => {
+    for (name, contents) in journey_before_freight { scenarios.write_file("data/{name}", contents) }
+    start(["--listen", "127.0.0.1:8090"])
+    board("ann")
+    expect ask("ann", "village").contains("called at 1 outpost.")
+    expect work("ann", "load") == "You {first_load}"
+  })
+}

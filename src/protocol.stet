@@ -33,6 +33,7 @@ pub type Job =
   | survey
   | stake(List<Shape>)
   | unstake(Count?)
+  | load
 
 // A line that isn't a command, with advice for the player.
 pub data Unclear { advice: Text }
@@ -102,6 +103,7 @@ pub fn parse(line: [u8]) -> Command fails Unclear {
     ["unstake"] => :work(:unstake(none))
     ["unstake", count] => :work(:unstake(parse_count(count)))
     ["undo"] => :work(:undo)
+    ["load"] => :work(:load)
     ["forage"] => :forage
     else => fail Unclear { advice: "that isn't a command. Try `help`" }
   }

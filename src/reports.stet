@@ -1,6 +1,7 @@
 // Puts the journey into words.
 import ./country { Supplies }
 import ./crew { Name }
+import ./freight { Hitch }
 import ./geometry { Joint, Square }
 import ./railway { Rail, Snag, kind_of, reach }
 import ./stakes { BadRoute }
@@ -84,6 +85,17 @@ pub fn bad_route(reason: BadRoute) -> Text {
       "piece {number} needs a {piece.shape.kind.name}, but in reach then will be {in_reach(rails)}"
     :no_stakes => "nothing is staked"
     :stakes_changed => "the stakes have changed since you began"
+  }
+}
+
+pub const still_rolling: Str = "the engine has to be standing for that"
+
+pub fn hitch(reason: Hitch) -> Text {
+  match reason {
+    :no_outpost => "there's no outpost here"
+    :no_crate_left(outpost) => "{outpost} has no crate left"
+    :villagers_out(leader) => "the villagers are out with {leader}"
+    :no_room => "there's no room for another crate"
   }
 }
 

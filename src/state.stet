@@ -5,6 +5,7 @@ import server/saved_state
 import server/store
 import ./atlas { Atlas }
 import ./country { Country, Outpost, Supplies }
+import ./freight { Crate, Freight, Hitch, room_for }
 import ./geometry { Area, Piece, Shape, Square }
 import ./motion { Speed, Throttle }
 import ./railway { Railway, kind_of }
@@ -24,6 +25,7 @@ pub type State {
   pub readonly village: Village = Village.new(),
   pub readonly stakes: Stakes = Stakes.new(),
   pub readonly atlas: Atlas = Atlas.new(),
+  pub readonly freight: Freight = Freight.new(),
   pub readonly throttle: Throttle = :stop,
   pub readonly ticks: Size = 0,
   pub readonly distance: Size = 0,  // How many rails the engine has rolled onto.
@@ -73,9 +75,10 @@ pub type Task =
   | take_back
   | stake(List<Piece>)
   | unstake(Size?)  // With no count, it's for all of them.
+  | load
 
 // Returns a label for what was moved or found.
-pub fn State.perform(edit self, task: Task) -> Text {
+pub fn State.perform(edit self, task: Task, party_leader: Text? = none) -> Text {
   // **Laying a piece takes its price in timber.** No other task touches the stores, so taking a
   // piece back returns nothing.
   claim if succeeds {
@@ -160,7 +163,27 @@ pub fn State.perform(edit self, task: Task) -> Text {
       route.size.with_noun("piece", "pieces")
     }
     :unstake(count) => @stakes.pull_up(count else @stakes.pieces.size).with_noun("stake", "stakes")
+    :load => {
+      crate = @load(party_leader)
+      "{@address(crate)}, worth {crate.worth()} within {crate.ticks_left(@ticks)} s"
+    }
   }
+}
+
+fn State.load(edit self, party_leader: Text?) -> Crate {
+  if @railway.speed > 0 { fail StillRolling {} }
+  outpost = @country.outpost_beside(@railway.front_piece().start.square) else fail Hitch.no_outpost
+  origin = outpost.square
+  if not @freight.is_waiting(origin) { fail Hitch.no_crate_left(outpost.name) }
+  if party_leader is some(leader) { fail Hitch.villagers_out(leader) }
+  if @freight.aboard.size >= room_for(@village.population()) { fail Hitch.no_room }
+  crate = Crate { origin, destination: @country.crate_destination(origin), loaded_at: @ticks }
+  @freight.load(crate)
+  crate
+}
+
+pub fn State.address(self, crate: Crate) -> Text {
+  "{@country.outpost_of(crate.destination).name} at {crate.destination.x} {crate.destination.y}"
 }
 
 pub fn priced(shape: Shape, timber: Size) -> Text {

@@ -48,6 +48,7 @@ fn smoke(state: State, from: Square) -> Text {
   outposts.first_items(outposts_listed).map(outpost => sighting(outpost, from)).join("\n")
 }
 
+// The engine has never been beside this outpost, so its crate is still waiting.
 fn sighting(outpost: Outpost, from: Square) -> Text {
   (dx, dy) = (outpost.square.x - from.x, outpost.square.y - from.y)
   east_or_west = if dx < 0 { "west" } else { "east" }

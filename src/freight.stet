@@ -1,0 +1,53 @@
+// The crates, and the renown that they've earned. Other modules can't write these fields.
+//
+// A crate is known by its outpost's square. It waits there until it's taken, and one that has been
+// taken is either aboard or gone for good.
+import server/store
+import ./geometry { Square }
+
+const ticks_per_square = 3
+const villagers_per_crate = 4
+
+pub data Crate { origin: Square, destination: Square, loaded_at: Size }
+
+pub Crate is store.Row
+
+pub fn Crate.worth(self) -> Size { @origin.steps_to(@destination) }
+
+// It's 0 at the last tick that's on time.
+pub fn Crate.ticks_left(self, now: Size) -> Int { @loaded_at + ticks_per_square * @worth() - now }
+
+pub table title_for(renown: Size) -> Str {
+  0..=24    => "unknown"
+  25..=99   => "talked of"
+  100..=299 => "trusted"
+  300..=999 => "famous"
+  else      => "legendary"
+}
+
+// How many crates a village of this size has room for.
+pub fn room_for(population: Size) -> Size { population / villagers_per_crate }
+
+data Taken {}
+
+pub type Freight {
+  pub readonly aboard: List<Crate> = [],  // In the order that they were loaded.
+  pub readonly renown: Size = 0,
+  taken: store.Table<(Int, Int), Taken> = store.Table(),
+}
+
+pub Freight is store.Tables
+
+pub type Hitch = no_outpost | no_crate_left(outpost: Text) | villagers_out(leader: Text) | no_room
+
+pub fn Freight.new() -> Freight { Freight {} }
+
+// Whether the outpost on this square still has its crate.
+pub fn Freight.is_waiting(self, origin: Square) -> Bool { not @taken.has((origin.x, origin.y)) }
+
+pub fn Freight.load(edit self, crate: Crate) {
+  proved require @is_waiting(crate.origin)
+
+  @taken.insert((crate.origin.x, crate.origin.y), Taken {})
+  @aboard.push(crate)
+}

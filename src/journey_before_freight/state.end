@@ -1,0 +1,2 @@
+
+3111094808 33278 88 2 3319
