@@ -14,6 +14,8 @@ pub Crate is store.Row
 
 pub fn Crate.worth(self) -> Size { @origin.steps_to(@destination) }
 
+pub fn Crate.late_worth(self) -> Size { @worth() / 2 }
+
 // It's 0 at the last tick that's on time.
 pub fn Crate.ticks_left(self, now: Size) -> Int { @loaded_at + ticks_per_square * @worth() - now }
 

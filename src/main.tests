@@ -927,15 +927,17 @@ test "however players come and go, parties take turns and the engine stands for 
 
 // ## Freight
 
-// Begins a new journey with ann and bo aboard, and stands the engine at the first outpost, with
-// both of them on the deck and no news unread.
+// Begins a new journey, and stands the engine at the first outpost with ann and bo on the deck. A
+// tick has just gone by, so the next few questions are answered before another does.
 fn at_mallow_cross(scenario: fn()) {
   with_server(() => {
     for name in ["ann", "bo"] { board(name) }
     _ = work("ann", "lay lsssussd")
     _ = drive_to_the_end("go")
+    last_tick = checkpoint().at
     _ = work("ann", "stop\nlift\npass")
     expect ask("bo", "status").contains("63 coal, 27 timber, 78 food for 5 villagers")
+    wait(Duration.from_ms((last_tick - checkpoint().at).floor_mod(1000)))
     scenario()
   })
 }
@@ -977,6 +979,7 @@ test "a survey from an outpost shows the crates of those that haven't been calle
 }
 
 const first_load: Str = "loaded a crate for Badger Landing at 32 8, worth 27 within 81 s."
+const no_freight: Str = "Renown 0: the village is unknown. Crates: 0 of 1.\n"
 const none_left: Str = "No: Mallow Cross has no crate left."
 const not_standing: Str = "No: the engine has to be standing for that."
 
@@ -1044,6 +1047,57 @@ test "in an older journey, a crate waits even at an outpost that has been called
     start(["--listen", "127.0.0.1:8090"])
     board("ann")
     expect ask("ann", "village").contains("called at 1 outpost.")
+    expect ask("ann", "freight") == no_freight
     expect work("ann", "load") == "You {first_load}"
+  })
+}
+
+test "a new journey has no renown and no crates" {
+  with_server(() => {
+    board("ann")
+    expect ask("ann", "freight") == no_freight
+  })
+}
+
+fn freight(name: Str) -> Text { ask(name, "freight") }
+
+// Returns as soon as the crate is aboard.
+fn load_first_crate() { _ = hear_until("ann", first_load, "load\n") }
+
+test "freight and survey show a crate's bearing and its clock" {
+  at_mallow_cross(() => {
+    load_first_crate()
+    wait(10s)
+    expect freight("bo") == """
+      Renown 0: the village is unknown. Crates: 1 of 1.
+      1. For Badger Landing at 32 8, 26 east and 1 north. Worth 27 within 71 s.
+
+      """
+    wait(70s)
+    expect freight("bo").ends_with(" north. Worth 27 within 1 s.\n")
+    wait(1s)
+    expect freight("bo").ends_with(" north. Late, worth 13.\n")
+    expect work("bo", "survey")
+      .ends_with(".\n1. For Badger Landing at 32 8, 26 east and 0 north. Late, worth 13.")
+  })
+}
+
+// Cuts the power, and has ann board again a minute after the restart.
+fn crash_and_return() {
+  power_loss()
+  start(["--listen", "127.0.0.1:8090"])
+  close("ann")
+  wait(1m)
+  _ = hear_until("ann", "Railhead", "ann\n")
+}
+
+test "a crate survives a crash, and its clock stands still while nobody is aboard" {
+  at_mallow_cross(() => {
+    load_first_crate()
+    wait(10s)
+    before = freight("ann")
+    crash_and_return()
+    expect freight("ann") == before
+    expect work("ann", "load") == none_left
   })
 }

@@ -13,6 +13,7 @@ pub type Command =
   | quit
   | status
   | village
+  | freight
   | look
   | look_at(Square)
   | map
@@ -81,6 +82,7 @@ pub fn parse(line: [u8]) -> Command fails Unclear {
     ["quit"] => :quit
     ["status"] => :status
     ["village"] => :village
+    ["freight"] => :freight
     ["look"] => :look
     ["look", x, y] => :look_at(parse_square(x, y))
     ["map"] => :map

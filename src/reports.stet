@@ -1,7 +1,7 @@
 // Puts the journey into words.
 import ./country { Supplies }
 import ./crew { Name }
-import ./freight { Hitch }
+import ./freight { Crate, Hitch, room_for, title_for }
 import ./geometry { Joint, Square }
 import ./railway { Rail, Snag, kind_of, reach }
 import ./stakes { BadRoute }
@@ -34,6 +34,30 @@ pub fn village(state: State) -> Text {
   "The village has called at {calls}. Its people are:\n{people}\n{stores(state)}"
 }
 
+pub fn freight(state: State) -> Text {
+  (renown, room) = (state.freight.renown, room_for(state.village.population()))
+  summary: List<Text> = [
+    "Renown {renown}: the village is {title_for(renown)}. Crates: {state.freight.aboard.size} of {room}.",
+  ]
+  (summary + crate_lines(state, state.railway.front_piece().start.square)).join("\n")
+}
+
+pub fn crate_lines(state: State, from: Square) -> List<Text> {
+  List.filled_by(state.freight.aboard.size, i => {
+    crate = state.freight.aboard[i]
+    "{i + 1}. For {state.address(crate)}, {bearing(from, crate.destination)}. {prospects(crate, state.ticks)}."
+  })
+}
+
+fn prospects(crate: Crate, now: Size) -> Text {
+  left = crate.ticks_left(now)
+  if left > 0 {
+    "Worth {crate.worth()} within {left} s"
+  } else {
+    "Late, worth {crate.late_worth()}"
+  }
+}
+
 pub fn railhead(state: State) -> Text {
   "Railhead at {joint(state.railway.railhead())}. In reach: {in_reach(state.railway.bow)}."
 }
@@ -47,6 +71,13 @@ pub fn supplies(goods: Supplies) -> Text {
 }
 
 pub fn place(square: Square) -> Text { "{square.x} {square.y}" }
+
+pub fn bearing(from: Square, to: Square) -> Text {
+  (dx, dy) = (to.x - from.x, to.y - from.y)
+  east_or_west = if dx < 0 { "west" } else { "east" }
+  north_or_south = if dy < 0 { "south" } else { "north" }
+  "{dx.abs()} {east_or_west} and {dy.abs()} {north_or_south}"
+}
 
 pub fn rail_count(count: Int) -> Text { count.with_noun("rail", "rails") }
 

@@ -12,14 +12,15 @@ const rails_listed = 12  // Beyond those in reach.
 pub fn report(state: State) -> Text {
   end = state.stakes.end(state.railway)
   ground = state.country.ground(end.square)
-  [
+  lines: List<Text> = [
     maps.close_view(state, state.survey_area()),
     staked_route(state),
     "Next piece at {reports.joint(end)}. The ground is {ground.cover.name} at height {ground.height}.",
     "It can be: {choices(state, end)}.",
     "Rails from there: {reports.queue(state.stakes.queue_at_end(state.railway)[..reach + rails_listed])}",
     smoke(state, end.square),
-  ].join("\n")
+  ]
+  (lines + reports.crate_lines(state, end.square)).join("\n")
 }
 
 fn staked_route(state: State) -> Text {
@@ -50,8 +51,5 @@ fn smoke(state: State, from: Square) -> Text {
 
 // The engine has never been beside this outpost, so its crate is still waiting.
 fn sighting(outpost: Outpost, from: Square) -> Text {
-  (dx, dy) = (outpost.square.x - from.x, outpost.square.y - from.y)
-  east_or_west = if dx < 0 { "west" } else { "east" }
-  north_or_south = if dy < 0 { "south" } else { "north" }
-  "Smoke at {reports.place(outpost.square)}, {dx.abs()} {east_or_west} and {dy.abs()} {north_or_south}: {outpost.name}, with {reports.supplies(outpost.supplies)}. Its crate goes {crate_heading(outpost.square).name}."
+  "Smoke at {reports.place(outpost.square)}, {reports.bearing(from, outpost.square)}: {outpost.name}, with {reports.supplies(outpost.supplies)}. Its crate goes {crate_heading(outpost.square).name}."
 }

@@ -71,6 +71,7 @@ fn obey(edit connection: listener.Connection, member: Member, command: Command) 
     :quit => "You step down."
     :status => status()
     :village => reports.village(database.state())
+    :freight => reports.freight(database.state())
     :look => {
       journey = database.state()
       view = maps.close_view(journey, view_around(journey.railway.front_piece().start.square))
