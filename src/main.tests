@@ -1101,3 +1101,13 @@ test "a crate survives a crash, and its clock stands still while nobody is aboar
     expect work("ann", "load") == none_left
   })
 }
+
+test "a close view marks where a crate aboard is bound, even on land that hasn't been seen" {
+  at_mallow_cross(() => {
+    expect ask("bo", "look 32 8").contains("\n 8\n")
+    load_first_crate()
+    view = ask("bo", "look 32 8")
+    expect view.contains("\n 8 {"   ".repeat(11)}\{!}\n") and view.count("!") == 1
+    expect ask("bo", "look").contains("\n\{!} where a crate aboard is bound\n")
+  })
+}

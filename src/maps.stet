@@ -15,6 +15,7 @@ table arrow(heading: Heading) -> Str {
 pub const legend: Str = """
   [>] engine   [#] village   === track   * stake   (>) next piece   : old trail
   \{O} outpost  \{x} called at   ~~~ lake   ^^^ crag   . level   +1 -1 against (>)
+  \{!} where a crate aboard is bound
   """
 
 // The ground's height is shown against the next piece's, since that's what costs timber.
@@ -52,6 +53,7 @@ fn draw_square(state: State, square: Square) -> Text {
   next = state.stakes.end(line)
   if square == next.square { return "({arrow(next.heading)})" }
   if state.stakes.pieces.any(piece => piece.start.square == square) { return " * " }
+  if state.freight.aboard.any(crate => crate.destination == square) { return "\{!}" }
   if not state.atlas.has_seen(square) { return "   " }
   if state.country.has_outpost_at(square) {
     return if state.has_called_at(square) { "\{x}" } else { "\{O}" }
