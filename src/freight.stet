@@ -40,7 +40,12 @@ pub type Freight {
 
 pub Freight is store.Tables
 
-pub type Hitch = no_outpost | no_crate_left(outpost: Text) | villagers_out(leader: Text) | no_room
+pub type Hitch =
+  | no_outpost
+  | no_crate_left(outpost: Text)
+  | villagers_out(leader: Text)
+  | no_room
+  | not_aboard
 
 pub fn Freight.new() -> Freight { Freight {} }
 
@@ -52,4 +57,10 @@ pub fn Freight.load(edit self, crate: Crate) {
 
   @taken.insert((crate.origin.x, crate.origin.y), Taken {})
   @aboard.push(crate)
+}
+
+// Throws away the crate from the outpost on this square.
+pub fn Freight.drop(edit self, origin: Square) -> Crate fails Hitch {
+  index = @aboard.find_where(crate => crate.origin == origin) else fail Hitch.not_aboard
+  @aboard.remove(index)
 }

@@ -25,6 +25,7 @@ pub fn run(edit connection: Connection, member: Member, job: Job) -> Text {
 
   planned = tasks_for(job, database.state())
   if planned.is_empty() {
+    if job is :drop(_) { return "No: {reports.hitch(:not_aboard)}." }
     return "No: {reports.bad_route(:no_stakes)}. Give a route, as in `lay ssl`."
   }
 
@@ -70,7 +71,7 @@ pub fn run(edit connection: Connection, member: Member, job: Job) -> Text {
     :survey | :stake(_) | :unstake(_) => if refusal is none {
       lines.push(survey.report(database.state()))
     }
-    :lift(_) | :pass(_) | :load => {}
+    :lift(_) | :pass(_) | :load | :drop(_) => {}
   }
 
   lines.join("\n")
@@ -90,20 +91,21 @@ fn do_task(edit connection: Connection, member: Member, task: Task) -> Text {
 }
 
 fn time_for(task: Task) -> Duration {
-  if task is :load { crate_time } else { task_time }
+  if task is :load | :drop(_) { crate_time } else { task_time }
 }
 
 fn post_for(job: Job) -> Post {
   match job {
     :lift(_) => :stern
-    :pass(_) | :load => :deck
+    :pass(_) | :load | :drop(_) => :deck
     :lay(_) | :lay_exactly(_) | :lay_stakes | :undo | :survey | :stake(_) | :unstake(_) => :bow
   }
 }
 
 // A route is placed once, from where the railhead is now. If someone else moves the railhead
 // meanwhile, the next piece is refused because it doesn't join, and isn't laid somewhere unplanned.
-// Likewise, laying along the stakes stops at the first piece that's no longer staked next.
+// Likewise, laying along the stakes stops at the first piece that's no longer staked next, and a
+// drop is for the crate that has that number now, however the crates are renumbered.
 fn tasks_for(job: Job, state: State) -> List<Task> {
   match job {
     :lift(count) => List.filled(count else rail_count, Task.lift)
@@ -117,6 +119,10 @@ fn tasks_for(job: Job, state: State) -> List<Task> {
     :unstake(count) => [:unstake(count)]
     :undo => [:take_back]
     :load => [:load]
+    :drop(number) if 1 <= number <= state.freight.aboard.size => [
+      :drop(state.freight.aboard[number - 1].origin),
+    ]
+    :drop(_) => []
   }
 }
 
@@ -147,5 +153,6 @@ fn describe(job: Job, done: [Text]) -> Text {
     :unstake(_) => "pulled up {done.join(", ")}."
     :undo => "took back the {done.join(", ")}."
     :load => "loaded a crate for {done.join(", ")}."
+    :drop(_) => "dropped the crate for {done.join(", ")}."
   }
 }

@@ -1111,3 +1111,77 @@ test "a close view marks where a crate aboard is bound, even on land that hasn't
     expect ask("bo", "look").contains("\n\{!} where a crate aboard is bound\n")
   })
 }
+
+const first_drop: Str = "dropped the crate for Badger Landing."
+const not_aboard: Str = "No: that crate isn't aboard."
+
+test "there's nothing to drop at the start" {
+  with_server(() => {
+    board("ann")
+    expect ask("ann", "drop 1") == "{not_aboard}\n"
+  })
+}
+
+test "no other number drops the one crate aboard" {
+  at_mallow_cross(() => {
+    load_first_crate()
+    for number in [0, 2, -1, 41, Int.min_value(), Int.max_value()] {
+      expect work("ann", "drop {number}") == not_aboard
+    }
+  })
+}
+
+test "dropping a crate makes room for another, and earns nothing" {
+  at_mallow_cross(() => {
+    _ = work("ann", "load\nlay rlssssds\ngo")
+    wait(1s)
+    expect work("ann", "load") == not_standing
+    _ = drive_to_the_end("")
+    status = ask("bo", "status")
+    expect ["Engine at 7 14, standing", "6 villagers"].all(it => status.contains(it))
+    expect work("ann", "load") == "No: there's no room for another crate."
+
+    // A party that's out is the earlier refusal.
+    begin("bo", "forage")
+    expect work("ann", "load") == "No: the villagers are out with bo."
+    _ = finish("bo")
+
+    expect work("ann", "drop 1") == "You {first_drop}"
+    expect send("bo", "").contains("* ann {first_drop}\n")
+    expect work("ann", "load").starts_with("You loaded a crate for ")
+    expect work("ann", "load") == "No: Fox Well has no crate left."
+    expect freight("ann").starts_with("Renown 0: the village is unknown. Crates: 1 of 1.\n")
+  })
+}
+
+test "a crate that's dropped is gone for good, even at its own outpost and after a crash" {
+  at_mallow_cross(() => {
+    expect work("bo", "load\ndrop 1\nload") == "You {first_load}\nYou {first_drop}\n{none_left}"
+    crash_and_return()
+    expect work("ann", "load") == none_left
+    expect freight("ann") == no_freight
+    expect not ask("ann", "look 32 8").contains("!")
+  })
+}
+
+test "of two who drop a crate together from a rolling engine, one is refused" {
+  at_mallow_cross(() => {
+    _ = work("ann", "lay rlssssds\nload\ngo slow")
+    wait(1s)
+    replies = simulate(only: [], () => tasks.map(["ann", "bo"], name => work(name, "drop 1")))
+    expect replies.sorted() == [not_aboard, "You {first_drop}"]
+    expect ask("bo", "status").contains("speed 2")
+  })
+}
+
+test "a load or a drop takes effect 2 s after its player reaches the deck, and no sooner" {
+  (is_drop, is_time_up) = (each(false, true), each(false, true))
+  at_mallow_cross(() => {
+    if is_drop { load_first_crate() }
+    _ = work("ann", "survey")
+    begin("ann", if is_drop { "drop 1" } else { "load" })
+    wait(if is_time_up { 3100ms } else { 2900ms })
+    crash_and_return()
+    expect freight("ann").contains("Crates: 1 of 1.") == (is_drop != is_time_up)
+  })
+}

@@ -35,6 +35,7 @@ pub type Job =
   | stake(List<Shape>)
   | unstake(Count?)
   | load
+  | drop(number: Int)
 
 // A line that isn't a command, with advice for the player.
 pub data Unclear { advice: Text }
@@ -106,6 +107,8 @@ pub fn parse(line: [u8]) -> Command fails Unclear {
     ["unstake", count] => :work(:unstake(parse_count(count)))
     ["undo"] => :work(:undo)
     ["load"] => :work(:load)
+    ["drop", word] if word.to_int() is some(number) => :work(:drop(number))
+    ["drop", ..] => fail Unclear { advice: "give one crate's number, as `freight` shows it" }
     ["forage"] => :forage
     else => fail Unclear { advice: "that isn't a command. Try `help`" }
   }

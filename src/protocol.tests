@@ -16,6 +16,9 @@ expect parse(
   each("lay ss at 6 0 east 3", "lay s at 6 0 up 3", "lay s at -9223372036854775808 0 west 3")
 ) fails Unclear { .. }
 
+expect parse("Drop 41") == :work(:drop(41))
+expect parse(each("drop", "drop all", "drop 1 2", "load 1")) fails Unclear { .. }
+
 expect parse([u8(0xff)]) fails Unclear { .. }
 
 test "any line is a command or gets advice" (line: List<u8>) {

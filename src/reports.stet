@@ -127,6 +127,7 @@ pub fn hitch(reason: Hitch) -> Text {
     :no_crate_left(outpost) => "{outpost} has no crate left"
     :villagers_out(leader) => "the villagers are out with {leader}"
     :no_room => "there's no room for another crate"
+    :not_aboard => "that crate isn't aboard"
   }
 }
 

@@ -76,6 +76,7 @@ pub type Task =
   | stake(List<Piece>)
   | unstake(Size?)  // With no count, it's for all of them.
   | load
+  | drop(origin: Square)
 
 // Returns a label for what was moved or found.
 pub fn State.perform(edit self, task: Task, party_leader: Text? = none) -> Text {
@@ -167,6 +168,7 @@ pub fn State.perform(edit self, task: Task, party_leader: Text? = none) -> Text 
       crate = @load(party_leader)
       "{@address(crate)}, worth {crate.worth()} within {crate.ticks_left(@ticks)} s"
     }
+    :drop(origin) => @country.outpost_of(@freight.drop(origin).destination).name
   }
 }
 
