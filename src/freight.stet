@@ -19,6 +19,12 @@ pub fn Crate.late_worth(self) -> Size { @worth() / 2 }
 // It's 0 at the last tick that's on time.
 pub fn Crate.ticks_left(self, now: Size) -> Int { @loaded_at + ticks_per_square * @worth() - now }
 
+pub fn Crate.is_on_time(self, now: Size) -> Bool { @ticks_left(now) >= 0 }
+
+pub fn Crate.earnings(self, now: Size) -> Size {
+  if @is_on_time(now) { @worth() } else { @late_worth() }
+}
+
 pub table title_for(renown: Size) -> Str {
   0..=24    => "unknown"
   25..=99   => "talked of"
@@ -63,4 +69,20 @@ pub fn Freight.load(edit self, crate: Crate) {
 pub fn Freight.drop(edit self, origin: Square) -> Crate fails Hitch {
   index = @aboard.find_where(crate => crate.origin == origin) else fail Hitch.not_aboard
   @aboard.remove(index)
+}
+
+pub data Delivery { crate: Crate, is_on_time: Bool, earned: Size, new_title: Text? }
+
+// Hands down the crates that are bound for the outpost on this square, in the order loaded.
+pub fn Freight.deliver(edit self, outpost: Square, now: Size) -> List<Delivery> {
+  var deliveries = List<Delivery>()
+  for crate in @aboard.filter(crate => crate.destination == outpost) {
+    (old_title, earned) = (title_for(@renown), crate.earnings(now))
+    @renown += earned
+    new_title: Text? = if title_for(@renown) == old_title { none } else { title_for(@renown) }
+    deliveries.push(Delivery { crate, is_on_time: crate.is_on_time(now), earned, new_title })
+  }
+
+  @aboard.retain(crate => crate.destination != outpost)
+  deliveries
 }

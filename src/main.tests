@@ -1185,3 +1185,35 @@ test "a load or a drop takes effect 2 s after its player reaches the deck, and n
     expect freight("ann").contains("Crates: 1 of 1.") == (is_drop != is_time_up)
   })
 }
+
+const east_line: Str = "lay rssdslsrsrslsudlrsrlssssssssssus"
+
+const badger_supplies: Str =
+  "* Badger Landing hands up 14 coal, 8 timber and 24 food. Greta the potter moves in.\n"
+
+const on_time: Str = "* Badger Landing takes its crate from Mallow Cross, on time: 27 renown.\n* The village is now talked of.\n"
+const talked_of: Str = "Renown 27: the village is talked of. Crates: 0 of 1.\n"
+
+test "a crate that's on time earns its worth, and the renown survives a crash" {
+  at_mallow_cross(() => {
+    _ = work("ann", "{east_line}\nload")
+    expect drive_to_the_end(each("go", "go full")).contains(badger_supplies + on_time)
+    expect send("bo", "").contains(badger_supplies + on_time)
+    status = ask("bo", "status")
+    expect status.contains("Engine at 31 8, standing") and status.contains(" 27 timber")
+    expect freight("bo") == talked_of
+    crash_and_return()
+    expect freight("ann") == talked_of
+  })
+}
+
+test "a crate that's late earns half" {
+  at_mallow_cross(() => {
+    _ = work("ann", "{east_line}\nload")
+    heard = drive_to_the_end("go slow")
+    late = "* Badger Landing takes its crate from Mallow Cross, late: 13 renown.\n"
+    expect heard.contains(badger_supplies + late) and not heard.contains("The village is now")
+    expect ask("bo", "status").contains("77 coal, 27 timber")
+    expect freight("bo") == "Renown 13: the village is unknown. Crates: 0 of 1.\n"
+  })
+}

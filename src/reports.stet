@@ -141,6 +141,11 @@ pub fn news(event: Event) -> Text {
       cargo = "{outpost.name} hands up {supplies(outpost.supplies)}."
       if has_settler_come { "{cargo} {outpost.settler} moves in." } else { cargo }
     }
+    :delivered(to, from, is_on_time, earned) => {
+      timing = if is_on_time { "on time" } else { "late" }
+      "{to} takes its crate from {from}, {timing}: {earned} renown."
+    }
+    :new_title(title) => "The village is now {title}."
     :dawn(day, :enough, food) => "Day {day} dawns. The village eats, and has {food} food left."
     :dawn(day, :too_little, _) => "Day {day} dawns on a hungry village."
     :dawn(day, :too_little_so_leaves(settler), _) =>

@@ -219,6 +219,8 @@ pub type Event =
   | stopped
   | out_of_coal
   | called(outpost: Outpost, has_settler_come: Bool)
+  | delivered(to: Text, from: Text, is_on_time: Bool, earned: Size)
+  | new_title(Text)
   | dawn(day: Int, meal: Meal, food_left: Size)
 
 pub fn State.tick(edit self, is_party_out: Bool = false) -> List<Event> {
@@ -311,9 +313,16 @@ fn State.enter_square(edit self, edit events: List<Event>) {
   @distance += 1
   square = @railway.front_piece().start.square
   @chart(square)
-  if @country.outpost_beside(square) is some(outpost) and not @has_called_at(outpost.square) {
+  outpost = @country.outpost_beside(square) else return
+  if not @has_called_at(outpost.square) {
     @calls.insert((outpost.square.x, outpost.square.y), Call { day: @day() })
     @atlas.mark(outpost.square, :outpost)
     events.push(:called(outpost, @village.call_at(outpost)))
+  }
+
+  for delivery in @freight.deliver(outpost.square, @ticks) {
+    sender = @country.outpost_of(delivery.crate.origin)
+    events.push(:delivered(outpost.name, sender.name, delivery.is_on_time, delivery.earned))
+    if delivery.new_title is some(title) { events.push(:new_title(title)) }
   }
 }
