@@ -30,6 +30,7 @@ pub fn run(edit connection: Connection, member: Member, job: Job) -> Text {
   }
 
   session.walk_to(edit connection, member, post_for(job))
+  had_coal = not database.state().is_out_of_coal()
 
   var done = List<Text>(), refusal: Text? = none, ending: EndReason? = none
   for task in planned {
@@ -61,6 +62,11 @@ pub fn run(edit connection: Connection, member: Member, job: Job) -> Text {
     deed = describe(job, done)
     member.tell_others(deed)
     lines.push("You {deed}")
+
+    // One more crate can make a pace cost more coal than there is, and no tick would report that.
+    if job is :load and had_coal and database.state().is_out_of_coal() {
+      crew.tell_everyone(reports.news(:out_of_coal))
+    }
   }
 
   if ending is some(reason) { fail reason }

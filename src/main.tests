@@ -1138,7 +1138,7 @@ test "dropping a crate makes room for another, and earns nothing" {
     expect work("ann", "load") == not_standing
     _ = drive_to_the_end("")
     status = ask("bo", "status")
-    expect ["Engine at 7 14, standing", "6 villagers"].all(it => status.contains(it))
+    expect ["Engine at 7 14, standing", "64 coal", "6 villagers"].all(it => status.contains(it))
     expect work("ann", "load") == "No: there's no room for another crate."
 
     // A party that's out is the earlier refusal.
@@ -1195,12 +1195,13 @@ const on_time: Str = "* Badger Landing takes its crate from Mallow Cross, on tim
 const talked_of: Str = "Renown 27: the village is talked of. Crates: 0 of 1.\n"
 
 test "a crate that's on time earns its worth, and the renown survives a crash" {
+  (order, coal) = each(("go", 65), ("go full", 41))
   at_mallow_cross(() => {
     _ = work("ann", "{east_line}\nload")
-    expect drive_to_the_end(each("go", "go full")).contains(badger_supplies + on_time)
+    expect drive_to_the_end(order).contains(badger_supplies + on_time)
     expect send("bo", "").contains(badger_supplies + on_time)
     status = ask("bo", "status")
-    expect status.contains("Engine at 31 8, standing") and status.contains(" 27 timber")
+    expect status.contains("Engine at 31 8, standing") and status.contains("{coal} coal, 27 timber")
     expect freight("bo") == talked_of
     crash_and_return()
     expect freight("ann") == talked_of
@@ -1215,5 +1216,39 @@ test "a crate that's late earns half" {
     expect heard.contains(badger_supplies + late) and not heard.contains("The village is now")
     expect ask("bo", "status").contains("77 coal, 27 timber")
     expect freight("bo") == "Renown 13: the village is unknown. Crates: 0 of 1.\n"
+  })
+}
+
+test "with a crate aboard, each pace above slow burns 6 coal" {
+  at_mallow_cross(() => {
+    _ = work("ann", "{east_line}\nload\ngo")
+    wait(5s)
+    status = ask("bo", "status")
+    expect status.contains("speed 4") and status.contains(" 51 coal")
+  })
+}
+
+// Gains one pace above slow and gives it up again, until the status shows all of these.
+fn waste_coal_until(signs: [Str]) {
+  for _ in 0..100 {
+    status = ask("ann", "status")
+    if signs.all(sign => status.contains(sign)) { return }
+    _ = work("ann", "go full\ngo full\ngo slow")
+  }
+
+  panic("the engine never got there")
+}
+
+test "everyone is told when a load leaves too little coal to gain speed" {
+  with_server(() => {
+    for name in ["ann", "bo"] { board(name) }
+    _ = work("ann", "lay lsssussdrlssssdsrl")
+    waste_coal_until(["Stores: 4 coal", "6 villagers"])
+    _ = hear_until("bo", "stands at the end of the track")
+
+    out_of_coal =
+      " s.\n* The coal has run out. The villagers can only crank the engine up to slow.\n"
+    _ = hear_until("ann", out_of_coal, "load\n")
+    expect send("bo", "").ends_with(out_of_coal)
   })
 }

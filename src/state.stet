@@ -10,7 +10,7 @@ import ./geometry { Area, Piece, Shape, Square }
 import ./motion { Speed, Throttle }
 import ./railway { Railway, kind_of }
 import ./stakes { BadRoute, Stakes }
-import ./village { Meal, Village, coal_per_gain }
+import ./village { Meal, Village }
 
 const ticks_per_day = 60
 const sight = 4          // How many squares the village can see from the engine.
@@ -224,6 +224,8 @@ pub type Event =
   | dawn(day: Int, meal: Meal, food_left: Size)
 
 pub fn State.tick(edit self, is_party_out: Bool = false) -> List<Event> {
+  spec coal_per_pace = 4 + 2 * old @freight.aboard.size
+
   // **A standing engine waits for a foraging party,** whatever the throttle and the track allow.
   claim if is_party_out and old @railway.speed == 0 { @railway == old @railway }
 
@@ -241,7 +243,9 @@ pub fn State.tick(edit self, is_party_out: Bool = false) -> List<Event> {
   // It gains speed up to the throttle's, unless it has no room to, or no coal to go above slow.
   claim if not is_party_out and @railway.speed < min(@throttle.speed, old @railway.speed + 1) {
     not motion.can_stop_from(@railway.speed + 1, (old @railway).paces_ahead())
-      or (old @village.coal < 4 and @railway.speed == old @railway.speed and @railway.speed >= 2)
+      or (old @village.coal < coal_per_pace
+        and @railway.speed == old @railway.speed
+        and @railway.speed >= 2)
   }
 
   // **Every square that the engine rolls onto is charted, and its outpost is hailed.**
@@ -257,7 +261,7 @@ pub fn State.tick(edit self, is_party_out: Bool = false) -> List<Event> {
   claim @village.coal
     == old @village.coal
       + supplies_due(old self, self).coal
-      - 4 * max(@railway.speed - max(old @railway.speed, 2), 0)
+      - coal_per_pace * max(@railway.speed - max(old @railway.speed, 2), 0)
   claim {
     mouths = if @ticks % 60 == 0 {
       max((old @village).population(), @village.population())
@@ -292,16 +296,19 @@ pub fn State.tick(edit self, is_party_out: Bool = false) -> List<Event> {
 
 fn State.roll(edit self, wanted: Speed, edit events: List<Event>) {
   (old_speed, old_front) = (@railway.speed, @railway.front_index())
-  (old_coal, was_short) = (@village.coal, @is_track_short())
-  @railway.roll(@village.affordable_speed(old_speed, wanted))
-  @village.burn_coal(old_speed, @railway.speed)
-  if @village.coal < coal_per_gain <= old_coal { events.push(:out_of_coal) }
+  (had_coal, was_short) = (not @is_out_of_coal(), @is_track_short())
+  crates = @freight.aboard.size
+  @railway.roll(@village.affordable_speed(old_speed, wanted, crates))
+  @village.burn_coal(old_speed, @railway.speed, crates)
+  if had_coal and @is_out_of_coal() { events.push(:out_of_coal) }
   if @is_track_short() and not was_short { events.push(:track_is_short(@railway.rails_ahead())) }
   if @railway.front_index() > old_front { @enter_square(edit events) }
   if old_speed > 0 and @railway.speed == 0 {
     events.push(if @railway.paces_ahead() == 0 { :out_of_track } else { :stopped })
   }
 }
+
+pub fn State.is_out_of_coal(self) -> Bool { @village.is_out_of_coal(@freight.aboard.size) }
 
 fn State.is_track_short(self) -> Bool {
   @railway.rails_ahead() <= max(warning_rails, @railway.speed)

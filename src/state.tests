@@ -292,3 +292,21 @@ test "at any one throttle, the crew is warned just once, with four to eight rail
   state.drive(each(Throttle.slow, :half, :full))
   expect state.run(200).filter(event => event is :track_is_short(_)) is [:track_is_short(4..=8)]
 }
+
+// ## Freight
+
+// Puts a crate aboard from nowhere in particular.
+fn State.stow(edit self, destination: Square) {
+  origin = Square { x: destination.x + 30 + @freight.aboard.size, y: destination.y }
+  @freight.load(Crate { origin, destination, loaded_at: @ticks })
+}
+
+test "crates make speed dearer, and less than a pace's coal counts as none" {
+  (crates, speed, coal) = each((2, 8, 12), (3, 8, 0), (4, 7, 0), (5, 6, 4), (6, 5, 12))
+  var state = journey_with_track(30)
+  for _ in 0..crates { state.stow(Square { x: -500, y: 0 }) }
+  state.drive(:full)
+  events = state.run(10)
+  expect (state.railway.speed, state.village.coal) == (speed, coal)
+  expect events.count(event => event is :out_of_coal) == if crates == 2 { 0 } else { 1 }
+}

@@ -4,7 +4,8 @@ import ./country { Outpost }
 import ./motion { Speed, Throttle }
 
 pub const bunks = 24
-pub const coal_per_gain = 4  // Burned for each pace of speed that's gained above slow.
+const unladen_coal = 4
+const coal_per_crate = 2
 pub const days_of_food_to_settle = 3
 const villagers_per_timber = 2
 
@@ -49,22 +50,27 @@ pub fn Village.forage(edit self) -> Size {
 
 // ## Coal
 
-fn coal_to_change(from: Speed, to: Speed) -> Size {
-  if to > from and to > Throttle.slow.speed { coal_per_gain } else { 0 }
+// What's burned for each pace of speed that's gained above slow.
+fn coal_per_gain(crates: Size) -> Size { unladen_coal + coal_per_crate * crates }
+
+pub fn Village.is_out_of_coal(self, crates: Size) -> Bool { @coal < coal_per_gain(crates) }
+
+fn coal_to_change(from: Speed, to: Speed, crates: Size) -> Size {
+  if to > from and to > Throttle.slow.speed { coal_per_gain(crates) } else { 0 }
 }
 
 // The speed to aim for. Without coal, the engine can keep the speed that it has, and the villagers
 // can crank it up to slow.
-pub fn Village.affordable_speed(self, speed: Speed, wanted: Speed) -> Speed {
+pub fn Village.affordable_speed(self, speed: Speed, wanted: Speed, crates: Size) -> Speed {
   claim result <= wanted and (result > 0) == (wanted > 0)
 
-  if @coal >= coal_per_gain { wanted } else { min(wanted, max(speed, Throttle.slow.speed)) }
+  if @is_out_of_coal(crates) { min(wanted, max(speed, Throttle.slow.speed)) } else { wanted }
 }
 
-pub fn Village.burn_coal(edit self, from: Speed, to: Speed) {
-  proved require coal_to_change(from, to) <= @coal
+pub fn Village.burn_coal(edit self, from: Speed, to: Speed, crates: Size) {
+  proved require coal_to_change(from, to, crates) <= @coal
 
-  @coal -= coal_to_change(from, to)
+  @coal -= coal_to_change(from, to, crates)
 }
 
 // ## Food and settlers
