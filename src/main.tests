@@ -1108,7 +1108,8 @@ test "a close view marks where a crate aboard is bound, even on land that hasn't
     load_first_crate()
     view = ask("bo", "look 32 8")
     expect view.contains("\n 8 {"   ".repeat(11)}\{!}\n") and view.count("!") == 1
-    expect ask("bo", "look").contains("\n\{!} where a crate aboard is bound\n")
+    expect ask("bo", "look")
+      .contains("\n\{!} where a crate aboard is bound. Take it there to win renown\n")
   })
 }
 
@@ -1250,5 +1251,14 @@ test "everyone is told when a load leaves too little coal to gain speed" {
       " s.\n* The coal has run out. The villagers can only crank the engine up to slow.\n"
     _ = hear_until("ann", out_of_coal, "load\n")
     expect send("bo", "").ends_with(out_of_coal)
+  })
+}
+
+test "the welcome and the help teach the goal" {
+  with_server(() => {
+    welcome = send("ann", "ann\n")
+    for word in ["`load`", "crate", "renown"] { expect welcome.contains(word) }
+    help = ask("ann", "help")
+    for word in ["  load ", "  drop N ", "  freight ", "legendary"] { expect help.contains(word) }
   })
 }

@@ -15,7 +15,7 @@ table arrow(heading: Heading) -> Str {
 pub const legend: Str = """
   [>] engine   [#] village   === track   * stake   (>) next piece   : old trail
   \{O} outpost  \{x} called at   ~~~ lake   ^^^ crag   . level   +1 -1 against (>)
-  \{!} where a crate aboard is bound
+  \{!} where a crate aboard is bound. Take it there to win renown
   """
 
 // The ground's height is shown against the next piece's, since that's what costs timber.

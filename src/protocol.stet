@@ -53,6 +53,12 @@ pub const help: Str = """
     forage               gather timber while the engine stands
     The shapes are straight =, left and right (, and up and down /.
     Rails come round in order, and only the first four at the bow are in reach.
+  FREIGHT
+    load                 take an outpost's crate, while the engine stands by it
+    drop N               throw away that crate for good
+    freight              our renown, and where each crate is bound
+    Roll within a square of a crate's destination to earn its worth in renown,
+    or half if it's late. Crates cost coal. At 1000, the village is legendary.
   DRIVE
     go [slow|half|full]  open the throttle. The engine brakes by itself
     stop                 bring it to a stand

@@ -27,6 +27,7 @@ const banner: Str = """
 const advice: Str = """
   We own forty rails, and the village is hungry. Steer for the outposts' smoke:
   `survey` ahead, `lay` track and `go`, then `lift` it behind and `pass` it forward.
+  `load` a crate at an outpost, and hurry it to its destination to win renown.
   `help` lists the commands.
   """
 
