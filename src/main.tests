@@ -1262,3 +1262,44 @@ test "the welcome and the help teach the goal" {
     for word in ["  load ", "  drop N ", "  freight ", "legendary"] { expect help.contains(word) }
   })
 }
+
+test "whatever fails during a load, the crate is waiting or aboard, and aboard if anyone was told" {
+  set_time_limit(120s)
+  at_mallow_cross(() => {
+    heard = simulate(() => work("ann", "load") + send("bo", ""))
+    crash_and_return()
+    is_aboard = freight("ann").contains("Crates: 1 of 1.")
+    if heard.contains(first_load) { expect is_aboard }
+    expect work("ann", "load") == if is_aboard { none_left } else { "You {first_load}" }
+  })
+}
+
+test "whatever fails during a drop, one that anyone was told of stays done" {
+  set_time_limit(120s)
+  at_mallow_cross(() => {
+    load_first_crate()
+    heard = simulate(() => work("ann", "drop 1") + send("bo", ""))
+    crash_and_return()
+    if heard.contains(first_drop) { expect freight("ann") == no_freight }
+    expect work("ann", "load") == none_left
+  })
+}
+
+test "whatever fails as a crate arrives, it's paid for once" {
+  set_time_limit(120s)
+  at_mallow_cross(() => {
+    _ = work("ann", "{east_line}\nload\ngo full")
+    _ = hear_until("ann", "rails ahead!")
+    wait(6s)
+    expect freight("ann").contains("Crates: 1 of 1.")
+    heard = simulate(() => {
+      wait(3s)
+      send("ann", "")
+    })
+
+    crash_and_return()
+    if heard.contains("takes its crate") { expect freight("ann") == talked_of }
+    wait(20s)
+    expect freight("ann") == talked_of
+  })
+}

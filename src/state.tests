@@ -1,4 +1,6 @@
 import ./geometry { Shape }
+import ./maps
+import ./reports
 
 fn new_journey(seed: Int = 1) -> State {
   var state = State {}
@@ -309,4 +311,91 @@ test "crates make speed dearer, and less than a pace's coal counts as none" {
   events = state.run(10)
   expect (state.railway.speed, state.village.coal) == (speed, coal)
   expect events.count(event => event is :out_of_coal) == if crates == 2 { 0 } else { 1 }
+}
+
+const mallow_cross = Square { x: 6, y: 7 }
+const badger_landing = Square { x: 32, y: 8 }
+
+fn State.travel_to(edit self, goal: Square) -> List<Event> {
+  var events = List<Event>()
+  @drive(:slow)
+  while @railway.front_piece().start.square.distance_to(goal) > 1 {
+    events.append(@steer_for(goal))
+  }
+
+  events
+}
+
+test "an outpost that has been called at takes its crate, and gives nothing more" {
+  var state = new_journey()
+  _ = state.travel_to(badger_landing)
+  _ = state.travel_to(mallow_cross)
+  expect maps.close_view(state, Area.around(badger_landing, 0, 0)).ends_with("\{x}")
+
+  // A scout finds the way, so that it can all be laid before the clock starts.
+  var scout = copy state, route = List<Shape>()
+  while scout.railway.front_piece().start.square.distance_to(badger_landing) > 1 {
+    _ = scout.steer_for(badger_landing)
+    route.push(scout.railway.front_piece().shape)
+  }
+
+  while state.attempt(:lift) and state.attempt(:pass) {}
+  for _ in 0..100 { _ = state.forage() }
+  _ = state.lay_route(route)
+  _ = state.perform(:load)
+  expect maps.close_view(state, Area.around(badger_landing, 0, 0)).ends_with("\{!}")
+
+  state.drive(:half)
+  while state.railway.rails_ahead() > 1 { _ = state.tick() }
+  before = copy state.village
+  expect state.run(10).filter(event => event is not :dawn(..) | :out_of_track)
+    == [:delivered("Badger Landing", "Mallow Cross", true, 27), :new_title("talked of")]
+  expect (state.village.coal, state.village.timber) == (before.coal, before.timber)
+  expect state.village.food <= before.food and state.village.settlers == before.settlers
+  expect state.freight.renown == 27
+}
+
+test "crates go down after the supplies and before the dawn, on the tick that the engine arrives" {
+  var state = new_journey()
+  _ = state.lay_route([:left, :straight, :straight, :straight, :up, :straight, :straight])
+  state.drive(:slow)
+  while state.railway.paces_ahead() > 9 { _ = state.tick() }
+
+  // These are worth 30, 31 and 32, and the next tick is the 90th, 94th and 1st since their loading.
+  for loaded_at in [30, 26, 119] {
+    state.ticks = loaded_at
+    state.stow(mallow_cross)
+  }
+
+  sender = state.country.outpost_of(state.freight.aboard[0].origin).name
+  state.drive(:full)
+  expect state.tick().map(event => reports.news(event)) == [
+    "Mallow Cross hands up 11 coal, 10 timber and 18 food. Tam the baker moves in.",
+    "Mallow Cross takes its crate from {sender}, on time: 30 renown.",
+    "The village is now talked of.",
+    "Mallow Cross takes its crate from {sender}, late: 15 renown.",
+    "Mallow Cross takes its crate from {sender}, on time: 32 renown.",
+    "Day 3 dawns. The village eats, and has 73 food left.",
+  ]
+
+  // All three were aboard as the tick began.
+  expect state.village.coal == 60 - 10 + 11
+}
+
+test "crates stay aboard when settlers leave, and no more are taken on" {
+  var state = new_journey()
+  _ = state.travel_to(mallow_cross)
+  for _ in 0..3 {
+    _ = state.village.call_at(state.country.outpost_of(mallow_cross))
+  }
+
+  state.stow(Square { x: -500, y: 0 })
+  _ = state.perform(:load)
+  expect reports.freight(state).contains("Crates: 2 of 2.\n1. For ")
+
+  while state.village.population() > 7 { _ = state.tick() }
+  expect reports.freight(state).contains("Crates: 2 of 1.\n1. For ")
+  expect reports.freight(state).contains("\n2. For Badger Landing")
+  _ = state.travel_to(Square { x: 8, y: 15 })
+  expect state.perform(:load) fails Hitch.no_room
 }
