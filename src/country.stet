@@ -132,7 +132,16 @@ pub fn Country.outpost_of(self, square: Square) -> Outpost {
   }
 }
 
-spec fn is_beside(a: Square, b: Square) -> Bool { -1 <= a.x - b.x <= 1 and -1 <= a.y - b.y <= 1 }
+pub spec fn is_beside(a: Square, b: Square) -> Bool {
+  -1 <= a.x - b.x <= 1 and -1 <= a.y - b.y <= 1
+}
+
+// Whether an engine on this square is near enough to deal with the outpost at that site.
+pub fn can_hail(site: Square, square: Square) -> Bool {
+  claim result == is_beside(site, square)
+
+  site.distance_to(square) <= hailing_distance
+}
 
 // The outpost that an engine on this square can take supplies from.
 pub fn Country.outpost_beside(self, square: Square) -> Outpost? {
@@ -148,7 +157,7 @@ pub fn Country.outpost_beside(self, square: Square) -> Outpost? {
     if @has_outpost_at(site) returns true and is_beside(site, square) { result?.square == site }
   }
 
-  if @outpost_site(square).distance_to(square) > hailing_distance { return none }
+  if not can_hail(@outpost_site(square), square) { return none }
   @outpost_of(square)
 }
 
@@ -184,6 +193,14 @@ pub fn crate_heading(origin: Square) -> Heading {
 }
 
 pub fn Country.crate_destination(self, origin: Square) -> Square {
+  // It's the outpost two regions north, east, south or west.
+  claim @has_outpost_at(result)
+  claim {
+    east = result.x.floor_div(12) - origin.x.floor_div(12)
+    north = result.y.floor_div(12) - origin.y.floor_div(12)
+    (east, north) == [(0, 2), (2, 0), (0, -2), (-2, 0)][(origin.x + origin.y).floor_mod(4)]
+  }
+
   (heading, span) = (crate_heading(origin), regions_to_destination * region_size)
   @outpost_site(Square { x: origin.x + heading.dx * span, y: origin.y + heading.dy * span })
 }

@@ -3,6 +3,7 @@
 // A crate is known by its outpost's square. It waits there until it's taken, and one that has been
 // taken is either aboard or gone for good.
 import server/store
+import ./country { can_hail, is_beside }
 import ./geometry { Square }
 
 const ticks_per_square = 3
@@ -21,7 +22,15 @@ pub fn Crate.ticks_left(self, now: Size) -> Int { @loaded_at + ticks_per_square 
 
 pub fn Crate.is_on_time(self, now: Size) -> Bool { @ticks_left(now) >= 0 }
 
+// What the crate is owed if it's handed down at this tick.
+pub spec fn Crate.renown_due(self, now: Int) -> Int {
+  worth = (@destination.x - @origin.x).abs() + (@destination.y - @origin.y).abs()
+  if now - @loaded_at <= 3 * worth { worth } else { worth / 2 }
+}
+
 pub fn Crate.earnings(self, now: Size) -> Size {
+  claim result == @renown_due(now)
+
   if @is_on_time(now) { @worth() } else { @late_worth() }
 }
 
@@ -58,8 +67,54 @@ pub fn Freight.new() -> Freight { Freight {} }
 // Whether the outpost on this square still has its crate.
 pub fn Freight.is_waiting(self, origin: Square) -> Bool { not @taken.has((origin.x, origin.y)) }
 
+// No crate goes back to its outpost, and one comes aboard exactly when it leaves there.
+pub fn Freight.follows_from(self, before: Freight) -> Bool {
+  @taken.all_changes(before.taken, (key, old_row, _) => {
+    old_row is none and @aboard.any(crate => (crate.origin.x, crate.origin.y) == key)
+  })
+    and @aboard.all(crate => {
+      before.aboard.has(crate)
+        or (before.is_waiting(crate.origin) and not @is_waiting(crate.origin))
+    })
+}
+
+// No crate that's aboard is also waiting, is aboard twice, or has reached its destination.
+pub spec fn Freight.is_sound(self, front: Square) -> Bool {
+  opaque
+
+  every i, crate in @aboard {
+    not @is_waiting(crate.origin)
+      and not is_beside(crate.destination, front)
+      and every j in 0..i { @aboard[j].origin != crate.origin }
+  }
+}
+
+// The crates that aren't within a square of their destination.
+pub spec fn still_traveling(crates: [Crate], front: Square) -> [Crate] {
+  opaque
+
+  crates.filter(crate => not is_beside(crate.destination, front))
+}
+
+// What's owed to the others.
+pub spec fn renown_owed(crates: [Crate], front: Square, now: Int) -> Int {
+  opaque
+
+  crates.sum(crate => if is_beside(crate.destination, front) { crate.renown_due(now) } else { 0 })
+}
+
+pub proof fn nothing_has_arrived(freight: Freight, front: Square, now: Int) {
+  claim if freight.is_sound(front) {
+    still_traveling(freight.aboard, front) == freight.aboard
+      and renown_owed(freight.aboard, front, now) == 0
+  }
+}
+
 pub fn Freight.load(edit self, crate: Crate) {
   proved require @is_waiting(crate.origin)
+  claim every front: Square {
+    if (old self).is_sound(front) and not is_beside(crate.destination, front) { @is_sound(front) }
+  }
 
   @taken.insert((crate.origin.x, crate.origin.y), Taken {})
   @aboard.push(crate)
@@ -67,22 +122,41 @@ pub fn Freight.load(edit self, crate: Crate) {
 
 // Throws away the crate from the outpost on this square.
 pub fn Freight.drop(edit self, origin: Square) -> Crate fails Hitch {
+  claim every front: Square {
+    if (old self).is_sound(front) { @is_sound(front) }
+  }
+
   index = @aboard.find_where(crate => crate.origin == origin) else fail Hitch.not_aboard
   @aboard.remove(index)
 }
 
 pub data Delivery { crate: Crate, is_on_time: Bool, earned: Size, new_title: Text? }
 
-// Hands down the crates that are bound for the outpost on this square, in the order loaded.
-pub fn Freight.deliver(edit self, outpost: Square, now: Size) -> List<Delivery> {
+// Hands down the crates whose destination can be hailed from this square, in the order loaded.
+pub fn Freight.deliver(edit self, front: Square, now: Size) -> List<Delivery> {
+  claim @aboard == still_traveling(old @aboard, front)
+  claim @renown == old @renown + renown_owed(old @aboard, front, now)
+  claim identical(@taken, old @taken)
+  claim every earlier: Square {
+    if (old self).is_sound(earlier) { @is_sound(front) }
+  }
+
   var deliveries = List<Delivery>()
-  for crate in @aboard.filter(crate => crate.destination == outpost) {
+  crates = replace(edit @aboard, [])
+  for at, crate in crates {
+    invariant @aboard == still_traveling(crates[..at], front)
+    invariant @renown == old @renown + renown_owed(crates[..at], front, now)
+
+    if not can_hail(crate.destination, front) {
+      @aboard.push(crate)
+      continue
+    }
+
     (old_title, earned) = (title_for(@renown), crate.earnings(now))
     @renown += earned
     new_title: Text? = if title_for(@renown) == old_title { none } else { title_for(@renown) }
     deliveries.push(Delivery { crate, is_on_time: crate.is_on_time(now), earned, new_title })
   }
 
-  @aboard.retain(crate => crate.destination != outpost)
   deliveries
 }

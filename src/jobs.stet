@@ -146,6 +146,14 @@ pub fn do_planned_task(job: Job, earlier: State, index: Size, edit state: State)
   // **Plain `unstake` leaves no stakes.**
   claim if succeeds and job is :unstake(none) { state.stakes.pieces.is_empty() }
 
+  // **`drop N` throws away the crate that had that number, and no other.**
+  claim if succeeds and job is :drop(number) {
+    (was, meant) = (old state.freight.aboard, earlier.freight.aboard[number - 1].origin)
+    any i, crate in was {
+      crate.origin == meant and state.freight.aboard == was[..i] + was[i + 1..]
+    }
+  }
+
   _ = state.perform(tasks_for(job, earlier)[index])
 }
 

@@ -137,6 +137,8 @@ pub fn Stakes.pull_up(edit self, count: Size) -> Size {
 // Moves past a piece that has just been laid. If it leaves the route, the stakes no longer join
 // the track, so they're all pulled up, and this returns false.
 pub fn Stakes.follow(edit self, laid: Piece) -> Bool {
+  claim @pieces == if (old @pieces).first() == laid { (old @pieces)[1..] } else { [] }
+
   if @pieces.is_empty() or @pieces.remove(0) == laid { return true }
   @pieces.clear()
   false

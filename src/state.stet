@@ -5,7 +5,9 @@ import server/saved_state
 import server/store
 import ./atlas { Atlas }
 import ./country { Country, Outpost, Supplies }
-import ./freight { Crate, Freight, Hitch, room_for }
+import ./freight {
+  Crate, Delivery, Freight, Hitch, nothing_has_arrived, renown_owed, room_for, still_traveling,
+}
 import ./geometry { Area, Piece, Shape, Square }
 import ./motion { Speed, Throttle }
 import ./railway { Railway, kind_of }
@@ -142,6 +144,21 @@ pub fn State.perform(edit self, task: Task, party_leader: Text? = none) -> Text 
     }
   }
 
+  // A drop takes just its own crate, and only loading and dropping touch the freight.
+  claim if task is :drop(origin) {
+    was = old @freight.aboard
+    if succeeds {
+      any i, crate in was {
+        crate.origin == origin and @freight.aboard == was[..i] + was[i + 1..]
+      }
+    } else {
+      every crate in was { crate.origin != origin }
+    }
+  }
+
+  claim if task is not :load | :drop(_) { identical(@freight, old @freight) }
+  claim if (old self).has_sound_freight() { @has_sound_freight() }
+
   match task {
     :lift => kind_of(@railway.lift()).symbol
     :pass => kind_of(@railway.pass()).symbol
@@ -151,11 +168,16 @@ pub fn State.perform(edit self, task: Task, party_leader: Text? = none) -> Text 
       timber = @country.timber_for(piece)
       @village.spend_timber(timber)
       label = priced(piece.shape, timber)
-      if @stakes.follow(piece) { label } else { "{label} (off the stakes, which are pulled up)" }
+      was_on_stakes = @stakes.follow(piece)
+      prove if (old self).has_sound_stakes() { @stakes.join(@railway) }
+      prove if (old self).has_sound_stakes() { @stakes.fit(@railway) }
+      if was_on_stakes { label } else { "{label} (off the stakes, which are pulled up)" }
     }
     :take_back => {
       piece = @railway.take_back()
       @stakes.retreat(piece)
+      prove if (old self).has_sound_stakes() { @stakes.join(@railway) }
+      prove if (old self).has_sound_stakes() { @stakes.fit(@railway) }
       piece.shape.kind.name
     }
     :stake(route) => {
@@ -164,15 +186,30 @@ pub fn State.perform(edit self, task: Task, party_leader: Text? = none) -> Text 
       route.size.with_noun("piece", "pieces")
     }
     :unstake(count) => @stakes.pull_up(count else @stakes.pieces.size).with_noun("stake", "stakes")
-    :load => {
-      crate = @load(party_leader)
-      "{@address(crate)}, worth {crate.worth()} within {crate.ticks_left(@ticks)} s"
-    }
-    :drop(origin) => @country.outpost_of(@freight.drop(origin).destination).name
+    :load => @load(party_leader)
+    :drop(origin) => @drop(origin)
   }
 }
 
-fn State.load(edit self, party_leader: Text?) -> Crate {
+fn State.load(edit self, party_leader: Text?) -> Text {
+  // **A crate is loaded exactly when none of the refusals applies,** and its clock starts then.
+  spec here = (old @country).outpost_beside((old @railway).front_piece().start.square)?.square
+  claim succeeds
+    == (old @railway.speed == 0
+      and here is some(origin)
+      and (old @freight).is_waiting(origin)
+      and party_leader is none
+      and 4 * (old @freight.aboard.size + 1) <= (old @village).population())
+  claim if succeeds {
+    here is some(origin)
+      and @freight.aboard
+        == old @freight.aboard
+          + [Crate { origin, destination: @country.crate_destination(origin), loaded_at: @ticks }]
+  }
+
+  claim identical(self, State { ..old self, freight: @freight })
+  claim if (old self).has_sound_freight() { @has_sound_freight() }
+
   if @railway.speed > 0 { fail StillRolling {} }
   outpost = @country.outpost_beside(@railway.front_piece().start.square) else fail Hitch.no_outpost
   origin = outpost.square
@@ -181,7 +218,14 @@ fn State.load(edit self, party_leader: Text?) -> Crate {
   if @freight.aboard.size >= room_for(@village.population()) { fail Hitch.no_room }
   crate = Crate { origin, destination: @country.crate_destination(origin), loaded_at: @ticks }
   @freight.load(crate)
-  crate
+  "{@address(crate)}, worth {crate.worth()} within {crate.ticks_left(@ticks)} s"
+}
+
+fn State.drop(edit self, origin: Square) -> Text {
+  claim identical(self, State { ..old self, freight: @freight })
+  claim if (old self).has_sound_freight() { @has_sound_freight() }
+
+  @country.outpost_of(@freight.drop(origin).destination).name
 }
 
 pub fn State.address(self, crate: Crate) -> Text {
@@ -283,6 +327,14 @@ pub fn State.tick(edit self, is_party_out: Bool = false) -> List<Event> {
       == any event in result { event is :called(called, _) and called == outpost }
   }
 
+  // **Just the crates that are within a square of their destination are handed down and paid for.**
+  claim if (old self).has_sound_freight() {
+    @freight.aboard == still_traveling(old @freight.aboard, @railway.front_piece().start.square)
+      and earns_what_is_due(old self, self)
+      and @has_sound_freight()
+  }
+
+  proof nothing_has_arrived(@freight, @railway.front_piece().start.square, @ticks + 1)
   var events = List<Event>()
   @ticks += 1
   @roll(if is_party_out { 0 } else { @throttle.speed }, edit events)
@@ -320,16 +372,25 @@ fn State.enter_square(edit self, edit events: List<Event>) {
   @distance += 1
   square = @railway.front_piece().start.square
   @chart(square)
-  outpost = @country.outpost_beside(square) else return
-  if not @has_called_at(outpost.square) {
+  if @country.outpost_beside(square) is some(outpost) and not @has_called_at(outpost.square) {
     @calls.insert((outpost.square.x, outpost.square.y), Call { day: @day() })
     @atlas.mark(outpost.square, :outpost)
     events.push(:called(outpost, @village.call_at(outpost)))
   }
 
-  for delivery in @freight.deliver(outpost.square, @ticks) {
-    sender = @country.outpost_of(delivery.crate.origin)
-    events.push(:delivered(outpost.name, sender.name, delivery.is_on_time, delivery.earned))
+  events.append(news_of(@freight.deliver(square, @ticks), @country))
+}
+
+fn news_of(deliveries: [Delivery], country: Country) -> List<Event> {
+  claim every event in result { event is :delivered(..) | :new_title(_) }
+
+  var events = List<Event>()
+  for delivery in deliveries {
+    (to, from) =
+      (country.outpost_of(delivery.crate.destination), country.outpost_of(delivery.crate.origin))
+    events.push(:delivered(to.name, from.name, delivery.is_on_time, delivery.earned))
     if delivery.new_title is some(title) { events.push(:new_title(title)) }
   }
+
+  events
 }

@@ -399,3 +399,16 @@ test "crates stay aboard when settlers leave, and no more are taken on" {
   _ = state.travel_to(Square { x: 8, y: 15 })
   expect state.perform(:load) fails Hitch.no_room
 }
+
+test "the store refuses to put a crate back, or to take one that doesn't come aboard" {
+  var before = new_journey()
+  expect broken_rule(before, (edit state) => state.stow(mallow_cross)) == ""
+  expect broken_rule(before, (edit state) => {
+    state.stow(mallow_cross)
+    _ = state.freight.drop(state.freight.aboard[0].origin)
+  }) == "a crate is loaded once"
+
+  before.stow(mallow_cross)
+  expect broken_rule(before, (edit state) => { state.freight = Freight.new() })
+    == "a crate is loaded once"
+}

@@ -27,9 +27,20 @@ pub State is saved_state.Stored {
       tx.keeps_rule("an outpost gives its supplies once", gains_only_what_is_due(before, after))
     proved require kept_supplies
 
-    // This one is only proved, and never runs.
+    kept_crates =
+      tx.keeps_rule("a crate is loaded once", after.freight.follows_from(before.freight))
+    proved require kept_crates
+
+    // These are only proved, and never run.
     if not tx.skips_proof {
       proved require if before.has_sound_stakes() { after.has_sound_stakes() }
+      proved require if before.has_sound_freight() { after.has_sound_freight() }
+      proof nothing_has_arrived(
+        before.freight,
+        before.railway.front_piece().start.square,
+        after.ticks,
+      )
+      proved require if before.has_sound_freight() { earns_what_is_due(before, after) }
     }
   }
 }
@@ -40,6 +51,20 @@ spec fn State.has_sound_stakes(self) -> Bool {
 }
 
 pub proof fn a_new_journey_has_sound_stakes() { claim State.new().has_sound_stakes() }
+
+// **Every crate is in one place, and none is still aboard within a square of its destination.**
+spec fn State.has_sound_freight(self) -> Bool {
+  @freight.is_sound(@railway.front_piece().start.square)
+}
+
+pub proof fn a_new_journey_has_sound_freight() { claim State.new().has_sound_freight() }
+
+// **Renown changes by just what's owed to the crates that have reached their destination.**
+spec fn earns_what_is_due(before: State, after: State) -> Bool {
+  front = after.railway.front_piece().start.square
+  after.freight.renown
+    == before.freight.renown + renown_owed(before.freight.aboard, front, after.ticks)
+}
 
 pub proof fn a_new_journey_has_called_nowhere() {
   claim every square: Square { not State.new().has_called_at(square) }
