@@ -169,7 +169,6 @@ pub fn State.perform(edit self, task: Task, party_leader: Text? = none) -> Text 
       @village.spend_timber(timber)
       label = priced(piece.shape, timber)
       was_on_stakes = @stakes.follow(piece)
-      prove if (old self).has_sound_stakes() { @stakes.join(@railway) }
       prove if (old self).has_sound_stakes() { @stakes.fit(@railway) }
       if was_on_stakes { label } else { "{label} (off the stakes, which are pulled up)" }
     }
@@ -177,7 +176,6 @@ pub fn State.perform(edit self, task: Task, party_leader: Text? = none) -> Text 
       piece = @railway.take_back()
       @stakes.retreat(piece)
       prove if (old self).has_sound_stakes() { @stakes.join(@railway) }
-      prove if (old self).has_sound_stakes() { @stakes.fit(@railway) }
       piece.shape.kind.name
     }
     :stake(route) => {
