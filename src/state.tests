@@ -412,3 +412,33 @@ test "the store refuses to put a crate back, or to take one that doesn't come ab
   expect broken_rule(before, (edit state) => { state.freight = Freight.new() })
     == "a crate is loaded once"
 }
+
+test "a crew that loads all it can becomes legendary, and hears of each crate and title once" {
+  set_time_limit(120s)
+  var state = new_journey(each(1..=3)), events = List<Event>(), loads = 0, most_aboard = 0
+  while state.freight.renown < 1_000 {
+    here = state.railway.front_piece().start.square
+    sites = state.country.outposts_around(here).map(outpost => outpost.square)
+    goal = if state.freight.aboard.size < room_for(state.village.population()) {
+      sites.first_where(site => state.freight.is_waiting(site))
+        else Square { ..here, x: here.x + 24 }
+    } else {
+      state.freight.aboard[0].destination
+    }
+
+    events.append(state.travel_to(goal))
+    if state.attempt(:load) { loads += 1 }
+    most_aboard = max(most_aboard, state.freight.aboard.size)
+  }
+
+  earnings =
+    events.filter_map(event => if event is :delivered(_, _, _, earned) { earned } else { none })
+  expect earnings.sum() == state.freight.renown
+  expect earnings.size + state.freight.aboard.size == loads and most_aboard > 1
+  expect events.filter(event => event is :new_title(_)) == [
+    :new_title("talked of"),
+    :new_title("trusted"),
+    :new_title("famous"),
+    :new_title("legendary"),
+  ]
+}

@@ -2,6 +2,7 @@
 """Runs the built server with a full crew on real sockets, and kills it to see what's kept."""
 import os
 import re
+import shutil
 import socket
 import subprocess
 import time
@@ -106,5 +107,27 @@ try:
     server.terminate()
     ann.read_until("The server is stopping")
     assert server.wait(10) == 0
+
+    # Everyone reaches for the one crate, in an older journey that stands at Mallow Cross.
+    older = os.path.join(os.path.dirname(__file__), "..", "src", "journey_before_freight")
+    shutil.copytree(older, "older")
+    server = start("--data", "older")
+    assert server.stdout.readline().startswith("listening")
+    players = [Player(f"hand{i:03}") for i in range(CREW)]
+    replies = "".join(ask_all(players, "load", "^(You loaded|No:)"))
+    assert replies.count("You loaded") == 1
+    assert replies.count("No: Mallow Cross has no crate left.") == CREW - 1
+    ask_all(players, "freight", "^1. For Badger Landing at 32 8, 26 east and 1 north")
+    ask_all(players, "survey", "^1. For Badger Landing at 32 8, 26 east and 0 north")
+    ask_all(players, "look 32 8", "{!}")
+    replies = "".join(ask_all(players, "drop 1", "^(You dropped|No:)"))
+    assert replies.count("You dropped") == 1
+    assert replies.count("No: that crate isn't aboard.") == CREW - 1
+
+    server.kill()
+    server.wait()
+    server = start("--data", "older")
+    assert server.stdout.readline().startswith("listening")
+    assert "no crate left" in Player("ann").ask("load", "^(You loaded|No:)")
 finally:
     server.kill()
