@@ -55,7 +55,7 @@
 - `drop N` is for the crate that had that number when the command was taken up. If none had, as with 0 or 41, it's refused without the walk to the deck.
 - A crate is on time up to and including tick 3 × worth after its loading. It's shown as late from that tick, since the next is the soonest that it could arrive. Its clock runs while a party is out.
 - Crates that arrive together go down in the order loaded. Each is announced after any supplies and before any dawn, and a new title straight after the crate that earns it.
-- A journey from before there was freight opens with no renown and every crate waiting, even at outposts that it has called at.
+- In a journey from before there was freight, crates wait even at outposts that it has called at.
 - Land is blank on the map until the engine has come near it, or it has been surveyed. A close view shows `{!}` even there, but the engine, track, stakes and next piece are drawn over it.
 - A name is up to 16 ASCII letters or digits, in any case, so that no two look alike. A first line that can't be a name closes the connection.
 - Up to 200 players can connect. A line over 400 bytes, or 30 minutes of silence, ends a connection. A player who is 32 KB of news behind misses some, and is told so.

@@ -1,6 +1,6 @@
 # The Last Forty Rails
 
-A game for a crew, played over TCP with any line-by-line client. You drive a village on wheels across endless country, and you own forty rails. So you lift the track from behind, pass it along the deck, and lay it again before the wheels arrive.
+A game for a crew, played over TCP with any line-by-line client. You drive a village on wheels across endless country, and you own forty rails. So you lift the track from behind, pass it along the deck, and lay it again before the wheels arrive. Carry crates from outpost to outpost, and hurry, until the village is legendary.
 
 ```
  10 -1 -1 -1 -1 -1 (^)-1 -1 -1      [>] engine, [#] village
@@ -15,7 +15,7 @@ A game for a crew, played over TCP with any line-by-line client. You drive a vil
     stet build
     tmp/main --listen 127.0.0.1:4040 --seed 1
 
-Each player then connects, as with `nc 127.0.0.1 4040` or telnet, and types a name. The journey is saved in the folder `data`, or the one that `--data` names. `--seed` chooses the country for a new journey, which is otherwise random. There are no passwords and no encryption, so listen only where you trust everyone.
+Each player then connects, as with `nc 127.0.0.1 4040` or telnet, and types a name. The journey is saved in the folder `data`, or the one that `--data` names. `--seed` chooses the country for a new journey, which is otherwise random. There are no passwords and no encryption, so listen only where you trust everyone. An older journey opens with no renown and every crate waiting, but an older release won't open it again afterward.
 
 ## Playing
 With seed 1, this reaches the first outpost in half a minute:
@@ -24,18 +24,29 @@ With seed 1, this reaches the first outpost in half a minute:
     lay
     go
 
+Once the engine stands there, this delivers your first crate:
+
+    stop
+    lift
+    pass
+    lay rssdslsrsrslsudlrsrlssssssssssus
+    load
+    go
+
 Then `lift`, `pass`, `survey` for the next one, and keep going. `help` lists the commands.
 
 | Command | What it does |
 |-|-|
 | `lift [N]`, `pass [N]` | Lift the rails that the engine has left behind, and pass them to the bow |
-| `survey` | Chart the land ahead, price the next piece, and list nearby outposts |
+| `survey` | Chart the land ahead, price the next piece, and list nearby outposts, which way their crates go, and the crates aboard |
 | `stake ROUTE`, `unstake [N]` | Plan the route, and see which rails will be in reach at its end |
 | `lay [ROUTE]`, `undo` | Lay rails along the stakes or a route, or take the last one back to its place at the bow |
 | `lay SHAPE at X Y HEADING HEIGHT` | Lay one piece, if the railhead is exactly there |
 | `go [slow\|half\|full]`, `stop` | Set the throttle. The engine brakes by itself for the end of the track |
 | `forage` | Lead the villagers out for timber, if the engine is standing. One party goes at a time, and the engine waits for it |
-| `look [X Y]`, `map` | See the land close up, or the whole journey |
+| `load`, `drop N` | Take the crate of the outpost that the engine stands beside, or throw one away for good |
+| `freight` | See the village's renown, and where each crate aboard is bound and by when |
+| `look [X Y]`, `map` | See the land close up, where `{!}` is a crate's destination, or the whole journey |
 | `status`, `village`, `crew`, `say WORDS`, `quit` | See how things stand, talk, or leave |
 
 A route is made of `straight`, `left`, `right`, `up` and `down`, or their initials run together. A line that begins with `* ` is news, and one that begins with `No: ` is a refusal.
@@ -44,6 +55,9 @@ A route is made of `straight`, `left`, `right`, `up` and `down`, or their initia
 - **Work takes time,** and so does walking between the stern, the deck and the bow. One player can manage in fits and starts. A crew that keeps to its posts can keep the engine rolling.
 - **Timber** pays for track that isn't on level meadow. **Coal** is burned only to gain speed, so braking wastes it. **Food** is eaten every day, which is a minute.
 - **Outposts** give all three, once, when the engine comes within a square. A well-fed village gains settlers there, and a hungry one loses them.
+- **Each outpost has one crate,** bound for another that's two regions away, and worth the squares between them. Roll within a square of that one, at any speed, to earn its worth in renown. You have 3 s for each square, and after that it earns half.
+- **Crates are heavy.** There's room for one for every four villagers, and each adds 2 coal to the 4 that a pace of speed above slow burns.
+- **Renown** makes the village talked of at 25, trusted at 100, famous at 300 and legendary at 1000. The journey goes on after that.
 
 ## What's proved
 These hold for every state of the railway, and only src/railway.stet can change one.
@@ -55,15 +69,18 @@ These hold for every state of the railway, and only src/railway.stet can change 
 - Laying any number of rails and then taking them all back leaves every rail in the order that it had before. Any that were passed forward before the taking back began stay behind the others at the bow.
 
 These hold for each task of work and each tick.
-- A tick rolls the engine once, and onto at most one new rail. Its speed goes a pace toward the throttle's, unless the track is too short, there's no coal for that or a foraging party is out. No work moves it.
+- A tick rolls the engine once, and onto at most one new rail. Its speed goes a pace toward the throttle's, unless the track is too short, there's too little coal for that with the crates aboard, or a foraging party is out. No work moves it.
 - A tick that begins while a party is out leaves a standing engine where it is, and keeps the throttle, the days and the meals as usual. No other tick holds the engine.
 - A piece is laid exactly when the railway accepts it and the village can pay, and it takes just its price in timber. For plain `lay`, it also has to be staked next. Foraging brings one timber for every two villagers. No other work touches the stores.
 - An outpost's supplies come aboard in full when the engine first rolls onto a square beside it, and never again. Otherwise a tick only burns coal for speed and feeds the village at dawn. The village never spends timber or coal that it doesn't have.
 - Lifting, passing, taking back and pulling up stakes are never refused when the railway or the stakes allow them.
 - A route that joins on, and makes no more than 40 stakes in all, is accepted exactly when its rails will be in reach. Stakes are only pulled up by `unstake`, or by laying something else.
+- A crate is loaded exactly when the engine stands beside an outpost whose crate is waiting, no party is out and there's room. It's bound for the right outpost, and its clock starts then.
+- A tick hands down just the crates whose destination is within a square of the engine's front. A drop takes just its own crate, and no other work takes any.
 
 These hold for each job, whatever the rest of the crew does meanwhile.
 - Plain `lay` only lays the piece that's staked next, and leaves the other stakes standing. Plain `unstake` leaves none.
+- `drop N` only throws away the crate that had that number when the command was taken up.
 - If a job has done any work, the rest of the crew is sent news, even when its player's connection drops partway.
 
 These hold for each forage.
@@ -72,25 +89,30 @@ These hold for each forage.
 - The party ends once its timber has been saved, or the save has failed. The rest of the crew is sent news if the save succeeded.
 - Taking the leader off the crew ends the party, and taking anyone else off doesn't.
 
-These hold for every change that's saved, so a command that's added later has to prove them too. They're in src/state_rules.stet, and all but the last are also checked before each save.
+These hold for every change that's saved, so a command that's added later has to prove them too. They're in src/state_rules.stet, and all but the last three are also checked before each save.
 - The country never changes, the map never loses anything, and a call at an outpost is never forgotten.
 - New track is paid for.
 - The engine skips no square. Each one that it rolls onto is charted, and any outpost beside it has been called at.
 - The stores grow only by an outpost's first call, or by what a standing village can forage.
+- A crate comes aboard exactly when it leaves its outpost, and it never goes back, so none is loaded twice.
+- No crate aboard is also waiting, is aboard twice, or is within a square of its destination. So the engine never carries one past there, and none is paid for twice.
+- Renown changes by just what's owed to the crates that have reached their destination: the worth of each that's on time, and half of each that's late.
 - The stakes join the track and each other, and each will find its rail in reach, even after `undo`. So working out their rails never panics, and the railway accepts the next one once four rails are at the bow and its square is free.
 
 ### Where the proofs stop
 - The rule about stakes is proved of a new journey, and of each change to one that obeys it. It isn't checked when a saved journey is opened. That an older release's journey obeys it is only tested, on one.
-- The proofs about tasks don't say that a job goes on to do each of its tasks. That's only tested.
+- The same goes for the two rules about crates aboard and renown. That an older journey opens with no crates aboard and no renown is only tested.
+- The proof about loading takes the server's word for whether a party is out. That, and the order of the refusals, are only tested.
+ say that a job goes on to do each of its tasks. That's only tested.
 - The proofs about parties cover one tick or one forage, and not how they overlap. That a party only leaves a standing engine, even while a tick is being saved, is only tested. So is that it's out for 5 s, and that a leader who has gone is taken off the crew.
 - Prices and supplies are proved against the country as it's generated. That a seed gives the same ground and outposts in every release is only tested.
 - The map is proved to keep each square at its closest zoom. The wider zooms are only tested.
 - The proofs take Stet's store at its word, including that a change which fails is dropped whole. Apart from the stakes' rails, they don't rule out a panic.
 
 ## What's only tested
-That includes parsing, that each command asks for the right tasks, that work takes its time, the wording of replies and news, the warning of short track, when settlers come and go, that an older saved journey opens, that the journey can always go on, the drawing of maps, and players acting at once. So is that confirmed work survives a crash, a power failure or a bad disk, which is simulated for each kind of work, for the throttle and for a call at an outpost.
+That includes parsing, that each command asks for the right tasks, that work takes its time, the wording of replies and news, the warnings of short track and no coal, the titles, that the news of a delivery comes in order and tells what was earned, when settlers come and go, that an older saved journey opens, that the journey can always go on, the drawing of maps, and players acting at once. So is that confirmed work survives a crash, a power failure or a bad disk, which is simulated for each kind of work, for the throttle, for a call at an outpost and for a delivery.
 
 ## The code
-- **The rules** never wait: geometry, motion, railway, country, village, stakes and atlas. state joins them into the saved journey, and state_rules says how that may change. The files named _lemmas hold only proofs.
+- **The rules** never wait: geometry, motion, railway, country, village, freight, stakes and atlas. state joins them into the saved journey, and state_rules says how that may change. The files named _lemmas hold only proofs.
 - **The words and pictures** are in reports, survey and maps.
 - **The server** is main, with talk and session for each connection, protocol to parse a line, jobs and foraging for work that takes time, crew for who's aboard and who's out, and clock to move the engine.
