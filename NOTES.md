@@ -1,8 +1,7 @@
 # Notes
 
 ## Open questions
-- Should `survey` list an outpost that has been called at while its crate still waits? The ticket only adds to the lines that there are, so it doesn't, and a crew has to remember such crates.
-- Should the crew be told when a load, and not a burn, leaves it out of coal? The ticket gives no news for that. It's told, since otherwise the engine would keep to slow with no reason given.
+- Should a `go` that was typed just before the engine halts, but takes effect just after, start it again? It does, since an order counts from when its 0.5 s are up, and the crew hears of it after the halt.
 
 ## Rules that must always hold
 1. Every one of the forty rails is in exactly one place.
@@ -23,19 +22,26 @@
 16. However many players there are, and however they come and go, only one party is out at a time, and each load of timber takes its full 5 s.
 17. Every crate is in exactly one place: waiting at its outpost, aboard, or gone for good. None is loaded or paid for twice.
 18. Renown changes only when a crate reaches its own destination, by just what it earns, and the engine never carries a crate past there.
+19. The crew is told of a halt only when the engine stands on that square, and it then stays there until someone types `go`.
+20. The engine never rolls past a halt that's set.
 
 ## Other rules
 - The crew can't lose. Bad planning costs time, supplies and villagers, but the journey can always go on.
 - There's one engine for each server, and anyone who can reach the port may play.
 - A tick is a second, and a day is 60 ticks. Time passes only while someone is aboard and a line has been typed in the last five minutes. Otherwise everything freezes, even a rolling engine.
-- A rail is 8 paces long, and the engine is three rails long. Slow, half and full are 2, 4 and 8 paces a tick, and plain `go` is half. The throttle stays open at the end of the track, so the engine moves on as soon as there's more and no party is out.
-- The crew is warned when a tick brings the rails ahead down to four, or to the engine's speed if that's more. There's no warning if the track was that short already, as when the engine starts, or after `undo`.
+- A rail is 8 paces long, and the engine is three rails long. Slow, half and full are 2, 4 and 8 paces a tick, and plain `go` is half. The throttle stays open at the end of the track, unless it's a halt, so the engine moves on as soon as there's more and no party is out.
+- The crew is warned when a tick brings the rails ahead down to four, or to the engine's speed if that's more. There's no warning if the track was that short already, as when the engine starts, or after `undo`. The rails beyond a halt count too.
+- `stop at` is judged when it's taken up, and again when its time is up. It's refused if the engine is too fast to stand by the far end of that square's rail.
+- A staked route may come to a square twice, and a halt is for the first time. The square under the engine's front is refused even if it's staked again. One further back is accepted if it's staked again.
+- A halt whose square has left the route does nothing until track is laid there again.
+- An engine that stands short of the far end of its halt's rail, because the throttle was at stop, hasn't halted, and the halt stays set.
+- `go stop` is another way to type plain `stop`, so it clears a halt.
 - Each pace of speed gained above slow burns 4 coal, and 2 more for each crate aboard as the tick begins. With less than that, the village is out of coal: the engine can keep its speed, and can still reach slow. Everyone is told when a burn or a load brings that about.
 - A piece takes 1 timber for each level that it's above or below the ground, 2 more on a lake and 4 more in a crag. A ramp is measured at whichever end is nearer the ground. Timber is never given back.
 - The track can't cross itself, at any height, but it may cross its old trail or an outpost's square.
 - `undo` puts the rail back in the place at the bow that it was taken from, whoever laid it, and across a restart. Rails that were passed forward since then stay behind the others, in their order.
 - A rail of the opening track has no such place, so `undo` puts it at the front of the bow. So it does with a rail that was laid by a release that didn't save places.
-- Each rail lifted, passed or laid takes 0.4 s, and walking takes 1 s for each post. Foraging takes 5 s, and brings 1 timber for every two villagers. Speech and throttle orders take 0.5 s.
+- Each rail lifted, passed or laid takes 0.4 s, and walking takes 1 s for each post. Foraging takes 5 s, and brings 1 timber for every two villagers. Speech, throttle orders and `stop at` take 0.5 s.
 - Work that can't be done is refused at once. Any other takes effect when its time is up, if it still can.
 - A foraging party goes out when its leader has reached the deck, if the engine is standing and no party is out. If a tick is being saved just then, it waits to see whether that moves the engine.
 - While a party is out, other work, days and meals go on. Throttle orders are kept, and obeyed from the first tick at which no party is out, so forages back to back may keep the engine waiting.
@@ -49,6 +55,7 @@
 - The village starts with four founders, 60 coal, 20 timber and 60 food. Each villager eats 1 food a day. On a day without enough, the newest settler leaves. Founders never do.
 - A settler joins at an outpost if there's then three days' food for everyone, up to 24 villagers.
 - There's one outpost in each region of 12 by 12 squares. Only the square under the engine's front counts for reaching it.
+- `survey` lists only outposts that haven't been called at, even if a crate still waits at one that has.
 - Each outpost has one crate, ever. It's bound for the outpost two regions north, east, south or west, as its own x + y is 0, 1, 2 or 3 above a multiple of 4. Its worth is the squares between the two, east-west plus north-south.
 - `load` and `drop` take 2 s on the deck, and the engine waits for neither. A load is judged when its player reaches the deck, and again when its time is up. The first refusal that applies is given: a rolling engine, no outpost, no crate left, a party out, no room.
 - There's room for one crate for every four villagers, rounded down. Crates stay aboard if settlers leave, so `freight` may show `2 of 1`.
