@@ -103,7 +103,7 @@ These hold for every change that's saved, so a command that's added later has to
 - The rule about stakes is proved of a new journey, and of each change to one that obeys it. It isn't checked when a saved journey is opened. That an older release's journey obeys it is only tested, on one.
 - The same goes for the two rules about crates aboard and renown. That an older journey opens with no crates aboard and no renown is only tested.
 - The proof about loading takes the server's word for whether a party is out. That, and the order of the refusals, are only tested.
- say that a job goes on to do each of its tasks. That's only tested.
+- The proofs about tasks don't say that a job goes on to do each of its tasks. That's only tested.
 - The proofs about parties cover one tick or one forage, and not how they overlap. That a party only leaves a standing engine, even while a tick is being saved, is only tested. So is that it's out for 5 s, and that a leader who has gone is taken off the crew.
 - Prices and supplies are proved against the country as it's generated. That a seed gives the same ground and outposts in every release is only tested.
 - The map is proved to keep each square at its closest zoom. The wider zooms are only tested.
