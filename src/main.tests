@@ -472,6 +472,7 @@ const orders: List<(Text, Text, Text, Text, Duration)> = [
   ("unstake", "pulled up 1 stake", "survey", "Nothing is staked.", 400ms),
   ("forage", "brought back 2 timber", "status", "22 timber", 6s),
   ("go slow", "the throttle to slow", "status", "throttle slow", 500ms),
+  ("stop at 7 0", "a halt at 7 0.", "status", " Halt at 7 0.\n", 500ms),
 ]
 
 // Boards ann and bo, and gets the journey to where any of those orders can be carried out.
@@ -1301,5 +1302,78 @@ test "whatever fails as a crate arrives, it's paid for once" {
     if heard.contains("takes its crate") { expect freight("ann") == talked_of }
     wait(20s)
     expect freight("ann") == talked_of
+  })
+}
+
+// ## Halts
+
+const north_line: Str = "lsssussdrlssssds"
+const at_the_start: Str = "Day 1. Engine at 0 0, standing, throttle stop. Traveled 0 rails."
+
+// Begins a new journey with ann and bo aboard, and no news unread.
+fn with_two_aboard(scenario: fn()) {
+  with_server(() => {
+    for name in ["ann", "bo"] { board(name) }
+    _ = write_bytes("ann", "", 10ms)
+    scenario()
+  })
+}
+
+// The first line of `status`.
+fn headline(name: Str) -> Text {
+  status = ask(name, "status")
+  status.lines().filter(line => line.starts_with("Day ")).join("\n")
+}
+
+test "a halt is set from any post, and shown in the status, and the throttle is left alone" {
+  with_two_aboard(() => {
+    _ = work("ann", "{each("lay", "stake")} {north_line}")
+    _ = send("bo", "")
+    expect ask("ann", "stop at 6 7") == "You set a halt at 6 7.\n"
+    expect send("bo", "") == "* ann sets a halt at 6 7.\n"
+    expect headline("bo") == "{at_the_start} Halt at 6 7."
+    expect ask("bo", "crew").starts_with("ann is at the bow.\n")
+  })
+}
+
+test "a halt that isn't on the route ahead is refused, and the old one stays" {
+  with_two_aboard(() => {
+    _ = ask("ann", "stop at 3 0")
+    for place in ["9 9", "0 0", "-1 0", "6 0", "{Int.min_value()} {Int.max_value()}"] {
+      expect ask("ann", "stop at {place}") == "No: {place} isn't on the route ahead.\n"
+    }
+
+    for order in ["stop at", "stop at 3", "stop at x y", "stop at 2 0 0"] {
+      expect ask("ann", order) == "No: say where, as in stop at 6 7.\n"
+    }
+
+    expect send("bo", "") == "* ann sets a halt at 3 0.\n"
+    expect headline("bo") == "{at_the_start} Halt at 3 0."
+  })
+}
+
+test "a halt is refused if its stake is pulled up while the order is being given" {
+  with_two_aboard(() => {
+    _ = work("ann", "stake s")
+    _ = send("bo", "")
+    begin("ann", "unstake")
+    expect work("bo", "stop at 6 0") == "No: 6 0 isn't on the route ahead."
+    expect headline("bo") == at_the_start
+  })
+}
+
+test "plain stop clears a halt" {
+  with_two_aboard(() => {
+    expect not drive_to_the_end("stop at 3 0\nstop\ngo").contains("halted")
+    expect headline("bo") == "Day 1. Engine at 5 0, standing, throttle half. Traveled 5 rails."
+  })
+}
+
+test "a halt that the engine is too fast for is refused, and the old one stays" {
+  with_two_aboard(() => {
+    _ = hear_until("ann", "throttle to full", "lay {north_line}\nstop at 6 7\ngo full\n")
+    wait(7s)
+    expect work("bo", "stop at 5 0") == "No: the engine is going too fast to stop at 5 0."
+    expect headline("bo").ends_with(" Halt at 6 7.")
   })
 }

@@ -18,6 +18,7 @@ pub type Command =
   | look_at(Square)
   | map
   | drive(Throttle)
+  | stop_at(Square)
   | forage
   | work(Job)
 
@@ -97,6 +98,9 @@ pub fn parse(line: [u8]) -> Command fails Unclear {
     ["go", notch] =>
       :drive(Throttle.from_name(notch) else fail Unclear { advice: "go slow, half or full" })
     ["stop"] => :drive(:stop)
+    ["stop", "at", east, north] if east.to_int() is some(x) and north.to_int() is some(y) =>
+      :stop_at(Square { x, y })
+    ["stop", "at", ..] => fail Unclear { advice: "say where, as in stop at 6 7" }
     ["lift"] => :work(:lift(none))
     ["lift", count] => :work(:lift(parse_count(count)))
     ["pass"] => :work(:pass(none))

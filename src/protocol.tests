@@ -19,6 +19,8 @@ expect parse(
 expect parse("Drop 41") == :work(:drop(41))
 expect parse(each("drop", "drop all", "drop 1 2", "load 1")) fails Unclear { .. }
 
+expect parse("Stop AT 6 -7") == :stop_at(Square { x: 6, y: -7 })
+
 expect parse([u8(0xff)]) fails Unclear { .. }
 
 test "any line is a command or gets advice" (line: List<u8>) {

@@ -109,6 +109,14 @@ pub fn Railway.front_piece(self) -> Piece { @track[@front_index()].piece }
 // How many rails the engine hasn't reached yet.
 pub fn Railway.rails_ahead(self) -> Int { @track.size - 1 - @front_index() }
 
+// Paces from the first wheel to the far end of the rail on this square. It's none if there's no
+// rail there, or the first wheel has left it.
+pub fn Railway.paces_to(self, square: Square) -> Int? {
+  index = try @track.find_where(laid => laid.piece.start.square == square)
+  if index < @front_index() { return none }
+  (index + 1) * rail_length - @nose
+}
+
 // The place in the track of the rail under the last wheel. The rails before it can be lifted.
 pub fn Railway.rear_index(self) -> Int { (@nose - engine_length) / rail_length }
 

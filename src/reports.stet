@@ -5,14 +5,15 @@ import ./freight { Crate, Hitch, room_for, title_for }
 import ./geometry { Joint, Square }
 import ./railway { Rail, Snag, kind_of, reach }
 import ./stakes { BadRoute }
-import ./state { Event, State }
+import ./state { BadHalt, Event, State }
 
 pub fn status(state: State, party_leader: Name?) -> Text {
   line = state.railway
   pace: Text = if line.speed == 0 { "standing" } else { "speed {line.speed}" }
   (behind, ahead) = (line.rear_index(), line.rails_ahead())
+  halt: Text = if state.halt is some(square) { " Halt at {place(square)}." } else { "" }
   report = [
-    "Day {state.day()}. Engine at {place(line.front_piece().start.square)}, {pace}, throttle {state.throttle.name}. Traveled {rail_count(state.distance)}.",
+    "Day {state.day()}. Engine at {place(line.front_piece().start.square)}, {pace}, throttle {state.throttle.name}. Traveled {rail_count(state.distance)}.{halt}",
     stores(state),
     "Track: {behind} behind, {line.track.size - behind - ahead} under the wheels, {ahead} ahead.",
     "Stern: {symbols(line.stern)}",
@@ -116,6 +117,13 @@ pub fn bad_route(reason: BadRoute) -> Text {
       "piece {number} needs a {piece.shape.kind.name}, but in reach then will be {in_reach(rails)}"
     :no_stakes => "nothing is staked"
     :stakes_changed => "the stakes have changed since you began"
+  }
+}
+
+pub fn bad_halt(reason: BadHalt, square: Square) -> Text {
+  match reason {
+    :not_ahead => "{place(square)} isn't on the route ahead"
+    :too_fast => "the engine is going too fast to stop at {place(square)}"
   }
 }
 

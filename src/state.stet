@@ -29,6 +29,7 @@ pub type State {
   pub readonly atlas: Atlas = Atlas.new(),
   pub readonly freight: Freight = Freight.new(),
   pub readonly throttle: Throttle = :stop,
+  pub readonly halt: Square? = none,  // Where the engine is to stop. The route may have left it.
   pub readonly ticks: Size = 0,
   pub readonly distance: Size = 0,  // How many rails the engine has rolled onto.
   calls: store.Table<(Int, Int), Call> = store.Table(),  // By the outpost's square.
@@ -61,11 +62,32 @@ fn State.chart(edit self, square: Square) {
 
 pub fn State.day(self) -> Int { @ticks / ticks_per_day + 1 }
 
-pub fn State.drive(edit self, throttle: Throttle) { @throttle = throttle }
-
 pub fn State.has_called_at(self, square: Square) -> Bool { @calls.has((square.x, square.y)) }
 
 pub fn State.call_count(self) -> Int { @calls.size() }
+
+// ## Driving
+
+pub fn State.drive(edit self, throttle: Throttle) {
+  @throttle = throttle
+  if throttle is :stop { @halt = none }
+}
+
+pub type BadHalt = not_ahead | too_fast
+
+pub fn State.check_halt(self, square: Square) fails BadHalt {
+  if square == @railway.front_piece().start.square { fail BadHalt.not_ahead }
+  if @railway.paces_to(square) is some(room) {
+    if room < motion.braking_distance(@railway.speed) { fail BadHalt.too_fast }
+  } else if not @stakes.pieces.any(piece => piece.start.square == square) {
+    fail BadHalt.not_ahead
+  }
+}
+
+pub fn State.set_halt(edit self, square: Square) fails BadHalt {
+  @check_halt(square)
+  @halt = square
+}
 
 // ## Work
 

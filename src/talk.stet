@@ -5,12 +5,13 @@ import server/listener
 import server/rules
 import ./crew { Member, Name }
 import ./foraging
+import ./geometry { Square }
 import ./jobs
 import ./maps
 import ./protocol { Command }
 import ./reports
 import ./session { max_line_size }
-import ./state { database, view_around }
+import ./state { BadHalt, database, view_around }
 
 const speaking_time = 500ms  // so that one player can't drown out the rest
 
@@ -88,9 +89,21 @@ fn obey(edit connection: listener.Connection, member: Member, command: Command) 
       member.tell_others("sets the throttle to {throttle.name}.")
       "You set the throttle to {throttle.name}."
     }
+    :stop_at(square) => order_halt(edit connection, member, square) catch BadHalt(reason) {
+      "No: {reports.bad_halt(reason, square)}."
+    }
   }
 
   connection.send("{reply}\n")
+}
+
+// Like work, it's refused at once if it can't be obeyed, and is judged again when its time is up.
+fn order_halt(edit connection: listener.Connection, member: Member, square: Square) -> Text {
+  database.state().check_halt(square)
+  session.spend_time(edit connection, member, speaking_time)
+  database.change(rules.no_caller(), (state, _) => state.set_halt(square))
+  member.tell_others("sets a halt at {reports.place(square)}.")
+  "You set a halt at {reports.place(square)}."
 }
 
 fn status() -> Text { reports.status(database.state(), crew.party_leader()) }
