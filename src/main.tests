@@ -1377,3 +1377,73 @@ test "a halt that the engine is too fast for is refused, and the old one stays" 
     expect headline("bo").ends_with(" Halt at 6 7.")
   })
 }
+
+// Has ann give these orders. She and bo then hear of this halt, and no other news of standing.
+fn run_to_halt(place: Str, commands: Str) {
+  news = "* The engine has halted at {place}."
+  for heard in [hear_until("ann", "{news}\n", "{commands}\n"), hear_until("bo", "{news}\n")] {
+    expect heard.lines().filter(line => line.starts_with("* The engine")) == [news]
+  }
+}
+
+const halted_at_mallow_cross: Str =
+  "Day 1. Engine at 6 7, standing, throttle stop. Traveled 13 rails."
+
+test "the engine halts beside an outpost at any speed, and the halt is cleared" {
+  (order, seconds, coal) = each(("go", 29, 63), ("go full", 20, 47))
+  with_two_aboard(() => {
+    _ = hear_until("ann", "You set the throttle", "lay {north_line}\nstop at 6 7\n{order}\n")
+    began = checkpoint().at
+    run_to_halt("6 7", "")
+    expect (checkpoint().at - began) / 1000 == seconds
+    expect ask("bo", "status").starts_with("""
+      {halted_at_mallow_cross}
+      Stores: {coal} coal, 21 timber, 78 food for 5 villagers.
+      Track: 13 behind, 3 under the wheels, 8 ahead.
+      """)
+  })
+}
+
+test "after a halt, the crew loads a crate and goes on" {
+  with_two_aboard(() => {
+    run_to_halt("6 7", "lay {north_line}\nstop at 6 7\ngo")
+    expect work("ann", "load") == "You {first_load}"
+    _ = drive_to_the_end("go")
+    status = ask("bo", "status")
+    expect status.contains("Engine at 7 14, standing") and status.contains("64 coal")
+  })
+}
+
+test "the engine halts at a square that was only staked when the halt was set" {
+  with_two_aboard(() => {
+    run_to_halt("6 7", "stake {north_line}\nstop at 6 7\nlay\ngo")
+    expect ask("bo", "status").starts_with("{halted_at_mallow_cross}\nStores: 63 coal, 21 timber")
+  })
+}
+
+test "a halt can be set while the engine rolls" {
+  with_two_aboard(() => {
+    _ = work("ann", "lay {north_line}\ngo")
+    wait(5s)
+    expect work("bo", "stop at 6 7") == "You set a halt at 6 7."
+    run_to_halt("6 7", "")
+    expect ask("bo", "status").starts_with("{halted_at_mallow_cross}\nStores: 63 coal, 21 timber")
+  })
+}
+
+test "a new halt replaces the old" {
+  with_two_aboard(() => {
+    run_to_halt("3 0", "stop at 2 0\nstop at 3 0\ngo")
+    status = ask("bo", "status")
+    expect ["Engine at 3 0, standing", "52 coal", " 2 ahead"].all(it => status.contains(it))
+  })
+}
+
+test "an engine that halts at the end of the track stays there when more is laid" {
+  with_two_aboard(() => {
+    run_to_halt("5 0", "stop at 5 0\ngo")
+    _ = work("ann", "lay s")
+    wait(5s)
+    expect headline("bo") == "Day 1. Engine at 5 0, standing, throttle stop. Traveled 5 rails."
+  })
+}

@@ -42,4 +42,11 @@ pub fn next_speed(speed: Speed, wanted: Speed, room: Int) -> Speed {
   speed - 1
 }
 
+// The fastest that the engine may roll in this tick, if it's to stand within this many paces.
+pub fn speed_limit(room: Size) -> Speed {
+  var speed: Speed = top_speed
+  while not has_room_for(speed, room) { speed -= 1 }
+  speed
+}
+
 fn has_room_for(speed: Speed, room: Int) -> Bool { speed + braking_distance(speed) <= room }

@@ -144,6 +144,7 @@ pub fn news(event: Event) -> Text {
     :track_is_short(rails) => "Only {rail_count(rails)} ahead!"
     :out_of_track => "The engine stands at the end of the track."
     :stopped => "The engine comes to a stand."
+    :halted(square) => "The engine has halted at {place(square)}."
     :out_of_coal => "The coal has run out. The villagers can only crank the engine up to slow."
     :called(outpost, has_settler_come) => {
       cargo = "{outpost.name} hands up {supplies(outpost.supplies)}."

@@ -89,6 +89,14 @@ pub fn State.set_halt(edit self, square: Square) fails BadHalt {
   @halt = square
 }
 
+// It's none unless a halt is set, and the track leads there.
+fn State.paces_to_halt(self) -> Size? { @railway.paces_to(try @halt) }
+
+fn State.wanted_speed(self) -> Speed {
+  room = @paces_to_halt() else return @throttle.speed
+  min(@throttle.speed, motion.speed_limit(room))
+}
+
 // ## Work
 
 pub type Task =
@@ -281,6 +289,7 @@ pub type Event =
   | track_is_short(rails: Int)
   | out_of_track
   | stopped
+  | halted(Square)
   | out_of_coal
   | called(outpost: Outpost, has_settler_come: Bool)
   | delivered(to: Text, from: Text, is_on_time: Bool, earned: Size)
@@ -357,7 +366,7 @@ pub fn State.tick(edit self, is_party_out: Bool = false) -> List<Event> {
   proof nothing_has_arrived(@freight, @railway.front_piece().start.square, @ticks + 1)
   var events = List<Event>()
   @ticks += 1
-  @roll(if is_party_out { 0 } else { @throttle.speed }, edit events)
+  @roll(if is_party_out { 0 } else { @wanted_speed() }, edit events)
   if @ticks % ticks_per_day == 0 {
     meal = @village.eat()
     events.push(:dawn(@day(), meal, @village.food))
@@ -375,7 +384,10 @@ fn State.roll(edit self, wanted: Speed, edit events: List<Event>) {
   if had_coal and @is_out_of_coal() { events.push(:out_of_coal) }
   if @is_track_short() and not was_short { events.push(:track_is_short(@railway.rails_ahead())) }
   if @railway.front_index() > old_front { @enter_square(edit events) }
-  if old_speed > 0 and @railway.speed == 0 {
+  if @railway.speed == 0 and @paces_to_halt() == 0 {
+    @drive(:stop)
+    events.push(:halted(@railway.front_piece().start.square))
+  } else if old_speed > 0 and @railway.speed == 0 {
     events.push(if @railway.paces_ahead() == 0 { :out_of_track } else { :stopped })
   }
 }
