@@ -1447,3 +1447,75 @@ test "an engine that halts at the end of the track stays there when more is laid
     expect headline("bo") == "Day 1. Engine at 5 0, standing, throttle stop. Traveled 5 rails."
   })
 }
+
+test "a halt survives a crash" {
+  with_two_aboard(() => {
+    expect ask("ann", "stop at 3 0") == "You set a halt at 3 0.\n"
+    crash_and_return()
+    expect headline("ann") == "{at_the_start} Halt at 3 0."
+    _ = hear_until("ann", "* The engine has halted at 3 0.\n", "go\n")
+  })
+}
+
+// The last release without halts saved this, after delivering one crate and loading another.
+const journey_before_halts = embed "journey_before_halts/"
+
+test "an older journey opens with no halt, and with its crates and renown" {
+  scenarios.run(main, autostart: false, () => {
+    for (name, contents) in journey_before_halts { scenarios.write_file("data/{name}", contents) }
+    start(["--listen", "127.0.0.1:8090"])
+    _ = hear_until("ann", "Railhead", "ann\n")
+    expect freight("ann") == """
+      Renown 27: the village is talked of. Crates: 1 of 1.
+      1. For Ash Well at 26 28, 5 west and 20 north. Worth 26 within 78 s.
+
+      """
+    expect headline("ann") == "Day 2. Engine at 31 8, standing, throttle stop. Traveled 45 rails."
+    _ = hear_until("ann", "* The engine has halted at 32 8.\n", "lay ss\nstop at 32 8\ngo\n")
+  })
+}
+
+test "whatever fails as the engine reaches a halt, it stands there and stays" {
+  set_time_limit(120s)
+  with_two_aboard(() => {
+    _ = hear_until("ann", "rails ahead!", "stop at 3 0\ngo\n")
+    wait(6s)
+    expect headline("ann").ends_with(" Halt at 3 0.")
+    heard = simulate(() => {
+      wait(3s)
+      send("ann", "")
+    })
+
+    crash_and_return()
+    halted = "Engine at 3 0, standing, throttle stop. Traveled 3 rails."
+    if heard.contains("has halted") { expect headline("ann").ends_with(halted) }
+    wait(20s)
+    expect headline("ann").ends_with(halted)
+  })
+}
+
+test "of two halts that are set together, the engine keeps to the one that the status shows" {
+  with_two_aboard(() => {
+    replies = simulate(only: [], () => {
+      tasks.all(() => work("ann", "stop at 2 0"), () => work("bo", "stop at 3 0"))
+    })
+
+    expect replies == ("You set a halt at 2 0.", "You set a halt at 3 0.")
+    run_to_halt(if headline("bo").ends_with(" Halt at 2 0.") { "2 0" } else { "3 0" }, "go")
+  })
+}
+
+test "an order to go moves the engine on from a halt only if the crew hears of it after the halt" {
+  (delay, is_disk_slow) = (each(0..8) * 300ms, each(false, true))
+  with_three_aboard(() => {
+    _ = hear_until("ann", "rails ahead!", "stop at 3 0\ngo\n")
+    wait(7s + delay)
+    if is_disk_slow { set_disk_fault(:slow(700ms)) }
+    begin("bo", "go slow")
+    wait(40s)
+    heard = send("cy", "")
+    (_, since_halt) = heard.cut_text("* The engine has halted at 3 0.\n")
+    is_sent_on = (since_halt else panic("it never halted")).contains("bo sets the throttle")
+    expect headline("cy").contains(if is_sent_on { "at 5 0, standing" } else { "at 3 0, standing" })
+  })
+}

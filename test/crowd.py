@@ -75,6 +75,12 @@ try:
     assert sum(refusal in reply for reply in replies) == CREW - 1
     assert " 22 timber" in ann.ask("status", "^Railhead")
 
+    # Everyone sets a halt, and hears the engine stand there.
+    ask_all(players, "stop at 1 " + "0" * 389, "^You set a halt at 1 0")
+    ann.send("go slow")
+    for player in players:
+        player.read_until("The engine has halted at 1 0")
+
     # Everyone reaches for the same square, and then for the same rails.
     replies = ask_all(players, "lay left at 6 0 east 3", "^Railhead")
     assert sum("You laid" in reply for reply in replies) == 1

@@ -1,0 +1,1 @@
+–Ύ–S±w΅·V―QWΑRδη3lρR^v¬ΨuΓL†Όq/
