@@ -15,7 +15,7 @@ A game for a crew, played over TCP with any line-by-line client. You drive a vil
     stet build
     tmp/main --listen 127.0.0.1:4040 --seed 1
 
-Each player then connects, as with `nc 127.0.0.1 4040` or telnet, and types a name. The journey is saved in the folder `data`, or the one that `--data` names. `--seed` chooses the country for a new journey, which is otherwise random. There are no passwords and no encryption, so listen only where you trust everyone. An older journey opens with no renown and every crate waiting, but an older release won't open it again afterward.
+Each player then connects, as with `nc 127.0.0.1 4040` or telnet, and types a name. The journey is saved in the folder `data`, or the one that `--data` names. `--seed` chooses the country for a new journey, which is otherwise random. There are no passwords and no encryption, so listen only where you trust everyone. An older journey opens with no halt, and one from before there was freight with no renown and every crate waiting. An older release won't open it again afterward.
 
 ## Playing
 With seed 1, this reaches the first outpost in half a minute:
@@ -43,6 +43,7 @@ Then `lift`, `pass`, `survey` for the next one, and keep going. `help` lists the
 | `lay [ROUTE]`, `undo` | Lay rails along the stakes or a route, or take the last one back to its place at the bow |
 | `lay SHAPE at X Y HEADING HEIGHT` | Lay one piece, if the railhead is exactly there |
 | `go [slow\|half\|full]`, `stop` | Set the throttle. The engine brakes by itself for the end of the track |
+| `stop at X Y` | Set a halt on a square of the route ahead, laid or staked. The engine stands there until the next `go` |
 | `forage` | Lead the villagers out for timber, if the engine is standing. One party goes at a time, and the engine waits for it |
 | `load`, `drop N` | Take the crate of the outpost that the engine stands beside, or throw one away for good |
 | `freight` | See the village's renown, and where each crate aboard is bound and by when |
@@ -53,6 +54,7 @@ A route is made of `straight`, `left`, `right`, `up` and `down`, or their initia
 
 - **Rails come round in order.** There are 24 straights `=`, 10 curves `(` and 6 ramps `/`, and only the first four at the bow are in reach. Use three curves in a row today, and they'll come back in a row tomorrow.
 - **Work takes time,** and so does walking between the stern, the deck and the bow. One player can manage in fits and starts. A crew that keeps to its posts can keep the engine rolling.
+- **A halt** lets you stop for a crate and get on with laying. In a new journey with seed 1, try `lay lsssussdrlssssds`, `stop at 6 7` and `go`. The engine brakes as late as it can, and once it stands there the throttle is at stop and the halt is cleared. There's one halt at most, which `status` shows. A new one replaces it and plain `stop` clears it, but `go` and changing the route don't. One that the engine is too fast for is refused.
 - **Timber** pays for track that isn't on level meadow. **Coal** is burned only to gain speed, so braking wastes it. **Food** is eaten every day, which is a minute.
 - **Outposts** give all three, once, when the engine comes within a square. A well-fed village gains settlers there, and a hungry one loses them.
 - **Each outpost has one crate,** bound for another that's two regions away, and worth the squares between them. Roll within a square of that one, at any speed, to earn its worth in renown. You have 3 s for each square, and after that it earns half.

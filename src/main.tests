@@ -1519,3 +1519,10 @@ test "an order to go moves the engine on from a halt only if the crew hears of i
     expect headline("cy").contains(if is_sent_on { "at 5 0, standing" } else { "at 3 0, standing" })
   })
 }
+
+test "the help teaches halts" {
+  with_two_aboard(() => {
+    help = ask("ann", "help")
+    for words in ["  stop at X Y ", "clear any halt"] { expect help.contains(words) }
+  })
+}

@@ -62,7 +62,9 @@ pub const help: Str = """
     or half if it's late. Crates cost coal. At 1000, the village is legendary.
   DRIVE
     go [slow|half|full]  open the throttle. The engine brakes by itself
-    stop                 bring it to a stand
+    stop at X Y          set a halt on the route ahead. The engine brakes for it,
+                         and stands there until the next `go`
+    stop                 bring it to a stand, and clear any halt
   SEE
     look [X Y]           the land around the engine, or any that we have seen
     map                  the whole journey
