@@ -44,6 +44,8 @@ pub fn next_speed(speed: Speed, wanted: Speed, room: Int) -> Speed {
 
 // The fastest that the engine may roll in this tick, if it's to stand within this many paces.
 pub fn speed_limit(room: Size) -> Speed {
+  claim every speed in 0..=top_speed { (speed <= result) == can_stop_from(speed, room) }
+
   var speed: Speed = top_speed
   while not has_room_for(speed, room) { speed -= 1 }
   speed

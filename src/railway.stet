@@ -112,6 +112,12 @@ pub fn Railway.rails_ahead(self) -> Int { @track.size - 1 - @front_index() }
 // Paces from the first wheel to the far end of the rail on this square. It's none if there's no
 // rail there, or the first wheel has left it.
 pub fn Railway.paces_to(self, square: Square) -> Size? {
+  claim (result is none)
+    == every i in @front_index()..@track.size { @track[i].piece.start.square != square }
+  claim every i in @front_index()..@track.size {
+    if @track[i].piece.start.square == square { result == (i + 1) * rail_length - @nose }
+  }
+
   index = try @track.find_where(laid => laid.piece.start.square == square)
   if index < @front_index() { return none }
   (index + 1) * rail_length - @nose

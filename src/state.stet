@@ -69,6 +69,9 @@ pub fn State.call_count(self) -> Int { @calls.size() }
 // ## Driving
 
 pub fn State.drive(edit self, throttle: Throttle) {
+  // **Plain `stop` clears the halt, and `go` doesn't.**
+  claim @throttle == throttle and @halt == if throttle.speed > 0 { old @halt } else { none }
+
   @throttle = throttle
   if throttle is :stop { @halt = none }
 }
@@ -85,6 +88,18 @@ pub fn State.check_halt(self, square: Square) fails BadHalt {
 }
 
 pub fn State.set_halt(edit self, square: Square) fails BadHalt {
+  // **A halt is set exactly when its square is ahead, and the engine can still stop there.**
+  // Nothing else changes, and a refusal changes nothing at all.
+  claim succeeds
+    == (square != @railway.front_piece().start.square
+      and if @railway.paces_to(square) is some(room) {
+        range_list(0, @railway.speed).sum() <= room
+      } else {
+        any piece in @stakes.pieces { piece.start.square == square }
+      })
+
+  claim identical(self, State { ..old self, halt: if succeeds { square } else { old @halt } })
+
   @check_halt(square)
   @halt = square
 }
@@ -130,6 +145,10 @@ pub fn State.perform(edit self, task: Task, party_leader: Text? = none) -> Text 
   claim if task is not :lay(_) | :lay_stake(_) | :take_back {
     @railway.circuit() == (old @railway).circuit()
   }
+
+  // No work touches the throttle or the halt, or leaves the engine too fast for the halt.
+  claim @throttle == old @throttle and @halt == old @halt
+  claim if (old self).can_stop_at_halt() { @can_stop_at_halt() }
 
   // A piece is laid exactly when the railway accepts it and the village can pay for it.
   claim if task is :lay(piece) | :lay_stake(piece) and succeeds {
@@ -298,6 +317,8 @@ pub type Event =
 
 pub fn State.tick(edit self, is_party_out: Bool = false) -> List<Event> {
   spec coal_per_pace = 4 + 2 * old @freight.aboard.size
+  spec to_halt = (old self).paces_to_halt()
+  spec has_halted = to_halt == 0 and old @railway.speed <= 1
 
   // **A standing engine waits for a foraging party,** whatever the throttle and the track allow.
   claim if is_party_out and old @railway.speed == 0 { @railway == old @railway }
@@ -307,18 +328,35 @@ pub fn State.tick(edit self, is_party_out: Bool = false) -> List<Event> {
   claim @railway.speed <= old @railway.speed + 1
     and @railway.nose == old @railway.nose + @railway.speed
   claim if not is_party_out and @throttle is not :stop and (old @railway).paces_ahead() > 0 {
-    @railway.speed > 0
+    @railway.speed > 0 or to_halt == 0
   }
 
-  claim @ticks == old @ticks + 1 and @throttle == old @throttle
+  claim @ticks == old @ticks + 1
   claim @railway.track == old @railway.track and @stakes == old @stakes
 
   // It gains speed up to the throttle's, unless it has no room to, or no coal to go above slow.
   claim if not is_party_out and @railway.speed < min(@throttle.speed, old @railway.speed + 1) {
     not motion.can_stop_from(@railway.speed + 1, (old @railway).paces_ahead())
+      or (to_halt is some(room) and not motion.can_stop_from(@railway.speed + 1, room))
       or (old @village.coal < coal_per_pace
         and @railway.speed == old @railway.speed
         and @railway.speed >= 2)
+  }
+
+  // **Coming to a stand at the halt closes the throttle and clears the halt.** No other tick does.
+  claim @throttle == if has_halted { :stop } else { old @throttle }
+  claim @halt == if has_halted { none } else { old @halt }
+  claim if (old self).can_stop_at_halt() { @can_stop_at_halt() and heeds_halt(old self, self) }
+
+  // **The crew is told of a halt just when the engine stands there,** in place of other such news.
+  claim every square: Square {
+    result.has(:halted(square)) == (has_halted and old @halt == square)
+  }
+
+  claim if has_halted {
+    @railway.speed == 0
+      and old @halt == @railway.front_piece().start.square
+      and every event in result { event is not :stopped | :out_of_track }
   }
 
   // **Every square that the engine rolls onto is charted, and its outpost is hailed.**

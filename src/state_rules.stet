@@ -33,6 +33,11 @@ pub State is saved_state.Stored {
 
     // These are only proved, and never run.
     if not tx.skips_proof {
+      proved require stays_while_stopped(before, after)
+      proved require if before.can_stop_at_halt() {
+        after.can_stop_at_halt() and heeds_halt(before, after)
+      }
+
       proved require if before.has_sound_stakes() { after.has_sound_stakes() }
       proved require if before.has_sound_freight() { after.has_sound_freight() }
       proof nothing_has_arrived(
@@ -43,6 +48,26 @@ pub State is saved_state.Stored {
       proved require if before.has_sound_freight() { earns_what_is_due(before, after) }
     }
   }
+}
+
+// **An engine that stands with its throttle at stop stays where it is.**
+spec fn stays_while_stopped(before: State, after: State) -> Bool {
+  if before.railway.speed > 0 or before.throttle is not :stop { return true }
+  after.railway.speed == 0 and after.railway.front_piece() == before.railway.front_piece()
+}
+
+// **If the track leads to the halt, the engine has room to stop there.**
+spec fn State.can_stop_at_halt(self) -> Bool {
+  room = @paces_to_halt() else return true
+  motion.braking_distance(@railway.speed) <= room
+}
+
+pub proof fn a_new_journey_has_no_halt() { claim State.new().halt is none }
+
+// **The engine's front never leaves a square that has a halt on it.**
+spec fn heeds_halt(before: State, after: State) -> Bool {
+  front = before.railway.front_piece()
+  before.halt != front.start.square or after.railway.front_piece() == front
 }
 
 // **The stakes join the track, and their rails will be in reach,** and `undo` won't spoil that.

@@ -11,7 +11,7 @@ import ./maps
 import ./protocol { Command }
 import ./reports
 import ./session { max_line_size }
-import ./state { BadHalt, database, view_around }
+import ./state { BadHalt, State, database, view_around }
 
 const speaking_time = 500ms  // so that one player can't drown out the rest
 
@@ -61,6 +61,9 @@ pub fn handle_connection(edit connection: listener.Connection) {
 }
 
 fn obey(edit connection: listener.Connection, member: Member, command: Command) {
+  // **No other command than `go` or plain `stop` gives a throttle order.**
+  claim before State.drive(_, ordered) { command == :drive(ordered) }
+
   reply: Text = match command {
     :nothing => return
     :help => protocol.help
