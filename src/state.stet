@@ -218,13 +218,11 @@ pub fn State.perform(edit self, task: Task, party_leader: Text? = none) -> Text 
       @village.spend_timber(timber)
       label = priced(piece.shape, timber)
       was_on_stakes = @stakes.follow(piece)
-      prove if (old self).has_sound_stakes() { @stakes.fit(@railway) }
       if was_on_stakes { label } else { "{label} (off the stakes, which are pulled up)" }
     }
     :take_back => {
       piece = @railway.take_back()
       @stakes.retreat(piece)
-      prove if (old self).has_sound_stakes() { @stakes.join(@railway) }
       piece.shape.kind.name
     }
     :stake(route) => {
