@@ -71,14 +71,19 @@ These hold for every state of the railway, and only src/railway.stet can change 
 - Laying any number of rails and then taking them all back leaves every rail in the order that it had before. Any that were passed forward before the taking back began stay behind the others at the bow.
 
 These hold for each task of work and each tick.
-- A tick rolls the engine once, and onto at most one new rail. Its speed goes a pace toward the throttle's, unless the track is too short, there's too little coal for that with the crates aboard, or a foraging party is out. No work moves it.
-- A tick that begins while a party is out leaves a standing engine where it is, and keeps the throttle, the days and the meals as usual. No other tick holds the engine.
+- A tick rolls the engine once, and onto at most one new rail. Its speed goes a pace toward the throttle's, unless the track is too short, a halt is too near, there's too little coal for that with the crates aboard, or a foraging party is out. No work moves it.
+- A tick that begins while a party is out leaves a standing engine where it is, and treats the throttle, the days and the meals as usual. No other tick holds the engine.
+- The tick on which the engine comes to a stand at the far end of its halt's rail sets the throttle to stop and clears the halt. Its news has that halt, and no other word of standing. No other tick reports a halt, and no other tick or task changes the throttle or the halt.
 - A piece is laid exactly when the railway accepts it and the village can pay, and it takes just its price in timber. For plain `lay`, it also has to be staked next. Foraging brings one timber for every two villagers. No other work touches the stores.
 - An outpost's supplies come aboard in full when the engine first rolls onto a square beside it, and never again. Otherwise a tick only burns coal for speed and feeds the village at dawn. The village never spends timber or coal that it doesn't have.
 - Lifting, passing, taking back and pulling up stakes are never refused when the railway or the stakes allow them.
 - A route that joins on, and makes no more than 40 stakes in all, is accepted exactly when its rails will be in reach. Stakes are only pulled up by `unstake`, or by laying something else.
 - A crate is loaded exactly when the engine stands beside an outpost whose crate is waiting, no party is out and there's room. It's bound for the right outpost, and its clock starts then.
 - A tick hands down just the crates whose destination is within a square of the engine's front. A drop takes just its own crate, and no other work takes any.
+
+These hold for each order to the driver.
+- A halt is set exactly when its square is laid or staked ahead, isn't under the engine's front, and the engine can still stop there. Nothing else changes, and a refusal changes nothing.
+- Plain `stop` clears the halt, and `go` doesn't. No other command gives a throttle order.
 
 These hold for each job, whatever the rest of the crew does meanwhile.
 - Plain `lay` only lays the piece that's staked next, and leaves the other stakes standing. Plain `unstake` leaves none.
@@ -91,19 +96,22 @@ These hold for each forage.
 - The party ends once its timber has been saved, or the save has failed. The rest of the crew is sent news if the save succeeded.
 - Taking the leader off the crew ends the party, and taking anyone else off doesn't.
 
-These hold for every change that's saved, so a command that's added later has to prove them too. They're in src/state_rules.stet, and all but the last three are also checked before each save.
+These hold for every change that's saved, so a command that's added later has to prove them too. They're in src/state_rules.stet, and all but the last five are also checked before each save.
 - The country never changes, the map never loses anything, and a call at an outpost is never forgotten.
 - New track is paid for.
 - The engine skips no square. Each one that it rolls onto is charted, and any outpost beside it has been called at.
 - The stores grow only by an outpost's first call, or by what a standing village can forage.
 - A crate comes aboard exactly when it leaves its outpost, and it never goes back, so none is loaded twice.
+- An engine that stands with its throttle at stop stays on its square. So one that has halted waits for `go`.
+- If the track leads to a halt, the engine has room to stop there, however the route is changed. Its front never leaves a square that has a halt on it.
 - No crate aboard is also waiting, is aboard twice, or is within a square of its destination. So the engine never carries one past there, and none is paid for twice.
 - Renown changes by just what's owed to the crates that have reached their destination: the worth of each that's on time, and half of each that's late.
 - The stakes join the track and each other, and each will find its rail in reach, even after `undo`. So working out their rails never panics, and the railway accepts the next one once four rails are at the bow and its square is free.
 
 ### Where the proofs stop
 - The rule about stakes is proved of a new journey, and of each change to one that obeys it. It isn't checked when a saved journey is opened. That an older release's journey obeys it is only tested, on one.
-- The same goes for the two rules about crates aboard and renown. That an older journey opens with no crates aboard and no renown is only tested.
+- The same goes for the two rules about crates aboard and renown, and the one about room to stop at a halt. That an older journey opens with no halt, and with the crates and renown that it had, is only tested.
+- The proof about a halt's news covers what the tick reports. That it reaches the crew, in order with a `go` that's given at the same moment, is only tested.
 - The proof about loading takes the server's word for whether a party is out. That, and the order of the refusals, are only tested.
 - The proofs about tasks don't say that a job goes on to do each of its tasks. That's only tested.
 - The proofs about parties cover one tick or one forage, and not how they overlap. That a party only leaves a standing engine, even while a tick is being saved, is only tested. So is that it's out for 5 s, and that a leader who has gone is taken off the crew.
@@ -112,7 +120,7 @@ These hold for every change that's saved, so a command that's added later has to
 - The proofs take Stet's store at its word, including that a change which fails is dropped whole. Apart from the stakes' rails, they don't rule out a panic.
 
 ## What's only tested
-That includes parsing, that each command asks for the right tasks, that work takes its time, the wording of replies and news, the warnings of short track and no coal, the titles, that the news of a delivery comes in order and tells what was earned, when settlers come and go, that an older saved journey opens, that the journey can always go on, the drawing of maps, and players acting at once. So is that confirmed work survives a crash, a power failure or a bad disk, which is simulated for each kind of work, for the throttle, for a call at an outpost and for a delivery.
+That includes parsing, that each command asks for the right tasks, that work takes its time, the wording of replies and news, the warnings of short track and no coal, the titles, that the news of a delivery comes in order and tells what was earned, when settlers come and go, that an older saved journey opens, that the journey can always go on, the drawing of maps, and players acting at once. So is that confirmed work survives a crash, a power failure or a bad disk, which is simulated for each kind of work, for the throttle, for setting and reaching a halt, for a call at an outpost and for a delivery.
 
 ## The code
 - **The rules** never wait: geometry, motion, railway, country, village, freight, stakes and atlas. state joins them into the saved journey, and state_rules says how that may change. The files named _lemmas hold only proofs.
