@@ -62,6 +62,8 @@ A route is made of `straight`, `left`, `right`, `up` and `down`, or their initia
 - **Renown** makes the village talked of at 25, trusted at 100, famous at 300 and legendary at 1000. The journey goes on after that.
 
 ## What's proved
+A tick is one second of the journey, a pace is an eighth of a rail, and speed is in paces a tick. A job is one command's work, such as `lift 3`, and a task is one step of it, such as lifting one rail.
+
 These hold for every state of the railway, and only src/railway.stet can change one.
 - Each of the forty rails is in exactly one place: in the track, at the stern or at the bow.
 - Lifting a rail or taking one back never changes what's under the engine's wheels. The rear rail can always be lifted once the last wheel has left it.
@@ -73,7 +75,7 @@ These hold for every state of the railway, and only src/railway.stet can change 
 These hold for each task of work and each tick.
 - A tick rolls the engine once, and onto at most one new rail. Its speed goes a pace toward the throttle's, unless the track is too short, a halt is too near, there's too little coal for that with the crates aboard, or a foraging party is out. No work moves it.
 - A tick that begins while a party is out leaves a standing engine where it is, and treats the throttle, the days and the meals as usual. No other tick holds the engine.
-- The tick on which the engine comes to a stand at the far end of its halt's rail sets the throttle to stop and clears the halt. Its news has that halt, and no other word of standing. No other tick reports a halt, and no other tick or task changes the throttle or the halt.
+- When the engine comes to a stand at the far end of its halt's rail, that tick sets the throttle to stop, clears the halt, and reports it in place of any other news of standing. No other tick reports a halt, and no other tick or task changes the throttle or the halt.
 - A piece is laid exactly when the railway accepts it and the village can pay, and it takes just its price in timber. For plain `lay`, it also has to be staked next. Foraging brings one timber for every two villagers. No other work touches the stores.
 - An outpost's supplies come aboard in full when the engine first rolls onto a square beside it, and never again. Otherwise a tick only burns coal for speed and feeds the village at dawn. The village never spends timber or coal that it doesn't have.
 - Lifting, passing, taking back and pulling up stakes are never refused when the railway or the stakes allow them.
@@ -83,7 +85,7 @@ These hold for each task of work and each tick.
 
 These hold for each order to the driver.
 - A halt is set exactly when its square is laid or staked ahead, isn't under the engine's front, and the engine can still stop there. Nothing else changes, and a refusal changes nothing.
-- Plain `stop` clears the halt, and `go` doesn't. No other command gives a throttle order.
+- Setting the throttle to stop clears the halt, and opening it doesn't. Only `go` and plain `stop` give a throttle order.
 
 These hold for each job, whatever the rest of the crew does meanwhile.
 - Plain `lay` only lays the piece that's staked next, and leaves the other stakes standing. Plain `unstake` leaves none.
@@ -102,17 +104,18 @@ These hold for every change that's saved, so a command that's added later has to
 - The engine skips no square. Each one that it rolls onto is charted, and any outpost beside it has been called at.
 - The stores grow only by an outpost's first call, or by what a standing village can forage.
 - A crate comes aboard exactly when it leaves its outpost, and it never goes back, so none is loaded twice.
-- An engine that stands with its throttle at stop stays on its square. So one that has halted waits for `go`.
+- An engine that stands with its throttle at stop stays on its square. So one that has halted waits until a `go` takes effect, though that may be one that was typed before the halt.
 - If the track leads to a halt, the engine has room to stop there, however the route is changed. Its front never leaves a square that has a halt on it.
 - No crate aboard is also waiting, is aboard twice, or is within a square of its destination. So the engine never carries one past there, and none is paid for twice.
 - Renown changes by just what's owed to the crates that have reached their destination: the worth of each that's on time, and half of each that's late.
 - The stakes join the track and each other, and each will find its rail in reach, even after `undo`. So working out their rails never panics, and the railway accepts the next one once four rails are at the bow and its square is free.
 
 ### Where the proofs stop
-- The rule about stakes is proved of a new journey, and of each change to one that obeys it. It isn't checked when a saved journey is opened. That an older release's journey obeys it is only tested, on one.
-- The same goes for the two rules about crates aboard and renown, and the one about room to stop at a halt. That an older journey opens with no halt, and with the crates and renown that it had, is only tested.
-- The proof about a halt's news covers what the tick reports. That it reaches the crew, in order with a `go` that's given at the same moment, is only tested.
-- The proof about loading takes the server's word for whether a party is out. That, and the order of the refusals, are only tested.
+- The last four rules, about room to stop at a halt, crates aboard, renown and stakes, are proved for a journey that this release began. They aren't checked when a saved journey is opened. That an older one obeys them, and opens with no halt and with the crates and renown that it had, is only tested.
+- The proofs about news say that a tick reports it, or that a job or a forage sends some. That it reaches each player is only tested.
+- The order of the news isn't proved, and can be wrong when two things happen at the same moment. A player may hear of a halt after the `go` that has already ended it (see REVIEWS.md). `status` shows how things stand.
+- Stakes are proved to join on. That the check for this lets every good route through is only tested.
+- The proof about loading takes the server's word for whether a party is out. That, and which refusal is given when several apply, are only tested.
 - The proofs about tasks don't say that a job goes on to do each of its tasks. That's only tested.
 - The proofs about parties cover one tick or one forage, and not how they overlap. That a party only leaves a standing engine, even while a tick is being saved, is only tested. So is that it's out for 5 s, and that a leader who has gone is taken off the crew.
 - Prices and supplies are proved against the country as it's generated. That a seed gives the same ground and outposts in every release is only tested.
