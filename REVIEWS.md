@@ -35,3 +35,38 @@ These are as the notes or the README describe them, but could hurt a player. Eac
 - An HTTP client, a client that stops sending, one that stops reading, a leader who hangs up, and five clients that flood `look` and `map` while the engine runs to a halt.
 - 25 kills during work, a second server on the same folder, a folder reached through a link, and the three older journeys. Each saved file was cut short, emptied and removed in turn, and the server either opened with everything or exited with 4.
 - In tests that weren't committed: a disk that takes 3 to 90 s as the engine halts, 30 minutes of silence while news arrives, and a journey of 20,000 rails.
+
+## 2027-01-08, at ef1b5b1 (a second look)
+
+Two small bugs were found: a missing announcement, and a wrong sentence in README.md. No lost data, panic or slow case was found. The code hasn't changed since the last review, so its bug stands.
+
+### Bug: a load that overlaps a drop leaves the village out of coal, and nobody is told
+**Input.** The engine stands beside an outpost whose crate is waiting, with 4 coal, one crate aboard and room for another. Ann and bo are on the deck, and swap the crates: Bo types `drop 1`, and Ann types `load` a second later.
+
+**Right answer.** After the load, everyone hears `* The coal has run out. The villagers can only crank the engine up to slow.` Once the drop is done, a pace costs 4 coal, which the village has. The load makes it 6. NOTES.md says that "everyone is told when a burn or a load brings that about", and TICKET.md settles that such a load is announced.
+
+**What it did.** Both heard of the drop and then of the load, and nothing about coal. After `go full`, the engine stayed at speed 2. It was the same with 0.3 s and 1.8 s between the two commands. With 2.5 s between them, the same two things happened in the same order, and both players were told.
+
+It takes at least eight villagers, and coal within one crate's cost of the limit, so it's rare. The journey had seed 17, and stood at 100 -20 on day 10. It was played that far by ordinary commands on a copy with no waits, and then opened by the program as it's committed.
+
+### Bug: README.md says that an older release won't open a journey again, and it does
+**Input.** Begin a journey with the release before halts (a9e8643), open it with this one, lay a rail, and then start the older one on it again.
+
+**Right answer.** By "Running it", "an older release won't open it again afterward".
+
+**What it did.** It opened and played on, and so did a release from before freight (cd56352). Each exited with 2 only when it would have lost something: a halt that's set, or for the second, a crate that had been loaded. Nothing was lost either way, so the sentence seems to be at fault, and not the program.
+
+### For the owner to decide
+These don't break the notes, but could hurt a player. Each was seen.
+- **A `drop N` that waits its turn can throw away the wrong crate for good.** With a late crate as 1 and a fresh one as 2, Ann typed `forage` and `drop 1`, and Bo typed `drop 1` half a second later. Both meant the late one, and both crates were lost. Should the number count from when it's typed?
+- **Coming and going isn't paced, as speech is.** One stranger boarded and quit 20,000 times in 1.4 s, which sent Ann 40,000 lines of news.
+- **A player who reads at once can still miss news in a big crew.** When 100 players each said a 400-byte line together, 19 were told `* You missed some news.` With 200, it was 119.
+- **Nobody is told when time starts again after a bad disk.** While it stood still, `status` showed `speed 2`, and `stop` was refused. The engine then rolled on without a word.
+- **A lone player's commands go on after they hang up.** Ann sent `lay lsssussdrlssssds` and `go`, and closed her client after 1 s. Her name was refused when she came straight back, and all 16 rails were laid and the throttle was opened.
+- **Connections that never board can fill the server.** After 199 had asked for a name that was taken, a newcomer got `There's no room aboard`, with one player aboard.
+
+### What was tried, and was right
+- Eight seeds, for 6,000 ticks and about 1,600 rails each, on a copy that was ticked by hand. A separate model checked each tick's news and its order, coal, food, settlers, halts and deliveries, and every seventh tick's `freight`, `look` and `map`, at up to 16 squares a mark.
+- The data folder removed, and replaced by a copy, while in use. Writes that fail and then recover as the engine brakes for a halt. A folder that holds other files, and one journey inside another.
+- Journeys made by three older builds, the first included, with stakes, `undo` and a halt after the upgrade.
+- SIGTERM around the end of a forage, a process paused for 20 s, a line typed in parts over 70 s while news arrives, lines after `quit`, Unicode spaces and joiners in speech, and odd options.
