@@ -1526,3 +1526,55 @@ test "the help teaches halts" {
     for words in ["  stop at X Y ", "clear any halt"] { expect help.contains(words) }
   })
 }
+
+// ## Crates' numbers
+
+// Has ann bring the rails forward, forage this many times, lay a route and drive to its end.
+fn travel(route: Str, forages: Int = 0) {
+  _ = work("ann", "stop\nlift\npass")
+  for _ in 0..forages { _ = work("ann", "forage") }
+  expect not work("ann", "lay {route}").contains("No: ")
+  _ = drive_to_the_end("go full")
+}
+
+// Begins a new journey, and stands the engine by Cinder Mill, whose crate is waiting. There are
+// eight villagers and 4 coal, and just the first crate is aboard. Ann and bo are on the deck.
+fn at_cinder_mill(scenario: fn()) {
+  with_two_aboard(() => {
+    travel("lsssussd")
+    load_first_crate()
+    travel("rlssssds")
+    travel("russdlrssus")
+    travel("rlsssssss", forages: 2)
+    travel("sss")
+    _ = work("ann", "stop\nlift\npass")
+    expect ask("bo", "village").lines().last() is some(stores)
+      and stores.starts_with("Stores: 4 coal")
+      and stores.ends_with(" for 8 villagers.")
+    scenario()
+  })
+}
+
+// How each line of a reply that lists a crate begins, as in "2. For Bitter Halt".
+fn listed(reply: Str) -> List<Text> {
+  reply.lines().filter(line => line.contains(". For ")).map(line => "{line.cut_text(" at ").0}")
+}
+
+// Loads a second crate, and has ann and bo both try to drop the first, though ann is busy.
+fn drop_the_first_of_two() {
+  _ = work("ann", "load")
+  expect listed(freight("bo")) == ["1. For Badger Landing", "2. For Bitter Halt"]
+  begin("ann", "forage\ndrop 1")
+  wait(500ms)
+  expect work("bo", "drop 1") == "You {first_drop}"
+  expect finish("ann") == "You led the villagers out, and brought back 4 timber.\n{not_aboard}"
+}
+
+test "a drop that waits its turn is refused if its crate has gone, and the other keeps its number" {
+  at_cinder_mill(() => {
+    drop_the_first_of_two()
+    report = freight("bo")
+    expect report.contains("Crates: 1 of 2.\n") and listed(report) == ["2. For Bitter Halt"]
+    expect listed(work("bo", "survey")) == ["2. For Bitter Halt"]
+  })
+}
