@@ -1,4 +1,5 @@
 import ./geometry { Shape }
+import ./jobs
 import ./maps
 import ./reports
 
@@ -442,6 +443,55 @@ test "a crew that loads all it can becomes legendary, and hears of each crate an
     :new_title("legendary"),
   ]
 }
+
+// A drop or a delivery chooses among all the crates that were ever loaded.
+type Errand = load | drop(u8) | deliver(u8)
+type Errands = List<Errand> where it.size <= 12
+
+test "after any play, each crate is listed and dropped by the number of its loading" (
+  seed: u8,
+  errands: Errands,
+) {
+  var state = new_journey(seed)
+  for _ in 0..20 {
+    _ = state.village.call_at(state.country.outpost_of(mallow_cross))
+  }
+
+  // The journey as it was just after each loading, and the numbers of the crates that are aboard.
+  var loadings = List<State>(), numbers = List<Int>()
+  for errand in [Errand.load, :load] + errands {
+    match errand {
+      :load => {
+        sites = state.country.outposts_around(state.railway.front_piece().start.square)
+        site = sites.first_where(it => state.freight.is_waiting(it.square)) else continue
+        _ = state.travel_to(site.square)
+        if state.attempt(:load) {
+          loadings.push(copy state)
+          numbers.push(loadings.size)
+        }
+      }
+      :drop(choice) => {
+        number = choice % loadings.size + 1
+        jobs.do_planned_task(:drop(number), loadings[number - 1], 0, edit state) catch _ {
+          expect not numbers.has(number)
+        }
+
+        numbers.retain(it => it != number)
+      }
+      :deliver(choice) => _ = state.travel_to(newest(loadings[choice % loadings.size]).destination)
+    }
+
+    // Any crate may have been handed down on the way.
+    if errand is not :drop(_) {
+      numbers.retain(number => state.freight.aboard.has(newest(loadings[number - 1])))
+    }
+
+    shown = reports.crate_lines(state, mallow_cross).map(line => "{line.cut(',').0}")
+    expect shown == numbers.map(n => "{n}. For {state.address(newest(loadings[n - 1]))}")
+  }
+}
+
+fn newest(state: State) -> Crate { state.freight.aboard.last() else panic("no crate is aboard") }
 
 // ## Halts
 
