@@ -24,6 +24,7 @@
 18. Renown changes only when a crate reaches its own destination, by just what it earns, and the engine never carries a crate past there.
 19. The crew is told of a halt only when the engine stands on that square, and it then stays there until someone types `go`.
 20. The engine never rolls past a halt that's set.
+21. A crate's number never changes or passes to another crate, so `drop N` only ever throws away the crate that was shown as N.
 
 ## Other rules
 - The crew can't lose. Bad planning costs time, supplies and villagers, but the journey can always go on.
@@ -59,9 +60,10 @@
 - Each outpost has one crate, ever. It's bound for the outpost two regions north, east, south or west, as its own x + y is 0, 1, 2 or 3 above a multiple of 4. Its worth is the squares between the two, east-west plus north-south.
 - `load` and `drop` take 2 s on the deck, and the engine waits for neither. A load is judged when its player reaches the deck, and again when its time is up. The first refusal that applies is given: a rolling engine, no outpost, no crate left, a party out, no room.
 - There's room for one crate for every four villagers, rounded down. Crates stay aboard if settlers leave, so `freight` may show `2 of 1`.
-- `drop N` is for the crate that had that number when the command was taken up. If none had, as with 0 or 41, it's refused without the walk to the deck.
+- If crate N isn't aboard when `drop N` is taken up, it's refused without the walk to the deck.
 - A crate is on time up to and including tick 3 × worth after its loading. It's shown as late from that tick, since the next is the soonest that it could arrive. Its clock runs while a party is out.
 - Crates that arrive together go down in the order loaded. Each is announced after any supplies and before any dawn, and a new title straight after the crate that earns it.
+- In a journey from before crates kept their numbers, those aboard are numbered from 1 in the order loaded, and the next one loaded follows on.
 - In a journey from before there was freight, crates wait even at outposts that it has called at.
 - Land is blank on the map until the engine has come near it, or it has been surveyed. A close view shows `{!}` even there, but the engine, track, stakes and next piece are drawn over it.
 - A name is up to 16 ASCII letters or digits, in any case, so that no two look alike. A first line that can't be a name closes the connection.

@@ -58,6 +58,7 @@ A route is made of `straight`, `left`, `right`, `up` and `down`, or their initia
 - **Timber** pays for track that isn't on level meadow. **Coal** is burned only to gain speed, so braking wastes it. **Food** is eaten every day, which is a minute.
 - **Outposts** give all three, once, when the engine comes within a square. A well-fed village gains settlers there, and a hungry one loses them.
 - **Each outpost has one crate,** bound for another that's two regions away, and worth the squares between them. Roll within a square of that one, at any speed, to earn its worth in renown. You have 3 s for each square, and after that it earns half.
+- **Crates are numbered as they're loaded,** from 1, and `freight` and `survey` list them in that order. A crate keeps its number, and no other ever gets it, so `drop N` is refused if that crate has gone.
 - **Crates are heavy.** There's room for one for every four villagers, and each adds 2 coal to the 4 that a pace of speed above slow burns.
 - **Renown** makes the village talked of at 25, trusted at 100, famous at 300 and legendary at 1000. The journey goes on after that.
 
@@ -80,7 +81,7 @@ These hold for each task of work and each tick.
 - An outpost's supplies come aboard in full when the engine first rolls onto a square beside it, and never again. Otherwise a tick only burns coal for speed and feeds the village at dawn. The village never spends timber or coal that it doesn't have.
 - Lifting, passing, taking back and pulling up stakes are never refused when the railway or the stakes allow them.
 - A route that joins on, and makes no more than 40 stakes in all, is accepted exactly when its rails will be in reach. Stakes are only pulled up by `unstake`, or by laying something else.
-- A crate is loaded exactly when the engine stands beside an outpost whose crate is waiting, no party is out and there's room. It's bound for the right outpost, and its clock starts then.
+- A crate is loaded exactly when the engine stands beside an outpost whose crate is waiting, no party is out and there's room. It's bound for the right outpost, takes the next number, and its clock starts then.
 - A tick hands down just the crates whose destination is within a square of the engine's front. A drop takes just its own crate, and no other work takes any.
 
 These hold for each order to the driver.
@@ -89,7 +90,7 @@ These hold for each order to the driver.
 
 These hold for each job, whatever the rest of the crew does meanwhile.
 - Plain `lay` only lays the piece that's staked next, and leaves the other stakes standing. Plain `unstake` leaves none.
-- `drop N` only throws away the crate that had that number when the command was taken up.
+- `drop N` only throws away the crate whose number is N.
 - If a job has done any work, the rest of the crew is sent news, even when its player's connection drops partway.
 
 These hold for each forage.
@@ -98,7 +99,7 @@ These hold for each forage.
 - The party ends once its timber has been saved, or the save has failed. The rest of the crew is sent news if the save succeeded.
 - Taking the leader off the crew ends the party, and taking anyone else off doesn't.
 
-These hold for every change that's saved, so a command that's added later has to prove them too. They're in src/state_rules.stet, and all but the last five are also checked before each save.
+These hold for every change that's saved, so a command that's added later has to prove them too. They're in src/state_rules.stet, and all but the last six are also checked before each save.
 - The country never changes, the map never loses anything, and a call at an outpost is never forgotten.
 - New track is paid for.
 - The engine skips no square. Each one that it rolls onto is charted, and any outpost beside it has been called at.
@@ -107,11 +108,12 @@ These hold for every change that's saved, so a command that's added later has to
 - An engine that stands with its throttle at stop stays on its square. So one that has halted waits until a `go` takes effect, though that may be one that was typed before the halt.
 - If the track leads to a halt, the engine has room to stop there, however the route is changed. Its front never leaves a square that has a halt on it.
 - No crate aboard is also waiting, is aboard twice, or is within a square of its destination. So the engine never carries one past there, and none is paid for twice.
+- A crate keeps its number, and a new one's is higher than any that has been given. So no two crates ever have the same one.
 - Renown changes by just what's owed to the crates that have reached their destination: the worth of each that's on time, and half of each that's late.
 - The stakes join the track and each other, and each will find its rail in reach, even after `undo`. So working out their rails never panics, and the railway accepts the next one once four rails are at the bow and its square is free.
 
 ### Where the proofs stop
-- The last four rules, about room to stop at a halt, crates aboard, renown and stakes, are proved for a journey that this release began. They aren't checked when a saved journey is opened. That an older one obeys them, and opens with no halt and with the crates and renown that it had, is only tested.
+- The last five rules, about room to stop at a halt, crates aboard, their numbers, renown and stakes, are proved for a journey that this release began. They aren't checked when a saved journey is opened. That an older one obeys them, and opens with no halt and with the crates, numbers and renown that it had, is only tested.
 - The proofs about news say that a tick reports it, or that a job or a forage sends some. That it reaches each player is only tested.
 - The order of the news isn't proved, and can be wrong when two things happen at the same moment. A player may hear of a halt after the `go` that has already ended it (see REVIEWS.md). `status` shows how things stand.
 - Stakes are proved to join on. That the check for this lets every good route through is only tested.
@@ -123,7 +125,7 @@ These hold for every change that's saved, so a command that's added later has to
 - The proofs take Stet's store at its word, including that a change which fails is dropped whole. Apart from the stakes' rails, they don't rule out a panic.
 
 ## What's only tested
-That includes parsing, that each command asks for the right tasks, that work takes its time, the wording of replies and news, the warnings of short track and no coal, the titles, that the news of a delivery comes in order and tells what was earned, when settlers come and go, that an older saved journey opens, that the journey can always go on, the drawing of maps, and players acting at once. So is that confirmed work survives a crash, a power failure or a bad disk, which is simulated for each kind of work, for the throttle, for setting and reaching a halt, for a call at an outpost and for a delivery.
+That includes parsing, that each command asks for the right tasks, that work takes its time, the wording of replies and news, that the lists show each crate's number, the warnings of short track and no coal, the titles, that the news of a delivery comes in order and tells what was earned, when settlers come and go, that an older saved journey opens, that the journey can always go on, the drawing of maps, and players acting at once. So is that confirmed work survives a crash, a power failure or a bad disk, which is simulated for each kind of work, for the throttle, for setting and reaching a halt, for a call at an outpost and for a delivery.
 
 ## The code
 - **The rules** never wait: geometry, motion, railway, country, village, freight, stakes and atlas. state joins them into the saved journey, and state_rules says how that may change. The files named _lemmas hold only proofs.

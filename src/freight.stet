@@ -1,7 +1,7 @@
 // The crates, and the renown that they've earned. Other modules can't write these fields.
 //
-// A crate is known by its outpost's square. It waits there until it's taken, and one that has been
-// taken is either aboard or gone for good.
+// A crate waits on its outpost's square until it's taken, and one that has been taken is either
+// aboard or gone for good. Players know it by the number that it's given as it's loaded.
 import server/store
 import ./country { can_hail, is_beside }
 import ./geometry { Square }
@@ -9,7 +9,12 @@ import ./geometry { Square }
 const ticks_per_square = 3
 const villagers_per_crate = 4
 
-pub data Crate { origin: Square, destination: Square, loaded_at: Size }
+pub data Crate {
+  origin: Square,
+  destination: Square,
+  loaded_at: Size,
+  number: Size = 0,  // An older release saved none, until `number_older_crates` gives it one.
+}
 
 pub Crate is store.Row
 
@@ -50,6 +55,7 @@ data Taken {}
 pub type Freight {
   pub readonly aboard: List<Crate> = [],  // In the order that they were loaded.
   pub readonly renown: Size = 0,
+  pub readonly last_number: Size = 0,  // The highest that any crate has had.
   taken: store.Table<(Int, Int), Taken> = store.Table(),
 }
 
@@ -74,18 +80,31 @@ pub fn Freight.follows_from(self, before: Freight) -> Bool {
   })
     and @aboard.all(crate => {
       before.aboard.has(crate)
+        or before.aboard.has(Crate { ..crate, number: 0 })
         or (before.is_waiting(crate.origin) and not @is_waiting(crate.origin))
     })
 }
 
-// No crate that's aboard is also waiting, is aboard twice, or has reached its destination.
+// A crate keeps its number, and a new one's is higher than any that has been given.
+pub spec fn Freight.keeps_numbers_of(self, before: Freight) -> Bool {
+  before.last_number <= @last_number and every crate in @aboard {
+    before.aboard.has(crate)
+      or (before.is_waiting(crate.origin) and crate.number > before.last_number)
+  }
+}
+
+// No crate that's aboard is also waiting, is aboard twice, or has reached its destination. Their
+// numbers rise, and none is above the last that was given.
 pub spec fn Freight.is_sound(self, front: Square) -> Bool {
   opaque
 
   every i, crate in @aboard {
     not @is_waiting(crate.origin)
       and not is_beside(crate.destination, front)
-      and every j in 0..i { @aboard[j].origin != crate.origin }
+      and 1 <= crate.number <= @last_number
+      and every j in 0..i {
+        @aboard[j].origin != crate.origin and @aboard[j].number < crate.number
+      }
   }
 }
 
@@ -110,23 +129,45 @@ pub proof fn nothing_has_arrived(freight: Freight, front: Square, now: Int) {
   }
 }
 
-pub fn Freight.load(edit self, crate: Crate) {
-  proved require @is_waiting(crate.origin)
-  claim every front: Square {
-    if (old self).is_sound(front) and not is_beside(crate.destination, front) { @is_sound(front) }
-  }
-
-  @taken.insert((crate.origin.x, crate.origin.y), Taken {})
-  @aboard.push(crate)
+// Whether an older release loaded the crates that are aboard, and they have yet to be numbered.
+pub fn Freight.lacks_numbers(self) -> Bool {
+  @last_number == 0 and not @aboard.is_empty() and @aboard.all(crate => crate.number == 0)
 }
 
-// Throws away the crate from the outpost on this square.
-pub fn Freight.drop(edit self, origin: Square) -> Crate fails Hitch {
+pub fn Freight.number_older_crates(edit self) {
+  // **They get the numbers that the older release showed,** and the next crate follows on.
+  claim if (old self).lacks_numbers() {
+    @last_number == old @aboard.size
+      and @aboard.size == old @aboard.size
+      and every i, crate in old @aboard { @aboard[i] == Crate { ..crate, number: i + 1 } }
+  } else {
+    identical(self, old self)
+  }
+
+  if not @lacks_numbers() { return }
+  @aboard = List.filled_by(@aboard.size, i => Crate { ..@aboard[i], number: i + 1 })
+  @last_number = @aboard.size
+}
+
+pub fn Freight.load(edit self, origin: Square, destination: Square, now: Size) -> Crate {
+  proved require @is_waiting(origin)
+  claim every front: Square {
+    if (old self).is_sound(front) and not is_beside(destination, front) { @is_sound(front) }
+  }
+
+  @taken.insert((origin.x, origin.y), Taken {})
+  @last_number += 1
+  crate = Crate { origin, destination, loaded_at: now, number: @last_number }
+  @aboard.push(crate)
+  crate
+}
+
+pub fn Freight.drop(edit self, number: Int) -> Crate fails Hitch {
   claim every front: Square {
     if (old self).is_sound(front) { @is_sound(front) }
   }
 
-  index = @aboard.find_where(crate => crate.origin == origin) else fail Hitch.not_aboard
+  index = @aboard.find_where(crate => crate.number == number) else fail Hitch.not_aboard
   @aboard.remove(index)
 }
 

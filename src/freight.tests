@@ -11,7 +11,7 @@ const badger_landing = Square { x: 32, y: 8 }
 test "a crate is on time up to the 81st tick after its loading, and is paid for once" {
   (ticks, earned) = each((1, 27), (81, 27), (82, 13), (1_000_000, 13))
   var freight = Freight.new()
-  freight.load(Crate { origin: Square { x: 6, y: 7 }, destination: badger_landing, loaded_at: 50 })
+  _ = freight.load(Square { x: 6, y: 7 }, badger_landing, 50)
   expect freight.deliver(badger_landing, 50 + ticks).map(it => (it.is_on_time, it.earned))
     == [(earned == 27, earned)]
   expect freight.deliver(badger_landing, 50 + ticks).is_empty()
@@ -20,16 +20,8 @@ test "a crate is on time up to the 81st tick after its loading, and is paid for 
 
 test "crates go down in the order loaded, and a title comes with the one that earns it" {
   var freight = Freight.new()
-  elsewhere = Crate {
-    origin: Square { x: 0, y: 0 },
-    destination: Square { x: 0, y: 24 },
-    loaded_at: 0,
-  }
-
-  freight.load(elsewhere)
-  for (x, y) in [(32, 30), (8, 8), (52, 8)] {
-    freight.load(Crate { origin: Square { x, y }, destination: badger_landing, loaded_at: 0 })
-  }
+  elsewhere = freight.load(Square { x: 0, y: 0 }, Square { x: 0, y: 24 }, 0)
+  for (x, y) in [(32, 30), (8, 8), (52, 8)] { _ = freight.load(Square { x, y }, badger_landing, 0) }
 
   deliveries = freight.deliver(badger_landing, 61)
   expect deliveries.map(it => it.earned) == [22, 24, 10]

@@ -110,8 +110,7 @@ fn post_for(job: Job) -> Post {
 
 // A route is placed once, from where the railhead is now. If someone else moves the railhead
 // meanwhile, the next piece is refused because it doesn't join, and isn't laid somewhere unplanned.
-// Likewise, laying along the stakes stops at the first piece that's no longer staked next, and a
-// drop is for the crate that has that number now, however the crates are renumbered.
+// Likewise, laying along the stakes stops at the first piece that's no longer staked next.
 fn tasks_for(job: Job, state: State) -> List<Task> {
   match job {
     :lift(count) => List.filled(count else rail_count, Task.lift)
@@ -125,9 +124,7 @@ fn tasks_for(job: Job, state: State) -> List<Task> {
     :unstake(count) => [:unstake(count)]
     :undo => [:take_back]
     :load => [:load]
-    :drop(number) if 1 <= number <= state.freight.aboard.size => [
-      :drop(state.freight.aboard[number - 1].origin),
-    ]
+    :drop(number) if state.freight.aboard.any(crate => crate.number == number) => [:drop(number)]
     :drop(_) => []
   }
 }
@@ -146,11 +143,11 @@ pub fn do_planned_task(job: Job, earlier: State, index: Size, edit state: State)
   // **Plain `unstake` leaves no stakes.**
   claim if succeeds and job is :unstake(none) { state.stakes.pieces.is_empty() }
 
-  // **`drop N` throws away the crate that had that number, and no other.**
+  // **`drop N` throws away the crate whose number is N, and no other.**
   claim if succeeds and job is :drop(number) {
-    (was, meant) = (old state.freight.aboard, earlier.freight.aboard[number - 1].origin)
+    was = old state.freight.aboard
     any i, crate in was {
-      crate.origin == meant and state.freight.aboard == was[..i] + was[i + 1..]
+      crate.number == number and state.freight.aboard == was[..i] + was[i + 1..]
     }
   }
 

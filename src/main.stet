@@ -33,6 +33,10 @@ fn begin_or_resume(seed: Int?) {
       "this journey has seed {saved_seed}. For a new one, give another --data",
     )
   }
+
+  if database.state().freight.lacks_numbers() {
+    database.change(rules.no_caller(), (state, _) => state.number_older_crates())
+  }
 }
 
 fn run_listener(address: net.Address) {

@@ -1578,3 +1578,58 @@ test "a drop that waits its turn is refused if its crate has gone, and the other
     expect listed(work("bo", "survey")) == ["2. For Bitter Halt"]
   })
 }
+
+test "no number is given twice, whatever is dropped or delivered, and across crashes" {
+  at_cinder_mill(() => {
+    drop_the_first_of_two()
+    crash_and_return()
+    expect listed(freight("ann")) == ["2. For Bitter Halt"]
+    travel("ssrssdlrss")
+    _ = work("ann", "load")
+    expect listed(freight("ann")) == ["2. For Bitter Halt", "3. For Ash Well"]
+
+    travel("lludsussssussdsrlss", forages: 4)
+    travel("sssssssssslrsuslrs", forages: 6)
+    expect listed(freight("ann")) == ["3. For Ash Well"]
+    expect work("ann", "drop 1\ndrop 2\ndrop 3")
+      == "{not_aboard}\n{not_aboard}\nYou dropped the crate for Ash Well."
+
+    crash_and_return()
+    _ = work("ann", "load")
+    expect listed(freight("ann")) is [line] and line.starts_with("4. For ")
+  })
+}
+
+// The last release without lasting numbers saved this, after loading five crates.
+const journey_before_numbers = embed "journey_before_numbers/"
+
+test "in an older journey, the crates aboard keep the numbers that they showed" {
+  scenarios.run(main, autostart: false, () => {
+    for (name, contents) in journey_before_numbers { scenarios.write_file("data/{name}", contents) }
+    start(["--listen", "127.0.0.1:8090"])
+    _ = hear_until("ann", "Railhead", "ann\n")
+    expect freight("ann") == """
+      Renown 13: the village is unknown. Crates: 2 of 2.
+      1. For Fox Fold at 18 3, 24 west and 17 south. Worth 30 within 28 s.
+      2. For Tin Fold at 41 -6, 1 west and 26 south. Worth 27 within 80 s.
+
+      """
+    expect work("ann", "drop 1") == "You dropped the crate for Fox Fold."
+    crash_and_return()
+    expect listed(freight("ann")) == ["2. For Tin Fold"]
+    travel("srssssdslrssu", forages: 4)
+    _ = work("ann", "load")
+    expect listed(freight("ann")) == ["2. For Tin Fold", "3. For Widow Gap"]
+  })
+}
+
+test "whatever fails as an older journey is first opened, its crates are numbered once" {
+  scenarios.run(main, autostart: false, () => {
+    for (name, contents) in journey_before_numbers { scenarios.write_file("data/{name}", contents) }
+    simulate(() => start(["--listen", "127.0.0.1:8090"]))
+    power_loss()
+    start(["--listen", "127.0.0.1:8090"])
+    board("ann")
+    expect listed(freight("ann")) == ["1. For Fox Fold", "2. For Tin Fold"]
+  })
+}

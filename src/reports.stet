@@ -44,9 +44,8 @@ pub fn freight(state: State) -> Text {
 }
 
 pub fn crate_lines(state: State, from: Square) -> List<Text> {
-  List.filled_by(state.freight.aboard.size, i => {
-    crate = state.freight.aboard[i]
-    "{i + 1}. For {state.address(crate)}, {bearing(from, crate.destination)}. {prospects(crate, state.ticks)}."
+  state.freight.aboard.map(crate => {
+    "{crate.number}. For {state.address(crate)}, {bearing(from, crate.destination)}. {prospects(crate, state.ticks)}."
   })
 }
 

@@ -50,6 +50,8 @@ pub fn State.begin(edit self, seed: Int) {
   @atlas.uncover(@survey_area())
 }
 
+pub fn State.number_older_crates(edit self) { @freight.number_older_crates() }
+
 // The squares that a close view shows.
 pub fn view_around(center: Square) -> Area { Area.around(center, 11, 7) }
 
@@ -123,7 +125,7 @@ pub type Task =
   | stake(List<Piece>)
   | unstake(Size?)  // With no count, it's for all of them.
   | load
-  | drop(origin: Square)
+  | drop(number: Int)
 
 // Returns a label for what was moved or found.
 pub fn State.perform(edit self, task: Task, party_leader: Text? = none) -> Text {
@@ -194,14 +196,14 @@ pub fn State.perform(edit self, task: Task, party_leader: Text? = none) -> Text 
   }
 
   // A drop takes just its own crate, and only loading and dropping touch the freight.
-  claim if task is :drop(origin) {
+  claim if task is :drop(number) {
     was = old @freight.aboard
     if succeeds {
       any i, crate in was {
-        crate.origin == origin and @freight.aboard == was[..i] + was[i + 1..]
+        crate.number == number and @freight.aboard == was[..i] + was[i + 1..]
       }
     } else {
-      every crate in was { crate.origin != origin }
+      every crate in was { crate.number != number }
     }
   }
 
@@ -232,7 +234,7 @@ pub fn State.perform(edit self, task: Task, party_leader: Text? = none) -> Text 
     }
     :unstake(count) => @stakes.pull_up(count else @stakes.pieces.size).with_noun("stake", "stakes")
     :load => @load(party_leader)
-    :drop(origin) => @drop(origin)
+    :drop(number) => @drop(number)
   }
 }
 
@@ -247,9 +249,16 @@ fn State.load(edit self, party_leader: Text?) -> Text {
       and 4 * (old @freight.aboard.size + 1) <= (old @village).population())
   claim if succeeds {
     here is some(origin)
+      and @freight.last_number == old @freight.last_number + 1
       and @freight.aboard
-        == old @freight.aboard
-          + [Crate { origin, destination: @country.crate_destination(origin), loaded_at: @ticks }]
+        == old @freight.aboard + [
+          Crate {
+            origin,
+            destination: @country.crate_destination(origin),
+            loaded_at: @ticks,
+            number: @freight.last_number,
+          },
+        ]
   }
 
   claim identical(self, State { ..old self, freight: @freight })
@@ -261,16 +270,15 @@ fn State.load(edit self, party_leader: Text?) -> Text {
   if not @freight.is_waiting(origin) { fail Hitch.no_crate_left(outpost.name) }
   if party_leader is some(leader) { fail Hitch.villagers_out(leader) }
   if @freight.aboard.size >= room_for(@village.population()) { fail Hitch.no_room }
-  crate = Crate { origin, destination: @country.crate_destination(origin), loaded_at: @ticks }
-  @freight.load(crate)
+  crate = @freight.load(origin, @country.crate_destination(origin), @ticks)
   "{@address(crate)}, worth {crate.worth()} within {crate.ticks_left(@ticks)} s"
 }
 
-fn State.drop(edit self, origin: Square) -> Text {
+fn State.drop(edit self, number: Int) -> Text {
   claim identical(self, State { ..old self, freight: @freight })
   claim if (old self).has_sound_freight() { @has_sound_freight() }
 
-  @country.outpost_of(@freight.drop(origin).destination).name
+  @country.outpost_of(@freight.drop(number).destination).name
 }
 
 pub fn State.address(self, crate: Crate) -> Text {

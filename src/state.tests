@@ -301,7 +301,7 @@ test "at any one throttle, the crew is warned just once, with four to eight rail
 // Puts a crate aboard from nowhere in particular.
 fn State.stow(edit self, destination: Square) {
   origin = Square { x: destination.x + 30 + @freight.aboard.size, y: destination.y }
-  @freight.load(Crate { origin, destination, loaded_at: @ticks })
+  _ = @freight.load(origin, destination, @ticks)
 }
 
 test "crates make speed dearer, and less than a pace's coal counts as none" {
@@ -406,7 +406,7 @@ test "the store refuses to put a crate back, or to take one that doesn't come ab
   expect broken_rule(before, (edit state) => state.stow(mallow_cross)) == ""
   expect broken_rule(before, (edit state) => {
     state.stow(mallow_cross)
-    _ = state.freight.drop(state.freight.aboard[0].origin)
+    _ = state.freight.drop(1)
   }) == "a crate is loaded once"
 
   before.stow(mallow_cross)

@@ -40,6 +40,10 @@ pub State is saved_state.Stored {
 
       proved require if before.has_sound_stakes() { after.has_sound_stakes() }
       proved require if before.has_sound_freight() { after.has_sound_freight() }
+      proved require if before.has_sound_freight() {
+        after.freight.keeps_numbers_of(before.freight)
+      }
+
       proof nothing_has_arrived(
         before.freight,
         before.railway.front_piece().start.square,
