@@ -1633,3 +1633,85 @@ test "whatever fails as an older journey is first opened, its crates are numbere
     expect listed(freight("ann")) == ["1. For Fox Fold", "2. For Tin Fold"]
   })
 }
+
+// ## The order of the news
+
+// The throttle orders and halts that this player has heard of, as any other player would hear them.
+fn driving_news(name: Str, heard: Str) -> List<Text> {
+  heard.replace("You set ", "* {name} sets ").lines().filter_map(line => {
+    if line.contains(" sets ") or line.contains(" has halted ") { "{line[2..]}" } else { none }
+  })
+}
+
+// Has ann, bo and cy each play their part at once, and returns the driving news that each heard.
+fn drive_together(part: concurrent fn(Str) -> Text) -> List<List<Text>> {
+  tasks.map(three_names, name => {
+    heard = part(name)
+    wait(1m)
+    driving_news(name, heard + send(name, ""))
+  })
+}
+
+// Sends a command, and returns any news that had arrived.
+fn give(name: Str, command: Str) -> Text {
+  write_bytes(name, "{command}\n", 1ms).bytes().utf8_lossy()
+}
+
+test "everyone hears of a halt and a go at about that moment in the order that they took effect" {
+  (delay, save_time) = (each(0..20) * 125ms, each(0ms, 700ms))
+  with_three_aboard(() => {
+    _ = work("ann", "stop at 1 0\ngo slow")
+    for name in ["bo", "cy"] { _ = write_bytes(name, "", 10ms) }
+    wait(3s + delay)
+    if save_time > 0s { set_disk_fault(:slow(save_time)) }
+    accounts = drive_together(name => give(name, if name == "bo" { "go slow" } else { "" }))
+
+    (halt, order) = ("The engine has halted at 1 0.", "bo sets the throttle to slow.")
+    has_stayed = headline("cy").contains("Engine at 1 0, standing")
+    for account in accounts {
+      expect account == if has_stayed { [order, halt] } else { [halt, order] }
+    }
+  })
+}
+
+test "of two orders that are given together, everyone hears last of the one that stands" {
+  (first, second) = each(("stop at 2 0", "stop at 3 0"), ("stop", "go full"))
+  is_disk_slow = each(false, true)
+  with_three_aboard(() => {
+    if is_disk_slow { set_disk_fault(:slow(700ms)) }
+    accounts = simulate(only: [], () => {
+      drive_together(name => give(name, match name {
+        "ann" => first
+        "bo" => second
+        else => ""
+      }))
+    })
+
+    status = headline("cy")
+    standing = if status.contains("Halt at 2 0") {
+      "ann sets a halt at 2 0."
+    } else if status.contains("Halt at 3 0") {
+      "bo sets a halt at 3 0."
+    } else if status.contains("throttle full") {
+      "bo sets the throttle to full."
+    } else {
+      "ann sets the throttle to stop."
+    }
+
+    for account in accounts { expect account.size == 2 and account[1] == standing }
+  })
+}
+
+test "a go that was typed long before a halt starts the engine again, and is heard of after it" {
+  with_three_aboard(() => {
+    _ = work("bo", "stop at 1 0\ngo slow")
+    accounts =
+      drive_together(name => give(name, if name == "ann" { "lay {north_line}\ngo" } else { "" }))
+    for account in accounts {
+      expect account.last_items(2)
+        == ["The engine has halted at 1 0.", "ann sets the throttle to half."]
+    }
+
+    expect headline("cy").contains("Engine at 7 14, standing, throttle half.")
+  })
+}
