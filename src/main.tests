@@ -1715,3 +1715,53 @@ test "a go that was typed long before a halt starts the engine again, and is hea
     expect headline("cy").contains("Engine at 7 14, standing, throttle half.")
   })
 }
+
+// Times are in quarters of a second, so that orders often meet each other and the ticks.
+type Quarters = Int where 0 <= it <= 8
+type OpeningSquare = Int where 1 <= it <= 5
+type Order = stop | go_slow | go_full | stop_at(OpeningSquare)
+type Part = List<(Order, Quarters)> where it.size <= 6
+
+fn play(name: Str, part: Part) -> Text {
+  var heard = ""
+  for (order, pause) in part {
+    wait(pause * 250ms)
+    heard.add(give(name, match order {
+      :stop => "stop"
+      :go_slow => "go slow"
+      :go_full => "go full"
+      :stop_at(x) => "stop at {x} 0"
+    }))
+  }
+
+  heard
+}
+
+test "whatever is ordered, all hear the same account of it, which ends as the status does" (
+  parts: [Part; 3],
+  save_time: Quarters,
+) {
+  set_time_limit(120s)
+  with_three_aboard(() => {
+    if save_time > 0 { set_disk_fault(:slow(save_time * 250ms)) }
+    accounts = drive_together(name => play(name, parts[three_names.find(name) else panic("who?")]))
+    expect accounts[1] == accounts[0] and accounts[2] == accounts[0]
+
+    var throttle = "stop.", halt = ""
+    for line in accounts[0] {
+      if line.cut_text("sets the throttle to ").1 is some(notch) {
+        throttle = notch
+        if notch == "stop." { halt = "" }
+      } else if line.cut_text("sets a halt at ").1 is some(place) {
+        halt = " Halt at {place}"
+      } else {
+        expect line.replace("The engine has halted", " Halt") == halt
+        (throttle, halt) = ("stop.", "")
+      }
+    }
+
+    status = headline("cy")
+    expect status.contains("throttle {throttle}")
+    expect status.ends_with("rails.{halt}") or status.ends_with("rail.{halt}")
+  })
+}
