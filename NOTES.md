@@ -1,7 +1,7 @@
 # Notes
 
 ## Open questions
-- Should a `go` that was typed just before the engine halts, but takes effect just after, start it again? It does, since an order counts from when its 0.5 s are up, and the crew hears of it after the halt.
+None.
 
 ## Rules that must always hold
 1. Every one of the forty rails is in exactly one place.
@@ -25,6 +25,7 @@
 19. The crew is told of a halt only when the engine stands on that square, and it then stays there until someone types `go`.
 20. The engine never rolls past a halt that's set.
 21. A crate's number never changes or passes to another crate, so `drop N` only ever throws away the crate that was shown as N.
+22. Every player hears of throttle orders, halts set and halts reached in the order that they took effect, counting the replies to their own orders.
 
 ## Other rules
 - The crew can't lose. Bad planning costs time, supplies and villagers, but the journey can always go on.
@@ -36,6 +37,7 @@
 - A staked route may come to a square twice, and a halt is for the first time. The square under the engine's front is refused even if it's staked again. One further back is accepted if it's staked again.
 - A halt whose square has left the route does nothing until track is laid there again.
 - An engine that stands short of the far end of its halt's rail, because the throttle was at stop, hasn't halted, and the halt stays set.
+- A `go` counts from when it takes effect, so it ends a halt even if it was typed long before.
 - `go stop` is another way to type plain `stop`, so it clears a halt.
 - Each pace of speed gained above slow burns 4 coal, and 2 more for each crate aboard as the tick begins. With less than that, the village is out of coal: the engine can keep its speed, and can still reach slow. Everyone is told when a burn or a load brings that about.
 - A piece takes 1 timber for each level that it's above or below the ground, 2 more on a lake and 4 more in a crag. A ramp is measured at whichever end is nearer the ground. Timber is never given back.
@@ -67,5 +69,5 @@
 - In a journey from before there was freight, crates wait even at outposts that it has called at.
 - Land is blank on the map until the engine has come near it, or it has been surveyed. A close view shows `{!}` even there, but the engine, track, stakes and next piece are drawn over it.
 - A name is up to 16 ASCII letters or digits, in any case, so that no two look alike. A first line that can't be a name closes the connection.
-- Up to 200 players can connect. A line over 400 bytes, or 30 minutes of silence, ends a connection. A player who is 32 KB of news behind misses some, and is told so.
+- Up to 200 players can connect. A line over 400 bytes, or 30 minutes of silence, ends a connection. A player who is 32 KB of news behind misses some, and is told so, but never misses a reply.
 - The server refuses to start if `--seed` isn't the saved journey's.

@@ -115,7 +115,7 @@ These hold for every change that's saved, so a command that's added later has to
 ### Where the proofs stop
 - The last five rules, about room to stop at a halt, crates aboard, their numbers, renown and stakes, are proved for a journey that this release began. They aren't checked when a saved journey is opened. That an older one obeys them, and opens with no halt and with the crates, numbers and renown that it had, is only tested.
 - The proofs about news say that a tick reports it, or that a job or a forage sends some. That it reaches each player is only tested.
-- The order of the news isn't proved, and can be wrong when two things happen at the same moment. A player may hear of a halt after the `go` that has already ended it (see REVIEWS.md). `status` shows how things stand.
+- Orders and ticks are proved to go through the one function that keeps their news in order. That everyone then hears of throttle orders and halts in the order that they took effect is only tested. The news of other work that ends at the same moment may come in either order.
 - Stakes are proved to join on. That the check for this lets every good route through is only tested.
 - The proof about loading takes the server's word for whether a party is out. That, and which refusal is given when several apply, are only tested.
 - The proofs about tasks don't say that a job goes on to do each of its tasks. That's only tested.
@@ -128,6 +128,6 @@ These hold for every change that's saved, so a command that's added later has to
 That includes parsing, that each command asks for the right tasks, that work takes its time, the wording of replies and news, that the lists show each crate's number, the warnings of short track and no coal, the titles, that the news of a delivery comes in order and tells what was earned, when settlers come and go, that an older saved journey opens, that the journey can always go on, the drawing of maps, and players acting at once. So is that confirmed work survives a crash, a power failure or a bad disk, which is simulated for each kind of work, for the throttle, for setting and reaching a halt, for a call at an outpost and for a delivery.
 
 ## The code
-- **The rules** never wait: geometry, motion, railway, country, village, freight, stakes and atlas. state joins them into the saved journey, and state_rules says how that may change. The files named _lemmas hold only proofs.
+- **The rules** never wait: geometry, motion, railway, country, village, freight, stakes, atlas and notices. state joins them into the saved journey, and state_rules says how that may change. The files named _lemmas hold only proofs.
 - **The words and pictures** are in reports, survey and maps.
-- **The server** is main, with talk and session for each connection, protocol to parse a line, jobs and foraging for work that takes time, crew for who's aboard and who's out, and clock to move the engine.
+- **The server** is main, with talk and session for each connection, protocol to parse a line, jobs and foraging for work that takes time, crew for who's aboard and who's out, clock to move the engine, and driving to keep the news of orders and ticks in order.

@@ -1,10 +1,11 @@
 // Moves the journey on, one tick each second, while the crew is awake.
 import semaphore
 import tasks
-import server/rules
 import ./crew
+import ./driving
+import ./notices { Notice }
 import ./reports
-import ./state { Event, State, database }
+import ./state { State }
 
 const tick_time = 1s
 
@@ -17,21 +18,22 @@ pub fn new_lock() -> semaphore.Semaphore { semaphore.Semaphore.new(1) }
 // engine that a tick has already moved. It fails only as `f` does, or if the task is canceled.
 pub fn between_ticks<E>(f: fn() fails E) { semaphore.with_permit(TickLock, () => f()) }
 
-fn tick() -> List<Event> {
+fn tick() {
   // **The engine is held exactly when a party is out as the tick begins.**
   claim before State.tick(_, is_held) {
     any crew.party_leader() returned leader { is_held == (leader is not none) }
   }
 
   is_party_out = crew.party_leader() is not none
-  database.change(rules.no_caller(), (state, _) => state.tick(is_party_out))
+  driving.change((edit state) => state.tick(is_party_out)
+    .map(event => Notice { news: reports.news(event) }))
 }
 
 pub fn run() {
   var is_failing = false
   while tasks.sleep(tick_time) is :woke {
     if not crew.is_awake() { continue }
-    events = semaphore.with_permit(TickLock, () => tick()) catch e {
+    semaphore.with_permit(TickLock, () => tick()) catch e {
       if not is_failing and not tasks.is_canceled() {
         Log.line("can't save a tick: {e}")
         crew.tell_everyone("Time stands still until the journey can be saved again.")
@@ -42,6 +44,5 @@ pub fn run() {
     }
 
     is_failing = false
-    for event in events { crew.tell_everyone(reports.news(event)) }
   }
 }

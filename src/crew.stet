@@ -2,6 +2,7 @@
 // of this is saved, so neither a restart nor a bad disk can leave a party out.
 import shared_state { SharedState, Table, Tx, Visitor }
 import tasks
+import ./notices { Notice, Noticeboard }
 
 const max_unread_size = 32 << 10  // A player who is further behind than this misses some news.
 const attention_span = 5m
@@ -23,6 +24,7 @@ pub type Crew {
   hands: Table<Name, Hand> = Table(),
   party_leader: Name? = none,  // Who the villagers are out foraging with.
   last_line_at: MonotonicTime? = none,
+  last_told: Int = 0,  // The number of the last notice that was passed on.
 }
 
 pub shared port Aboard = SharedState<Crew>
@@ -149,6 +151,33 @@ pub fn tell_everyone(news: Str) {
 // Tells the rest of the crew what this member has done.
 pub fn Member.tell_others(self, deed: Str) {
   shared_state.change(Aboard, (crew, tx) => crew.announce(edit tx, "{@name} {deed}", except: @name))
+}
+
+// What the crew hears of this member's order to the driver, and what the member does.
+pub fn Member.notice_of_order(self, order: Str) -> Notice {
+  Notice { news: "{@name} sets {order}.", author: @name, reply: "You set {order}." }
+}
+
+pub fn last_told() -> Int { shared_state.read(Aboard, crew => crew.last_told) }
+
+// Passes on each notice that hasn't been already, whichever change posted it.
+pub fn tell_from(board: Noticeboard) {
+  shared_state.change(Aboard, (crew, tx) => {
+    for (number, notice) in board.after(crew.last_told) {
+      crew.announce(edit tx, notice.news, except: notice.author)
+      crew.answer(edit tx, notice.author, notice.reply)
+      crew.last_told = number
+    }
+  })
+}
+
+// A reply takes its place among the news, but is never missed. A player is owed one at a time.
+fn Crew.answer(edit self, edit tx: Tx, author: Str, reply: Str) {
+  name = Name.of(author) else return
+  edit hand = @hands.get_to_edit(name) else return
+  hand.unread.add("{reply}\n")
+  hand.has_missed_news = false  // so that they're told again if they miss what comes after it
+  tx.wake_all(news_added.derive_from_text(name))
 }
 
 pub fn Member.news_signal(self) -> tasks.Notify { news_added.derive_from_text(@name) }

@@ -12,3 +12,18 @@ test "a player who falls far behind misses news, is told so, and then hears agai
   expect ann.take_news() == "* bo waves.\n"
   expect not bo.has_news()
 }
+
+test "a player who is far behind still gets the reply to an order, and learns of any gap after it"
+    with Aboard = new() {
+  ann = join("ann") else panic("the name is free")
+  bo = join("bo") else panic("the name is free")
+  for _ in 0..2_000 { bo.tell_others("waves a flag.") }
+
+  var board = Noticeboard.new()
+  board.post([ann.notice_of_order("a halt at 2 0"), bo.notice_of_order("a halt at 3 0")], 0)
+  tell_from(board)
+  tell_from(board)
+  expect ann.take_news()
+    .ends_with("* You missed some news.\nYou set a halt at 2 0.\n* You missed some news.\n")
+  expect bo.take_news() == "* ann sets a halt at 2 0.\nYou set a halt at 3 0.\n"
+}

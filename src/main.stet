@@ -11,8 +11,14 @@ import server/rules
 import server/saved_state
 import ./clock { TickLock }
 import ./crew { Aboard }
-import ./state { database }
+import ./driving
+import ./state { State, database }
 import ./talk
+
+// **Orders and ticks only take effect in changes whose news is kept in order.**
+claim before State.drive inside driving.change { true }
+claim before State.set_halt inside driving.change { true }
+claim before State.tick inside driving.change { true }
 
 data Options is cli.Cli {
   listen: net.Address,  // where players connect

@@ -10,6 +10,7 @@ import ./freight {
 }
 import ./geometry { Area, Piece, Shape, Square }
 import ./motion { Speed, Throttle }
+import ./notices { Noticeboard }
 import ./railway { Railway, kind_of }
 import ./stakes { BadRoute, Stakes }
 import ./village { Meal, Village }
@@ -33,6 +34,7 @@ pub type State {
   pub readonly ticks: Size = 0,
   pub readonly distance: Size = 0,  // How many rails the engine has rolled onto.
   calls: store.Table<(Int, Int), Call> = store.Table(),  // By the outpost's square.
+  pub noticeboard: Noticeboard = Noticeboard.new(),
 }
 
 pub State is store.Tables

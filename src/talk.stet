@@ -2,12 +2,13 @@
 import error
 import net
 import server/listener
-import server/rules
 import ./crew { Member, Name }
+import ./driving
 import ./foraging
 import ./geometry { Square }
 import ./jobs
 import ./maps
+import ./motion { Throttle }
 import ./protocol { Command }
 import ./reports
 import ./session { max_line_size }
@@ -86,27 +87,35 @@ fn obey(edit connection: listener.Connection, member: Member, command: Command) 
     :map => maps.journey(database.state())
     :forage => foraging.run(edit connection, member)
     :work(job) => jobs.run(edit connection, member, job)
-    :drive(throttle) => {
-      session.spend_time(edit connection, member, speaking_time)
-      database.change(rules.no_caller(), (state, _) => state.drive(throttle))
-      member.tell_others("sets the throttle to {throttle.name}.")
-      "You set the throttle to {throttle.name}."
-    }
-    :stop_at(square) => order_halt(edit connection, member, square) catch BadHalt(reason) {
-      "No: {reports.bad_halt(reason, square)}."
+
+    // If an order is obeyed, its reply comes with the news.
+    :drive(throttle) => return order_throttle(edit connection, member, throttle)
+    :stop_at(square) => return order_halt(edit connection, member, square) catch BadHalt(reason) {
+      connection.send("No: {reports.bad_halt(reason, square)}.\n")
     }
   }
 
   connection.send("{reply}\n")
 }
 
+fn order_throttle(edit connection: listener.Connection, member: Member, throttle: Throttle) {
+  session.spend_time(edit connection, member, speaking_time)
+  notice = member.notice_of_order("the throttle to {throttle.name}")
+  driving.change((edit state) => {
+    state.drive(throttle)
+    [notice]
+  })
+}
+
 // Like work, it's refused at once if it can't be obeyed, and is judged again when its time is up.
-fn order_halt(edit connection: listener.Connection, member: Member, square: Square) -> Text {
+fn order_halt(edit connection: listener.Connection, member: Member, square: Square) {
   database.state().check_halt(square)
   session.spend_time(edit connection, member, speaking_time)
-  database.change(rules.no_caller(), (state, _) => state.set_halt(square))
-  member.tell_others("sets a halt at {reports.place(square)}.")
-  "You set a halt at {reports.place(square)}."
+  notice = member.notice_of_order("a halt at {reports.place(square)}")
+  driving.change((edit state) => {
+    state.set_halt(square)
+    [notice]
+  })
 }
 
 fn status() -> Text { reports.status(database.state(), crew.party_leader()) }

@@ -1,0 +1,28 @@
+// News that has to be heard in the order that it happened. Changes that are saved together may
+// return in any order, so each posts its notices as part of the change, and the crew is told from
+// the board. The board isn't written to disk.
+import server/store
+
+// Its author, if it has one, hears the reply in place of the news.
+pub data Notice { news: Text, author: Text = "", reply: Text = "" }
+
+pub type Noticeboard { posted: store.Table<Int, Notice, store.Unsaved> = store.Table() }
+
+pub Noticeboard is store.Tables
+
+pub fn Noticeboard.new() -> Noticeboard { Noticeboard {} }
+
+// Numbers the notices and puts them up, and takes down those before the last that the crew has been
+// told. That one stays, so the numbers go on rising even if `last_told` is out of date.
+pub fn Noticeboard.post(edit self, take notices: List<Notice>, last_told: Int) {
+  for number in @posted.all().before(last_told).keys() { @posted.remove(number) }
+  var number = @posted.all().reversed().limit(1).keys().first() else last_told
+  for notice in take notices {
+    number += 1
+    @posted.insert(number, notice)
+  }
+}
+
+pub fn Noticeboard.after(self, number: Int) -> List<(Int, Notice)> {
+  @posted.all().after(number).to_list()
+}
