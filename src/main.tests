@@ -1765,3 +1765,34 @@ test "whatever is ordered, all hear the same account of it, which ends as the st
     expect status.ends_with("rails.{halt}") or status.ends_with("rail.{halt}")
   })
 }
+
+// ## Loads that leave no coal
+
+const no_coal: Str = "* The coal has run out. The villagers can only crank the engine up to slow.\n"
+
+// Has ann load the second crate this long after bo drops the first. Each of them then hears that
+// the coal has run out, once and after the load, or else not at all.
+fn swap_crates(delay: Duration, is_announced: Bool) {
+  for name in ["ann", "bo"] { _ = write_bytes(name, "", 10ms) }
+  accounts = tasks.map(["ann", "bo"], name => {
+    wait(max(if name == "ann" { delay } else { -delay }, 0s))
+    heard = give(name, if name == "ann" { "load" } else { "drop 1" })
+    wait(20s)
+    heard + send(name, "")
+  })
+
+  for heard in accounts {
+    (before, after) = heard.cut_text("loaded a crate for Bitter Halt")
+    expect heard.contains(first_drop) and not before.contains(no_coal)
+    expect after?.count(no_coal) == if is_announced { 1 } else { 0 }
+  }
+}
+
+test "everyone is told when a load uses up the coal that a drop had just freed" {
+  delay = each(300ms, 1s, 1800ms, 2500ms)
+  at_cinder_mill(() => swap_crates(delay, is_announced: true))
+}
+
+test "a load isn't announced if the village was out of coal before it" {
+  at_cinder_mill(() => swap_crates(-1s, is_announced: false))
+}
