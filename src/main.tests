@@ -1796,3 +1796,33 @@ test "everyone is told when a load uses up the coal that a drop had just freed" 
 test "a load isn't announced if the village was out of coal before it" {
   at_cinder_mill(() => swap_crates(-1s, is_announced: false))
 }
+
+type Chore { is_load: Bool, pause: Int where 0 <= it <= 16 }  // The pause is in quarters too.
+
+test "however loads and drops overlap, a load is announced just if it's what left no coal" (
+  chores: [Chore; 3],
+  save_time: Quarters,
+) {
+  set_time_limit(120s)
+  at_cinder_mill(() => {
+    board("cy")
+    if save_time > 0 { set_disk_fault(:slow(save_time * 250ms)) }
+
+    // No two begin together, so they take effect in the order that they begin.
+    starts = List.filled_by(3, i => chores[i].pause * 250ms + i * 50ms)
+    accounts = tasks.map_index(3, i => {
+      wait(starts[i])
+      heard = give(three_names[i], if chores[i].is_load { "load" } else { "drop 1" })
+      wait(20s)
+      heard + send(three_names[i], "")
+    })
+
+    // The 4 coal buys a pace only with no crate aboard, and there's one crate to load.
+    in_order = [0, 1, 2].sorted_by(i => starts[i]).map(i => chores[i].is_load)
+    is_announced = not in_order[0] and in_order.has(true)
+    for heard in accounts {
+      expect heard.count(no_coal) == if is_announced { 1 } else { 0 }
+      expect not heard.cut_text("a crate for Bitter Halt").0.contains(no_coal)
+    }
+  })
+}
