@@ -26,6 +26,7 @@ None.
 20. The engine never rolls past a halt that's set.
 21. A crate's number never changes or passes to another crate, so `drop N` only ever throws away the crate that was shown as N.
 22. Every player hears of throttle orders, halts set and halts reached in the order that they took effect, counting the replies to their own orders.
+23. Everyone is told when a load leaves the village out of coal, whatever the others are doing, and no other load is announced that way.
 
 ## Other rules
 - The crew can't lose. Bad planning costs time, supplies and villagers, but the journey can always go on.
@@ -39,7 +40,7 @@ None.
 - An engine that stands short of the far end of its halt's rail, because the throttle was at stop, hasn't halted, and the halt stays set.
 - A `go` counts from when it takes effect, so it ends a halt even if it was typed long before.
 - `go stop` is another way to type plain `stop`, so it clears a halt.
-- Each pace of speed gained above slow burns 4 coal, and 2 more for each crate aboard as the tick begins. With less than that, the village is out of coal: the engine can keep its speed, and can still reach slow. Everyone is told when a burn or a load brings that about.
+- Each pace of speed gained above slow burns 4 coal, and 2 more for each crate aboard as the tick begins. With less than that, the village is out of coal: the engine can keep its speed, and can still reach slow. Everyone is told when a burn or a load brings that about, even if an outpost's supplies come on the same tick. A load is judged by how things stand just before and just after it takes effect.
 - A piece takes 1 timber for each level that it's above or below the ground, 2 more on a lake and 4 more in a crag. A ramp is measured at whichever end is nearer the ground. Timber is never given back.
 - The track can't cross itself, at any height, but it may cross its old trail or an outpost's square.
 - `undo` puts the rail back in the place at the bow that it was taken from, whoever laid it, and across a restart. Rails that were passed forward since then stay behind the others, in their order.

@@ -18,10 +18,22 @@ import ./village { TooLittleTimber }
 const task_time = 400ms
 const crate_time = 2s
 
+// One more crate can make a pace cost more coal than there is, and no tick would report that.
+data Outcome { label: Text, has_coal_run_out: Bool }
+
 // Does as much of the job as can be done, and returns the reply.
 pub fn run(edit connection: Connection, member: Member, job: Job) -> Text {
   // **The crew hears of any work that's done,** even if the player has gone before the job ends.
   claim after do_task returned _ { Member.tell_others called }
+
+  // **Everyone is told if a task has left the village out of coal,** and not otherwise.
+  claim after do_task returned outcome {
+    if outcome.has_coal_run_out { crew.tell_everyone called }
+  }
+
+  claim before crew.tell_everyone {
+    any do_task returned outcome { outcome.has_coal_run_out }
+  }
 
   planned = tasks_for(job, database.state())
   if planned.is_empty() {
@@ -30,11 +42,11 @@ pub fn run(edit connection: Connection, member: Member, job: Job) -> Text {
   }
 
   session.walk_to(edit connection, member, post_for(job))
-  had_coal = not database.state().is_out_of_coal()
 
   var done = List<Text>(), refusal: Text? = none, ending: EndReason? = none
+  var has_coal_run_out = false
   for task in planned {
-    label = do_task(edit connection, member, task) catch e {
+    outcome = do_task(edit connection, member, task) catch e {
       refusal = match e {
         // A job with no count is meant to go on until it runs out of rails.
         Snag(_) if not done.is_empty() and job is :lift(none) | :pass(none) => none
@@ -54,7 +66,8 @@ pub fn run(edit connection: Connection, member: Member, job: Job) -> Text {
       break
     }
 
-    done.push(label)
+    done.push(outcome.label)
+    if outcome.has_coal_run_out { has_coal_run_out = true }
   }
 
   var lines = List<Text>()
@@ -62,13 +75,9 @@ pub fn run(edit connection: Connection, member: Member, job: Job) -> Text {
     deed = describe(job, done)
     member.tell_others(deed)
     lines.push("You {deed}")
-
-    // One more crate can make a pace cost more coal than there is, and no tick would report that.
-    if job is :load and had_coal and database.state().is_out_of_coal() {
-      crew.tell_everyone(reports.news(:out_of_coal))
-    }
   }
 
+  if has_coal_run_out { crew.tell_everyone(reports.news(:out_of_coal)) }
   if ending is some(reason) { fail reason }
   if refusal is some(reason) { lines.push("No: {reason}.") }
   match job {
@@ -85,7 +94,11 @@ pub fn run(edit connection: Connection, member: Member, job: Job) -> Text {
 
 // A task that can't be done is refused at once. Any other is done when its time has been spent, if
 // it still can be, so a player who hangs up gets nothing early.
-fn do_task(edit connection: Connection, member: Member, task: Task) -> Text {
+fn do_task(edit connection: Connection, member: Member, task: Task) -> Outcome {
+  claim if succeeds {
+    any take_effect returned outcome { outcome == result }
+  }
+
   var trial = copy database.state().value
 
   // allow(lost-edit): this is only to see whether it's refused.
@@ -93,7 +106,20 @@ fn do_task(edit connection: Connection, member: Member, task: Task) -> Text {
 
   session.spend_time(edit connection, member, time_for(task))
   party_leader = crew.party_leader()
-  database.change(rules.no_caller(), (state, _) => state.perform(task, party_leader))
+  database.change(rules.no_caller(), (state, _) => take_effect(edit state, task, party_leader))
+}
+
+fn take_effect(edit state: State, task: Task, party_leader: Text?) -> Outcome {
+  // **Only a load runs the village out of coal,** if it could pay for a pace just before, and can't
+  // with one more crate.
+  spec pace = 4 + 2 * old state.freight.aboard.size
+  claim if succeeds {
+    result.has_coal_run_out == (task is :load and pace <= old state.village.coal < pace + 2)
+  }
+
+  had_coal = not state.is_out_of_coal()
+  label = state.perform(task, party_leader)
+  Outcome { label, has_coal_run_out: had_coal and state.is_out_of_coal() }
 }
 
 fn time_for(task: Task) -> Duration {
