@@ -1826,3 +1826,28 @@ test "however loads and drops overlap, a load is announced just if it's what lef
     }
   })
 }
+
+// ## Time on a bad disk
+
+const time_stops: Str = "* Time stands still until the journey can be saved again."
+const time_moves_on: Str = "* Time moves on again."
+
+fn fail_to_save(fault: scenarios.DiskFault, time: Duration) {
+  set_disk_fault(fault, optional: true)
+  wait(time)
+  set_disk_fault(:ok)
+}
+
+test "everyone hears once that time stands still, and once that it moves on, in each bad spell" {
+  fault = each(scenarios.DiskFault.full, :error)
+  with_two_aboard(() => {
+    _ = work("ann", "lay {north_line}\ngo slow")
+    wait(3s)
+    for name in ["ann", "bo"] { expect not send(name, "").contains("Time") }
+    for _ in 0..2 {
+      fail_to_save(fault, 5s)
+      wait(5s)
+      for name in ["ann", "bo"] { expect send(name, "") == "{time_stops}\n{time_moves_on}\n" }
+    }
+  })
+}
