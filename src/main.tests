@@ -1851,3 +1851,31 @@ test "everyone hears once that time stands still, and once that it moves on, in 
     }
   })
 }
+
+type Spell { is_disk_full: Bool, length: Quarters, pause: Quarters }
+type Spells = List<Spell> where it.size <= 8
+
+test "however the disk fails, nothing happens while the crew believes that time stands still" (
+  spells: Spells,
+) {
+  set_time_limit(120s)
+  with_two_aboard(() => {
+    // Bo's orders are saved along with the ticks, and so can be first to pass on their news.
+    begin("bo", "stop at 1 0\n" + "go slow\n".repeat(60))
+    for spell in spells {
+      wait(spell.pause * 250ms)
+      fail_to_save(if spell.is_disk_full { :full } else { :error }, spell.length * 500ms)
+    }
+
+    wait(70s)
+    heard = send("ann", "")
+    var is_still = false
+    for line in heard.lines().filter(line => not line.starts_with("* bo ")) {
+      expect is_still == (line == time_moves_on)
+      is_still = line == time_stops
+    }
+
+    expect not is_still and heard.contains("Day 2 dawns")
+    if spells.any(spell => spell.length > 2) { expect heard.contains(time_stops) }
+  })
+}
