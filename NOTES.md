@@ -32,6 +32,7 @@ None.
 - The crew can't lose. Bad planning costs time, supplies and villagers, but the journey can always go on.
 - There's one engine for each server, and anyone who can reach the port may play.
 - A tick is a second, and a day is 60 ticks. Time passes only while someone is aboard and a line has been typed in the last five minutes. Otherwise everything freezes, even a rolling engine.
+- Time also stands still while ticks can't be saved. Everyone is told so once, and is told once that it moves on again at the first tick that's saved, before that tick's other news.
 - A rail is 8 paces long, and the engine is three rails long. Slow, half and full are 2, 4 and 8 paces a tick, and plain `go` is half. The throttle stays open at the end of the track, unless it's a halt, so the engine moves on as soon as there's more and no party is out.
 - The crew is warned when a tick brings the rails ahead down to four, or to the engine's speed if that's more. There's no warning if the track was that short already, as when the engine starts, or after `undo`. The rails beyond a halt count too.
 - `stop at` is judged when it's taken up, and again when its time is up. It's refused if the engine is too fast to stand by the far end of that square's rail.

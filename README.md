@@ -126,7 +126,7 @@ These hold for every change that's saved, so a command that's added later has to
 - The proofs take Stet's store at its word, including that a change which fails is dropped whole. Apart from the stakes' rails, they don't rule out a panic.
 
 ## What's only tested
-That includes parsing, that each command asks for the right tasks, that work takes its time, the wording of replies and news, that the lists show each crate's number, a tick's warnings of short track and no coal, the titles, that the news of a delivery comes in order and tells what was earned, when settlers come and go, that an older saved journey opens, that the journey can always go on, the drawing of maps, and players acting at once. So is that confirmed work survives a crash, a power failure or a bad disk, which is simulated for each kind of work, for the throttle, for setting and reaching a halt, for a call at an outpost and for a delivery.
+That includes parsing, that each command asks for the right tasks, that work takes its time, the wording of replies and news, that the lists show each crate's number, a tick's warnings of short track and no coal, the news that time stands still and moves on, the titles, that the news of a delivery comes in order and tells what was earned, when settlers come and go, that an older saved journey opens, that the journey can always go on, the drawing of maps, and players acting at once. So is that confirmed work survives a crash, a power failure or a bad disk, which is simulated for each kind of work, for the throttle, for setting and reaching a halt, for a call at an outpost and for a delivery.
 
 ## The code
 - **The rules** never wait: geometry, motion, railway, country, village, freight, stakes, atlas and notices. state joins them into the saved journey, and state_rules says how that may change. The files named _lemmas hold only proofs.
