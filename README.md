@@ -15,7 +15,7 @@ A game for a crew, played over TCP with any line-by-line client. You drive a vil
     stet build
     tmp/main --listen 127.0.0.1:4040 --seed 1
 
-Each player then connects, as with `nc 127.0.0.1 4040` or telnet, and types a name. The journey is saved in the folder `data`, or the one that `--data` names. `--seed` chooses the country for a new journey, which is otherwise random. There are no passwords and no encryption, so listen only where you trust everyone. An older journey opens with no halt, and one from before there was freight with no renown and every crate waiting. An older release won't open it again afterward.
+Each player then connects, as with `nc 127.0.0.1 4040` or telnet, and types a name. The journey is saved in the folder `data`, or the one that `--data` names. `--seed` chooses the country for a new journey, which is otherwise random. There are no passwords and no encryption, so listen only where you trust everyone. An older journey opens with no halt, and one from before there was freight with no renown and every crate waiting. An older release opens a journey again unless it would lose something that it doesn't know of, such as a halt that's set or the crates' numbers. It then exits with 2, and leaves the journey as it was.
 
 ## Playing
 With seed 1, this reaches the first outpost in half a minute:
