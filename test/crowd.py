@@ -75,11 +75,15 @@ try:
     assert sum(refusal in reply for reply in replies) == CREW - 1
     assert " 22 timber" in ann.ask("status", "^Railhead")
 
-    # Everyone sets a halt, and hears the engine stand there.
-    ask_all(players, "stop at 1 " + "0" * 389, "^You set a halt at 1 0")
+    # Everyone sets a halt, hears the orders in the same order, and hears the engine stand there.
+    replies = ask_all(players, "stop at 1 " + "0" * 389, "^You set a halt at 1 0")
     ann.send("go slow")
-    for player in players:
-        player.read_until("The engine has halted at 1 0")
+    accounts = set()
+    for i, player in enumerate(players):
+        heard = replies[i] + player.read_until("The engine has halted at 1 0")
+        heard = heard.replace("You set", f"* hand{i:03} sets")
+        accounts.add(tuple(re.findall(r"^\* (\w+) sets", heard, re.M)))
+    assert [len(account) for account in accounts] == [CREW + 1]
 
     # Everyone reaches for the same square, and then for the same rails.
     replies = ask_all(players, "lay left at 6 0 east 3", "^Railhead")
