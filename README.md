@@ -1,6 +1,6 @@
 # The Last Forty Rails
 
-A game for a crew, played over TCP with any line-by-line client. You drive a village on wheels across endless country, and you own forty rails. So you lift the track from behind, pass it along the deck, and lay it again before the wheels arrive. Carry crates from outpost to outpost, and hurry, until the village is legendary.
+A game for a crew, played over TCP with any line-by-line client. You drive a village on wheels across endless country, and you own forty rails. So you lift the track from behind, pass it along the deck, and lay it again before the wheels arrive. Carry crates from outpost to outpost, and hurry, until the village is legendary. The crew can't lose. Bad planning costs time, supplies and villagers, but the journey can always go on.
 
 ```
  10 -1 -1 -1 -1 -1 (^)-1 -1 -1      [>] engine, [#] village
@@ -15,7 +15,7 @@ A game for a crew, played over TCP with any line-by-line client. You drive a vil
     stet build
     tmp/main --listen 127.0.0.1:4040 --seed 1
 
-Each player then connects, as with `nc 127.0.0.1 4040` or telnet, and types a name. The journey is saved in the folder `data`, or the one that `--data` names. `--seed` chooses the country for a new journey, which is otherwise random. There are no passwords and no encryption, so listen only where you trust everyone. An older journey opens with no halt, and one from before there was freight with no renown and every crate waiting. An older release opens a journey again unless it would lose something that it doesn't know of, such as a halt that's set or the crates' numbers. It then exits with 2, and leaves the journey as it was.
+Each player then connects, as with `nc 127.0.0.1 4040` or telnet, and types a name. The journey is saved in the folder `data`, or the one that `--data` names. `--seed` chooses the country for a new journey, which is otherwise random. There are no passwords and no encryption, so listen only where you trust everyone.
 
 ## Playing
 With seed 1, this reaches the first outpost in half a minute:
@@ -59,7 +59,7 @@ A route is made of `straight`, `left`, `right`, `up` and `down`, or their initia
 - **Outposts** give all three, once, when the engine comes within a square. A well-fed village gains settlers there, and a hungry one loses them.
 - **Each outpost has one crate,** bound for another that's two regions away, and worth the squares between them. Roll within a square of that one, at any speed, to earn its worth in renown. You have 3 s for each square, and after that it earns half.
 - **Crates are numbered as they're loaded,** from 1, and `freight` and `survey` list them in that order. A crate keeps its number, and no other ever gets it, so `drop N` is refused if that crate has gone.
-- **Crates are heavy.** There's room for one for every four villagers, and each adds 2 coal to the 4 that a pace of speed above slow burns.
+- **Crates are heavy.** There's room for one for every four villagers, rounded down, and each adds 2 coal to the 4 that a pace of speed above slow burns.
 - **Renown** makes the village talked of at 25, trusted at 100, famous at 300 and legendary at 1000. The journey goes on after that.
 
 ## What's proved
@@ -132,3 +132,12 @@ That includes parsing, that each command asks for the right tasks, that work tak
 - **The rules** never wait: geometry, motion, railway, country, village, freight, stakes, atlas and notices. state joins them into the saved journey, and state_rules says how that may change. The files named _lemmas hold only proofs.
 - **The words and pictures** are in reports, survey and maps.
 - **The server** is main, with talk and session for each connection, protocol to parse a line, jobs and foraging for work that takes time, crew for who's aboard and who's out, clock to move the engine, and driving to keep the news of orders and ticks in order.
+
+## Journeys from older releases
+A journey that an older release saved opens as it stood, and gains what that release lacked.
+- One from before `undo` kept the rails' places has none for the track that it had laid, so `undo` puts those rails at the front of the bow.
+- One from before freight has no renown, and every crate is waiting, even at outposts that it has called at.
+- One from before halts has no halt.
+- One from before crates kept their numbers has those aboard numbered from 1 in the order loaded, and the next one loaded follows on.
+
+Back up the journey's folder first if you may want to go back. An older release opens a journey again unless it would lose something that it doesn't know of, such as a halt that's set or the crates' numbers. It then exits with 2, and leaves the journey as it was.
