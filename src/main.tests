@@ -1879,3 +1879,84 @@ test "however the disk fails, nothing happens while the crew believes that time 
     if spells.any(spell => spell.length > 2) { expect heard.contains(time_stops) }
   })
 }
+
+test "go stop is plain stop, and so clears a halt" {
+  with_two_aboard(() => {
+    _ = ask("ann", "stop at 3 0")
+    expect ask("ann", "go stop") == "You set the throttle to stop.\n"
+    expect send("bo", "") == "* ann sets a halt at 3 0.\n* ann sets the throttle to stop.\n"
+    expect headline("ann") == at_the_start
+  })
+}
+
+test "with nothing staked, lay is refused before the walk to the bow, and unstake after it" {
+  with_two_aboard(() => {
+    expect work("ann", "lay") == "No: nothing is staked. Give a route, as in `lay ssl`."
+    expect ask("ann", "crew") == "ann is on the deck.\nbo is on the deck.\n"
+    expect work("ann", "unstake") == "No: nothing is staked."
+    expect ask("ann", "crew") == "ann is at the bow.\nbo is on the deck.\n"
+    expect news_of_work("bo") == ""
+  })
+}
+
+// The news that the player has yet to read, without the speech that `work` ends with.
+fn news_of_work(name: Str) -> Text {
+  heard = send(name, "")
+  heard.lines().filter(line => not line.ends_with(" says: done")).join("\n")
+}
+
+test "the crew hears of a survey, and not of a drop or a load that's refused" {
+  with_two_aboard(() => {
+    expect work("ann", "survey").starts_with("You surveyed the land ahead.\n")
+    expect news_of_work("bo") == "* ann surveyed the land ahead."
+
+    // The drop is refused before the walk to the deck, and the load after it.
+    expect work("ann", "drop 1") == not_aboard
+    expect ask("ann", "crew") == "ann is at the bow.\nbo is on the deck.\n"
+    expect work("ann", "load") == "No: there's no outpost here."
+    expect ask("ann", "crew") == "ann is on the deck.\nbo is on the deck.\n"
+    expect news_of_work("bo") == ""
+  })
+}
+
+test "there's no warning of track that was already short when the engine started" {
+  with_two_aboard(() => {
+    begin("ann", "undo\ngo")
+    wait(30s)
+    expect send("bo", "") == """
+      * ann took back the straight.
+      * ann sets the throttle to half.
+      * The engine stands at the end of the track.
+
+      """
+    status = ask("bo", "status")
+    expect status.contains("Engine at 4 0, standing") and status.contains(" 52 coal")
+  })
+}
+
+test "a square that's too far away to look at is just off the route for a halt" {
+  with_two_aboard(() => {
+    far = "1000000000000001 0"
+    expect ask("ann", "look {far}") == "No: that's too far away.\n"
+    expect ask("ann", "stop at {far}") == "No: {far} isn't on the route ahead.\n"
+  })
+}
+
+test "a line of 400 bytes is heard in full, and a longer one ends the connection" {
+  with_two_aboard(() => {
+    words = "x".repeat(396)
+    expect ask("ann", "say {words}") == "You say: {words}\n"
+    expect send("bo", "") == "* ann says: {words}\n"
+    expect ask("ann", "say {words}x") == "That line is too long.\n"
+    expect send("bo", "") == "* ann steps down.\n"
+  })
+}
+
+test "the README's first delivery runs as shown, typed without waiting for replies" {
+  with_two_aboard(() => {
+    to_the_outpost = drive_to_the_end("stake lsssussd\nlay\ngo")
+    onward = drive_to_the_end("stop\nlift\npass\nlay rssdslsrsrslsudlrsrlssssssssssus\nload\ngo")
+    expect not (to_the_outpost + onward).contains("No: ")
+    expect onward.contains(on_time)
+  })
+}
