@@ -8,8 +8,30 @@ import ./protocol
 
 with scenarios
 
+const address: Str = "127.0.0.1:8090"
+
 fn with_server(scenario: fn()) {
-  scenarios.run(main, settings: ["--listen", "127.0.0.1:8090", "--seed", "1"], scenario)
+  scenarios.run(main, settings: ["--listen", address, "--seed", "1"], scenario)
+}
+
+// Starts the server, with no seed, on the journey that its disk holds.
+fn start_server() { start(["--listen", address]) }
+
+// Puts a saved journey's files on the disk, and leaves it to the scenario to start the server.
+fn with_on_disk(journey: [(Str, [u8])], scenario: fn()) {
+  scenarios.run(main, autostart: false, () => {
+    for (name, contents) in journey { scenarios.write_file("data/{name}", contents) }
+    scenario()
+  })
+}
+
+// Opens a journey that an older release saved, with ann aboard.
+fn with_older_journey(journey: [(Str, [u8])], scenario: fn()) {
+  with_on_disk(journey, () => {
+    start_server()
+    board("ann")
+    scenario()
+  })
 }
 
 // Sends text on the named connection, which stays open, and returns what arrives next.
@@ -129,7 +151,7 @@ test "the journey survives a power failure, and keeps its seed" {
     before = ask("ann", "status")
 
     power_loss()
-    start(["--listen", "127.0.0.1:8090"])
+    start_server()
     board("bo")
     expect ask("bo", "status") == before
   })
@@ -366,7 +388,7 @@ test "rails go back to their places after a restart, whoever laid them" {
     board("ann")
     _ = work("ann", "lay ssss")
     if each(true, false) { send_sigterm() } else { power_loss() }
-    start(["--listen", "127.0.0.1:8090"])
+    start_server()
     board("bo")
     undo("bo", 4)
     expect bow("bo") == opening_bow
@@ -408,13 +430,10 @@ test "a rail of the opening track goes to the front of the bow" {
 }
 
 // A release whose rails didn't record their places saved this, after `lay ss` and `stake sl`.
-const old_journey = embed "old_journey/"
+const journey_before_bow_places = embed "../test/journeys/before_bow_places/"
 
 test "an older journey opens, and the rails that it had laid go to the front of the bow" {
-  scenarios.run(main, autostart: false, () => {
-    for (name, contents) in old_journey { scenarios.write_file("data/{name}", contents) }
-    start(["--listen", "127.0.0.1:8090"])
-    board("ann")
+  with_older_journey(journey_before_bow_places, () => {
     rest = "= / = ( = ( = = / ( = / = ( ( = = / ( = / = ( = ( ="
     expect bow("ann") == "[( / ( =] {rest}"
 
@@ -502,7 +521,7 @@ test "whatever fails, work that anyone was told of survives a power failure" {
     prepare_for_orders()
     heard = simulate(() => work("ann", command) + send("bo", ""))
     power_loss()
-    start(["--listen", "127.0.0.1:8090"])
+    start_server()
     board("cy")
     if heard.contains(deed) { expect work("cy", view).contains(outcome) }
   })
@@ -575,7 +594,7 @@ test "no kind of work is done until its time is up, and then it is" {
 
     // This holds the journey as it was at that moment.
     scenarios.kill()
-    start(["--listen", "127.0.0.1:8090"])
+    start_server()
     board("cy")
     expect work("cy", view).contains(outcome) == is_time_up
   })
@@ -772,7 +791,7 @@ test "after a restart no party is out, and an unfinished forage has brought noth
       expect send("ann", "").ends_with("The server is stopping.\n")
     }
 
-    start(["--listen", "127.0.0.1:8090"])
+    start_server()
     close("bo")
     board("bo")
     status = ask("bo", "status")
@@ -1040,13 +1059,10 @@ test "the engine doesn't wait for a load, and the crate stays behind" {
 }
 
 // The last release without freight saved this, with the engine standing at Mallow Cross.
-const journey_before_freight = embed "journey_before_freight/"
+const journey_before_freight = embed "../test/journeys/before_freight/"
 
 test "in an older journey, a crate waits even at an outpost that has been called at" {
-  scenarios.run(main, autostart: false, () => {
-    for (name, contents) in journey_before_freight { scenarios.write_file("data/{name}", contents) }
-    start(["--listen", "127.0.0.1:8090"])
-    board("ann")
+  with_older_journey(journey_before_freight, () => {
     expect ask("ann", "village").contains("called at 1 outpost.")
     expect ask("ann", "freight") == no_freight
     expect work("ann", "load") == "You {first_load}"
@@ -1086,7 +1102,7 @@ test "freight and survey show a crate's bearing and its clock" {
 // Cuts the power, and has ann board again a minute after the restart.
 fn crash_and_return() {
   power_loss()
-  start(["--listen", "127.0.0.1:8090"])
+  start_server()
   close("ann")
   wait(1m)
   _ = hear_until("ann", "Railhead", "ann\n")
@@ -1458,13 +1474,10 @@ test "a halt survives a crash" {
 }
 
 // The last release without halts saved this, after delivering one crate and loading another.
-const journey_before_halts = embed "journey_before_halts/"
+const journey_before_halts = embed "../test/journeys/before_halts/"
 
 test "an older journey opens with no halt, and with its crates and renown" {
-  scenarios.run(main, autostart: false, () => {
-    for (name, contents) in journey_before_halts { scenarios.write_file("data/{name}", contents) }
-    start(["--listen", "127.0.0.1:8090"])
-    _ = hear_until("ann", "Railhead", "ann\n")
+  with_older_journey(journey_before_halts, () => {
     expect freight("ann") == """
       Renown 27: the village is talked of. Crates: 1 of 1.
       1. For Ash Well at 26 28, 5 west and 20 north. Worth 26 within 78 s.
@@ -1601,13 +1614,10 @@ test "no number is given twice, whatever is dropped or delivered, and across cra
 }
 
 // The last release without lasting numbers saved this, after loading five crates.
-const journey_before_numbers = embed "journey_before_numbers/"
+const journey_before_crate_numbers = embed "../test/journeys/before_crate_numbers/"
 
 test "in an older journey, the crates aboard keep the numbers that they showed" {
-  scenarios.run(main, autostart: false, () => {
-    for (name, contents) in journey_before_numbers { scenarios.write_file("data/{name}", contents) }
-    start(["--listen", "127.0.0.1:8090"])
-    _ = hear_until("ann", "Railhead", "ann\n")
+  with_older_journey(journey_before_crate_numbers, () => {
     expect freight("ann") == """
       Renown 13: the village is unknown. Crates: 2 of 2.
       1. For Fox Fold at 18 3, 24 west and 17 south. Worth 30 within 28 s.
@@ -1624,11 +1634,10 @@ test "in an older journey, the crates aboard keep the numbers that they showed" 
 }
 
 test "whatever fails as an older journey is first opened, its crates are numbered once" {
-  scenarios.run(main, autostart: false, () => {
-    for (name, contents) in journey_before_numbers { scenarios.write_file("data/{name}", contents) }
-    simulate(() => start(["--listen", "127.0.0.1:8090"]))
+  with_on_disk(journey_before_crate_numbers, () => {
+    simulate(() => start_server())
     power_loss()
-    start(["--listen", "127.0.0.1:8090"])
+    start_server()
     board("ann")
     expect listed(freight("ann")) == ["1. For Fox Fold", "2. For Tin Fold"]
   })

@@ -119,7 +119,7 @@ try:
     assert server.wait(10) == 0
 
     # Everyone reaches for the one crate, in an older journey that stands at Mallow Cross.
-    older = os.path.join(os.path.dirname(__file__), "..", "src", "journey_before_freight")
+    older = os.path.join(os.path.dirname(__file__), "journeys", "before_freight")
     shutil.copytree(older, "older")
     server = start("--data", "older")
     assert server.stdout.readline().startswith("listening")
