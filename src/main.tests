@@ -43,6 +43,23 @@ fn board(name: Str) {
   expect send(name, "{name}\n").contains("Welcome aboard, {name}.")
 }
 
+// Begins a new journey with these players aboard, on the deck, and no news unread.
+fn with_crew(names: [Text], scenario: fn()) {
+  with_server(() => {
+    for name in names { board(name) }
+    for name in names { skip_news(name) }
+    scenario()
+  })
+}
+
+// Throws away whatever the player has yet to read.
+fn skip_news(name: Str) { _ = write_bytes(name, "", 10ms) }
+
+// Sends a command, and doesn't wait for its reply. Returns any news that had arrived.
+fn begin(name: Str, command: Str) -> ignorable Text {
+  write_bytes(name, "{command}\n", 1ms).bytes().utf8_lossy()
+}
+
 test "the crew hears who comes, speaks and goes" {
   with_server(() => {
     board("ann")
@@ -56,8 +73,7 @@ test "the crew hears who comes, speaks and goes" {
 }
 
 test "a name is held until its player leaves" {
-  with_server(() => {
-    board("ann")
+  with_crew(["ann"], () => {
     expect send("other", "Ann\r\n").contains("Someone aboard has that name.")
     expect send("other", "bo\r\n").contains("Welcome aboard, bo.")
     expect send("other", "crew\n") == "ann is on the deck.\nbo is on the deck.\n"
@@ -89,8 +105,7 @@ test "a first line that can't be a name closes the connection" {
 }
 
 test "a player whose name isn't allowed is told which letters are" {
-  with_server(() => {
-    for name in ["ann", "bo", "cy"] { board(name) }
+  with_crew(three_names, () => {
     reply = write_bytes("stranger", "{each("José", "", "mary ann", "abcdefghijklmnopq")}\n", 1s)
     advice = "A name is one word of up to 16 plain letters (a to z) or digits. Come again."
     expect reply.bytes().ends_with("What's your name?\n{advice}\n")
@@ -100,8 +115,7 @@ test "a player whose name isn't allowed is told which letters are" {
 }
 
 test "a shutdown doesn't wait for an idle player" {
-  with_server(() => {
-    board("ann")
+  with_crew(["ann"], () => {
     since = checkpoint()
     send_sigterm()
     expect since.exit_codes() == [0]
@@ -111,13 +125,12 @@ test "a shutdown doesn't wait for an idle player" {
 
 // Sends a command once the player has heard all the news so far, and returns its reply.
 fn ask(name: Str, command: Str) -> Text {
-  _ = write_bytes(name, "", 10ms)
+  skip_news(name)
   send(name, "{command}\n")
 }
 
 test "the engine runs to the end of the track, and stops there by itself" {
-  with_server(() => {
-    board("ann")
+  with_crew(["ann"], () => {
     expect ask("ann", "go full") == "You set the throttle to full.\n"
     wait(30s)
     expect send("ann", "")
@@ -127,8 +140,7 @@ test "the engine runs to the end of the track, and stops there by itself" {
 }
 
 test "time stands still while nobody is aboard, or nobody types" {
-  with_server(() => {
-    board("ann")
+  with_crew(["ann"], () => {
     _ = send("ann", "go slow\nquit\n")
     close("ann")
     wait(3m)
@@ -144,8 +156,7 @@ test "time stands still while nobody is aboard, or nobody types" {
 }
 
 test "the journey survives a power failure, and keeps its seed" {
-  with_server(() => {
-    board("ann")
+  with_crew(["ann"], () => {
     _ = ask("ann", "go")
     wait(30s)
     before = ask("ann", "status")
@@ -166,8 +177,7 @@ fn work(name: Str, command: Str) -> Text {
 }
 
 test "a rail goes from the rear, along the deck, to the back of the queue at the bow" {
-  with_server(() => {
-    board("ann")
+  with_crew(["ann"], () => {
     expect work("ann", "lift") == "No: that rail is under a wheel."
     expect work("ann", "pass") == "No: there's no rail at the stern."
     expect work("ann", "lay slr")
@@ -185,8 +195,7 @@ test "a rail goes from the rear, along the deck, to the back of the queue at the
 }
 
 test "a piece that's placed by hand has to join in position, heading and height" {
-  with_server(() => {
-    board("ann")
+  with_crew(["ann"], () => {
     for place in ["7 0 east 3", "6 1 east 3", "6 0 west 3", "6 0 east 4"] {
       expect work("ann", "lay up at {place}")
         .starts_with("No: that piece doesn't join the last one.")
@@ -200,8 +209,7 @@ test "a piece that's placed by hand has to join in position, heading and height"
 }
 
 test "when two players lay at once, their routes aren't mixed" {
-  with_server(() => {
-    for name in ["ann", "bo"] { board(name) }
+  with_crew(["ann", "bo"], () => {
     (left, right) =
       simulate(only: [], () => tasks.all(() => work("ann", "lay ls"), () => work("bo", "lay rs")))
     (winner, loser) = if left.starts_with("You") { (left, right) } else { (right, left) }
@@ -212,20 +220,17 @@ test "when two players lay at once, their routes aren't mixed" {
 }
 
 test "when three players lift at once, each rail is lifted once" {
-  with_server(() => {
-    names: List<Text> = ["ann", "bo", "cy"]
-    for name in names { board(name) }
+  with_crew(three_names, () => {
     _ = ask("ann", "go half")
     wait(20s)
-    replies = simulate(only: [], () => tasks.map(names, name => work(name, "lift")))
+    replies = simulate(only: [], () => tasks.map(three_names, name => work(name, "lift")))
     expect replies.sum(reply => reply.count("=")) == 5
     expect ask("ann", "status").contains("Stern: = = = = =\n")
   })
 }
 
 test "whatever fails, a rail is either laid or still at the bow, and a confirmed one stays laid" {
-  with_server(() => {
-    board("ann")
+  with_crew(["ann"], () => {
     reply = simulate(() => work("ann", "lay left"))
     board("bo")
     status = ask("bo", "status")
@@ -236,8 +241,7 @@ test "whatever fails, a rail is either laid or still at the bow, and a confirmed
 }
 
 test "a full disk halts the work and the engine, and both go on once there's room" {
-  with_server(() => {
-    board("ann")
+  with_crew(["ann"], () => {
     _ = ask("ann", "go slow")
     set_disk_fault(:full)
     expect work("ann", "lay s").starts_with("No: that couldn't be saved")
@@ -252,8 +256,7 @@ test "a full disk halts the work and the engine, and both go on once there's roo
 }
 
 test "a piece that there's no timber for stays at the bow until the crew has foraged" {
-  with_server(() => {
-    board("ann")
+  with_crew(["ann"], () => {
     _ = work("ann", "lay u")
 
     // The ground is a level below, and taking a piece back doesn't return its timber.
@@ -274,8 +277,7 @@ test "a piece that there's no timber for stays at the bow until the crew has for
 }
 
 test "the map follows the engine, and land that nobody has seen is blank" {
-  with_server(() => {
-    board("ann")
+  with_crew(["ann"], () => {
     expect ask("ann", "look").contains("[#][#][>]===============(>)")
     _ = work("ann", "lay sl\ngo half")
     wait(30s)
@@ -291,8 +293,7 @@ test "the map follows the engine, and land that nobody has seen is blank" {
 }
 
 test "one player stakes a route, and another lays it" {
-  with_server(() => {
-    for name in ["ann", "bo"] { board(name) }
+  with_crew(["ann", "bo"], () => {
     expect work("bo", "lay") == "No: nothing is staked. Give a route, as in `lay ssl`."
     expect work("ann", "stake ud")
       == "No: piece 2 needs a ramp, but in reach then will be straight, curve, straight, curve."
@@ -312,8 +313,7 @@ test "one player stakes a route, and another lays it" {
 }
 
 test "the stakes stay joined to the track, or else are pulled up" {
-  with_server(() => {
-    board("ann")
+  with_crew(["ann"], () => {
     _ = work("ann", "lay s\nstake sl\nundo")
     expect work("ann", "survey").contains("Staked: ssl.")
     expect work("ann", "lay r").starts_with("You laid right (off the stakes, which are pulled up).")
@@ -333,8 +333,7 @@ fn undo(name: Str, times: Int) {
 }
 
 test "a crew that takes its rails back has the same choices as before" {
-  with_server(() => {
-    board("ann")
+  with_crew(["ann"], () => {
     _ = work("ann", "lay ssss")
     undo("ann", 4)
     expect bow("ann") == opening_bow
@@ -346,8 +345,7 @@ test "a crew that takes its rails back has the same choices as before" {
 }
 
 test "laying rails and taking them back doesn't sort the bow" {
-  with_server(() => {
-    board("ann")
+  with_crew(["ann"], () => {
     _ = work("ann", "lay lsssss")
     undo("ann", 6)
     expect bow("ann") == opening_bow
@@ -360,8 +358,7 @@ test "laying rails and taking them back doesn't sort the bow" {
 }
 
 test "taking back part of a route leaves the same reach as laying just the rest" {
-  with_server(() => {
-    board("ann")
+  with_crew(["ann"], () => {
     railhead = "Railhead at 8 0, heading east, height 3. In reach: curve, ramp, curve, straight."
     expect work("ann", "lay ss") == "You laid straight, straight.\n{railhead}"
     undo("ann", 2)
@@ -372,8 +369,7 @@ test "taking back part of a route leaves the same reach as laying just the rest"
 }
 
 test "rails that were passed forward stay behind those that are taken back" {
-  with_server(() => {
-    board("ann")
+  with_crew(["ann"], () => {
     _ = ask("ann", "go full")
     wait(30s)
     expect send("ann", "").contains("The engine stands at the end of the track.")
@@ -384,8 +380,7 @@ test "rails that were passed forward stay behind those that are taken back" {
 }
 
 test "rails go back to their places after a restart, whoever laid them" {
-  with_server(() => {
-    board("ann")
+  with_crew(["ann"], () => {
     _ = work("ann", "lay ssss")
     if each(true, false) { send_sigterm() } else { power_loss() }
     start_server()
@@ -396,18 +391,15 @@ test "rails go back to their places after a restart, whoever laid them" {
 }
 
 test "when several players take rails back at once, each goes back to its place" {
-  with_server(() => {
-    names: List<Text> = ["ann", "bo", "cy"]
-    for name in names { board(name) }
+  with_crew(three_names, () => {
     _ = work("ann", "lay lsssss")
-    _ = simulate(only: [], () => tasks.map(names, name => undo(name, 2)))
+    _ = simulate(only: [], () => tasks.map(three_names, name => undo(name, 2)))
     expect bow("ann") == opening_bow
   })
 }
 
 test "a staked route can be laid again after its rails were taken back" {
-  with_server(() => {
-    board("ann")
+  with_crew(["ann"], () => {
     _ = work("ann", "lay ssl\nstake ss")
     undo("ann", 3)
     expect bow("ann") == opening_bow
@@ -420,8 +412,7 @@ test "a staked route can be laid again after its rails were taken back" {
 }
 
 test "a rail of the opening track goes to the front of the bow" {
-  with_server(() => {
-    board("ann")
+  with_crew(["ann"], () => {
     expect work("ann", "undo") == """
       You took back the straight.
       Railhead at 5 0, heading east, height 3. In reach: straight, straight, curve, straight.
@@ -448,8 +439,7 @@ test "an older journey opens, and the rails that it had laid go to the front of 
 }
 
 test "whatever fails as the engine reaches an outpost, its supplies come aboard once" {
-  with_server(() => {
-    board("ann")
+  with_crew(["ann"], () => {
     _ = work("ann", "lay lsssussd\ngo slow")
     wait(40s)
     before = ask("ann", "village")
@@ -471,8 +461,7 @@ test "whatever fails as the engine reaches an outpost, its supplies come aboard 
 }
 
 test "when two players stake at once, one's route is refused and the other's can be laid" {
-  with_server(() => {
-    for name in ["ann", "bo"] { board(name) }
+  with_crew(["ann", "bo"], () => {
     replies = simulate(only: [], () => tasks.map(["ann", "bo"], name => work(name, "stake ls")))
     expect replies.count(reply => reply.contains("Staked: ls.")) == 1
     expect replies.has("No: that piece doesn't join the last one.")
@@ -482,7 +471,7 @@ test "when two players stake at once, one's route is refused and the other's can
 
 // Each is a command, what the crew hears of it, a view, what that shows once it's done, and how
 // long it takes a player who starts at the bow.
-const orders: List<(Text, Text, Text, Text, Duration)> = [
+const kinds_of_work: List<(Text, Text, Text, Text, Duration)> = [
   ("lift 2", "lifted 2 rails", "status", "Stern: = = =\n", 2800ms),
   ("pass", "passed 1 rail", "status", "Stern: empty\n", 1400ms),
   ("lay ss", "laid straight, straight.", "status", "Railhead at 9 0", 800ms),
@@ -494,19 +483,20 @@ const orders: List<(Text, Text, Text, Text, Duration)> = [
   ("stop at 7 0", "a halt at 7 0.", "status", " Halt at 7 0.\n", 500ms),
 ]
 
-// Boards ann and bo, and gets the journey to where any of those orders can be carried out.
-fn prepare_for_orders() {
-  for name in ["ann", "bo"] { board(name) }
-  _ = ask("ann", "go half")
-  wait(20s)
-  _ = work("ann", "stop\nlift 1\nlay s\nstake s")
-  _ = send("bo", "")
+// Boards ann and bo, and gets a new journey to where any of that work can be done.
+fn ready_for_any_work(scenario: fn()) {
+  with_crew(["ann", "bo"], () => {
+    _ = ask("ann", "go half")
+    wait(20s)
+    _ = work("ann", "stop\nlift 1\nlay s\nstake s")
+    skip_news("bo")
+    scenario()
+  })
 }
 
 test "the player and the rest of the crew are told of each kind of work" {
-  (command, deed, view, outcome, _) = orders[each(0..orders.size)]
-  with_server(() => {
-    prepare_for_orders()
+  (command, deed, view, outcome, _) = kinds_of_work[each(0..kinds_of_work.size)]
+  ready_for_any_work(() => {
     expect not work("bo", view).contains(outcome)
     expect work("ann", command).contains(deed)
     expect send("bo", "").contains(deed)
@@ -516,9 +506,8 @@ test "the player and the rest of the crew are told of each kind of work" {
 
 test "whatever fails, work that anyone was told of survives a power failure" {
   set_time_limit(120s)
-  (command, deed, view, outcome, _) = orders[each(0..orders.size)]
-  with_server(() => {
-    prepare_for_orders()
+  (command, deed, view, outcome, _) = kinds_of_work[each(0..kinds_of_work.size)]
+  ready_for_any_work(() => {
     heard = simulate(() => work("ann", command) + send("bo", ""))
     power_loss()
     start_server()
@@ -531,13 +520,12 @@ test "whatever fails, work that anyone was told of survives a power failure" {
 fn finish(name: Str) -> Text { work(name, "") }
 
 test "a route that's pulled up isn't laid, and the one that replaces it stays staked" {
-  with_server(() => {
-    for name in ["ann", "bo"] { board(name) }
+  with_crew(["ann", "bo"], () => {
     _ = work("ann", "stake ssusssdsl")
 
     // Ann changes her mind while Bo is on his way to the bow.
     _ = ask("bo", "crew")
-    _ = write_bytes("bo", "lay\n", 10ms)
+    begin("bo", "lay")
     _ = work("ann", "unstake\nstake l")
     expect finish("bo").starts_with("No: the stakes have changed since you began.\n")
     expect work("ann", "survey").contains("Staked: l. That takes 0 timber, and we have 20.")
@@ -545,12 +533,11 @@ test "a route that's pulled up isn't laid, and the one that replaces it stays st
 }
 
 test "plain unstake also pulls up what was staked on the way to the bow" {
-  with_server(() => {
-    for name in ["ann", "bo"] { board(name) }
+  with_crew(["ann", "bo"], () => {
     _ = work("ann", "stake ss")
 
     _ = ask("bo", "crew")
-    _ = write_bytes("bo", "unstake\n", 10ms)
+    begin("bo", "unstake")
     _ = work("ann", "stake lsr")
     expect finish("bo").starts_with("You pulled up 5 stakes.\n")
     expect work("ann", "survey").contains("Nothing is staked.")
@@ -558,11 +545,11 @@ test "plain unstake also pulls up what was staked on the way to the bow" {
 }
 
 test "pulling up the far stakes stops a player who is already laying them at the last that stands" {
-  with_server(() => {
-    for name in ["ann", "bo"] { board(name) }
+  with_crew(["ann", "bo"], () => {
     _ = work("ann", "stake ssusssdsl")
     _ = ask("bo", "crew")
-    _ = write_bytes("bo", "lay\n", 1500ms)
+    begin("bo", "lay")
+    wait(1500ms)
     _ = work("ann", "unstake 4")
     expect finish("bo").starts_with("""
       You laid straight, straight, up, straight (1 timber), straight (2 timber).
@@ -574,7 +561,7 @@ test "pulling up the far stakes stops a player who is already laying them at the
 test "a player who keeps hanging up and coming back forages no faster" {
   with_server(() => {
     for i in 0..10 {
-      _ = write_bytes("hand{i}", "hand{i}\nforage\n", 10ms)
+      begin("hand{i}", "hand{i}\nforage")
       close("hand{i}")
     }
 
@@ -584,12 +571,11 @@ test "a player who keeps hanging up and coming back forages no faster" {
 }
 
 test "no kind of work is done until its time is up, and then it is" {
-  (command, _, view, outcome, time) = orders[each(0..orders.size)]
+  (command, _, view, outcome, time) = kinds_of_work[each(0..kinds_of_work.size)]
   is_time_up = each(false, true)
-  with_server(() => {
-    prepare_for_orders()
-    _ = write_bytes("ann", "", 10ms)
-    _ = write_bytes("ann", "{command}\n", 10ms)
+  ready_for_any_work(() => {
+    skip_news("ann")
+    begin("ann", "{command}")
     wait(if is_time_up { time + 100ms } else { time - 100ms })
 
     // This holds the journey as it was at that moment.
@@ -601,10 +587,9 @@ test "no kind of work is done until its time is up, and then it is" {
 }
 
 test "the crew hears what a player had laid before the connection dropped" {
-  with_server(() => {
-    for name in ["ann", "bo"] { board(name) }
+  with_crew(["ann", "bo"], () => {
     _ = work("bo", "stake ss")
-    _ = write_bytes("ann", "lay lsssuss\n", 10ms)
+    begin("ann", "lay lsssuss")
 
     // Closing with this news unread resets the connection, so the server finds out at once.
     _ = ask("bo", "say Hello?")
@@ -616,8 +601,7 @@ test "the crew hears what a player had laid before the connection dropped" {
 }
 
 test "the crew is warned of short track while the engine is still gaining speed" {
-  with_server(() => {
-    board("ann")
+  with_crew(["ann"], () => {
     _ = work("ann", "lay ss")
     _ = ask("ann", "go full")
     wait(30s)
@@ -631,18 +615,6 @@ test "the crew is warned of short track while the engine is still gaining speed"
 const three_names: List<Text> = ["ann", "bo", "cy"]
 const full_load: Str = "You led the villagers out, and brought back 2 timber."
 
-// Begins a new journey with ann, bo and cy aboard, and no news unread.
-fn with_three_aboard(scenario: fn()) {
-  with_server(() => {
-    for name in three_names { board(name) }
-    for name in three_names { _ = write_bytes(name, "", 10ms) }
-    scenario()
-  })
-}
-
-// Sends a command, and doesn't wait for its reply.
-fn begin(name: Str, command: Str) { _ = write_bytes(name, "{command}\n", 10ms) }
-
 // Closing with news unread resets the connection, so the server finds out at once.
 fn cut_off(name: Str, speaker: Str) {
   _ = ask(speaker, "say Hello?")
@@ -650,7 +622,7 @@ fn cut_off(name: Str, speaker: Str) {
 }
 
 test "of three who forage together, one leads, and the others are refused at once" {
-  with_three_aboard(() => {
+  with_crew(three_names, () => {
     replies = simulate(only: [], () => tasks.map(three_names, name => send(name, "forage\n")))
     at = replies.find("") else panic("nobody is out")
     leader = three_names[at]
@@ -665,7 +637,7 @@ test "of three who forage together, one leads, and the others are refused at onc
 }
 
 test "a party comes back empty-handed when its leader has gone, and another may go" {
-  with_three_aboard(() => {
+  with_crew(three_names, () => {
     begin("ann", "forage")
     _ = ask("bo", "go")
     cut_off("ann", speaker: "bo")
@@ -679,7 +651,7 @@ test "a party comes back empty-handed when its leader has gone, and another may 
 }
 
 test "a party stays out when someone else is refused, or leaves" {
-  with_three_aboard(() => {
+  with_crew(three_names, () => {
     begin("ann", "forage")
     _ = ask("cy", "forage\nquit")
     expect ask("bo", "forage") == "No: the villagers are already out with ann.\n"
@@ -688,7 +660,7 @@ test "a party stays out when someone else is refused, or leaves" {
 }
 
 test "a forage is judged when its player reaches the deck" {
-  with_three_aboard(() => {
+  with_crew(three_names, () => {
     // Bo asks first, but has further to walk.
     _ = work("bo", "survey")
     begin("bo", "forage")
@@ -706,7 +678,7 @@ test "a forage is judged when its player reaches the deck" {
 }
 
 test "a party whose timber can't be saved comes back empty-handed, and holds nothing up" {
-  with_three_aboard(() => {
+  with_crew(three_names, () => {
     begin("ann", "forage")
     _ = ask("cy", "go")
     set_disk_fault(:full)
@@ -721,7 +693,7 @@ test "a party whose timber can't be saved comes back empty-handed, and holds not
 }
 
 test "the engine waits for a party, and then obeys an order that was given meanwhile" {
-  with_three_aboard(() => {
+  with_crew(three_names, () => {
     begin("ann", "forage")
     expect send("bo", "") == "* ann leads the villagers out. The engine will wait for them.\n"
     wait(1s)
@@ -744,14 +716,14 @@ test "the engine waits for a party, and then obeys an order that was given meanw
 }
 
 test "a newcomer is told of a party that's out" {
-  with_three_aboard(() => {
+  with_crew(three_names, () => {
     begin("ann", "forage")
     expect send("di", "di\n").ends_with("\nThe villagers are out foraging with ann.\n")
   })
 }
 
 test "a rail that's laid while a party is out doesn't move the engine until it's back" {
-  with_three_aboard(() => {
+  with_crew(three_names, () => {
     _ = ask("bo", "go")
     wait(20s)
     begin("ann", "forage")
@@ -767,7 +739,7 @@ test "a rail that's laid while a party is out doesn't move the engine until it's
 }
 
 test "foraging is refused at once on a rolling engine, and holds nothing up" {
-  with_three_aboard(() => {
+  with_crew(three_names, () => {
     _ = ask("bo", "go slow")
     wait(1s)
     expect ask("ann", "forage") == "No: the engine has to be standing for that.\n"
@@ -780,7 +752,7 @@ test "foraging is refused at once on a rolling engine, and holds nothing up" {
 }
 
 test "after a restart no party is out, and an unfinished forage has brought nothing" {
-  with_three_aboard(() => {
+  with_crew(three_names, () => {
     begin("ann", "forage")
     _ = ask("bo", "go")
     wait(1400ms)
@@ -803,7 +775,7 @@ test "after a restart no party is out, and an unfinished forage has brought noth
 }
 
 test "the day dawns on time while a party is out" {
-  with_three_aboard(() => {
+  with_crew(three_names, () => {
     wait(57500ms)
     begin("ann", "forage")
     wait(1500ms)
@@ -813,7 +785,7 @@ test "the day dawns on time while a party is out" {
 }
 
 test "a party doesn't go out while the tick that moves the engine is still being saved" {
-  with_three_aboard(() => {
+  with_crew(three_names, () => {
     _ = ask("bo", "go slow")
     set_disk_fault(:slow(2s))
     wait(1s)
@@ -824,7 +796,7 @@ test "a party doesn't go out while the tick that moves the engine is still being
 }
 
 test "a slow disk doesn't delay the refusal of a second party" {
-  with_three_aboard(() => {
+  with_crew(three_names, () => {
     begin("ann", "forage")
     set_disk_fault(:slow(3s))
     wait(1s)
@@ -834,7 +806,7 @@ test "a slow disk doesn't delay the refusal of a second party" {
 }
 
 test "a tick that failed to be saved doesn't move the engine after a party has gone out" {
-  with_three_aboard(() => {
+  with_crew(three_names, () => {
     _ = ask("bo", "go slow")
     set_disk_fault(:error)
     wait(1s)
@@ -847,7 +819,7 @@ test "a tick that failed to be saved doesn't move the engine after a party has g
 }
 
 test "a party is back on time even if its leader has stopped reading" {
-  with_three_aboard(() => {
+  with_crew(three_names, () => {
     // These replies nearly fill her connection, and Bo's speeches do the rest once she's out.
     helps = "help\n".repeat((64 << 10) / (protocol.help.size + 1))
     begin("ann", "say Back soon.\n{helps}forage")
@@ -875,7 +847,7 @@ test "a party is back on time even if its leader has stopped reading" {
 
 test "whatever fails during a forage, the engine is free again and another party may go" {
   set_time_limit(120s)
-  with_three_aboard(() => {
+  with_crew(three_names, () => {
     begin("ann", "forage")
     _ = ask("bo", "go")
     wait(3500ms)
@@ -913,7 +885,7 @@ test "however players come and go, parties take turns and the engine stands for 
   turns: Turns,
 ) {
   set_time_limit(120s)
-  with_three_aboard(() => {
+  with_crew(three_names, () => {
     board("di")
     began = checkpoint().at
     var heard = ""
@@ -950,8 +922,7 @@ test "however players come and go, parties take turns and the engine stands for 
 // Begins a new journey, and stands the engine at the first outpost with ann and bo on the deck. A
 // tick has just gone by, so the next few questions are answered before another does.
 fn at_mallow_cross(scenario: fn()) {
-  with_server(() => {
-    for name in ["ann", "bo"] { board(name) }
+  with_crew(["ann", "bo"], () => {
     _ = work("ann", "lay lsssussd")
     _ = drive_to_the_end("go")
     last_tick = checkpoint().at
@@ -975,8 +946,7 @@ fn drive_to_the_end(order: Str) -> Text {
 }
 
 test "a survey says which way each outpost's crate goes" {
-  with_server(() => {
-    board("ann")
+  with_crew(["ann"], () => {
     expect sighting("Mallow Cross")
       == "Smoke at 6 7, 0 east and 7 north: Mallow Cross, with 11 coal, 10 timber and 18 food. Its crate goes east."
     expect sighting("Smoke at 6 -10, 0 east and 10 south: Bitter Landing")
@@ -1004,8 +974,7 @@ const none_left: Str = "No: Mallow Cross has no crate left."
 const not_standing: Str = "No: the engine has to be standing for that."
 
 test "a load needs a standing engine, and then an outpost" {
-  with_server(() => {
-    board("ann")
+  with_crew(["ann"], () => {
     expect ask("ann", "load") == "No: there's no outpost here.\n"
     _ = ask("ann", "go slow")
     wait(1s)
@@ -1070,10 +1039,7 @@ test "in an older journey, a crate waits even at an outpost that has been called
 }
 
 test "a new journey has no renown and no crates" {
-  with_server(() => {
-    board("ann")
-    expect ask("ann", "freight") == no_freight
-  })
+  with_crew(["ann"], () => { expect ask("ann", "freight") == no_freight })
 }
 
 fn freight(name: Str) -> Text { ask(name, "freight") }
@@ -1134,10 +1100,7 @@ const first_drop: Str = "dropped the crate for Badger Landing."
 const not_aboard: Str = "No: that crate isn't aboard."
 
 test "there's nothing to drop at the start" {
-  with_server(() => {
-    board("ann")
-    expect ask("ann", "drop 1") == "{not_aboard}\n"
-  })
+  with_crew(["ann"], () => { expect ask("ann", "drop 1") == "{not_aboard}\n" })
 }
 
 test "no other number drops the one crate aboard" {
@@ -1258,8 +1221,7 @@ fn waste_coal_until(signs: [Str]) {
 }
 
 test "everyone is told when a load leaves too little coal to gain speed" {
-  with_server(() => {
-    for name in ["ann", "bo"] { board(name) }
+  with_crew(["ann", "bo"], () => {
     _ = work("ann", "lay lsssussdrlssssdsrl")
     waste_coal_until(["Stores: 4 coal", "6 villagers"])
     _ = hear_until("bo", "stands at the end of the track")
@@ -1326,15 +1288,6 @@ test "whatever fails as a crate arrives, it's paid for once" {
 const north_line: Str = "lsssussdrlssssds"
 const at_the_start: Str = "Day 1. Engine at 0 0, standing, throttle stop. Traveled 0 rails."
 
-// Begins a new journey with ann and bo aboard, and no news unread.
-fn with_two_aboard(scenario: fn()) {
-  with_server(() => {
-    for name in ["ann", "bo"] { board(name) }
-    _ = write_bytes("ann", "", 10ms)
-    scenario()
-  })
-}
-
 // The first line of `status`.
 fn headline(name: Str) -> Text {
   status = ask(name, "status")
@@ -1342,9 +1295,9 @@ fn headline(name: Str) -> Text {
 }
 
 test "a halt is set from any post, and shown in the status, and the throttle is left alone" {
-  with_two_aboard(() => {
+  with_crew(["ann", "bo"], () => {
     _ = work("ann", "{each("lay", "stake")} {north_line}")
-    _ = send("bo", "")
+    skip_news("bo")
     expect ask("ann", "stop at 6 7") == "You set a halt at 6 7.\n"
     expect send("bo", "") == "* ann sets a halt at 6 7.\n"
     expect headline("bo") == "{at_the_start} Halt at 6 7."
@@ -1353,7 +1306,7 @@ test "a halt is set from any post, and shown in the status, and the throttle is 
 }
 
 test "a halt that isn't on the route ahead is refused, and the old one stays" {
-  with_two_aboard(() => {
+  with_crew(["ann", "bo"], () => {
     _ = ask("ann", "stop at 3 0")
     for place in ["9 9", "0 0", "-1 0", "6 0", "{Int.min_value()} {Int.max_value()}"] {
       expect ask("ann", "stop at {place}") == "No: {place} isn't on the route ahead.\n"
@@ -1369,9 +1322,9 @@ test "a halt that isn't on the route ahead is refused, and the old one stays" {
 }
 
 test "a halt is refused if its stake is pulled up while the order is being given" {
-  with_two_aboard(() => {
+  with_crew(["ann", "bo"], () => {
     _ = work("ann", "stake s")
-    _ = send("bo", "")
+    skip_news("bo")
     begin("ann", "unstake")
     expect work("bo", "stop at 6 0") == "No: 6 0 isn't on the route ahead."
     expect headline("bo") == at_the_start
@@ -1379,14 +1332,14 @@ test "a halt is refused if its stake is pulled up while the order is being given
 }
 
 test "plain stop clears a halt" {
-  with_two_aboard(() => {
+  with_crew(["ann", "bo"], () => {
     expect not drive_to_the_end("stop at 3 0\nstop\ngo").contains("halted")
     expect headline("bo") == "Day 1. Engine at 5 0, standing, throttle half. Traveled 5 rails."
   })
 }
 
 test "a halt that the engine is too fast for is refused, and the old one stays" {
-  with_two_aboard(() => {
+  with_crew(["ann", "bo"], () => {
     _ = hear_until("ann", "throttle to full", "lay {north_line}\nstop at 6 7\ngo full\n")
     wait(7s)
     expect work("bo", "stop at 5 0") == "No: the engine is going too fast to stop at 5 0."
@@ -1407,7 +1360,7 @@ const halted_at_mallow_cross: Str =
 
 test "the engine halts beside an outpost at any speed, and the halt is cleared" {
   (order, seconds, coal) = each(("go", 29, 63), ("go full", 20, 47))
-  with_two_aboard(() => {
+  with_crew(["ann", "bo"], () => {
     _ = hear_until("ann", "You set the throttle", "lay {north_line}\nstop at 6 7\n{order}\n")
     began = checkpoint().at
     run_to_halt("6 7", "")
@@ -1421,7 +1374,7 @@ test "the engine halts beside an outpost at any speed, and the halt is cleared" 
 }
 
 test "after a halt, the crew loads a crate and goes on" {
-  with_two_aboard(() => {
+  with_crew(["ann", "bo"], () => {
     run_to_halt("6 7", "lay {north_line}\nstop at 6 7\ngo")
     expect work("ann", "load") == "You {first_load}"
     _ = drive_to_the_end("go")
@@ -1431,14 +1384,14 @@ test "after a halt, the crew loads a crate and goes on" {
 }
 
 test "the engine halts at a square that was only staked when the halt was set" {
-  with_two_aboard(() => {
+  with_crew(["ann", "bo"], () => {
     run_to_halt("6 7", "stake {north_line}\nstop at 6 7\nlay\ngo")
     expect ask("bo", "status").starts_with("{halted_at_mallow_cross}\nStores: 63 coal, 21 timber")
   })
 }
 
 test "a halt can be set while the engine rolls" {
-  with_two_aboard(() => {
+  with_crew(["ann", "bo"], () => {
     _ = work("ann", "lay {north_line}\ngo")
     wait(5s)
     expect work("bo", "stop at 6 7") == "You set a halt at 6 7."
@@ -1448,7 +1401,7 @@ test "a halt can be set while the engine rolls" {
 }
 
 test "a new halt replaces the old" {
-  with_two_aboard(() => {
+  with_crew(["ann", "bo"], () => {
     run_to_halt("3 0", "stop at 2 0\nstop at 3 0\ngo")
     status = ask("bo", "status")
     expect ["Engine at 3 0, standing", "52 coal", " 2 ahead"].all(it => status.contains(it))
@@ -1456,7 +1409,7 @@ test "a new halt replaces the old" {
 }
 
 test "an engine that halts at the end of the track stays there when more is laid" {
-  with_two_aboard(() => {
+  with_crew(["ann", "bo"], () => {
     run_to_halt("5 0", "stop at 5 0\ngo")
     _ = work("ann", "lay s")
     wait(5s)
@@ -1465,7 +1418,7 @@ test "an engine that halts at the end of the track stays there when more is laid
 }
 
 test "a halt survives a crash" {
-  with_two_aboard(() => {
+  with_crew(["ann", "bo"], () => {
     expect ask("ann", "stop at 3 0") == "You set a halt at 3 0.\n"
     crash_and_return()
     expect headline("ann") == "{at_the_start} Halt at 3 0."
@@ -1490,7 +1443,7 @@ test "an older journey opens with no halt, and with its crates and renown" {
 
 test "whatever fails as the engine reaches a halt, it stands there and stays" {
   set_time_limit(120s)
-  with_two_aboard(() => {
+  with_crew(["ann", "bo"], () => {
     _ = hear_until("ann", "rails ahead!", "stop at 3 0\ngo\n")
     wait(6s)
     expect headline("ann").ends_with(" Halt at 3 0.")
@@ -1508,7 +1461,7 @@ test "whatever fails as the engine reaches a halt, it stands there and stays" {
 }
 
 test "of two halts that are set together, the engine keeps to the one that the status shows" {
-  with_two_aboard(() => {
+  with_crew(["ann", "bo"], () => {
     replies = simulate(only: [], () => {
       tasks.all(() => work("ann", "stop at 2 0"), () => work("bo", "stop at 3 0"))
     })
@@ -1520,7 +1473,7 @@ test "of two halts that are set together, the engine keeps to the one that the s
 
 test "an order to go moves the engine on from a halt only if the crew hears of it after the halt" {
   (delay, is_disk_slow) = (each(0..8) * 300ms, each(false, true))
-  with_three_aboard(() => {
+  with_crew(three_names, () => {
     _ = hear_until("ann", "rails ahead!", "stop at 3 0\ngo\n")
     wait(7s + delay)
     if is_disk_slow { set_disk_fault(:slow(700ms)) }
@@ -1534,7 +1487,7 @@ test "an order to go moves the engine on from a halt only if the crew hears of i
 }
 
 test "the help teaches halts" {
-  with_two_aboard(() => {
+  with_crew(["ann", "bo"], () => {
     help = ask("ann", "help")
     for words in ["  stop at X Y ", "clear any halt"] { expect help.contains(words) }
   })
@@ -1553,7 +1506,7 @@ fn travel(route: Str, forages: Int = 0) {
 // Begins a new journey, and stands the engine by Cinder Mill, whose crate is waiting. There are
 // eight villagers and 4 coal, and just the first crate is aboard. Ann and bo are on the deck.
 fn at_cinder_mill(scenario: fn()) {
-  with_two_aboard(() => {
+  with_crew(["ann", "bo"], () => {
     travel("lsssussd")
     load_first_crate()
     travel("rlssssds")
@@ -1661,19 +1614,14 @@ fn drive_together(part: concurrent fn(Str) -> Text) -> List<List<Text>> {
   })
 }
 
-// Sends a command, and returns any news that had arrived.
-fn give(name: Str, command: Str) -> Text {
-  write_bytes(name, "{command}\n", 1ms).bytes().utf8_lossy()
-}
-
 test "everyone hears of a halt and a go at about that moment in the order that they took effect" {
   (delay, save_time) = (each(0..20) * 125ms, each(0ms, 700ms))
-  with_three_aboard(() => {
+  with_crew(three_names, () => {
     _ = work("ann", "stop at 1 0\ngo slow")
-    for name in ["bo", "cy"] { _ = write_bytes(name, "", 10ms) }
+    for name in ["bo", "cy"] { skip_news(name) }
     wait(3s + delay)
     if save_time > 0s { set_disk_fault(:slow(save_time)) }
-    accounts = drive_together(name => give(name, if name == "bo" { "go slow" } else { "" }))
+    accounts = drive_together(name => begin(name, if name == "bo" { "go slow" } else { "" }))
 
     (halt, order) = ("The engine has halted at 1 0.", "bo sets the throttle to slow.")
     has_stayed = headline("cy").contains("Engine at 1 0, standing")
@@ -1686,10 +1634,10 @@ test "everyone hears of a halt and a go at about that moment in the order that t
 test "of two orders that are given together, everyone hears last of the one that stands" {
   (first, second) = each(("stop at 2 0", "stop at 3 0"), ("stop", "go full"))
   is_disk_slow = each(false, true)
-  with_three_aboard(() => {
+  with_crew(three_names, () => {
     if is_disk_slow { set_disk_fault(:slow(700ms)) }
     accounts = simulate(only: [], () => {
-      drive_together(name => give(name, match name {
+      drive_together(name => begin(name, match name {
         "ann" => first
         "bo" => second
         else => ""
@@ -1712,10 +1660,10 @@ test "of two orders that are given together, everyone hears last of the one that
 }
 
 test "a go that was typed long before a halt starts the engine again, and is heard of after it" {
-  with_three_aboard(() => {
+  with_crew(three_names, () => {
     _ = work("bo", "stop at 1 0\ngo slow")
     accounts =
-      drive_together(name => give(name, if name == "ann" { "lay {north_line}\ngo" } else { "" }))
+      drive_together(name => begin(name, if name == "ann" { "lay {north_line}\ngo" } else { "" }))
     for account in accounts {
       expect account.last_items(2)
         == ["The engine has halted at 1 0.", "ann sets the throttle to half."]
@@ -1735,7 +1683,7 @@ fn play(name: Str, part: Part) -> Text {
   var heard = ""
   for (order, pause) in part {
     wait(pause * 250ms)
-    heard.add(give(name, match order {
+    heard.add(begin(name, match order {
       :stop => "stop"
       :go_slow => "go slow"
       :go_full => "go full"
@@ -1751,7 +1699,7 @@ test "whatever is ordered, all hear the same account of it, which ends as the st
   save_time: Quarters,
 ) {
   set_time_limit(120s)
-  with_three_aboard(() => {
+  with_crew(three_names, () => {
     if save_time > 0 { set_disk_fault(:slow(save_time * 250ms)) }
     accounts = drive_together(name => play(name, parts[three_names.find(name) else panic("who?")]))
     expect accounts[1] == accounts[0] and accounts[2] == accounts[0]
@@ -1782,10 +1730,10 @@ const no_coal: Str = "* The coal has run out. The villagers can only crank the e
 // Has ann load the second crate this long after bo drops the first. Each of them then hears that
 // the coal has run out, once and after the load, or else not at all.
 fn swap_crates(delay: Duration, is_announced: Bool) {
-  for name in ["ann", "bo"] { _ = write_bytes(name, "", 10ms) }
+  for name in ["ann", "bo"] { skip_news(name) }
   accounts = tasks.map(["ann", "bo"], name => {
     wait(max(if name == "ann" { delay } else { -delay }, 0s))
-    heard = give(name, if name == "ann" { "load" } else { "drop 1" })
+    heard = begin(name, if name == "ann" { "load" } else { "drop 1" })
     wait(20s)
     heard + send(name, "")
   })
@@ -1821,7 +1769,7 @@ test "however loads and drops overlap, a load is announced just if it's what lef
     starts = List.filled_by(3, i => chores[i].pause * 250ms + i * 50ms)
     accounts = tasks.map_index(3, i => {
       wait(starts[i])
-      heard = give(three_names[i], if chores[i].is_load { "load" } else { "drop 1" })
+      heard = begin(three_names[i], if chores[i].is_load { "load" } else { "drop 1" })
       wait(20s)
       heard + send(three_names[i], "")
     })
@@ -1849,7 +1797,7 @@ fn fail_to_save(fault: scenarios.DiskFault, time: Duration) {
 
 test "everyone hears once that time stands still, and once that it moves on, in each bad spell" {
   fault = each(scenarios.DiskFault.full, :error)
-  with_two_aboard(() => {
+  with_crew(["ann", "bo"], () => {
     _ = work("ann", "lay {north_line}\ngo slow")
     wait(3s)
     for name in ["ann", "bo"] { expect not send(name, "").contains("Time") }
@@ -1868,7 +1816,7 @@ test "however the disk fails, nothing happens while the crew believes that time 
   spells: Spells,
 ) {
   set_time_limit(120s)
-  with_two_aboard(() => {
+  with_crew(["ann", "bo"], () => {
     // Bo's orders are saved along with the ticks, and so can be first to pass on their news.
     begin("bo", "stop at 1 0\n" + "go slow\n".repeat(60))
     for spell in spells {
@@ -1890,7 +1838,7 @@ test "however the disk fails, nothing happens while the crew believes that time 
 }
 
 test "go stop is plain stop, and so clears a halt" {
-  with_two_aboard(() => {
+  with_crew(["ann", "bo"], () => {
     _ = ask("ann", "stop at 3 0")
     expect ask("ann", "go stop") == "You set the throttle to stop.\n"
     expect send("bo", "") == "* ann sets a halt at 3 0.\n* ann sets the throttle to stop.\n"
@@ -1899,7 +1847,7 @@ test "go stop is plain stop, and so clears a halt" {
 }
 
 test "with nothing staked, lay is refused before the walk to the bow, and unstake after it" {
-  with_two_aboard(() => {
+  with_crew(["ann", "bo"], () => {
     expect work("ann", "lay") == "No: nothing is staked. Give a route, as in `lay ssl`."
     expect ask("ann", "crew") == "ann is on the deck.\nbo is on the deck.\n"
     expect work("ann", "unstake") == "No: nothing is staked."
@@ -1915,7 +1863,7 @@ fn news_of_work(name: Str) -> Text {
 }
 
 test "the crew hears of a survey, and not of a drop or a load that's refused" {
-  with_two_aboard(() => {
+  with_crew(["ann", "bo"], () => {
     expect work("ann", "survey").starts_with("You surveyed the land ahead.\n")
     expect news_of_work("bo") == "* ann surveyed the land ahead."
 
@@ -1929,7 +1877,7 @@ test "the crew hears of a survey, and not of a drop or a load that's refused" {
 }
 
 test "there's no warning of track that was already short when the engine started" {
-  with_two_aboard(() => {
+  with_crew(["ann", "bo"], () => {
     begin("ann", "undo\ngo")
     wait(30s)
     expect send("bo", "") == """
@@ -1944,7 +1892,7 @@ test "there's no warning of track that was already short when the engine started
 }
 
 test "a square that's too far away to look at is just off the route for a halt" {
-  with_two_aboard(() => {
+  with_crew(["ann", "bo"], () => {
     far = "1000000000000001 0"
     expect ask("ann", "look {far}") == "No: that's too far away.\n"
     expect ask("ann", "stop at {far}") == "No: {far} isn't on the route ahead.\n"
@@ -1952,7 +1900,7 @@ test "a square that's too far away to look at is just off the route for a halt" 
 }
 
 test "a line of 400 bytes is heard in full, and a longer one ends the connection" {
-  with_two_aboard(() => {
+  with_crew(["ann", "bo"], () => {
     words = "x".repeat(396)
     expect ask("ann", "say {words}") == "You say: {words}\n"
     expect send("bo", "") == "* ann says: {words}\n"
@@ -1962,7 +1910,7 @@ test "a line of 400 bytes is heard in full, and a longer one ends the connection
 }
 
 test "the README's first delivery runs as shown, typed without waiting for replies" {
-  with_two_aboard(() => {
+  with_crew(["ann", "bo"], () => {
     to_the_outpost = drive_to_the_end("stake lsssussd\nlay\ngo")
     onward = drive_to_the_end("stop\nlift\npass\nlay rssdslsrsrslsudlrsrlssssssssssus\nload\ngo")
     expect not (to_the_outpost + onward).contains("No: ")
