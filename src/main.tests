@@ -1,29 +1,20 @@
 // These tests run the real main on a simulated network, disk and clock.
 import tasks
 import server/scenarios {
-  checkpoint, close, power_loss, send_sigterm, set_disk_fault, start, wait, write_bytes,
-  write_bytes_until,
+  checkpoint, close, power_loss, send_sigterm, set_disk_fault, wait, write_bytes, write_bytes_until,
 }
 import ./protocol
+import /test/scenes/helpers {
+  Quarters, ask, begin, board, bow, crash_and_return, drive_to_the_end, finish, freight, headline,
+  hear_until, listed, send, skip_news, start_server, three_names, with_crew, with_on_disk,
+  with_server, work,
+}
+import /test/scenes/landmarks {
+  at_cinder_mill, at_mallow_cross, back_with_timber, east_line, first_drop, first_load,
+  load_first_crate, no_freight, north_line, not_aboard, travel,
+}
 
 with scenarios
-
-const address: Str = "127.0.0.1:8090"
-
-fn with_server(scenario: fn()) {
-  scenarios.run(main, settings: ["--listen", address, "--seed", "1"], scenario)
-}
-
-// Starts the server, with no seed, on the journey that its disk holds.
-fn start_server() { start(["--listen", address]) }
-
-// Puts a saved journey's files on the disk, and leaves it to the scenario to start the server.
-fn with_on_disk(journey: [(Str, [u8])], scenario: fn()) {
-  scenarios.run(main, autostart: false, () => {
-    for (name, contents) in journey { scenarios.write_file("data/{name}", contents) }
-    scenario()
-  })
-}
 
 // Opens a journey that an older release saved, with ann aboard.
 fn with_older_journey(journey: [(Str, [u8])], scenario: fn()) {
@@ -32,32 +23,6 @@ fn with_older_journey(journey: [(Str, [u8])], scenario: fn()) {
     board("ann")
     scenario()
   })
-}
-
-// Sends text on the named connection, which stays open, and returns what arrives next.
-fn send(connection: Str, text: Str) -> Text {
-  write_bytes(connection, text, 1s).bytes().utf8_lossy()
-}
-
-fn board(name: Str) {
-  expect send(name, "{name}\n").contains("Welcome aboard, {name}.")
-}
-
-// Begins a new journey with these players aboard, on the deck, and no news unread.
-fn with_crew(names: [Text], scenario: fn()) {
-  with_server(() => {
-    for name in names { board(name) }
-    for name in names { skip_news(name) }
-    scenario()
-  })
-}
-
-// Throws away whatever the player has yet to read.
-fn skip_news(name: Str) { _ = write_bytes(name, "", 10ms) }
-
-// Sends a command, and doesn't wait for its reply. Returns any news that had arrived.
-fn begin(name: Str, command: Str) -> ignorable Text {
-  write_bytes(name, "{command}\n", 1ms).bytes().utf8_lossy()
 }
 
 test "the crew hears who comes, speaks and goes" {
@@ -123,12 +88,6 @@ test "a shutdown doesn't wait for an idle player" {
   })
 }
 
-// Sends a command once the player has heard all the news so far, and returns its reply.
-fn ask(name: Str, command: Str) -> Text {
-  skip_news(name)
-  send(name, "{command}\n")
-}
-
 test "the engine runs to the end of the track, and stops there by itself" {
   with_crew(["ann"], () => {
     expect ask("ann", "go full") == "You set the throttle to full.\n"
@@ -166,14 +125,6 @@ test "the journey survives a power failure, and keeps its seed" {
     board("bo")
     expect ask("bo", "status") == before
   })
-}
-
-// Sends a command that takes time, and returns its reply without the news that came meanwhile.
-fn work(name: Str, command: Str) -> Text {
-  // `say` marks the end of the reply, since commands are answered in order.
-  heard = write_bytes_until(name, "{command}\nsay done\n", 1m, reply => reply.contains("You say"))
-  lines = heard.bytes().utf8_lossy()
-  lines.lines().filter(line => not line.starts_with("* ") and line != "You say: done").join("\n")
 }
 
 test "a rail goes from the rear, along the deck, to the back of the queue at the bow" {
@@ -322,11 +273,6 @@ test "the stakes stay joined to the track, or else are pulled up" {
 }
 
 const opening_bow = "[= ( = /] ( = = / = ( = ( = = / ( = / = ( ( = = / ( = / = ( = ( ="
-
-fn bow(name: Str) -> Text {
-  status = ask(name, "status")
-  status.lines().filter_map(line => line.strip_prefix("Bow:   ")).join("\n")
-}
 
 fn undo(name: Str, times: Int) {
   for _ in 0..times { expect work(name, "undo").starts_with("You took back the ") }
@@ -516,9 +462,6 @@ test "whatever fails, work that anyone was told of survives a power failure" {
   })
 }
 
-// Returns the reply to work that was begun earlier.
-fn finish(name: Str) -> Text { work(name, "") }
-
 test "a route that's pulled up isn't laid, and the one that replaces it stays staked" {
   with_crew(["ann", "bo"], () => {
     _ = work("ann", "stake ssusssdsl")
@@ -612,9 +555,6 @@ test "the crew is warned of short track while the engine is still gaining speed"
 
 // ## Foraging parties
 
-const three_names: List<Text> = ["ann", "bo", "cy"]
-const full_load: Str = "You led the villagers out, and brought back 2 timber."
-
 // Closing with news unread resets the connection, so the server finds out at once.
 fn cut_off(name: Str, speaker: Str) {
   _ = ask(speaker, "say Hello?")
@@ -628,10 +568,10 @@ test "of three who forage together, one leads, and the others are refused at onc
     leader = three_names[at]
     refusal = "No: the villagers are already out with {leader}.\n"
     expect replies.count(reply => reply.contains(refusal)) == 2
-    expect finish(leader) == full_load
+    expect finish(leader) == back_with_timber
     expect ask(leader, "status").contains("22 timber")
 
-    expect work(three_names[(at + 1) % 3], "forage") == full_load
+    expect work(three_names[(at + 1) % 3], "forage") == back_with_timber
     expect ask(leader, "status").contains("24 timber")
   })
 }
@@ -645,7 +585,7 @@ test "a party comes back empty-handed when its leader has gone, and another may 
     wait(20s)
     status = ask("bo", "status")
     expect status.contains("Engine at 5 0, standing") and status.contains("20 timber")
-    expect work("bo", "forage") == full_load
+    expect work("bo", "forage") == back_with_timber
     expect ask("bo", "status").contains("22 timber")
   })
 }
@@ -655,7 +595,7 @@ test "a party stays out when someone else is refused, or leaves" {
     begin("ann", "forage")
     _ = ask("cy", "forage\nquit")
     expect ask("bo", "forage") == "No: the villagers are already out with ann.\n"
-    expect finish("ann") == full_load
+    expect finish("ann") == back_with_timber
   })
 }
 
@@ -666,13 +606,13 @@ test "a forage is judged when its player reaches the deck" {
     begin("bo", "forage")
     begin("ann", "forage")
     expect finish("bo") == "No: the villagers are already out with ann."
-    expect finish("ann") == full_load
+    expect finish("ann") == back_with_timber
 
     // Now he asks while she's out, and she's back before he arrives.
     _ = work("bo", "survey")
     begin("ann", "forage")
     wait(4500ms)
-    expect work("bo", "forage") == full_load
+    expect work("bo", "forage") == back_with_timber
     expect ask("bo", "status").contains("26 timber")
   })
 }
@@ -687,7 +627,7 @@ test "a party whose timber can't be saved comes back empty-handed, and holds not
     set_disk_fault(:ok)
     wait(20s)
     expect ask("bo", "status").contains("Engine at 5 0, standing")
-    expect work("bo", "forage") == full_load
+    expect work("bo", "forage") == back_with_timber
     expect ask("bo", "status").contains("22 timber")
   })
 }
@@ -705,7 +645,7 @@ test "the engine waits for a party, and then obeys an order that was given meanw
     expect during.lines()[6..] == ["The villagers are out foraging with ann."]
     expect ask("bo", "crew") == "ann is out foraging.\nbo is on the deck.\ncy is on the deck.\n"
 
-    expect finish("ann") == full_load
+    expect finish("ann") == back_with_timber
     expect send("bo", "").starts_with("* ann led the villagers out, and brought back 2 timber.\n")
     wait(20s)
     after = ask("bo", "status")
@@ -731,7 +671,7 @@ test "a rail that's laid while a party is out doesn't move the engine until it's
     expect work("bo", "lay s").starts_with("You laid straight.")
     wait(1700ms)
     expect ask("bo", "status").contains("Engine at 5 0, standing")
-    expect finish("ann") == full_load
+    expect finish("ann") == back_with_timber
     wait(10s)
     status = ask("bo", "status")
     expect status.contains("Engine at 6 0, standing") and status.contains("22 timber")
@@ -780,7 +720,7 @@ test "the day dawns on time while a party is out" {
     begin("ann", "forage")
     wait(1500ms)
     expect send("ann", "") == "* Day 2 dawns. The village eats, and has 56 food left.\n"
-    expect finish("ann") == full_load
+    expect finish("ann") == back_with_timber
   })
 }
 
@@ -801,7 +741,7 @@ test "a slow disk doesn't delay the refusal of a second party" {
     set_disk_fault(:slow(3s))
     wait(1s)
     expect ask("bo", "forage") == "No: the villagers are already out with ann.\n"
-    expect finish("ann") == full_load
+    expect finish("ann") == back_with_timber
   })
 }
 
@@ -814,7 +754,7 @@ test "a tick that failed to be saved doesn't move the engine after a party has g
     set_disk_fault(:ok)
     wait(4s)
     expect ask("bo", "status").contains("Engine at 0 0, standing")
-    expect finish("ann") == full_load
+    expect finish("ann") == back_with_timber
   })
 }
 
@@ -833,14 +773,14 @@ test "a party is back on time even if its leader has stopped reading" {
     // Whether she then reads on or hangs up, the next party is left alone.
     begin("cy", "forage")
     if each(true, false) {
-      expect write_bytes_until("ann", "", 1s, reply => reply.contains(full_load))
-        .contains(full_load)
+      expect write_bytes_until("ann", "", 1s, reply => reply.contains(back_with_timber))
+        .contains(back_with_timber)
     } else {
       close("ann")
     }
 
     expect ask("bo", "crew").contains("cy is out foraging.")
-    expect finish("cy") == full_load
+    expect finish("cy") == back_with_timber
     expect ask("cy", "status").contains("24 timber")
   })
 }
@@ -857,7 +797,7 @@ test "whatever fails during a forage, the engine is free again and another party
     wait(30s)
     status = ask("di", "status")
     expect status.contains("Engine at 5 0, standing") and not status.contains("foraging")
-    expect work("di", "forage") == full_load
+    expect work("di", "forage") == back_with_timber
   })
 }
 
@@ -919,32 +859,6 @@ test "however players come and go, parties take turns and the engine stands for 
 
 // ## Freight
 
-// Begins a new journey, and stands the engine at the first outpost with ann and bo on the deck. A
-// tick has just gone by, so the next few questions are answered before another does.
-fn at_mallow_cross(scenario: fn()) {
-  with_crew(["ann", "bo"], () => {
-    _ = work("ann", "lay lsssussd")
-    _ = drive_to_the_end("go")
-    last_tick = checkpoint().at
-    _ = work("ann", "stop\nlift\npass")
-    expect ask("bo", "status").contains("63 coal, 27 timber, 78 food for 5 villagers")
-    wait(Duration.from_ms((last_tick - checkpoint().at).floor_mod(1000)))
-    scenario()
-  })
-}
-
-// Sends text, and returns all that the player hears until these words.
-fn hear_until(name: Str, words: Str, text: Str = "") -> Text {
-  heard = write_bytes_until(name, text, 4m, reply => reply.contains(words))
-  expect heard.contains(words)
-  heard.bytes().utf8_lossy()
-}
-
-// Has ann give this order, and returns all that she hears on the way.
-fn drive_to_the_end(order: Str) -> Text {
-  hear_until("ann", "stands at the end of the track.\n", "{order}\n")
-}
-
 test "a survey says which way each outpost's crate goes" {
   with_crew(["ann"], () => {
     expect sighting("Mallow Cross")
@@ -968,8 +882,6 @@ test "a survey from an outpost shows the crates of those that haven't been calle
   })
 }
 
-const first_load: Str = "loaded a crate for Badger Landing at 32 8, worth 27 within 81 s."
-const no_freight: Str = "Renown 0: the village is unknown. Crates: 0 of 1.\n"
 const none_left: Str = "No: Mallow Cross has no crate left."
 const not_standing: Str = "No: the engine has to be standing for that."
 
@@ -1007,7 +919,7 @@ test "nothing is loaded while a party is out, even one that left after the load 
     begin("ann", "forage")
     expect finish("bo") == refusal
     expect ask("bo", "load") == "{refusal}\n"
-    expect finish("ann") == full_load
+    expect finish("ann") == back_with_timber
     expect work("bo", "load") == "You {first_load}"
 
     // An empty outpost is the earlier refusal.
@@ -1042,11 +954,6 @@ test "a new journey has no renown and no crates" {
   with_crew(["ann"], () => { expect ask("ann", "freight") == no_freight })
 }
 
-fn freight(name: Str) -> Text { ask(name, "freight") }
-
-// Returns as soon as the crate is aboard.
-fn load_first_crate() { _ = hear_until("ann", first_load, "load\n") }
-
 test "freight and survey show a crate's bearing and its clock" {
   at_mallow_cross(() => {
     load_first_crate()
@@ -1063,15 +970,6 @@ test "freight and survey show a crate's bearing and its clock" {
     expect work("bo", "survey")
       .ends_with(".\n1. For Badger Landing at 32 8, 26 east and 0 north. Late, worth 13.")
   })
-}
-
-// Cuts the power, and has ann board again a minute after the restart.
-fn crash_and_return() {
-  power_loss()
-  start_server()
-  close("ann")
-  wait(1m)
-  _ = hear_until("ann", "Railhead", "ann\n")
 }
 
 test "a crate survives a crash, and its clock stands still while nobody is aboard" {
@@ -1095,9 +993,6 @@ test "a close view marks where a crate aboard is bound, even on land that hasn't
       .contains("\n\{!} where a crate aboard is bound. Take it there to win renown\n")
   })
 }
-
-const first_drop: Str = "dropped the crate for Badger Landing."
-const not_aboard: Str = "No: that crate isn't aboard."
 
 test "there's nothing to drop at the start" {
   with_crew(["ann"], () => { expect ask("ann", "drop 1") == "{not_aboard}\n" })
@@ -1167,8 +1062,6 @@ test "a load or a drop takes effect 2 s after its player reaches the deck, and n
   })
 }
 
-const east_line: Str = "lay rssdslsrsrslsudlrsrlssssssssssus"
-
 const badger_supplies: Str =
   "* Badger Landing hands up 14 coal, 8 timber and 24 food. Greta the potter moves in.\n"
 
@@ -1178,7 +1071,7 @@ const talked_of: Str = "Renown 27: the village is talked of. Crates: 0 of 1.\n"
 test "a crate that's on time earns its worth, and the renown survives a crash" {
   (order, coal) = each(("go", 65), ("go full", 41))
   at_mallow_cross(() => {
-    _ = work("ann", "{east_line}\nload")
+    _ = work("ann", "lay {east_line}\nload")
     expect drive_to_the_end(order).contains(badger_supplies + on_time)
     expect send("bo", "").contains(badger_supplies + on_time)
     status = ask("bo", "status")
@@ -1191,7 +1084,7 @@ test "a crate that's on time earns its worth, and the renown survives a crash" {
 
 test "a crate that's late earns half" {
   at_mallow_cross(() => {
-    _ = work("ann", "{east_line}\nload")
+    _ = work("ann", "lay {east_line}\nload")
     heard = drive_to_the_end("go slow")
     late = "* Badger Landing takes its crate from Mallow Cross, late: 13 renown.\n"
     expect heard.contains(badger_supplies + late) and not heard.contains("The village is now")
@@ -1202,7 +1095,7 @@ test "a crate that's late earns half" {
 
 test "with a crate aboard, each pace above slow burns 6 coal" {
   at_mallow_cross(() => {
-    _ = work("ann", "{east_line}\nload\ngo")
+    _ = work("ann", "lay {east_line}\nload\ngo")
     wait(5s)
     status = ask("bo", "status")
     expect status.contains("speed 4") and status.contains(" 51 coal")
@@ -1267,7 +1160,7 @@ test "whatever fails during a drop, one that anyone was told of stays done" {
 test "whatever fails as a crate arrives, it's paid for once" {
   set_time_limit(120s)
   at_mallow_cross(() => {
-    _ = work("ann", "{east_line}\nload\ngo full")
+    _ = work("ann", "lay {east_line}\nload\ngo full")
     _ = hear_until("ann", "rails ahead!")
     wait(6s)
     expect freight("ann").contains("Crates: 1 of 1.")
@@ -1285,14 +1178,7 @@ test "whatever fails as a crate arrives, it's paid for once" {
 
 // ## Halts
 
-const north_line: Str = "lsssussdrlssssds"
 const at_the_start: Str = "Day 1. Engine at 0 0, standing, throttle stop. Traveled 0 rails."
-
-// The first line of `status`.
-fn headline(name: Str) -> Text {
-  status = ask(name, "status")
-  status.lines().filter(line => line.starts_with("Day ")).join("\n")
-}
 
 test "a halt is set from any post, and shown in the status, and the throttle is left alone" {
   with_crew(["ann", "bo"], () => {
@@ -1495,37 +1381,6 @@ test "the help teaches halts" {
 
 // ## Crates' numbers
 
-// Has ann bring the rails forward, forage this many times, lay a route and drive to its end.
-fn travel(route: Str, forages: Int = 0) {
-  _ = work("ann", "stop\nlift\npass")
-  for _ in 0..forages { _ = work("ann", "forage") }
-  expect not work("ann", "lay {route}").contains("No: ")
-  _ = drive_to_the_end("go full")
-}
-
-// Begins a new journey, and stands the engine by Cinder Mill, whose crate is waiting. There are
-// eight villagers and 4 coal, and just the first crate is aboard. Ann and bo are on the deck.
-fn at_cinder_mill(scenario: fn()) {
-  with_crew(["ann", "bo"], () => {
-    travel("lsssussd")
-    load_first_crate()
-    travel("rlssssds")
-    travel("russdlrssus")
-    travel("rlsssssss", forages: 2)
-    travel("sss")
-    _ = work("ann", "stop\nlift\npass")
-    expect ask("bo", "village").lines().last() is some(stores)
-      and stores.starts_with("Stores: 4 coal")
-      and stores.ends_with(" for 8 villagers.")
-    scenario()
-  })
-}
-
-// How each line of a reply that lists a crate begins, as in "2. For Bitter Halt".
-fn listed(reply: Str) -> List<Text> {
-  reply.lines().filter(line => line.contains(". For ")).map(line => "{line.cut_text(" at ").0}")
-}
-
 // Loads a second crate, and has ann and bo both try to drop the first, though ann is busy.
 fn drop_the_first_of_two() {
   _ = work("ann", "load")
@@ -1673,8 +1528,6 @@ test "a go that was typed long before a halt starts the engine again, and is hea
   })
 }
 
-// Times are in quarters of a second, so that orders often meet each other and the ticks.
-type Quarters = Int where 0 <= it <= 8
 type OpeningSquare = Int where 1 <= it <= 5
 type Order = stop | go_slow | go_full | stop_at(OpeningSquare)
 type Part = List<(Order, Quarters)> where it.size <= 6
