@@ -1,13 +1,13 @@
 // These tests run the real main on a simulated network, disk and clock.
 import tasks
 import server/scenarios {
-  checkpoint, close, power_loss, send_sigterm, set_disk_fault, wait, write_bytes, write_bytes_until,
+  checkpoint, close, power_loss, send_sigterm, set_disk_fault, wait, write_bytes_until,
 }
 import ./protocol
 import /test/scenes/helpers {
   Quarters, ask, begin, board, bow, crash_and_return, drive_to_the_end, finish, freight, headline,
-  hear_until, listed, send, skip_news, start_server, three_names, with_crew, with_on_disk,
-  with_server, work,
+  hear_until, listed, send, skip_news, start_server, three_names, undo, with_crew, with_server,
+  work,
 }
 import /test/scenes/landmarks {
   at_cinder_mill, at_mallow_cross, back_with_timber, east_line, first_drop, first_load,
@@ -16,78 +16,6 @@ import /test/scenes/landmarks {
 
 with scenarios
 
-// Opens a journey that an older release saved, with ann aboard.
-fn with_older_journey(journey: [(Str, [u8])], scenario: fn()) {
-  with_on_disk(journey, () => {
-    start_server()
-    board("ann")
-    scenario()
-  })
-}
-
-test "the crew hears who comes, speaks and goes" {
-  with_server(() => {
-    board("ann")
-    board("bo")
-    expect send("bo", "say Lake ahead!\n") == "You say: Lake ahead!\n"
-    expect send("bo", "dance\n") == "No: that isn't a command. Try `help`.\n"
-    expect send("bo", "quit\n") == "You step down.\n"
-    close("bo")
-    expect send("ann", "") == "* bo climbs aboard.\n* bo says: Lake ahead!\n* bo steps down.\n"
-  })
-}
-
-test "a name is held until its player leaves" {
-  with_crew(["ann"], () => {
-    expect send("other", "Ann\r\n").contains("Someone aboard has that name.")
-    expect send("other", "bo\r\n").contains("Welcome aboard, bo.")
-    expect send("other", "crew\n") == "ann is on the deck.\nbo is on the deck.\n"
-
-    close("ann")
-    wait(1s)
-    board("ann")
-    expect write_bytes("ann", "quit\n", 1s).is_closed()
-  })
-}
-
-test "when several players ask for one name at once, only one gets it" {
-  with_server(() => {
-    replies = simulate(only: [], () => tasks.map_index(3, i => send("client-{i}", "ann\n")))
-    expect replies.count(reply => reply.contains("Welcome aboard")) == 1
-  })
-}
-
-test "a first line that can't be a name closes the connection" {
-  with_server(() => {
-    reply = write_bytes(
-      "stranger",
-      each("EHLO mail\ncrew\n", "\ncrew\n", "POST / HTTP/1.1\r\ncrew\n"),
-      1s,
-    )
-    expect reply.is_closed()
-    expect not reply.contains("Welcome")
-  })
-}
-
-test "a player whose name isn't allowed is told which letters are" {
-  with_crew(three_names, () => {
-    reply = write_bytes("stranger", "{each("José", "", "mary ann", "abcdefghijklmnopq")}\n", 1s)
-    advice = "A name is one word of up to 16 plain letters (a to z) or digits. Come again."
-    expect reply.bytes().ends_with("What's your name?\n{advice}\n")
-    expect reply.is_closed()
-    expect send("jose", "Jose\n").contains("Welcome aboard, jose.")
-  })
-}
-
-test "a shutdown doesn't wait for an idle player" {
-  with_crew(["ann"], () => {
-    since = checkpoint()
-    send_sigterm()
-    expect since.exit_codes() == [0]
-    expect checkpoint().at - since.at < 1000
-  })
-}
-
 test "the engine runs to the end of the track, and stops there by itself" {
   with_crew(["ann"], () => {
     expect ask("ann", "go full") == "You set the throttle to full.\n"
@@ -95,35 +23,6 @@ test "the engine runs to the end of the track, and stops there by itself" {
     expect send("ann", "")
       == "* Only 4 rails ahead!\n* The engine stands at the end of the track.\n"
     expect ask("ann", "status").contains("Engine at 5 0, standing, throttle full.")
-  })
-}
-
-test "time stands still while nobody is aboard, or nobody types" {
-  with_crew(["ann"], () => {
-    _ = send("ann", "go slow\nquit\n")
-    close("ann")
-    wait(3m)
-    board("ann")
-    expect ask("ann", "status").contains("Day 1. Engine at 0 0")
-
-    // Half a day passes, and then five more after the last line.
-    wait(30s)
-    _ = ask("ann", "crew")
-    wait(10m)
-    expect ask("ann", "status").contains("Day 6.")
-  })
-}
-
-test "the journey survives a power failure, and keeps its seed" {
-  with_crew(["ann"], () => {
-    _ = ask("ann", "go")
-    wait(30s)
-    before = ask("ann", "status")
-
-    power_loss()
-    start_server()
-    board("bo")
-    expect ask("bo", "status") == before
   })
 }
 
@@ -188,21 +87,6 @@ test "whatever fails, a rail is either laid or still at the bow, and a confirmed
     was_laid = status.contains("6 ahead") and status.contains("[= = / (]")
     was_not = status.contains("5 ahead") and status.contains("[= ( = /]")
     expect was_laid or (was_not and not reply.contains("You laid"))
-  })
-}
-
-test "a full disk halts the work and the engine, and both go on once there's room" {
-  with_crew(["ann"], () => {
-    _ = ask("ann", "go slow")
-    set_disk_fault(:full)
-    expect work("ann", "lay s").starts_with("No: that couldn't be saved")
-    wait(30s)
-    expect ask("ann", "status").contains("Engine at 0 0")
-
-    set_disk_fault(:ok)
-    expect work("ann", "lay s").starts_with("You laid straight.")
-    wait(40s)
-    expect ask("ann", "status").contains("Engine at 6 0")
   })
 }
 
@@ -273,10 +157,6 @@ test "the stakes stay joined to the track, or else are pulled up" {
 }
 
 const opening_bow = "[= ( = /] ( = = / = ( = ( = = / ( = / = ( ( = = / ( = / = ( = ( ="
-
-fn undo(name: Str, times: Int) {
-  for _ in 0..times { expect work(name, "undo").starts_with("You took back the ") }
-}
 
 test "a crew that takes its rails back has the same choices as before" {
   with_crew(["ann"], () => {
@@ -363,24 +243,6 @@ test "a rail of the opening track goes to the front of the bow" {
       You took back the straight.
       Railhead at 5 0, heading east, height 3. In reach: straight, straight, curve, straight.
       """
-  })
-}
-
-// A release whose rails didn't record their places saved this, after `lay ss` and `stake sl`.
-const journey_before_bow_places = embed "../test/journeys/before_bow_places/"
-
-test "an older journey opens, and the rails that it had laid go to the front of the bow" {
-  with_older_journey(journey_before_bow_places, () => {
-    rest = "= / = ( = ( = = / ( = / = ( ( = = / ( = / = ( = ( ="
-    expect bow("ann") == "[( / ( =] {rest}"
-
-    expect work("ann", "lay s").starts_with("You laid straight.")
-    undo("ann", 1)
-    expect bow("ann") == "[( / ( =] {rest}"
-
-    undo("ann", 2)
-    expect bow("ann") == "[= = ( /] ( = {rest}"
-    expect work("ann", "lay").starts_with("You laid straight, straight, straight, left.\n")
   })
 }
 
@@ -939,17 +801,6 @@ test "the engine doesn't wait for a load, and the crate stays behind" {
   })
 }
 
-// The last release without freight saved this, with the engine standing at Mallow Cross.
-const journey_before_freight = embed "../test/journeys/before_freight/"
-
-test "in an older journey, a crate waits even at an outpost that has been called at" {
-  with_older_journey(journey_before_freight, () => {
-    expect ask("ann", "village").contains("called at 1 outpost.")
-    expect ask("ann", "freight") == no_freight
-    expect work("ann", "load") == "You {first_load}"
-  })
-}
-
 test "a new journey has no renown and no crates" {
   with_crew(["ann"], () => { expect ask("ann", "freight") == no_freight })
 }
@@ -1123,15 +974,6 @@ test "everyone is told when a load leaves too little coal to gain speed" {
       " s.\n* The coal has run out. The villagers can only crank the engine up to slow.\n"
     _ = hear_until("ann", out_of_coal, "load\n")
     expect send("bo", "").ends_with(out_of_coal)
-  })
-}
-
-test "the welcome and the help teach the goal" {
-  with_server(() => {
-    welcome = send("ann", "ann\n")
-    for word in ["`load`", "crate", "renown"] { expect welcome.contains(word) }
-    help = ask("ann", "help")
-    for word in ["  load ", "  drop N ", "  freight ", "legendary"] { expect help.contains(word) }
   })
 }
 
@@ -1312,21 +1154,6 @@ test "a halt survives a crash" {
   })
 }
 
-// The last release without halts saved this, after delivering one crate and loading another.
-const journey_before_halts = embed "../test/journeys/before_halts/"
-
-test "an older journey opens with no halt, and with its crates and renown" {
-  with_older_journey(journey_before_halts, () => {
-    expect freight("ann") == """
-      Renown 27: the village is talked of. Crates: 1 of 1.
-      1. For Ash Well at 26 28, 5 west and 20 north. Worth 26 within 78 s.
-
-      """
-    expect headline("ann") == "Day 2. Engine at 31 8, standing, throttle stop. Traveled 45 rails."
-    _ = hear_until("ann", "* The engine has halted at 32 8.\n", "lay ss\nstop at 32 8\ngo\n")
-  })
-}
-
 test "whatever fails as the engine reaches a halt, it stands there and stays" {
   set_time_limit(120s)
   with_crew(["ann", "bo"], () => {
@@ -1372,13 +1199,6 @@ test "an order to go moves the engine on from a halt only if the crew hears of i
   })
 }
 
-test "the help teaches halts" {
-  with_crew(["ann", "bo"], () => {
-    help = ask("ann", "help")
-    for words in ["  stop at X Y ", "clear any halt"] { expect help.contains(words) }
-  })
-}
-
 // ## Crates' numbers
 
 // Loads a second crate, and has ann and bo both try to drop the first, though ann is busy.
@@ -1418,36 +1238,6 @@ test "no number is given twice, whatever is dropped or delivered, and across cra
     crash_and_return()
     _ = work("ann", "load")
     expect listed(freight("ann")) is [line] and line.starts_with("4. For ")
-  })
-}
-
-// The last release without lasting numbers saved this, after loading five crates.
-const journey_before_crate_numbers = embed "../test/journeys/before_crate_numbers/"
-
-test "in an older journey, the crates aboard keep the numbers that they showed" {
-  with_older_journey(journey_before_crate_numbers, () => {
-    expect freight("ann") == """
-      Renown 13: the village is unknown. Crates: 2 of 2.
-      1. For Fox Fold at 18 3, 24 west and 17 south. Worth 30 within 28 s.
-      2. For Tin Fold at 41 -6, 1 west and 26 south. Worth 27 within 80 s.
-
-      """
-    expect work("ann", "drop 1") == "You dropped the crate for Fox Fold."
-    crash_and_return()
-    expect listed(freight("ann")) == ["2. For Tin Fold"]
-    travel("srssssdslrssu", forages: 4)
-    _ = work("ann", "load")
-    expect listed(freight("ann")) == ["2. For Tin Fold", "3. For Widow Gap"]
-  })
-}
-
-test "whatever fails as an older journey is first opened, its crates are numbered once" {
-  with_on_disk(journey_before_crate_numbers, () => {
-    simulate(() => start_server())
-    power_loss()
-    start_server()
-    board("ann")
-    expect listed(freight("ann")) == ["1. For Fox Fold", "2. For Tin Fold"]
   })
 }
 
@@ -1639,57 +1429,6 @@ test "however loads and drops overlap, a load is announced just if it's what lef
 
 // ## Time on a bad disk
 
-const time_stops: Str = "* Time stands still until the journey can be saved again."
-const time_moves_on: Str = "* Time moves on again."
-
-fn fail_to_save(fault: scenarios.DiskFault, time: Duration) {
-  set_disk_fault(fault, optional: true)
-  wait(time)
-  set_disk_fault(:ok)
-}
-
-test "everyone hears once that time stands still, and once that it moves on, in each bad spell" {
-  fault = each(scenarios.DiskFault.full, :error)
-  with_crew(["ann", "bo"], () => {
-    _ = work("ann", "lay {north_line}\ngo slow")
-    wait(3s)
-    for name in ["ann", "bo"] { expect not send(name, "").contains("Time") }
-    for _ in 0..2 {
-      fail_to_save(fault, 5s)
-      wait(5s)
-      for name in ["ann", "bo"] { expect send(name, "") == "{time_stops}\n{time_moves_on}\n" }
-    }
-  })
-}
-
-type Spell { is_disk_full: Bool, length: Quarters, pause: Quarters }
-type Spells = List<Spell> where it.size <= 8
-
-test "however the disk fails, nothing happens while the crew believes that time stands still" (
-  spells: Spells,
-) {
-  set_time_limit(120s)
-  with_crew(["ann", "bo"], () => {
-    // Bo's orders are saved along with the ticks, and so can be first to pass on their news.
-    begin("bo", "stop at 1 0\n" + "go slow\n".repeat(60))
-    for spell in spells {
-      wait(spell.pause * 250ms)
-      fail_to_save(if spell.is_disk_full { :full } else { :error }, spell.length * 500ms)
-    }
-
-    wait(70s)
-    heard = send("ann", "")
-    var is_still = false
-    for line in heard.lines().filter(line => not line.starts_with("* bo ")) {
-      expect is_still == (line == time_moves_on)
-      is_still = line == time_stops
-    }
-
-    expect not is_still and heard.contains("Day 2 dawns")
-    if spells.any(spell => spell.length > 2) { expect heard.contains(time_stops) }
-  })
-}
-
 test "go stop is plain stop, and so clears a halt" {
   with_crew(["ann", "bo"], () => {
     _ = ask("ann", "stop at 3 0")
@@ -1749,16 +1488,6 @@ test "a square that's too far away to look at is just off the route for a halt" 
     far = "1000000000000001 0"
     expect ask("ann", "look {far}") == "No: that's too far away.\n"
     expect ask("ann", "stop at {far}") == "No: {far} isn't on the route ahead.\n"
-  })
-}
-
-test "a line of 400 bytes is heard in full, and a longer one ends the connection" {
-  with_crew(["ann", "bo"], () => {
-    words = "x".repeat(396)
-    expect ask("ann", "say {words}") == "You say: {words}\n"
-    expect send("bo", "") == "* ann says: {words}\n"
-    expect ask("ann", "say {words}x") == "That line is too long.\n"
-    expect send("bo", "") == "* ann steps down.\n"
   })
 }
 

@@ -93,6 +93,10 @@ pub fn drive_to_the_end(order: Str) -> Text {
   hear_until("ann", "stands at the end of the track.\n", "{order}\n")
 }
 
+pub fn undo(name: Str, times: Int) {
+  for _ in 0..times { expect work(name, "undo").starts_with("You took back the ") }
+}
+
 // ## Reading the reports
 
 // The first line of `status`.
