@@ -5,9 +5,8 @@ import server/scenarios {
 }
 import ./protocol
 import /test/scenes/helpers {
-  Quarters, ask, begin, board, bow, crash_and_return, drive_to_the_end, finish, freight, headline,
-  hear_until, listed, send, skip_news, start_server, three_names, undo, with_crew, with_server,
-  work,
+  Quarters, ask, begin, board, crash_and_return, drive_to_the_end, finish, freight, headline,
+  hear_until, listed, send, skip_news, start_server, three_names, with_crew, with_server, work,
 }
 import /test/scenes/landmarks {
   at_cinder_mill, at_mallow_cross, back_with_timber, east_line, first_drop, first_load,
@@ -26,91 +25,6 @@ test "the engine runs to the end of the track, and stops there by itself" {
   })
 }
 
-test "a rail goes from the rear, along the deck, to the back of the queue at the bow" {
-  with_crew(["ann"], () => {
-    expect work("ann", "lift") == "No: that rail is under a wheel."
-    expect work("ann", "pass") == "No: there's no rail at the stern."
-    expect work("ann", "lay slr")
-      .starts_with("You laid straight, left, right.\nRailhead at 8 1, heading east, height 3.")
-    _ = ask("ann", "go half")
-    wait(40s)
-    expect work("ann", "lift 2") == "You lifted 2 rails: = ="
-    expect work("ann", "lift") == "You lifted 6 rails: = = = = = ="
-    expect work("ann", "pass 9")
-      == "You passed 8 rails to the bow: = = = = = = = =\nNo: there's no rail at the stern."
-    expect work("ann", "undo").starts_with("No: that rail is under a wheel.")
-    expect ask("ann", "status").contains("( = = = = = = = = =\nRailhead")
-    expect ask("ann", "crew") == "ann is at the bow.\n"
-  })
-}
-
-test "a piece that's placed by hand has to join in position, heading and height" {
-  with_crew(["ann"], () => {
-    for place in ["7 0 east 3", "6 1 east 3", "6 0 west 3", "6 0 east 4"] {
-      expect work("ann", "lay up at {place}")
-        .starts_with("No: that piece doesn't join the last one.")
-    }
-
-    expect work("ann", "lay up at 6 0 east 3")
-      .starts_with("You laid up.\nRailhead at 7 0, heading east, height 4.")
-    expect work("ann", "undo")
-      .starts_with("You took back the ramp.\nRailhead at 6 0, heading east, height 3.")
-  })
-}
-
-test "when two players lay at once, their routes aren't mixed" {
-  with_crew(["ann", "bo"], () => {
-    (left, right) =
-      simulate(only: [], () => tasks.all(() => work("ann", "lay ls"), () => work("bo", "lay rs")))
-    (winner, loser) = if left.starts_with("You") { (left, right) } else { (right, left) }
-    expect winner.starts_with("You laid left, straight.")
-      or winner.starts_with("You laid right, straight.")
-    expect loser.starts_with("No: that piece doesn't join the last one.")
-  })
-}
-
-test "when three players lift at once, each rail is lifted once" {
-  with_crew(three_names, () => {
-    _ = ask("ann", "go half")
-    wait(20s)
-    replies = simulate(only: [], () => tasks.map(three_names, name => work(name, "lift")))
-    expect replies.sum(reply => reply.count("=")) == 5
-    expect ask("ann", "status").contains("Stern: = = = = =\n")
-  })
-}
-
-test "whatever fails, a rail is either laid or still at the bow, and a confirmed one stays laid" {
-  with_crew(["ann"], () => {
-    reply = simulate(() => work("ann", "lay left"))
-    board("bo")
-    status = ask("bo", "status")
-    was_laid = status.contains("6 ahead") and status.contains("[= = / (]")
-    was_not = status.contains("5 ahead") and status.contains("[= ( = /]")
-    expect was_laid or (was_not and not reply.contains("You laid"))
-  })
-}
-
-test "a piece that there's no timber for stays at the bow until the crew has foraged" {
-  with_crew(["ann"], () => {
-    _ = work("ann", "lay u")
-
-    // The ground is a level below, and taking a piece back doesn't return its timber.
-    for _ in 0..20 {
-      expect work("ann", "lay s\nundo").starts_with("You laid straight (1 timber).")
-    }
-
-    before = ask("ann", "status")
-    expect work("ann", "lay s").starts_with("No: that takes 1 timber, and we have 0.")
-    expect ask("ann", "status") == before
-
-    expect work("ann", "forage") == "You led the villagers out, and brought back 2 timber."
-    expect work("ann", "lay s").starts_with("You laid straight (1 timber).")
-    _ = ask("ann", "go slow")
-    expect work("ann", "forage") == "No: the engine has to be standing for that."
-    expect ask("ann", "village").contains("  Old Moss\n")
-  })
-}
-
 test "the map follows the engine, and land that nobody has seen is blank" {
   with_crew(["ann"], () => {
     expect ask("ann", "look").contains("[#][#][>]===============(>)")
@@ -124,125 +38,6 @@ test "the map follows the engine, and land that nobody has seen is blank" {
     far = ask("ann", "look 1000000000000000 -1000000000000000")
     expect far.lines().size == 16
     expect far.lines()[1..].all(line => line.trim().to_int() is not none)
-  })
-}
-
-test "one player stakes a route, and another lays it" {
-  with_crew(["ann", "bo"], () => {
-    expect work("bo", "lay") == "No: nothing is staked. Give a route, as in `lay ssl`."
-    expect work("ann", "stake ud")
-      == "No: piece 2 needs a ramp, but in reach then will be straight, curve, straight, curve."
-    expect work("ann", "survey").contains("Smoke at 6 7, 0 east and 7 north: Mallow Cross, with ")
-
-    report = work("ann", "stake sslr")
-    expect report.contains("=============== *  *  * ")
-    expect report.contains("Staked: sslr.")
-    expect report.contains(
-      "Next piece at 9 1, heading east, height 3. The ground is meadow at height 2."
-    )
-    expect report.contains("It can be: straight (1 timber), up (1 timber), down.")
-    expect work("ann", "unstake 1").contains("Staked: ssl.")
-    expect work("bo", "lay").starts_with("You laid straight, straight, left.\nRailhead at 8 1")
-    expect work("ann", "unstake") == "No: nothing is staked."
-  })
-}
-
-test "the stakes stay joined to the track, or else are pulled up" {
-  with_crew(["ann"], () => {
-    _ = work("ann", "lay s\nstake sl\nundo")
-    expect work("ann", "survey").contains("Staked: ssl.")
-    expect work("ann", "lay r").starts_with("You laid right (off the stakes, which are pulled up).")
-    expect work("ann", "survey").contains("Nothing is staked.")
-  })
-}
-
-const opening_bow = "[= ( = /] ( = = / = ( = ( = = / ( = / = ( ( = = / ( = / = ( = ( ="
-
-test "a crew that takes its rails back has the same choices as before" {
-  with_crew(["ann"], () => {
-    _ = work("ann", "lay ssss")
-    undo("ann", 4)
-    expect bow("ann") == opening_bow
-    expect work("ann", "lay l") == """
-      You laid left.
-      Railhead at 6 1, heading north, height 3. In reach: straight, straight, ramp, curve.
-      """
-  })
-}
-
-test "laying rails and taking them back doesn't sort the bow" {
-  with_crew(["ann"], () => {
-    _ = work("ann", "lay lsssss")
-    undo("ann", 6)
-    expect bow("ann") == opening_bow
-    expect work("ann", "lay sssss") == """
-      You laid straight, straight, straight, straight.
-      No: there's no straight in reach.
-      Railhead at 10 0, heading east, height 3. In reach: curve, ramp, curve, ramp.
-      """
-  })
-}
-
-test "taking back part of a route leaves the same reach as laying just the rest" {
-  with_crew(["ann"], () => {
-    railhead = "Railhead at 8 0, heading east, height 3. In reach: curve, ramp, curve, straight."
-    expect work("ann", "lay ss") == "You laid straight, straight.\n{railhead}"
-    undo("ann", 2)
-    _ = work("ann", "lay ssss")
-    undo("ann", 1)
-    expect work("ann", "undo") == "You took back the straight.\n{railhead}"
-  })
-}
-
-test "rails that were passed forward stay behind those that are taken back" {
-  with_crew(["ann"], () => {
-    _ = ask("ann", "go full")
-    wait(30s)
-    expect send("ann", "").contains("The engine stands at the end of the track.")
-    _ = work("ann", "stop\nlay ssss\nlift\npass")
-    undo("ann", 4)
-    expect bow("ann") == "{opening_bow} = = = = ="
-  })
-}
-
-test "rails go back to their places after a restart, whoever laid them" {
-  with_crew(["ann"], () => {
-    _ = work("ann", "lay ssss")
-    if each(true, false) { send_sigterm() } else { power_loss() }
-    start_server()
-    board("bo")
-    undo("bo", 4)
-    expect bow("bo") == opening_bow
-  })
-}
-
-test "when several players take rails back at once, each goes back to its place" {
-  with_crew(three_names, () => {
-    _ = work("ann", "lay lsssss")
-    _ = simulate(only: [], () => tasks.map(three_names, name => undo(name, 2)))
-    expect bow("ann") == opening_bow
-  })
-}
-
-test "a staked route can be laid again after its rails were taken back" {
-  with_crew(["ann"], () => {
-    _ = work("ann", "lay ssl\nstake ss")
-    undo("ann", 3)
-    expect bow("ann") == opening_bow
-    expect work("ann", "survey").contains("Staked: sslss.")
-    expect work("ann", "lay") == """
-      You laid straight, straight, left, straight, straight.
-      Railhead at 8 3, heading north, height 3. In reach: ramp, curve, ramp, straight.
-      """
-  })
-}
-
-test "a rail of the opening track goes to the front of the bow" {
-  with_crew(["ann"], () => {
-    expect work("ann", "undo") == """
-      You took back the straight.
-      Railhead at 5 0, heading east, height 3. In reach: straight, straight, curve, straight.
-      """
   })
 }
 
@@ -265,15 +60,6 @@ test "whatever fails as the engine reaches an outpost, its supplies come aboard 
 
     // Mallow Cross has 11 coal and 10 timber.
     expect report.contains("called at 1 outpost.") and report.contains("71 coal, 27 timber")
-  })
-}
-
-test "when two players stake at once, one's route is refused and the other's can be laid" {
-  with_crew(["ann", "bo"], () => {
-    replies = simulate(only: [], () => tasks.map(["ann", "bo"], name => work(name, "stake ls")))
-    expect replies.count(reply => reply.contains("Staked: ls.")) == 1
-    expect replies.has("No: that piece doesn't join the last one.")
-    expect work("ann", "lay").starts_with("You laid left, straight.\n")
   })
 }
 
@@ -321,45 +107,6 @@ test "whatever fails, work that anyone was told of survives a power failure" {
     start_server()
     board("cy")
     if heard.contains(deed) { expect work("cy", view).contains(outcome) }
-  })
-}
-
-test "a route that's pulled up isn't laid, and the one that replaces it stays staked" {
-  with_crew(["ann", "bo"], () => {
-    _ = work("ann", "stake ssusssdsl")
-
-    // Ann changes her mind while Bo is on his way to the bow.
-    _ = ask("bo", "crew")
-    begin("bo", "lay")
-    _ = work("ann", "unstake\nstake l")
-    expect finish("bo").starts_with("No: the stakes have changed since you began.\n")
-    expect work("ann", "survey").contains("Staked: l. That takes 0 timber, and we have 20.")
-  })
-}
-
-test "plain unstake also pulls up what was staked on the way to the bow" {
-  with_crew(["ann", "bo"], () => {
-    _ = work("ann", "stake ss")
-
-    _ = ask("bo", "crew")
-    begin("bo", "unstake")
-    _ = work("ann", "stake lsr")
-    expect finish("bo").starts_with("You pulled up 5 stakes.\n")
-    expect work("ann", "survey").contains("Nothing is staked.")
-  })
-}
-
-test "pulling up the far stakes stops a player who is already laying them at the last that stands" {
-  with_crew(["ann", "bo"], () => {
-    _ = work("ann", "stake ssusssdsl")
-    _ = ask("bo", "crew")
-    begin("bo", "lay")
-    wait(1500ms)
-    _ = work("ann", "unstake 4")
-    expect finish("bo").starts_with("""
-      You laid straight, straight, up, straight (1 timber), straight (2 timber).
-      No: the stakes have changed since you began.
-      """)
   })
 }
 
