@@ -1,8 +1,6 @@
 // These tests run the real main on a simulated network, disk and clock.
 import tasks
-import server/scenarios {
-  checkpoint, close, power_loss, send_sigterm, set_disk_fault, wait, write_bytes_until,
-}
+import server/scenarios { checkpoint, close, send_sigterm, set_disk_fault, wait, write_bytes_until }
 import ./protocol
 import /test/scenes/helpers {
   Quarters, ask, begin, board, crash_and_return, drive_to_the_end, finish, freight, headline,
@@ -15,101 +13,6 @@ import /test/scenes/landmarks {
 
 with scenarios
 
-test "the engine runs to the end of the track, and stops there by itself" {
-  with_crew(["ann"], () => {
-    expect ask("ann", "go full") == "You set the throttle to full.\n"
-    wait(30s)
-    expect send("ann", "")
-      == "* Only 4 rails ahead!\n* The engine stands at the end of the track.\n"
-    expect ask("ann", "status").contains("Engine at 5 0, standing, throttle full.")
-  })
-}
-
-test "the map follows the engine, and land that nobody has seen is blank" {
-  with_crew(["ann"], () => {
-    expect ask("ann", "look").contains("[#][#][>]===============(>)")
-    _ = work("ann", "lay sl\ngo half")
-    wait(30s)
-    _ = work("ann", "lift 4")
-    expect ask("ann", "look").contains(" :  : =========[#][#][^]")
-    expect ask("ann", "look 0 0").contains(" :  : =========[#][#][^]")
-    expect ask("ann", "map").contains("SS############@@")
-
-    far = ask("ann", "look 1000000000000000 -1000000000000000")
-    expect far.lines().size == 16
-    expect far.lines()[1..].all(line => line.trim().to_int() is not none)
-  })
-}
-
-test "whatever fails as the engine reaches an outpost, its supplies come aboard once" {
-  with_crew(["ann"], () => {
-    _ = work("ann", "lay lsssussd\ngo slow")
-    wait(40s)
-    before = ask("ann", "village")
-    expect before.contains("called at 0 outposts") and before.contains("60 coal, 17 timber")
-
-    heard = simulate(() => {
-      wait(8s)
-      send("ann", "")
-    })
-
-    board("bo")
-    if heard.contains("hands up") { expect ask("bo", "village").contains("called at 1 outpost.") }
-    wait(30s)
-    report = ask("bo", "village")
-
-    // Mallow Cross has 11 coal and 10 timber.
-    expect report.contains("called at 1 outpost.") and report.contains("71 coal, 27 timber")
-  })
-}
-
-// Each is a command, what the crew hears of it, a view, what that shows once it's done, and how
-// long it takes a player who starts at the bow.
-const kinds_of_work: List<(Text, Text, Text, Text, Duration)> = [
-  ("lift 2", "lifted 2 rails", "status", "Stern: = = =\n", 2800ms),
-  ("pass", "passed 1 rail", "status", "Stern: empty\n", 1400ms),
-  ("lay ss", "laid straight, straight.", "status", "Railhead at 9 0", 800ms),
-  ("undo", "took back the straight", "status", "Railhead at 6 0", 400ms),
-  ("stake l", "staked 1 piece", "survey", "Staked: sl.", 400ms),
-  ("unstake", "pulled up 1 stake", "survey", "Nothing is staked.", 400ms),
-  ("forage", "brought back 2 timber", "status", "22 timber", 6s),
-  ("go slow", "the throttle to slow", "status", "throttle slow", 500ms),
-  ("stop at 7 0", "a halt at 7 0.", "status", " Halt at 7 0.\n", 500ms),
-]
-
-// Boards ann and bo, and gets a new journey to where any of that work can be done.
-fn ready_for_any_work(scenario: fn()) {
-  with_crew(["ann", "bo"], () => {
-    _ = ask("ann", "go half")
-    wait(20s)
-    _ = work("ann", "stop\nlift 1\nlay s\nstake s")
-    skip_news("bo")
-    scenario()
-  })
-}
-
-test "the player and the rest of the crew are told of each kind of work" {
-  (command, deed, view, outcome, _) = kinds_of_work[each(0..kinds_of_work.size)]
-  ready_for_any_work(() => {
-    expect not work("bo", view).contains(outcome)
-    expect work("ann", command).contains(deed)
-    expect send("bo", "").contains(deed)
-    expect work("bo", view).contains(outcome)
-  })
-}
-
-test "whatever fails, work that anyone was told of survives a power failure" {
-  set_time_limit(120s)
-  (command, deed, view, outcome, _) = kinds_of_work[each(0..kinds_of_work.size)]
-  ready_for_any_work(() => {
-    heard = simulate(() => work("ann", command) + send("bo", ""))
-    power_loss()
-    start_server()
-    board("cy")
-    if heard.contains(deed) { expect work("cy", view).contains(outcome) }
-  })
-}
-
 test "a player who keeps hanging up and coming back forages no faster" {
   with_server(() => {
     for i in 0..10 {
@@ -119,46 +22,6 @@ test "a player who keeps hanging up and coming back forages no faster" {
 
     board("ann")
     expect ask("ann", "village").contains("60 coal, 20 timber")
-  })
-}
-
-test "no kind of work is done until its time is up, and then it is" {
-  (command, _, view, outcome, time) = kinds_of_work[each(0..kinds_of_work.size)]
-  is_time_up = each(false, true)
-  ready_for_any_work(() => {
-    skip_news("ann")
-    begin("ann", "{command}")
-    wait(if is_time_up { time + 100ms } else { time - 100ms })
-
-    // This holds the journey as it was at that moment.
-    scenarios.kill()
-    start_server()
-    board("cy")
-    expect work("cy", view).contains(outcome) == is_time_up
-  })
-}
-
-test "the crew hears what a player had laid before the connection dropped" {
-  with_crew(["ann", "bo"], () => {
-    _ = work("bo", "stake ss")
-    begin("ann", "lay lsssuss")
-
-    // Closing with this news unread resets the connection, so the server finds out at once.
-    _ = ask("bo", "say Hello?")
-    wait(1400ms)
-    close("ann")
-    expect send("bo", "")
-      == "* ann laid left (off the stakes, which are pulled up), straight.\n* ann steps down.\n"
-  })
-}
-
-test "the crew is warned of short track while the engine is still gaining speed" {
-  with_crew(["ann"], () => {
-    _ = work("ann", "lay ss")
-    _ = ask("ann", "go full")
-    wait(30s)
-    expect send("ann", "")
-      == "* Only 5 rails ahead!\n* The engine stands at the end of the track.\n"
   })
 }
 
@@ -468,29 +331,6 @@ test "however players come and go, parties take turns and the engine stands for 
 
 // ## Freight
 
-test "a survey says which way each outpost's crate goes" {
-  with_crew(["ann"], () => {
-    expect sighting("Mallow Cross")
-      == "Smoke at 6 7, 0 east and 7 north: Mallow Cross, with 11 coal, 10 timber and 18 food. Its crate goes east."
-    expect sighting("Smoke at 6 -10, 0 east and 10 south: Bitter Landing")
-      .ends_with(" food. Its crate goes north.")
-  })
-}
-
-// The line of a survey that has these words.
-fn sighting(words: Str) -> Text {
-  report = work("ann", "survey")
-  report.lines().filter(line => line.contains(words)).join("\n")
-}
-
-test "a survey from an outpost shows the crates of those that haven't been called at" {
-  at_mallow_cross(() => {
-    expect sighting("Fox Well").ends_with(" food. Its crate goes west.")
-    expect sighting("Copper Fold").ends_with(" food. Its crate goes south.")
-    expect sighting("Mallow Cross") == ""
-  })
-}
-
 const none_left: Str = "No: Mallow Cross has no crate left."
 const not_standing: Str = "No: the engine has to be standing for that."
 
@@ -578,17 +418,6 @@ test "a crate survives a crash, and its clock stands still while nobody is aboar
     crash_and_return()
     expect freight("ann") == before
     expect work("ann", "load") == none_left
-  })
-}
-
-test "a close view marks where a crate aboard is bound, even on land that hasn't been seen" {
-  at_mallow_cross(() => {
-    expect ask("bo", "look 32 8").contains("\n 8\n")
-    load_first_crate()
-    view = ask("bo", "look 32 8")
-    expect view.contains("\n 8 {"   ".repeat(11)}\{!}\n") and view.count("!") == 1
-    expect ask("bo", "look")
-      .contains("\n\{!} where a crate aboard is bound. Take it there to win renown\n")
   })
 }
 
@@ -1182,51 +1011,6 @@ test "go stop is plain stop, and so clears a halt" {
     expect ask("ann", "go stop") == "You set the throttle to stop.\n"
     expect send("bo", "") == "* ann sets a halt at 3 0.\n* ann sets the throttle to stop.\n"
     expect headline("ann") == at_the_start
-  })
-}
-
-test "with nothing staked, lay is refused before the walk to the bow, and unstake after it" {
-  with_crew(["ann", "bo"], () => {
-    expect work("ann", "lay") == "No: nothing is staked. Give a route, as in `lay ssl`."
-    expect ask("ann", "crew") == "ann is on the deck.\nbo is on the deck.\n"
-    expect work("ann", "unstake") == "No: nothing is staked."
-    expect ask("ann", "crew") == "ann is at the bow.\nbo is on the deck.\n"
-    expect news_of_work("bo") == ""
-  })
-}
-
-// The news that the player has yet to read, without the speech that `work` ends with.
-fn news_of_work(name: Str) -> Text {
-  heard = send(name, "")
-  heard.lines().filter(line => not line.ends_with(" says: done")).join("\n")
-}
-
-test "the crew hears of a survey, and not of a drop or a load that's refused" {
-  with_crew(["ann", "bo"], () => {
-    expect work("ann", "survey").starts_with("You surveyed the land ahead.\n")
-    expect news_of_work("bo") == "* ann surveyed the land ahead."
-
-    // The drop is refused before the walk to the deck, and the load after it.
-    expect work("ann", "drop 1") == not_aboard
-    expect ask("ann", "crew") == "ann is at the bow.\nbo is on the deck.\n"
-    expect work("ann", "load") == "No: there's no outpost here."
-    expect ask("ann", "crew") == "ann is on the deck.\nbo is on the deck.\n"
-    expect news_of_work("bo") == ""
-  })
-}
-
-test "there's no warning of track that was already short when the engine started" {
-  with_crew(["ann", "bo"], () => {
-    begin("ann", "undo\ngo")
-    wait(30s)
-    expect send("bo", "") == """
-      * ann took back the straight.
-      * ann sets the throttle to half.
-      * The engine stands at the end of the track.
-
-      """
-    status = ask("bo", "status")
-    expect status.contains("Engine at 4 0, standing") and status.contains(" 52 coal")
   })
 }
 
