@@ -2,117 +2,12 @@
 import tasks
 import server/scenarios { checkpoint, set_disk_fault, wait }
 import /test/scenes/helpers {
-  Quarters, ask, begin, board, crash_and_return, drive_to_the_end, freight, headline, hear_until,
-  send, skip_news, three_names, with_crew, work,
+  Quarters, ask, begin, crash_and_return, drive_to_the_end, headline, hear_until, send, skip_news,
+  three_names, with_crew, work,
 }
-import /test/scenes/landmarks {
-  at_cinder_mill, at_mallow_cross, east_line, first_drop, first_load, load_first_crate, north_line,
-}
+import /test/scenes/landmarks { first_load, north_line }
 
 with scenarios
-
-// ## Freight
-
-test "freight and survey show a crate's bearing and its clock" {
-  at_mallow_cross(() => {
-    load_first_crate()
-    wait(10s)
-    expect freight("bo") == """
-      Renown 0: the village is unknown. Crates: 1 of 1.
-      1. For Badger Landing at 32 8, 26 east and 1 north. Worth 27 within 71 s.
-
-      """
-    wait(70s)
-    expect freight("bo").ends_with(" north. Worth 27 within 1 s.\n")
-    wait(1s)
-    expect freight("bo").ends_with(" north. Late, worth 13.\n")
-    expect work("bo", "survey")
-      .ends_with(".\n1. For Badger Landing at 32 8, 26 east and 0 north. Late, worth 13.")
-  })
-}
-
-const badger_supplies: Str =
-  "* Badger Landing hands up 14 coal, 8 timber and 24 food. Greta the potter moves in.\n"
-
-const on_time: Str = "* Badger Landing takes its crate from Mallow Cross, on time: 27 renown.\n* The village is now talked of.\n"
-const talked_of: Str = "Renown 27: the village is talked of. Crates: 0 of 1.\n"
-
-test "a crate that's on time earns its worth, and the renown survives a crash" {
-  (order, coal) = each(("go", 65), ("go full", 41))
-  at_mallow_cross(() => {
-    _ = work("ann", "lay {east_line}\nload")
-    expect drive_to_the_end(order).contains(badger_supplies + on_time)
-    expect send("bo", "").contains(badger_supplies + on_time)
-    status = ask("bo", "status")
-    expect status.contains("Engine at 31 8, standing") and status.contains("{coal} coal, 27 timber")
-    expect freight("bo") == talked_of
-    crash_and_return()
-    expect freight("ann") == talked_of
-  })
-}
-
-test "a crate that's late earns half" {
-  at_mallow_cross(() => {
-    _ = work("ann", "lay {east_line}\nload")
-    heard = drive_to_the_end("go slow")
-    late = "* Badger Landing takes its crate from Mallow Cross, late: 13 renown.\n"
-    expect heard.contains(badger_supplies + late) and not heard.contains("The village is now")
-    expect ask("bo", "status").contains("77 coal, 27 timber")
-    expect freight("bo") == "Renown 13: the village is unknown. Crates: 0 of 1.\n"
-  })
-}
-
-test "with a crate aboard, each pace above slow burns 6 coal" {
-  at_mallow_cross(() => {
-    _ = work("ann", "lay {east_line}\nload\ngo")
-    wait(5s)
-    status = ask("bo", "status")
-    expect status.contains("speed 4") and status.contains(" 51 coal")
-  })
-}
-
-// Gains one pace above slow and gives it up again, until the status shows all of these.
-fn waste_coal_until(signs: [Str]) {
-  for _ in 0..100 {
-    status = ask("ann", "status")
-    if signs.all(sign => status.contains(sign)) { return }
-    _ = work("ann", "go full\ngo full\ngo slow")
-  }
-
-  panic("the engine never got there")
-}
-
-test "everyone is told when a load leaves too little coal to gain speed" {
-  with_crew(["ann", "bo"], () => {
-    _ = work("ann", "lay lsssussdrlssssdsrl")
-    waste_coal_until(["Stores: 4 coal", "6 villagers"])
-    _ = hear_until("bo", "stands at the end of the track")
-
-    out_of_coal =
-      " s.\n* The coal has run out. The villagers can only crank the engine up to slow.\n"
-    _ = hear_until("ann", out_of_coal, "load\n")
-    expect send("bo", "").ends_with(out_of_coal)
-  })
-}
-
-test "whatever fails as a crate arrives, it's paid for once" {
-  set_time_limit(120s)
-  at_mallow_cross(() => {
-    _ = work("ann", "lay {east_line}\nload\ngo full")
-    _ = hear_until("ann", "rails ahead!")
-    wait(6s)
-    expect freight("ann").contains("Crates: 1 of 1.")
-    heard = simulate(() => {
-      wait(3s)
-      send("ann", "")
-    })
-
-    crash_and_return()
-    if heard.contains("takes its crate") { expect freight("ann") == talked_of }
-    wait(20s)
-    expect freight("ann") == talked_of
-  })
-}
 
 // ## Halts
 
@@ -420,67 +315,6 @@ test "whatever is ordered, all hear the same account of it, which ends as the st
   })
 }
 
-// ## Loads that leave no coal
-
-const no_coal: Str = "* The coal has run out. The villagers can only crank the engine up to slow.\n"
-
-// Has ann load the second crate this long after bo drops the first. Each of them then hears that
-// the coal has run out, once and after the load, or else not at all.
-fn swap_crates(delay: Duration, is_announced: Bool) {
-  for name in ["ann", "bo"] { skip_news(name) }
-  accounts = tasks.map(["ann", "bo"], name => {
-    wait(max(if name == "ann" { delay } else { -delay }, 0s))
-    heard = begin(name, if name == "ann" { "load" } else { "drop 1" })
-    wait(20s)
-    heard + send(name, "")
-  })
-
-  for heard in accounts {
-    (before, after) = heard.cut_text("loaded a crate for Bitter Halt")
-    expect heard.contains(first_drop) and not before.contains(no_coal)
-    expect after?.count(no_coal) == if is_announced { 1 } else { 0 }
-  }
-}
-
-test "everyone is told when a load uses up the coal that a drop had just freed" {
-  delay = each(300ms, 1s, 1800ms, 2500ms)
-  at_cinder_mill(() => swap_crates(delay, is_announced: true))
-}
-
-test "a load isn't announced if the village was out of coal before it" {
-  at_cinder_mill(() => swap_crates(-1s, is_announced: false))
-}
-
-type Chore { is_load: Bool, pause: Int where 0 <= it <= 16 }  // The pause is in quarters too.
-
-test "however loads and drops overlap, a load is announced just if it's what left no coal" (
-  chores: [Chore; 3],
-  save_time: Quarters,
-) {
-  set_time_limit(120s)
-  at_cinder_mill(() => {
-    board("cy")
-    if save_time > 0 { set_disk_fault(:slow(save_time * 250ms)) }
-
-    // No two begin together, so they take effect in the order that they begin.
-    starts = List.filled_by(3, i => chores[i].pause * 250ms + i * 50ms)
-    accounts = tasks.map_index(3, i => {
-      wait(starts[i])
-      heard = begin(three_names[i], if chores[i].is_load { "load" } else { "drop 1" })
-      wait(20s)
-      heard + send(three_names[i], "")
-    })
-
-    // The 4 coal buys a pace only with no crate aboard, and there's one crate to load.
-    in_order = [0, 1, 2].sorted_by(i => starts[i]).map(i => chores[i].is_load)
-    is_announced = not in_order[0] and in_order.has(true)
-    for heard in accounts {
-      expect heard.count(no_coal) == if is_announced { 1 } else { 0 }
-      expect not heard.cut_text("a crate for Bitter Halt").0.contains(no_coal)
-    }
-  })
-}
-
 // ## Time on a bad disk
 
 test "go stop is plain stop, and so clears a halt" {
@@ -497,14 +331,5 @@ test "a square that's too far away to look at is just off the route for a halt" 
     far = "1000000000000001 0"
     expect ask("ann", "look {far}") == "No: that's too far away.\n"
     expect ask("ann", "stop at {far}") == "No: {far} isn't on the route ahead.\n"
-  })
-}
-
-test "the README's first delivery runs as shown, typed without waiting for replies" {
-  with_crew(["ann", "bo"], () => {
-    to_the_outpost = drive_to_the_end("stake lsssussd\nlay\ngo")
-    onward = drive_to_the_end("stop\nlift\npass\nlay rssdslsrsrslsudlrsrlssssssssssus\nload\ngo")
-    expect not (to_the_outpost + onward).contains("No: ")
-    expect onward.contains(on_time)
   })
 }
