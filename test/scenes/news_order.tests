@@ -1,31 +1,12 @@
-// These tests run the real main on a simulated network, disk and clock.
+// Everyone hears of throttle orders and halts in the order that they took effect.
 import tasks
 import server/scenarios { set_disk_fault, wait }
-import /test/scenes/helpers {
+import ./helpers {
   Quarters, begin, headline, hear_until, send, skip_news, three_names, with_crew, work,
 }
-import /test/scenes/landmarks { north_line }
+import ./landmarks { north_line }
 
 with scenarios
-
-// ## Halts
-
-test "an order to go moves the engine on from a halt only if the crew hears of it after the halt" {
-  (delay, is_disk_slow) = (each(0..8) * 300ms, each(false, true))
-  with_crew(three_names, () => {
-    _ = hear_until("ann", "rails ahead!", "stop at 3 0\ngo\n")
-    wait(7s + delay)
-    if is_disk_slow { set_disk_fault(:slow(700ms)) }
-    begin("bo", "go slow")
-    wait(40s)
-    heard = send("cy", "")
-    (_, since_halt) = heard.cut_text("* The engine has halted at 3 0.\n")
-    is_sent_on = (since_halt else panic("it never halted")).contains("bo sets the throttle")
-    expect headline("cy").contains(if is_sent_on { "at 5 0, standing" } else { "at 3 0, standing" })
-  })
-}
-
-// ## The order of the news
 
 // The throttle orders and halts that this player has heard of, as any other player would hear them.
 fn driving_news(name: Str, heard: Str) -> List<Text> {
@@ -43,6 +24,21 @@ fn drive_together(part: concurrent fn(Str) -> Text) -> List<List<Text>> {
   })
 }
 
+test "an order to go moves the engine on from a halt only if the crew hears of it after the halt" {
+  (delay, is_disk_slow) = (each(0..8) * 300ms, each(false, true))
+  with_crew(three_names, () => {
+    _ = hear_until("ann", "rails ahead!", "stop at 3 0\ngo\n")
+    wait(7s + delay)
+    if is_disk_slow { set_disk_fault(:slow(700ms)) }
+    begin("bo", "go slow")
+    wait(40s)
+    heard = send("cy", "")
+    (_, since_halt) = heard.cut_text("* The engine has halted at 3 0.\n")
+    is_sent_on = (since_halt else panic("it never halted")).contains("bo sets the throttle")
+    expect headline("cy").contains(if is_sent_on { "at 5 0, standing" } else { "at 3 0, standing" })
+  })
+}
+
 test "everyone hears of a halt and a go at about that moment in the order that they took effect" {
   (delay, save_time) = (each(0..20) * 125ms, each(0ms, 700ms))
   with_crew(three_names, () => {
@@ -57,6 +53,20 @@ test "everyone hears of a halt and a go at about that moment in the order that t
     for account in accounts {
       expect account == if has_stayed { [order, halt] } else { [halt, order] }
     }
+  })
+}
+
+test "a go that was typed long before a halt starts the engine again, and is heard of after it" {
+  with_crew(three_names, () => {
+    _ = work("bo", "stop at 1 0\ngo slow")
+    accounts =
+      drive_together(name => begin(name, if name == "ann" { "lay {north_line}\ngo" } else { "" }))
+    for account in accounts {
+      expect account.last_items(2)
+        == ["The engine has halted at 1 0.", "ann sets the throttle to half."]
+    }
+
+    expect headline("cy").contains("Engine at 7 14, standing, throttle half.")
   })
 }
 
@@ -88,19 +98,7 @@ test "of two orders that are given together, everyone hears last of the one that
   })
 }
 
-test "a go that was typed long before a halt starts the engine again, and is heard of after it" {
-  with_crew(three_names, () => {
-    _ = work("bo", "stop at 1 0\ngo slow")
-    accounts =
-      drive_together(name => begin(name, if name == "ann" { "lay {north_line}\ngo" } else { "" }))
-    for account in accounts {
-      expect account.last_items(2)
-        == ["The engine has halted at 1 0.", "ann sets the throttle to half."]
-    }
-
-    expect headline("cy").contains("Engine at 7 14, standing, throttle half.")
-  })
-}
+// ## Any orders
 
 type OpeningSquare = Int where 1 <= it <= 5
 type Order = stop | go_slow | go_full | stop_at(OpeningSquare)
