@@ -145,7 +145,7 @@ fn tasks_for(job: Job, state: State) -> List<Task> {
       geometry.trace_route(state.railway.railhead(), route).map(piece => Task.lay(piece))
     :lay_exactly(piece) => [:lay(piece)]
     :lay_stakes => state.stakes.pieces.map(piece => Task.lay_stake(piece))
-    :survey => [:stake([])]
+    :survey => [:survey]
     :stake(route) => [:stake(geometry.trace_route(state.stakes.end(state.railway), route))]
     :unstake(count) => [:unstake(count)]
     :undo => [:take_back]

@@ -102,7 +102,7 @@ pub fn Stakes.extend(edit self, line: Railway, route: [Piece]) {
   }
 
   if not geometry.runs_from(@end(line), route) { fail Snag.does_not_join }
-  if not route.is_empty() and @pieces.size + route.size > rail_count { fail BadRoute.too_long }
+  if @pieces.size + route.size > rail_count { fail BadRoute.too_long }
   var queue = @queue_at_end(line)
   proof laying_in_two_parts(line.circuit(), @pieces, route)
   for index, piece in route {

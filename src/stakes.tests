@@ -1,4 +1,5 @@
 import ./geometry { Shape }
+import ./state { State }
 
 fn Stakes.stake(edit self, line: Railway, route: [Shape]) {
   @extend(line, geometry.trace_route(@end(line), route))
@@ -23,18 +24,20 @@ test "a route that was planned before someone else staked theirs is refused" {
 }
 
 test "forty pieces can be staked, and undo can add more, which can still be surveyed" {
-  var line = Railway.new(), stakes = Stakes.new()
-  stakes.stake(line, line.circuit().map(rail => match railway.kind_of(rail) {
+  var journey = State.new()
+  route = journey.railway.circuit().map(rail => match railway.kind_of(rail) {
     :straight => Shape.straight
     :curve => Shape.left
     :ramp => Shape.up
-  }))
+  })
 
-  expect stakes.stake(line, [:straight]) fails BadRoute.too_long
+  _ = journey.perform(:stake(geometry.trace_route(journey.railway.railhead(), route)))
+  one_more = Piece { start: journey.stakes.end(journey.railway), shape: :straight }
+  expect journey.perform(:stake([one_more])) fails BadRoute.too_long
 
-  queue = stakes.queue_at_end(line)
-  for _ in 0..5 { stakes.retreat(line.take_back()) }
-  expect stakes.pieces.size == 45
-  expect stakes.stake(line, []) succeeds
-  expect stakes.queue_at_end(line) == queue
+  queue = journey.stakes.queue_at_end(journey.railway)
+  for _ in 0..5 { _ = journey.perform(:take_back) }
+  expect journey.stakes.pieces.size == 45
+  expect journey.perform(:survey) succeeds
+  expect journey.stakes.queue_at_end(journey.railway) == queue
 }

@@ -49,7 +49,7 @@ pub fn State.begin(edit self, seed: Int) {
   @has_begun = true
   @country = Country { seed }
   @chart(@railway.front_piece().start.square)
-  @atlas.uncover(@survey_area())
+  @survey()
 }
 
 pub fn State.number_older_crates(edit self) { @freight.number_older_crates() }
@@ -58,6 +58,8 @@ pub fn State.number_older_crates(edit self) { @freight.number_older_crates() }
 pub fn view_around(center: Square) -> Area { Area.around(center, 11, 7) }
 
 pub fn State.survey_area(self) -> Area { view_around(@stakes.end(@railway).square) }
+
+fn State.survey(edit self) { @atlas.uncover(@survey_area()) }
 
 fn State.chart(edit self, square: Square) {
   @atlas.mark(square, :trail)
@@ -124,6 +126,7 @@ pub type Task =
   | lay(Piece)
   | lay_stake(Piece)  // It's refused unless this piece is still the one that's staked next.
   | take_back
+  | survey
   | stake(List<Piece>)
   | unstake(Size?)  // With no count, it's for all of them.
   | load
@@ -179,6 +182,7 @@ pub fn State.perform(edit self, task: Task, party_leader: Text? = none) -> Text 
         >= motion.braking_distance(old @railway.speed))
   }
 
+  claim if task is :survey { succeeds }
   claim if task is :unstake(_) { succeeds == (old @stakes.pieces.size > 0) }
   claim if task is :stake(route) and (old @stakes).can_add(old @railway, route) { succeeds }
 
@@ -229,9 +233,13 @@ pub fn State.perform(edit self, task: Task, party_leader: Text? = none) -> Text 
       @stakes.retreat(piece)
       piece.shape.kind.name
     }
+    :survey => {
+      @survey()
+      ""
+    }
     :stake(route) => {
       @stakes.extend(@railway, route)
-      @atlas.uncover(@survey_area())
+      @survey()
       route.size.with_noun("piece", "pieces")
     }
     :unstake(count) => @stakes.pull_up(count else @stakes.pieces.size).with_noun("stake", "stakes")
