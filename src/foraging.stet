@@ -6,7 +6,7 @@ import server/rules
 import server/saved_state
 import ./clock
 import ./crew { AlreadyOut, Member }
-import ./reports
+import ./refusals
 import ./session
 import ./state { State, StillRolling, database }
 
@@ -21,8 +21,8 @@ pub fn run(edit connection: Connection, member: Member) -> Text {
   session.walk_to(edit connection, member, :deck)
   set_out(member) catch e {
     return match e {
-      AlreadyOut(party) => "No: the villagers are already out with {party.leader}."
-      StillRolling(_) => "No: {reports.still_rolling}."
+      AlreadyOut(party) => refusals.already_out(party)
+      StillRolling(_) => refusals.still_rolling
       tasks.CancelReason(_) => fail EndReason.draining
     }
   }
@@ -66,7 +66,7 @@ fn come_back(member: Member) -> Text {
       StillRolling(_) => panic("the engine left without its villagers")
       error.Error(failure) => {
         if failure.had_no_effect() { crew.tell_everyone(crew.empty_handed) }
-        return "No: {session.unsaved(failure)}."
+        return session.unsaved(failure)
       }
     }
   }

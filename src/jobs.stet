@@ -8,6 +8,7 @@ import ./freight { Hitch }
 import ./geometry
 import ./protocol { Job }
 import ./railway { Snag, rail_count }
+import ./refusals
 import ./reports
 import ./session
 import ./stakes { BadRoute }
@@ -37,8 +38,8 @@ pub fn run(edit connection: Connection, member: Member, job: Job) -> Text {
 
   planned = tasks_for(job, database.state())
   if planned.is_empty() {
-    if job is :drop(_) { return "No: {reports.hitch(:not_aboard)}." }
-    return "No: {reports.bad_route(:no_stakes)}. Give a route, as in `lay ssl`."
+    if job is :drop(_) { return refusals.hitch(:not_aboard) }
+    return refusals.nothing_to_lay
   }
 
   session.walk_to(edit connection, member, post_for(job))
@@ -50,12 +51,11 @@ pub fn run(edit connection: Connection, member: Member, job: Job) -> Text {
       refusal = match e {
         // A job with no count is meant to go on until it runs out of rails.
         Snag(_) if not done.is_empty() and job is :lift(none) | :pass(none) => none
-        Snag(snag) => reports.snag(snag)
-        TooLittleTimber(lack) =>
-          "that takes {lack.needed} timber, and we have {lack.in_store}. Try `forage`"
-        BadRoute(reason) => reports.bad_route(reason)
-        StillRolling(_) => reports.still_rolling
-        Hitch(hitch) => reports.hitch(hitch)
+        Snag(snag) => refusals.snag(snag)
+        TooLittleTimber(lack) => refusals.too_little_timber(lack)
+        BadRoute(reason) => refusals.bad_route(reason)
+        StillRolling(_) => refusals.still_rolling
+        Hitch(hitch) => refusals.hitch(hitch)
         error.Error(failure) => session.unsaved(failure)
         EndReason(reason) => {
           ending = reason
@@ -79,7 +79,7 @@ pub fn run(edit connection: Connection, member: Member, job: Job) -> Text {
 
   if has_coal_run_out { crew.tell_everyone(reports.news(:out_of_coal)) }
   if ending is some(reason) { fail reason }
-  if refusal is some(reason) { lines.push("No: {reason}.") }
+  if refusal is some(line) { lines.push(line) }
   match job {
     :lay(_) | :lay_exactly(_) | :lay_stakes | :undo =>
       lines.push(reports.railhead(database.state()))

@@ -1,11 +1,10 @@
 // Puts the journey into words.
 import ./country { Supplies }
 import ./crew { Name }
-import ./freight { Crate, Hitch, room_for, title_for }
+import ./freight { Crate, room_for, title_for }
 import ./geometry { Joint, Square }
-import ./railway { Rail, Snag, kind_of, reach }
-import ./stakes { BadRoute }
-import ./state { BadHalt, Event, State }
+import ./railway { Rail, kind_of, reach }
+import ./state { Event, State }
 
 pub fn status(state: State, party_leader: Name?) -> Text {
   line = state.railway
@@ -81,7 +80,7 @@ pub fn bearing(from: Square, to: Square) -> Text {
 
 pub fn rail_count(count: Int) -> Text { count.with_noun("rail", "rails") }
 
-fn in_reach(rails: [Rail]) -> Text {
+pub fn in_reach(rails: [Rail]) -> Text {
   if rails.is_empty() { return "nothing" }
   rails.first_items(reach).map(rail => kind_of(rail).name).join(", ")
 }
@@ -96,46 +95,6 @@ pub fn queue(rails: [Rail]) -> Text {
   if rails.is_empty() { return "empty" }
   if rails.size <= reach { return "[{symbols(rails)}]" }
   "[{symbols(rails[..reach])}] {symbols(rails[reach..])}"
-}
-
-pub fn snag(reason: Snag) -> Text {
-  match reason {
-    :under_a_wheel => "that rail is under a wheel"
-    :needed_to_stop => "the engine needs that rail to stop on"
-    :nothing_to_pass => "there's no rail at the stern"
-    :does_not_join => "that piece doesn't join the last one"
-    :square_taken => "our own track is in the way. Roll on, and lift it first"
-    :out_of_reach(kind) => "there's no {kind.name} in reach"
-  }
-}
-
-pub fn bad_route(reason: BadRoute) -> Text {
-  match reason {
-    :too_long => "a staked route can't be longer than the rails we own"
-    :no_rail_for(number, piece, rails) =>
-      "piece {number} needs a {piece.shape.kind.name}, but in reach then will be {in_reach(rails)}"
-    :no_stakes => "nothing is staked"
-    :stakes_changed => "the stakes have changed since you began"
-  }
-}
-
-pub fn bad_halt(reason: BadHalt, square: Square) -> Text {
-  match reason {
-    :not_ahead => "{place(square)} isn't on the route ahead"
-    :too_fast => "the engine is going too fast to stop at {place(square)}"
-  }
-}
-
-pub const still_rolling: Str = "the engine has to be standing for that"
-
-pub fn hitch(reason: Hitch) -> Text {
-  match reason {
-    :no_outpost => "there's no outpost here"
-    :no_crate_left(outpost) => "{outpost} has no crate left"
-    :villagers_out(leader) => "the villagers are out with {leader}"
-    :no_room => "there's no room for another crate"
-    :not_aboard => "that crate isn't aboard"
-  }
 }
 
 pub fn news(event: Event) -> Text {

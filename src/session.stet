@@ -2,6 +2,7 @@
 import error
 import server/listener { Connection }
 import ./crew { Member, Post }
+import ./refusals
 
 pub const max_line_size = 400
 const walking_time = 1s  // From one post to the next.
@@ -39,6 +40,5 @@ pub fn walk_to(edit connection: Connection, member: Member, post: Post) {
 // Logs why a change failed, and returns what the player is told.
 pub fn unsaved(failure: error.Error) -> Text {
   Log.line("can't save a change: {failure}")
-  if failure.had_no_effect() { return "that couldn't be saved, so it wasn't done" }
-  "that may not have been saved. Check `status`"
+  if failure.had_no_effect() { refusals.not_saved } else { refusals.maybe_not_saved }
 }

@@ -10,6 +10,7 @@ import ./jobs
 import ./maps
 import ./motion { Throttle }
 import ./protocol { Command }
+import ./refusals
 import ./reports
 import ./session { max_line_size }
 import ./state { BadHalt, State, database, view_around }
@@ -49,12 +50,12 @@ pub fn handle_connection(edit connection: listener.Connection) {
     line = session.next_line(edit connection, member)
     crew.note_activity()
     command = protocol.parse(line) catch protocol.Unclear(e) {
-      connection.send("No: {e.advice}.\n")
+      connection.send("{refusals.unclear(e)}\n")
       continue
     }
 
     obey(edit connection, member, command) catch error.Error(e) {
-      connection.send("No: {session.unsaved(e)}.\n")
+      connection.send("{session.unsaved(e)}\n")
     }
 
     if command is :quit { return }
@@ -91,7 +92,7 @@ fn obey(edit connection: listener.Connection, member: Member, command: Command) 
     // If an order is obeyed, its reply comes with the news.
     :drive(throttle) => return order_throttle(edit connection, member, throttle)
     :stop_at(square) => return order_halt(edit connection, member, square) catch BadHalt(reason) {
-      connection.send("No: {reports.bad_halt(reason, square)}.\n")
+      connection.send("{refusals.bad_halt(reason, square)}\n")
     }
   }
 
