@@ -7,6 +7,7 @@ import server/saved_state
 import ./clock
 import ./crew { AlreadyOut, Member }
 import ./refusals
+import ./reports
 import ./session
 import ./state { State, StillRolling, database }
 
@@ -72,7 +73,7 @@ fn come_back(member: Member) -> Text {
   }
 
   member.end_party()
-  deed = "led the villagers out, and brought back {timber} timber."
-  member.tell_others(deed)
-  "You {deed}"
+  account = reports.forage(timber)
+  member.tell_others(account)
+  "You {account}"
 }

@@ -12,7 +12,7 @@ import ./refusals
 import ./reports
 import ./session
 import ./stakes { BadRoute }
-import ./state { State, StillRolling, Task, database }
+import ./state { Deed, State, StillRolling, Task, database }
 import ./survey
 import ./village { TooLittleTimber }
 
@@ -20,7 +20,7 @@ const task_time = 400ms
 const crate_time = 2s
 
 // One more crate can make a pace cost more coal than there is, and no tick would report that.
-data Outcome { label: Text, has_coal_run_out: Bool }
+data Outcome { deed: Deed, has_coal_run_out: Bool }
 
 // Does as much of the job as can be done, and returns the reply.
 pub fn run(edit connection: Connection, member: Member, job: Job) -> Text {
@@ -44,7 +44,7 @@ pub fn run(edit connection: Connection, member: Member, job: Job) -> Text {
 
   session.walk_to(edit connection, member, post_for(job))
 
-  var done = List<Text>(), refusal: Text? = none, ending: EndReason? = none
+  var done = List<Deed>(), refusal: Text? = none, ending: EndReason? = none
   var has_coal_run_out = false
   for task in planned {
     outcome = do_task(edit connection, member, task) catch e {
@@ -66,15 +66,15 @@ pub fn run(edit connection: Connection, member: Member, job: Job) -> Text {
       break
     }
 
-    done.push(outcome.label)
+    done.push(outcome.deed)
     if outcome.has_coal_run_out { has_coal_run_out = true }
   }
 
   var lines = List<Text>()
   if not done.is_empty() {
-    deed = describe(job, done)
-    member.tell_others(deed)
-    lines.push("You {deed}")
+    account = reports.work(done, database.state().country)
+    member.tell_others(account)
+    lines.push("You {account}")
   }
 
   if has_coal_run_out { crew.tell_everyone(reports.news(:out_of_coal)) }
@@ -118,8 +118,8 @@ fn take_effect(edit state: State, task: Task, party_leader: Text?) -> Outcome {
   }
 
   had_coal = not state.is_out_of_coal()
-  label = state.perform(task, party_leader)
-  Outcome { label, has_coal_run_out: had_coal and state.is_out_of_coal() }
+  deed = state.perform(task, party_leader)
+  Outcome { deed, has_coal_run_out: had_coal and state.is_out_of_coal() }
 }
 
 fn time_for(task: Task) -> Duration {
@@ -178,18 +178,4 @@ pub fn do_planned_task(job: Job, earlier: State, index: Size, edit state: State)
   }
 
   _ = state.perform(tasks_for(job, earlier)[index])
-}
-
-fn describe(job: Job, done: [Text]) -> Text {
-  match job {
-    :lift(_) => "lifted {reports.rail_count(done.size)}: {done.join(" ")}"
-    :pass(_) => "passed {reports.rail_count(done.size)} to the bow: {done.join(" ")}"
-    :lay(_) | :lay_exactly(_) | :lay_stakes => "laid {done.join(", ")}."
-    :survey => "surveyed the land ahead."
-    :stake(_) => "staked {done.join(", ")}."
-    :unstake(_) => "pulled up {done.join(", ")}."
-    :undo => "took back the {done.join(", ")}."
-    :load => "loaded a crate for {done.join(", ")}."
-    :drop(_) => "dropped the crate for {done.join(", ")}."
-  }
 }

@@ -1,10 +1,12 @@
 // Puts the journey into words.
-import ./country { Supplies }
+import ./country { Country, Supplies }
 import ./crew { Name }
 import ./freight { Crate, room_for, title_for }
-import ./geometry { Joint, Square }
+import ./geometry { Joint, Shape, Square }
 import ./railway { Rail, kind_of, reach }
-import ./state { Event, State }
+import ./state { Deed, Event, State }
+
+// ## How things stand
 
 pub fn status(state: State, party_leader: Name?) -> Text {
   line = state.railway
@@ -44,7 +46,7 @@ pub fn freight(state: State) -> Text {
 
 pub fn crate_lines(state: State, from: Square) -> List<Text> {
   state.freight.aboard.map(crate => {
-    "{crate.number}. For {state.address(crate)}, {bearing(from, crate.destination)}. {prospects(crate, state.ticks)}."
+    "{crate.number}. For {address(crate, state.country)}, {bearing(from, crate.destination)}. {prospects(crate, state.ticks)}."
   })
 }
 
@@ -61,41 +63,40 @@ pub fn railhead(state: State) -> Text {
   "Railhead at {joint(state.railway.railhead())}. In reach: {in_reach(state.railway.bow)}."
 }
 
-pub fn joint(at: Joint) -> Text {
-  "{place(at.square)}, heading {at.heading.name}, height {at.height}"
+// ## What has happened
+
+// What a job did, worded to follow "You" or its player's name. A job's deeds are all of one kind,
+// and only lifting, passing and laying have more than one.
+pub fn work(deeds: [Deed], country: Country) -> Text {
+  require not deeds.is_empty()
+
+  match deeds[0] {
+    :lifted(_) => "lifted {rail_count(deeds.size)}: {symbols(rails_moved(deeds))}"
+    :passed(_) => "passed {rail_count(deeds.size)} to the bow: {symbols(rails_moved(deeds))}"
+    :laid(..) => "laid {pieces_laid(deeds).join(", ")}."
+    :took_back(kind) => "took back the {kind.name}."
+    :surveyed => "surveyed the land ahead."
+    :staked(count) => "staked {count.with_noun("piece", "pieces")}."
+    :pulled_up(count) => "pulled up {count.with_noun("stake", "stakes")}."
+    :loaded(crate) => "loaded a crate for {address(crate, country)}, worth {crate.worth()} within {crate.ticks_left(crate.loaded_at)} s."
+    :dropped(crate) => "dropped the crate for {country.outpost_of(crate.destination).name}."
+  }
 }
 
-pub fn supplies(goods: Supplies) -> Text {
-  "{goods.coal} coal, {goods.timber} timber and {goods.food} food"
+fn rails_moved(deeds: [Deed]) -> List<Rail> {
+  deeds.filter_map(deed => if deed is :lifted(rail) | :passed(rail) { rail } else { none })
 }
 
-pub fn place(square: Square) -> Text { "{square.x} {square.y}" }
-
-pub fn bearing(from: Square, to: Square) -> Text {
-  (dx, dy) = (to.x - from.x, to.y - from.y)
-  east_or_west = if dx < 0 { "west" } else { "east" }
-  north_or_south = if dy < 0 { "south" } else { "north" }
-  "{dx.abs()} {east_or_west} and {dy.abs()} {north_or_south}"
+fn pieces_laid(deeds: [Deed]) -> List<Text> {
+  deeds.filter_map(deed => {
+    :laid(shape, timber, has_left_stakes) = deed else return none
+    piece = priced(shape, timber)
+    if has_left_stakes { "{piece} (off the stakes, which are pulled up)" } else { piece }
+  })
 }
 
-pub fn rail_count(count: Int) -> Text { count.with_noun("rail", "rails") }
-
-pub fn in_reach(rails: [Rail]) -> Text {
-  if rails.is_empty() { return "nothing" }
-  rails.first_items(reach).map(rail => kind_of(rail).name).join(", ")
-}
-
-fn symbols(rails: [Rail]) -> Text {
-  if rails.is_empty() { return "empty" }
-  rails.map(rail => kind_of(rail).symbol).join(" ")
-}
-
-// The rails that are in reach are shown in brackets.
-pub fn queue(rails: [Rail]) -> Text {
-  if rails.is_empty() { return "empty" }
-  if rails.size <= reach { return "[{symbols(rails)}]" }
-  "[{symbols(rails[..reach])}] {symbols(rails[reach..])}"
-}
+// Like `work`, this follows "You" or a name.
+pub fn forage(timber: Size) -> Text { "led the villagers out, and brought back {timber} timber." }
 
 pub fn news(event: Event) -> Text {
   match event {
@@ -118,4 +119,50 @@ pub fn news(event: Event) -> Text {
     :dawn(day, :too_little_so_leaves(settler), _) =>
       "Day {day} dawns on a hungry village. {settler}, walks home."
   }
+}
+
+// ## Phrases
+
+pub fn place(square: Square) -> Text { "{square.x} {square.y}" }
+
+pub fn joint(at: Joint) -> Text {
+  "{place(at.square)}, heading {at.heading.name}, height {at.height}"
+}
+
+pub fn bearing(from: Square, to: Square) -> Text {
+  (dx, dy) = (to.x - from.x, to.y - from.y)
+  east_or_west = if dx < 0 { "west" } else { "east" }
+  north_or_south = if dy < 0 { "south" } else { "north" }
+  "{dx.abs()} {east_or_west} and {dy.abs()} {north_or_south}"
+}
+
+pub fn address(crate: Crate, country: Country) -> Text {
+  "{country.outpost_of(crate.destination).name} at {place(crate.destination)}"
+}
+
+pub fn priced(shape: Shape, timber: Size) -> Text {
+  if timber == 0 { shape.name } else { "{shape.name} ({timber} timber)" }
+}
+
+pub fn supplies(goods: Supplies) -> Text {
+  "{goods.coal} coal, {goods.timber} timber and {goods.food} food"
+}
+
+pub fn rail_count(count: Int) -> Text { count.with_noun("rail", "rails") }
+
+pub fn in_reach(rails: [Rail]) -> Text {
+  if rails.is_empty() { return "nothing" }
+  rails.first_items(reach).map(rail => kind_of(rail).name).join(", ")
+}
+
+fn symbols(rails: [Rail]) -> Text {
+  if rails.is_empty() { return "empty" }
+  rails.map(rail => kind_of(rail).symbol).join(" ")
+}
+
+// The rails that are in reach are shown in brackets.
+pub fn queue(rails: [Rail]) -> Text {
+  if rails.is_empty() { return "empty" }
+  if rails.size <= reach { return "[{symbols(rails)}]" }
+  "[{symbols(rails[..reach])}] {symbols(rails[reach..])}"
 }

@@ -8,10 +8,10 @@ import ./country { Country, Outpost, Supplies }
 import ./freight {
   Crate, Delivery, Freight, Hitch, nothing_has_arrived, renown_owed, room_for, still_traveling,
 }
-import ./geometry { Area, Piece, Shape, Square }
+import ./geometry { Area, Kind, Piece, Shape, Square }
 import ./motion { Speed, Throttle }
 import ./notices { Noticeboard }
-import ./railway { Railway, kind_of }
+import ./railway { Rail, Railway }
 import ./stakes { BadRoute, Stakes }
 import ./village { Meal, Village }
 
@@ -132,8 +132,19 @@ pub type Task =
   | load
   | drop(number: Int)
 
-// Returns a label for what was moved or found.
-pub fn State.perform(edit self, task: Task, party_leader: Text? = none) -> Text {
+// What a task did, which `reports.work` puts into words.
+pub type Deed =
+  | lifted(Rail)
+  | passed(Rail)
+  | laid(shape: Shape, timber: Size, has_left_stakes: Bool)
+  | took_back(Kind)
+  | surveyed
+  | staked(pieces: Size)
+  | pulled_up(stakes: Size)
+  | loaded(Crate)
+  | dropped(Crate)
+
+pub fn State.perform(edit self, task: Task, party_leader: Text? = none) -> Deed {
   // **Laying a piece takes its price in timber.** No other task touches the stores, so taking a
   // piece back returns nothing.
   claim if succeeds {
@@ -217,38 +228,37 @@ pub fn State.perform(edit self, task: Task, party_leader: Text? = none) -> Text 
   claim if (old self).has_sound_freight() { @has_sound_freight() }
 
   match task {
-    :lift => kind_of(@railway.lift()).symbol
-    :pass => kind_of(@railway.pass()).symbol
+    :lift => :lifted(@railway.lift())
+    :pass => :passed(@railway.pass())
     :lay_stake(piece) if @stakes.pieces.first() != piece => fail BadRoute.stakes_changed
     :lay(piece) | :lay_stake(piece) => {
       @railway.lay(piece)
       timber = @country.timber_for(piece)
       @village.spend_timber(timber)
-      label = priced(piece.shape, timber)
       was_on_stakes = @stakes.follow(piece)
-      if was_on_stakes { label } else { "{label} (off the stakes, which are pulled up)" }
+      :laid(piece.shape, timber, has_left_stakes: not was_on_stakes)
     }
     :take_back => {
       piece = @railway.take_back()
       @stakes.retreat(piece)
-      piece.shape.kind.name
+      :took_back(piece.shape.kind)
     }
     :survey => {
       @survey()
-      ""
+      :surveyed
     }
     :stake(route) => {
       @stakes.extend(@railway, route)
       @survey()
-      route.size.with_noun("piece", "pieces")
+      :staked(route.size)
     }
-    :unstake(count) => @stakes.pull_up(count else @stakes.pieces.size).with_noun("stake", "stakes")
-    :load => @load(party_leader)
-    :drop(number) => @drop(number)
+    :unstake(count) => :pulled_up(@stakes.pull_up(count else @stakes.pieces.size))
+    :load => :loaded(@load(party_leader))
+    :drop(number) => :dropped(@drop(number))
   }
 }
 
-fn State.load(edit self, party_leader: Text?) -> Text {
+fn State.load(edit self, party_leader: Text?) -> Crate {
   // **A crate is loaded exactly when none of the refusals applies,** and its clock starts then.
   spec here = (old @country).outpost_beside((old @railway).front_piece().start.square)?.square
   claim succeeds
@@ -280,23 +290,14 @@ fn State.load(edit self, party_leader: Text?) -> Text {
   if not @freight.is_waiting(origin) { fail Hitch.no_crate_left(outpost.name) }
   if party_leader is some(leader) { fail Hitch.villagers_out(leader) }
   if @freight.aboard.size >= room_for(@village.population()) { fail Hitch.no_room }
-  crate = @freight.load(origin, @country.crate_destination(origin), @ticks)
-  "{@address(crate)}, worth {crate.worth()} within {crate.ticks_left(@ticks)} s"
+  @freight.load(origin, @country.crate_destination(origin), @ticks)
 }
 
-fn State.drop(edit self, number: Int) -> Text {
+fn State.drop(edit self, number: Int) -> Crate {
   claim identical(self, State { ..old self, freight: @freight })
   claim if (old self).has_sound_freight() { @has_sound_freight() }
 
-  @country.outpost_of(@freight.drop(number).destination).name
-}
-
-pub fn State.address(self, crate: Crate) -> Text {
-  "{@country.outpost_of(crate.destination).name} at {crate.destination.x} {crate.destination.y}"
-}
-
-pub fn priced(shape: Shape, timber: Size) -> Text {
-  if timber == 0 { shape.name } else { "{shape.name} ({timber} timber)" }
+  @freight.drop(number)
 }
 
 pub data StillRolling {}

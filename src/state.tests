@@ -1,6 +1,7 @@
 import ./geometry { Shape }
 import ./jobs
 import ./maps
+import ./railway { kind_of }
 import ./reports
 
 fn new_journey(seed: Int = 1) -> State {
@@ -9,13 +10,8 @@ fn new_journey(seed: Int = 1) -> State {
   state
 }
 
-fn State.lay_route(edit self, route: [Shape]) -> List<Text> {
-  var labels = List<Text>()
-  for piece in geometry.trace_route(@railway.railhead(), route) {
-    labels.push(@perform(:lay(piece)))
-  }
-
-  labels
+fn State.lay_route(edit self, route: [Shape]) {
+  for piece in geometry.trace_route(@railway.railhead(), route) { _ = @perform(:lay(piece)) }
 }
 
 fn State.run(edit self, ticks: Int) -> List<Event> {
@@ -33,7 +29,7 @@ test "coal is burned only to gain speed above slow, and the engine still moves w
   // Each spurt gains one pace, and then gives it up again.
   var events = List<Event>()
   while state.village.coal >= 4 {
-    if state.railway.rails_ahead() < 3 { _ = state.lay_route([next_shape(state)]) }
+    if state.railway.rails_ahead() < 3 { state.lay_route([next_shape(state)]) }
     coal = state.village.coal
     state.drive(:full)
     events.append(state.run(1))
@@ -65,7 +61,7 @@ test "an outpost gives its supplies once, however long the engine is beside it" 
 
   // This passes the outpost's west side, through three of the squares that it's hailed from.
   _ = state.perform(:take_back)
-  _ = state.lay_route([
+  state.lay_route([
     :left,
     :straight,
     :straight,
@@ -159,7 +155,7 @@ test "the store refuses to forget a call, to change the country or to wipe the m
 
 test "the store refuses track that wasn't paid for" {
   var before = new_journey()
-  _ = before.lay_route([:up])
+  before.lay_route([:up])
   piece = Piece { start: before.railway.railhead(), shape: :straight }
   expect before.country.timber_for(piece) == 1
   expect broken_rule(before, (edit state) => { _ = state.perform(:lay(piece)) }) == ""
@@ -189,7 +185,7 @@ test "the store refuses supplies from an outpost that's far off, or already call
   var before = new_journey()
   outpost = before.country.outpost_of(Square { x: 6, y: 0 })
   if each(true, false) {
-    _ = before.lay_route([:left, :straight, :straight, :straight, :up, :straight, :straight])
+    before.lay_route([:left, :straight, :straight, :straight, :up, :straight, :straight])
     before.drive(:slow)
     _ = before.run(59)
     expect before.has_called_at(outpost.square)
@@ -258,7 +254,7 @@ test "after any play, the stakes can be laid, and the map has every square that 
 test "at full speed, the crew is warned before the brakes go on" {
   var state = new_journey()
   for _ in 0..50 { _ = state.forage() }
-  for _ in 0..16 { _ = state.lay_route([next_shape(state)]) }
+  for _ in 0..16 { state.lay_route([next_shape(state)]) }
   state.drive(:full)
   while not state.tick().any(event => event is :track_is_short(_)) {}
   _ = state.run(3)
@@ -269,7 +265,7 @@ test "at full speed, the crew is warned before the brakes go on" {
 fn journey_with_track(rails_ahead: Int) -> State {
   var state = new_journey()
   for _ in 0..100 { _ = state.forage() }
-  while state.railway.rails_ahead() < rails_ahead { _ = state.lay_route([next_shape(state)]) }
+  while state.railway.rails_ahead() < rails_ahead { state.lay_route([next_shape(state)]) }
   state
 }
 
@@ -342,7 +338,7 @@ test "an outpost that has been called at takes its crate, and gives nothing more
 
   while state.attempt(:lift) and state.attempt(:pass) {}
   for _ in 0..100 { _ = state.forage() }
-  _ = state.lay_route(route)
+  state.lay_route(route)
   _ = state.perform(:load)
   expect maps.close_view(state, Area.around(badger_landing, 0, 0)).ends_with("\{!}")
 
@@ -358,7 +354,7 @@ test "an outpost that has been called at takes its crate, and gives nothing more
 
 test "crates go down after the supplies and before the dawn, on the tick that the engine arrives" {
   var state = new_journey()
-  _ = state.lay_route([:left, :straight, :straight, :straight, :up, :straight, :straight])
+  state.lay_route([:left, :straight, :straight, :straight, :up, :straight, :straight])
   state.drive(:slow)
   while state.railway.paces_ahead() > 9 { _ = state.tick() }
 
@@ -487,7 +483,8 @@ test "after any play, each crate is listed and dropped by the number of its load
     }
 
     shown = reports.crate_lines(state, mallow_cross).map(line => "{line.cut(',').0}")
-    expect shown == numbers.map(n => "{n}. For {state.address(newest(loadings[n - 1]))}")
+    expect shown
+      == numbers.map(n => "{n}. For {reports.address(newest(loadings[n - 1]), state.country)}")
   }
 }
 
@@ -541,7 +538,7 @@ test "a halt outlasts a change of route, and works once track is laid there agai
   expect news_of_standing(state.run(30)) == [:out_of_track]
   expect state.halt == square and state.throttle is :half
 
-  _ = state.lay_route([:left, :straight])
+  state.lay_route([:left, :straight])
   expect news_of_standing(state.run(30)) == [:halted(square)]
 }
 
@@ -563,8 +560,8 @@ test "an engine that stands short of the far end hasn't halted, and a party stil
 test "a square behind the engine can have a halt if the stakes come round to it again" {
   var state = new_journey()
   for _ in 0..50 { _ = state.forage() }
-  _ = state.lay_route([:straight, :straight, :up, :straight, :left, :left])
-  _ = state.lay_route([:straight, :straight, :left])
+  state.lay_route([:straight, :straight, :up, :straight, :left, :left])
+  state.lay_route([:straight, :straight, :left])
   head = state.railway.railhead()
   _ = state.perform(:stake([Piece { start: head, shape: :straight }]))
   state.drive(:slow)
@@ -575,7 +572,7 @@ test "a square behind the engine can have a halt if the stakes come round to it 
   state.set_halt(head.square)
   expect news_of_standing(state.run(60)) == [:out_of_track]
   while state.attempt(:lift) {}
-  _ = state.lay_route([:straight, :left])
+  state.lay_route([:straight, :left])
   expect news_of_standing(state.run(20)) == [:halted(head.square)]
 }
 

@@ -3,8 +3,8 @@ import ./country { Outpost, crate_heading }
 import ./geometry { Joint, Piece, Shape, Square }
 import ./maps
 import ./railway { find_in_reach, reach }
-import ./reports
-import ./state { State, priced }
+import ./reports { priced }
+import ./state { State }
 
 const outposts_listed = 3
 const rails_listed = 12  // Beyond those in reach.
