@@ -3,11 +3,11 @@
 import error
 import server/listener { Connection, EndReason }
 import server/rules
-import ./crew { Member, Post }
+import ./crew { Member }
 import ./freight { Hitch }
-import ./geometry
+import ./plans
 import ./protocol { Job }
-import ./railway { Snag, rail_count }
+import ./railway { Snag }
 import ./refusals
 import ./reports
 import ./session
@@ -19,8 +19,14 @@ import ./village { TooLittleTimber }
 const task_time = 400ms
 const crate_time = 2s
 
+// What came of one task that was done: its deed, and whether that left the village out of coal.
 // One more crate can make a pace cost more coal than there is, and no tick would report that.
 data Outcome { deed: Deed, has_coal_run_out: Bool }
+
+// How far a job got: what came of its tasks, and why it ended.
+data Progress { deeds: List<Deed> = [], has_coal_run_out: Bool = false, ending: Ending = :finished }
+
+type Ending = finished | refused(Text) | disconnected(EndReason)
 
 // Does as much of the job as can be done, and returns the reply.
 pub fn run(edit connection: Connection, member: Member, job: Job) -> Text {
@@ -36,60 +42,75 @@ pub fn run(edit connection: Connection, member: Member, job: Job) -> Text {
     any do_task returned outcome { outcome.has_coal_run_out }
   }
 
-  planned = tasks_for(job, database.state())
-  if planned.is_empty() {
-    if job is :drop(_) { return refusals.hitch(:not_aboard) }
-    return refusals.nothing_to_lay
+  planned = plans.tasks_for(job, database.state()) catch reason {
+    return refusals.nothing_to_do(reason)
   }
 
-  session.walk_to(edit connection, member, post_for(job))
+  session.walk_to(edit connection, member, plans.post_for(job))
+  progress = do_tasks(edit connection, member, planned, plans.is_open_ended(job))
+  tell_crew(member, progress)
+  if progress.ending is :disconnected(reason) { fail reason }
+  reply(job, progress, database.state())
+}
 
-  var done = List<Deed>(), refusal: Text? = none, ending: EndReason? = none
-  var has_coal_run_out = false
-  for task in planned {
-    outcome = do_task(edit connection, member, task) catch e {
-      refusal = match e {
-        // A job with no count is meant to go on until it runs out of rails.
-        Snag(_) if not done.is_empty() and job is :lift(none) | :pass(none) => none
-        Snag(snag) => refusals.snag(snag)
-        TooLittleTimber(lack) => refusals.too_little_timber(lack)
-        BadRoute(reason) => refusals.bad_route(reason)
-        StillRolling(_) => refusals.still_rolling
-        Hitch(hitch) => refusals.hitch(hitch)
-        error.Error(failure) => session.unsaved(failure)
-        EndReason(reason) => {
-          ending = reason
-          none
-        }
-      }
-
-      break
-    }
-
-    done.push(outcome.deed)
-    if outcome.has_coal_run_out { has_coal_run_out = true }
+fn tell_crew(member: Member, progress: Progress) {
+  if not progress.deeds.is_empty() {
+    member.tell_others(reports.work(progress.deeds, database.state().country))
   }
 
+  if progress.has_coal_run_out { crew.tell_everyone(reports.news(:out_of_coal)) }
+}
+
+// What was done, then any refusal, and then what the player needs to see to go on.
+fn reply(job: Job, progress: Progress, state: State) -> Text {
   var lines = List<Text>()
-  if not done.is_empty() {
-    account = reports.work(done, database.state().country)
-    member.tell_others(account)
-    lines.push("You {account}")
+  if not progress.deeds.is_empty() {
+    lines.push("You {reports.work(progress.deeds, state.country)}")
   }
 
-  if has_coal_run_out { crew.tell_everyone(reports.news(:out_of_coal)) }
-  if ending is some(reason) { fail reason }
-  if refusal is some(line) { lines.push(line) }
+  if progress.ending is :refused(refusal) { lines.push(refusal) }
   match job {
-    :lay(_) | :lay_exactly(_) | :lay_stakes | :undo =>
-      lines.push(reports.railhead(database.state()))
-    :survey | :stake(_) | :unstake(_) => if refusal is none {
-      lines.push(survey.report(database.state()))
+    :lay(_) | :lay_exactly(_) | :lay_stakes | :undo => lines.push(reports.railhead(state))
+    :survey | :stake(_) | :unstake(_) => if progress.ending is :finished {
+      lines.push(survey.report(state))
     }
     :lift(_) | :pass(_) | :load | :drop(_) => {}
   }
 
   lines.join("\n")
+}
+
+// ## Tasks
+
+// Does the tasks in order, up to the first that fails.
+fn do_tasks(
+  edit connection: Connection,
+  member: Member,
+  planned: [Task],
+  is_open_ended: Bool,
+) -> Progress {
+  var progress = Progress {}
+  for task in planned {
+    outcome = do_task(edit connection, member, task) catch e {
+      progress.ending = match e {
+        Snag(_) if is_open_ended and not progress.deeds.is_empty() => :finished
+        Snag(snag) => :refused(refusals.snag(snag))
+        TooLittleTimber(lack) => :refused(refusals.too_little_timber(lack))
+        BadRoute(reason) => :refused(refusals.bad_route(reason))
+        StillRolling(_) => :refused(refusals.still_rolling)
+        Hitch(hitch) => :refused(refusals.hitch(hitch))
+        error.Error(failure) => :refused(session.unsaved(failure))
+        EndReason(reason) => :disconnected(reason)
+      }
+
+      break
+    }
+
+    progress.deeds.push(outcome.deed)
+    if outcome.has_coal_run_out { progress.has_coal_run_out = true }
+  }
+
+  progress
 }
 
 // A task that can't be done is refused at once. Any other is done when its time has been spent, if
@@ -124,58 +145,4 @@ fn take_effect(edit state: State, task: Task, party_leader: Text?) -> Outcome {
 
 fn time_for(task: Task) -> Duration {
   if task is :load | :drop(_) { crate_time } else { task_time }
-}
-
-fn post_for(job: Job) -> Post {
-  match job {
-    :lift(_) => :stern
-    :pass(_) | :load | :drop(_) => :deck
-    :lay(_) | :lay_exactly(_) | :lay_stakes | :undo | :survey | :stake(_) | :unstake(_) => :bow
-  }
-}
-
-// A route is placed once, from where the railhead is now. If someone else moves the railhead
-// meanwhile, the next piece is refused because it doesn't join, and isn't laid somewhere unplanned.
-// Likewise, laying along the stakes stops at the first piece that's no longer staked next.
-fn tasks_for(job: Job, state: State) -> List<Task> {
-  match job {
-    :lift(count) => List.filled(count else rail_count, Task.lift)
-    :pass(count) => List.filled(count else rail_count, Task.pass)
-    :lay(route) =>
-      geometry.trace_route(state.railway.railhead(), route).map(piece => Task.lay(piece))
-    :lay_exactly(piece) => [:lay(piece)]
-    :lay_stakes => state.stakes.pieces.map(piece => Task.lay_stake(piece))
-    :survey => [:survey]
-    :stake(route) => [:stake(geometry.trace_route(state.stakes.end(state.railway), route))]
-    :unstake(count) => [:unstake(count)]
-    :undo => [:take_back]
-    :load => [:load]
-    :drop(number) if state.freight.aboard.any(crate => crate.number == number) => [:drop(number)]
-    :drop(_) => []
-  }
-}
-
-// Only proofs use this. It does one task of a job that was taken up `earlier`, since when the rest
-// of the crew may have done anything.
-pub fn do_planned_task(job: Job, earlier: State, index: Size, edit state: State) {
-  proved require index < tasks_for(job, earlier).size
-
-  // **Plain `lay` lays only the piece that's staked next, and leaves the other stakes standing.**
-  claim if succeeds and job is :lay_stakes {
-    was = old state.stakes.pieces
-    was.size > 0 and state.railway.track.last()?.piece == was[0] and state.stakes.pieces == was[1..]
-  }
-
-  // **Plain `unstake` leaves no stakes.**
-  claim if succeeds and job is :unstake(none) { state.stakes.pieces.is_empty() }
-
-  // **`drop N` throws away the crate whose number is N, and no other.**
-  claim if succeeds and job is :drop(number) {
-    was = old state.freight.aboard
-    any i, crate in was {
-      crate.number == number and state.freight.aboard == was[..i] + was[i + 1..]
-    }
-  }
-
-  _ = state.perform(tasks_for(job, earlier)[index])
 }

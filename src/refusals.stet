@@ -2,6 +2,7 @@
 import ./crew { AlreadyOut }
 import ./freight { Hitch }
 import ./geometry { Square }
+import ./plans { NothingToDo }
 import ./protocol { Unclear }
 import ./railway { Snag }
 import ./reports { in_reach, place }
@@ -9,12 +10,18 @@ import ./stakes { BadRoute }
 import ./state { BadHalt }
 import ./village { TooLittleTimber }
 
-pub const nothing_to_lay: Str = "No: nothing is staked. Give a route, as in `lay ssl`."
 pub const still_rolling: Str = "No: the engine has to be standing for that."
 pub const not_saved: Str = "No: that couldn't be saved, so it wasn't done."
 pub const maybe_not_saved: Str = "No: that may not have been saved. Check `status`."
 
 pub fn unclear(line: Unclear) -> Text { "No: {line.advice}." }
+
+pub fn nothing_to_do(reason: NothingToDo) -> Text {
+  match reason {
+    :no_stakes_to_lay => "No: nothing is staked. Give a route, as in `lay ssl`."
+    :no_such_crate => hitch(:not_aboard)
+  }
+}
 
 pub fn snag(reason: Snag) -> Text {
   match reason {

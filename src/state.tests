@@ -1,6 +1,6 @@
 import ./geometry { Shape }
-import ./jobs
 import ./maps
+import ./plans
 import ./railway { kind_of }
 import ./reports
 
@@ -468,7 +468,7 @@ test "after any play, each crate is listed and dropped by the number of its load
       }
       :drop(choice) => {
         number = choice % loadings.size + 1
-        jobs.do_planned_task(:drop(number), loadings[number - 1], 0, edit state) catch _ {
+        plans.do_planned_task(:drop(number), loadings[number - 1], 0, edit state) catch _ {
           expect not numbers.has(number)
         }
 
