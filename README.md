@@ -100,7 +100,7 @@ These hold for each forage.
 - The party ends once its timber has been saved, or the save has failed. The rest of the crew is sent news if the save succeeded.
 - Taking the leader off the crew ends the party, and taking anyone else off doesn't.
 
-These hold for every change that's saved, so a command that's added later has to prove them too. They're in src/state_rules.stet, and all but the last six are also checked before each save.
+These hold for every change that's saved, so a command that's added later has to prove them too. They're in src/state/rules.stet, and all but the last six are also checked before each save.
 - The country never changes, the map never loses anything, and a call at an outpost is never forgotten.
 - New track is paid for.
 - The engine skips no square. Each one that it rolls onto is charted, and any outpost beside it has been called at.
