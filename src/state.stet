@@ -1,6 +1,6 @@
 // The saved journey. Each method that edits runs as one change, which is dropped if it fails.
 part state/driving, state/foraging, state/loading, state/time, state/work
-part state/rules, state/work_specs
+part state/rules, state/time_specs, state/work_specs
 
 import server/saved_state
 import server/store

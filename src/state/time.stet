@@ -16,90 +16,17 @@ pub type Event =
   | dawn(day: Int, meal: Meal, food_left: Size)
 
 pub fn State.tick(edit self, is_party_out: Bool = false) -> List<Event> {
-  spec coal_per_pace = 4 + 2 * old @freight.aboard.size
-  spec to_halt = (old self).paces_to_halt()
-  spec has_halted = to_halt == 0 and old @railway.speed <= 1
+  // These are spelled out in time_specs.stet.
+  claim tick_rolls_once(old self, self)
+  claim tick_obeys_the_throttle(old self, self, is_party_out)
+  claim tick_stops_at_the_halt(old self, self, result)
+  claim tick_visits_each_square(old self, self, result)
+  claim tick_balances_the_stores(old self, self)
+  claim if (old self).has_sound_freight() { tick_delivers_crates(old self, self) }
 
-  // **A standing engine waits for a foraging party,** whatever the throttle and the track allow.
-  claim if is_party_out and old @railway.speed == 0 { @railway == old @railway }
-
-  // The engine rolls once. It always obeys the brakes, and moves if it may, even without coal.
-  claim old @railway.speed - 1 <= @railway.speed <= max(@throttle.speed, old @railway.speed - 1)
-  claim @railway.speed <= old @railway.speed + 1
-    and @railway.nose == old @railway.nose + @railway.speed
-  claim if not is_party_out and @throttle is not :stop and (old @railway).paces_ahead() > 0 {
-    @railway.speed > 0 or to_halt == 0
-  }
-
-  claim @ticks == old @ticks + 1
-  claim @railway.track == old @railway.track and @stakes == old @stakes
-
-  // It gains speed up to the throttle's, unless it has no room to, or no coal to go above slow.
-  claim if not is_party_out and @railway.speed < min(@throttle.speed, old @railway.speed + 1) {
-    not motion.can_stop_from(@railway.speed + 1, (old @railway).paces_ahead())
-      or (to_halt is some(room) and not motion.can_stop_from(@railway.speed + 1, room))
-      or (old @village.coal < coal_per_pace
-        and @railway.speed == old @railway.speed
-        and @railway.speed >= 2)
-  }
-
-  // **Coming to a stand at the halt closes the throttle and clears the halt.** No other tick does.
-  claim @throttle == if has_halted { :stop } else { old @throttle }
-  claim @halt == if has_halted { none } else { old @halt }
+  // rules.stet asks these of every change.
   claim if (old self).can_stop_at_halt() { @can_stop_at_halt() and heeds_halt(old self, self) }
-
-  // **The crew is told of a halt just when the engine stands there,** in place of other such news.
-  claim every square: Square {
-    result.has(:halted(square)) == (has_halted and old @halt == square)
-  }
-
-  claim if has_halted {
-    @railway.speed == 0
-      and old @halt == @railway.front_piece().start.square
-      and every event in result { event is not :stopped | :out_of_track }
-  }
-
-  // **Every square that the engine rolls onto is charted, and its outpost is hailed.**
-  claim every i in (old @railway).front_index() + 1..=@railway.front_index() {
-    @has_visited(@railway.track[i].piece.start.square)
-  }
-
-  claim @distance - old @distance == @railway.front_index() - (old @railway).front_index()
-
-  // **An outpost's supplies come aboard in full at its first call, and at no other time.** Apart
-  // from those, coal is burned to gain speed above slow, and the village eats at dawn.
-  claim @village.timber == old @village.timber + supplies_due(old self, self).timber
-  claim @village.coal
-    == old @village.coal
-      + supplies_due(old self, self).coal
-      - coal_per_pace * max(@railway.speed - max(old @railway.speed, 2), 0)
-  claim {
-    mouths = if @ticks % 60 == 0 {
-      max((old @village).population(), @village.population())
-    } else {
-      0
-    }
-
-    @village.food == max(old @village.food + supplies_due(old self, self).food - mouths, 0)
-  }
-
-  // No other call is recorded, and the crew hears of just that one.
-  claim every square: Square {
-    @has_called_at(square)
-      == ((old self).has_called_at(square) or first_call(old self, self)?.square == square)
-  }
-
-  claim every outpost: Outpost {
-    (first_call(old self, self) == outpost)
-      == any event in result { event is :called(called, _) and called == outpost }
-  }
-
-  // **Just the crates that are within a square of their destination are handed down and paid for.**
-  claim if (old self).has_sound_freight() {
-    @freight.aboard == still_traveling(old @freight.aboard, @railway.front_piece().start.square)
-      and earns_what_is_due(old self, self)
-      and @has_sound_freight()
-  }
+  claim if (old self).has_sound_freight() { @has_sound_freight() }
 
   proof nothing_has_arrived(@freight, @railway.front_piece().start.square, @ticks + 1)
   var events = List<Event>()
@@ -114,6 +41,11 @@ pub fn State.tick(edit self, is_party_out: Bool = false) -> List<Event> {
 }
 
 fn State.roll(edit self, wanted: Speed, edit events: List<Event>) {
+  // A speed that allows for the halt leaves room to stop there.
+  claim if (old self).can_stop_at_halt() and wanted <= (old self).wanted_speed() {
+    @can_stop_at_halt() and heeds_halt(old self, self)
+  }
+
   (old_speed, old_front) = (@railway.speed, @railway.front_index())
   (had_coal, was_short) = (not @is_out_of_coal(), @is_track_short())
   crates = @freight.aboard.size
