@@ -2,7 +2,7 @@
 import semaphore
 import tasks
 import ./crew
-import ./driving
+import ./news
 import ./notices { Notice }
 import ./reports
 import ./state { State }
@@ -25,7 +25,7 @@ fn tick(has_time_stood_still: Bool) {
   }
 
   is_party_out = crew.party_leader() is not none
-  driving.change((edit state) => {
+  news.change_and_tell((edit state) => {
     var notices = state.tick(is_party_out).map(event => Notice { news: reports.news(event) })
     if has_time_stood_still { notices.insert(0, Notice { news: "Time moves on again." }) }
     notices
@@ -39,7 +39,7 @@ pub fn run() {
     semaphore.with_permit(TickLock, () => tick(is_failing)) catch e {
       if not is_failing and not tasks.is_canceled() {
         Log.line("can't save a tick: {e}")
-        crew.tell_everyone("Time stands still until the journey can be saved again.")
+        news.tell_everyone("Time stands still until the journey can be saved again.")
       }
 
       is_failing = true

@@ -2,14 +2,12 @@
 // of this is saved, so neither a restart nor a bad disk can leave a party out.
 import shared_state { SharedState, Table, Tx, Visitor }
 import tasks
-import ./notices { Notice, Noticeboard }
+import ./names { Name }
+import ./notices { Noticeboard, Reply }
 
 const max_unread_size = 32 << 10  // A player who is further behind than this misses some news.
 const attention_span = 5m
 const news_added = tasks.Notify.new()
-
-// Everyone sees a name, so it mustn't be able to pass for a message.
-pub type Name = Text where 1 <= it.size <= 16 and it.bytes.all(c => c is 'a'..='z' | '0'..='9')
 
 // These are in order along the engine.
 pub table Post | place: Str {
@@ -129,9 +127,10 @@ fn Crew.end_party(edit self, name: Name) -> Bool {
   true
 }
 
-// ## News
+// ## Each player's queue of news
+// Other modules add to these through news.stet, which says when to use each way.
 
-fn Crew.announce(edit self, edit tx: Tx, news: Str, except: Str = "") {
+fn Crew.announce(edit self, edit tx: Tx, news: Str, except: Name? = none) {
   for name in @hands.keys() {
     hand = @hands.at(name)
     if name == except or hand.has_missed_news { continue }
@@ -144,40 +143,29 @@ fn Crew.announce(edit self, edit tx: Tx, news: Str, except: Str = "") {
   }
 }
 
-pub fn tell_everyone(news: Str) {
-  shared_state.change(Aboard, (crew, tx) => crew.announce(edit tx, news))
-}
-
-// Tells the rest of the crew what this member has done.
-pub fn Member.tell_others(self, deed: Str) {
-  shared_state.change(Aboard, (crew, tx) => crew.announce(edit tx, "{@name} {deed}", except: @name))
-}
-
-// What the crew hears of this member's order to the driver, and what the member does.
-pub fn Member.notice_of_order(self, order: Str) -> Notice {
-  Notice { news: "{@name} sets {order}.", author: @name, reply: "You set {order}." }
+pub fn announce(news: Str, except: Name?) {
+  shared_state.change(Aboard, (crew, tx) => crew.announce(edit tx, news, except))
 }
 
 pub fn last_told() -> Int { shared_state.read(Aboard, crew => crew.last_told) }
 
 // Passes on each notice that hasn't been already, whichever change posted it.
-pub fn tell_from(board: Noticeboard) {
+pub fn announce_from(board: Noticeboard) {
   shared_state.change(Aboard, (crew, tx) => {
     for (number, notice) in board.after(crew.last_told) {
-      crew.announce(edit tx, notice.news, except: notice.author)
-      crew.answer(edit tx, notice.author, notice.reply)
+      crew.announce(edit tx, notice.news, except: notice.reply?.to)
+      if notice.reply is some(reply) { crew.answer(edit tx, reply) }
       crew.last_told = number
     }
   })
 }
 
 // A reply takes its place among the news, but is never missed. A player is owed one at a time.
-fn Crew.answer(edit self, edit tx: Tx, author: Str, reply: Str) {
-  name = Name.of(author) else return
-  edit hand = @hands.get_to_edit(name) else return
-  hand.unread.add("{reply}\n")
+fn Crew.answer(edit self, edit tx: Tx, reply: Reply) {
+  edit hand = @hands.get_to_edit(reply.to) else return  // They have left since.
+  hand.unread.add("{reply.text}\n")
   hand.has_missed_news = false  // so that they're told again if they miss what comes after it
-  tx.wake_all(news_added.derive_from_text(name))
+  tx.wake_all(news_added.derive_from_text(reply.to))
 }
 
 pub fn Member.news_signal(self) -> tasks.Notify { news_added.derive_from_text(@name) }

@@ -6,6 +6,7 @@ import server/rules
 import server/saved_state
 import ./clock
 import ./crew { AlreadyOut, Member }
+import ./news
 import ./refusals
 import ./reports
 import ./session
@@ -59,14 +60,14 @@ fn gather(member: Member) -> Text? {
 fn come_back(member: Member) -> Text {
   // **The party ends whether or not its timber is saved,** and the crew hears of any that is.
   claim Member.end_party called
-  claim after saved_state.Database.change returned _ { Member.tell_others called }
+  claim after saved_state.Database.change returned _ { news.tell_others called }
 
   timber = database.change(rules.no_caller(), (state, _) => state.forage()) catch e {
     member.end_party()
     match e {
       StillRolling(_) => panic("the engine left without its villagers")
       error.Error(failure) => {
-        if failure.had_no_effect() { crew.tell_everyone(crew.empty_handed) }
+        if failure.had_no_effect() { news.tell_everyone(crew.empty_handed) }
         return session.unsaved(failure)
       }
     }
@@ -74,6 +75,6 @@ fn come_back(member: Member) -> Text {
 
   member.end_party()
   account = reports.forage(timber)
-  member.tell_others(account)
+  news.tell_others(member, account)
   "You {account}"
 }

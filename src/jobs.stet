@@ -5,6 +5,7 @@ import server/listener { Connection, EndReason }
 import server/rules
 import ./crew { Member }
 import ./freight { Hitch }
+import ./news
 import ./plans
 import ./protocol { Job }
 import ./railway { Snag }
@@ -31,14 +32,14 @@ type Ending = finished | refused(Text) | disconnected(EndReason)
 // Does as much of the job as can be done, and returns the reply.
 pub fn run(edit connection: Connection, member: Member, job: Job) -> Text {
   // **The crew hears of any work that's done,** even if the player has gone before the job ends.
-  claim after do_task returned _ { Member.tell_others called }
+  claim after do_task returned _ { news.tell_others called }
 
   // **Everyone is told if a task has left the village out of coal,** and not otherwise.
   claim after do_task returned outcome {
-    if outcome.has_coal_run_out { crew.tell_everyone called }
+    if outcome.has_coal_run_out { news.tell_everyone called }
   }
 
-  claim before crew.tell_everyone {
+  claim before news.tell_everyone {
     any do_task returned outcome { outcome.has_coal_run_out }
   }
 
@@ -55,10 +56,10 @@ pub fn run(edit connection: Connection, member: Member, job: Job) -> Text {
 
 fn tell_crew(member: Member, progress: Progress) {
   if not progress.deeds.is_empty() {
-    member.tell_others(reports.work(progress.deeds, database.state().country))
+    news.tell_others(member, reports.work(progress.deeds, database.state().country))
   }
 
-  if progress.has_coal_run_out { crew.tell_everyone(reports.news(:out_of_coal)) }
+  if progress.has_coal_run_out { news.tell_everyone(reports.news(:out_of_coal)) }
 }
 
 // What was done, then any refusal, and then what the player needs to see to go on.

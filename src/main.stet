@@ -11,14 +11,14 @@ import server/rules
 import server/saved_state
 import ./clock { TickLock }
 import ./crew { Aboard }
-import ./driving
+import ./news
 import ./state { State, database }
 import ./talk
 
 // **Orders and ticks only take effect in changes whose news is kept in order.**
-claim before State.drive inside driving.change { true }
-claim before State.set_halt inside driving.change { true }
-claim before State.tick inside driving.change { true }
+claim before State.drive inside news.change_and_tell { true }
+claim before State.set_halt inside news.change_and_tell { true }
+claim before State.tick inside news.change_and_tell { true }
 
 data Options is cli.Cli {
   listen: net.Address,  // where players connect

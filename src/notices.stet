@@ -1,10 +1,12 @@
-// News that has to be heard in the order that it happened. Changes that are saved together may
-// return in any order, so each posts its notices as part of the change, and the crew is told from
-// the board. The board isn't written to disk.
+// The board on which changes post the news that has to be heard in order, as news.stet explains.
+// It's part of the state, so a change that fails posts nothing, but it isn't written to disk.
 import server/store
+import ./names { Name }
 
-// Its author, if it has one, hears the reply in place of the news.
-pub data Notice { news: Text, author: Text = "", reply: Text = "" }
+pub data Notice { news: Text, reply: Reply? = none }
+
+// What the player who gave an order hears in place of its news.
+pub data Reply { to: Name, text: Text }
 
 pub type Noticeboard { posted: store.Table<Int, Notice, store.Unsaved> = store.Table() }
 

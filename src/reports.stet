@@ -1,8 +1,8 @@
 // Puts the journey into words.
 import ./country { Country, Supplies }
-import ./crew { Name }
 import ./freight { Crate, room_for, title_for }
 import ./geometry { Joint, Shape, Square }
+import ./names { Name }
 import ./railway { Rail, kind_of, reach }
 import ./state { Deed, Event, State }
 

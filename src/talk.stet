@@ -2,13 +2,14 @@
 import error
 import net
 import server/listener
-import ./crew { Member, Name }
-import ./driving
+import ./crew { Member }
 import ./foraging
 import ./geometry { Square }
 import ./jobs
 import ./maps
 import ./motion { Throttle }
+import ./names { Name }
+import ./news
 import ./protocol { Command }
 import ./refusals
 import ./reports
@@ -72,7 +73,7 @@ fn obey(edit connection: listener.Connection, member: Member, command: Command) 
     :crew => crew.roll_call()
     :say(words) => {
       session.spend_time(edit connection, member, speaking_time)
-      member.tell_others("says: {words}")
+      news.tell_others(member, "says: {words}")
       "You say: {words}"
     }
     :quit => "You step down."
@@ -101,8 +102,8 @@ fn obey(edit connection: listener.Connection, member: Member, command: Command) 
 
 fn order_throttle(edit connection: listener.Connection, member: Member, throttle: Throttle) {
   session.spend_time(edit connection, member, speaking_time)
-  notice = member.notice_of_order("the throttle to {throttle.name}")
-  driving.change((edit state) => {
+  notice = news.notice_of_order(member, "the throttle to {throttle.name}")
+  news.change_and_tell((edit state) => {
     state.drive(throttle)
     [notice]
   })
@@ -112,8 +113,8 @@ fn order_throttle(edit connection: listener.Connection, member: Member, throttle
 fn order_halt(edit connection: listener.Connection, member: Member, square: Square) {
   database.state().check_halt(square)
   session.spend_time(edit connection, member, speaking_time)
-  notice = member.notice_of_order("a halt at {reports.place(square)}")
-  driving.change((edit state) => {
+  notice = news.notice_of_order(member, "a halt at {reports.place(square)}")
+  news.change_and_tell((edit state) => {
     state.set_halt(square)
     [notice]
   })
