@@ -14,9 +14,10 @@ pub shared port TickLock = semaphore.Semaphore
 
 pub fn new_lock() -> semaphore.Semaphore { semaphore.Semaphore.new(1) }
 
-// Runs `f` while no tick is under way. At any other time, the saved journey may show a standing
-// engine that a tick has already moved. It fails only as `f` does, or if the task is canceled.
-pub fn between_ticks<E>(f: fn() fails E) { semaphore.with_permit(TickLock, () => f()) }
+// Runs `f` once any tick that's under way has ended, and lets no other begin. Without the lock, the
+// saved journey may show a standing engine that a tick has already moved. It fails only as `f`
+// does, or if the task is canceled.
+pub fn with_tick_lock<E>(f: fn() fails E) { semaphore.with_permit(TickLock, () => f()) }
 
 fn tick(has_time_stood_still: Bool) {
   // **The engine is held exactly when a party is out as the tick begins.**
@@ -27,25 +28,25 @@ fn tick(has_time_stood_still: Bool) {
   is_party_out = crew.party_leader() is not none
   news.change_and_tell((edit state) => {
     var notices = state.tick(is_party_out).map(event => Notice { news: reports.news(event) })
-    if has_time_stood_still { notices.insert(0, Notice { news: "Time moves on again." }) }
+    if has_time_stood_still { notices.insert(0, Notice { news: reports.time_moves_on }) }
     notices
   })
 }
 
 pub fn run() {
-  var is_failing = false
+  var has_time_stood_still = false  // Whether the last tick couldn't be saved.
   while tasks.sleep(tick_time) is :woke {
     if not crew.is_awake() { continue }
-    semaphore.with_permit(TickLock, () => tick(is_failing)) catch e {
-      if not is_failing and not tasks.is_canceled() {
+    with_tick_lock(() => tick(has_time_stood_still)) catch e {
+      if not has_time_stood_still and not tasks.is_canceled() {
         Log.line("can't save a tick: {e}")
-        news.tell_everyone("Time stands still until the journey can be saved again.")
+        news.tell_everyone(reports.time_stands_still)
       }
 
-      is_failing = true
+      has_time_stood_still = true
       continue
     }
 
-    is_failing = false
+    has_time_stood_still = false
   }
 }

@@ -39,7 +39,7 @@ pub fn run(edit connection: Connection, member: Member) -> Text {
 
 fn set_out(member: Member) {
   check_may_set_out()  // so that a refusal doesn't wait for the disk
-  clock.between_ticks(() => {
+  clock.with_tick_lock(() => {
     check_may_set_out()
     member.begin_party()
   })

@@ -121,6 +121,9 @@ pub fn news(event: Event) -> Text {
   }
 }
 
+pub const time_stands_still: Str = "Time stands still until the journey can be saved again."
+pub const time_moves_on: Str = "Time moves on again."
+
 // ## Phrases
 
 pub fn place(square: Square) -> Text { "{square.x} {square.y}" }
