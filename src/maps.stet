@@ -121,7 +121,7 @@ fn fits(area: Area, zoom: Zoom) -> Bool {
 }
 
 fn draw_block(state: State, block: Square, zoom: Zoom) -> Str {
-  if block == block_of(state.railway.front_piece().start.square, zoom) { return "@@" }
+  if block == block_of(state.railway.front_square(), zoom) { return "@@" }
   if block == (Square { x: 0, y: 0 }) { return "SS" }
   if state.atlas.mark_at(block, zoom) is some(mark) {
     return if mark is :outpost { "()" } else { "##" }

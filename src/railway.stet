@@ -106,6 +106,14 @@ pub fn Railway.front_index(self) -> Int {
 
 pub fn Railway.front_piece(self) -> Piece { @track[@front_index()].piece }
 
+// Where the engine is said to be.
+pub fn Railway.front_square(self) -> Square {
+  // It's the square under the first wheel.
+  claim @rail_under(0)?.piece.start.square == result
+
+  @front_piece().start.square
+}
+
 // How many rails the engine hasn't reached yet.
 pub fn Railway.rails_ahead(self) -> Int { @track.size - 1 - @front_index() }
 

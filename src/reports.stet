@@ -14,7 +14,7 @@ pub fn status(state: State, party_leader: Name?) -> Text {
   (behind, ahead) = (line.rear_index(), line.rails_ahead())
   halt: Text = if state.halt is some(square) { " Halt at {place(square)}." } else { "" }
   report = [
-    "Day {state.day()}. Engine at {place(line.front_piece().start.square)}, {pace}, throttle {state.throttle.name}. Traveled {rail_count(state.distance)}.{halt}",
+    "Day {state.day()}. Engine at {place(line.front_square())}, {pace}, throttle {state.throttle.name}. Traveled {rail_count(state.distance)}.{halt}",
     stores(state),
     "Track: {behind} behind, {line.track.size - behind - ahead} under the wheels, {ahead} ahead.",
     "Stern: {symbols(line.stern)}",
@@ -41,7 +41,7 @@ pub fn freight(state: State) -> Text {
   summary: List<Text> = [
     "Renown {renown}: the village is {title_for(renown)}. Crates: {state.freight.aboard.size} of {room}.",
   ]
-  (summary + crate_lines(state, state.railway.front_piece().start.square)).join("\n")
+  (summary + crate_lines(state, state.railway.front_square())).join("\n")
 }
 
 pub fn crate_lines(state: State, from: Square) -> List<Text> {

@@ -48,7 +48,7 @@ pub fn State.begin(edit self, seed: Int) {
   if @has_begun { return }
   @has_begun = true
   @country = Country { seed }
-  @chart(@railway.front_piece().start.square)
+  @chart(@railway.front_square())
   @survey()
 }
 

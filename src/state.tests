@@ -75,7 +75,7 @@ test "an outpost gives its supplies once, however long the engine is beside it" 
   state.drive(:slow)
   timber = state.village.timber
   expect state.run(59).filter(event => event is :called(..)) == [:called(outpost, true)]
-  expect state.railway.front_piece().start.square == Square { x: 5, y: 8 }
+  expect state.railway.front_square() == Square { x: 5, y: 8 }
   expect state.village.timber == timber + outpost.supplies.timber
   expect state.call_count() == 1
 }
@@ -113,7 +113,7 @@ test "an engine that keeps coming back to an outpost gets its supplies just the 
       if event is :called(outpost, _) { calls.push(outpost) }
     }
 
-    is_beside = state.railway.front_piece().start.square.distance_to(goal.square) <= 1
+    is_beside = state.railway.front_square().distance_to(goal.square) <= 1
     if is_beside and not was_beside { arrivals += 1 }
     was_beside = is_beside
   }
@@ -176,7 +176,7 @@ test "the store refuses to let the engine cross a square unnoticed" {
 
   // This jumps over a square, and charts only the one that it ends on.
   expect broken_rule(before, (edit state) => {
-    while state.railway.front_piece().start.square.x < 2 { state.railway.roll(2) }
+    while state.railway.front_square().x < 2 { state.railway.roll(2) }
     state.chart(Square { x: 2, y: 0 })
   }) == "the engine skips no square"
 }
@@ -232,14 +232,14 @@ test "after any play, the stakes can be laid, and the map has every square that 
       :tick => _ = state.tick()
     }
 
-    crossed.add(state.railway.front_piece().start.square)
+    crossed.add(state.railway.front_square())
   }
 
   state.drive(:full)
   for piece in copy state.stakes.pieces {
     while state.railway.paces_ahead() > 0 or state.railway.speed > 0 {
       _ = state.tick()
-      crossed.add(state.railway.front_piece().start.square)
+      crossed.add(state.railway.front_square())
     }
 
     while state.attempt(:lift) {}
@@ -316,9 +316,7 @@ const badger_landing = Square { x: 32, y: 8 }
 fn State.travel_to(edit self, goal: Square) -> List<Event> {
   var events = List<Event>()
   @drive(:slow)
-  while @railway.front_piece().start.square.distance_to(goal) > 1 {
-    events.append(@steer_for(goal))
-  }
+  while @railway.front_square().distance_to(goal) > 1 { events.append(@steer_for(goal)) }
 
   events
 }
@@ -331,7 +329,7 @@ test "an outpost that has been called at takes its crate, and gives nothing more
 
   // A scout finds the way, so that it can all be laid before the clock starts.
   var scout = copy state, route = List<Shape>()
-  while scout.railway.front_piece().start.square.distance_to(badger_landing) > 1 {
+  while scout.railway.front_square().distance_to(badger_landing) > 1 {
     _ = scout.steer_for(badger_landing)
     route.push(scout.railway.front_piece().shape)
   }
@@ -414,7 +412,7 @@ test "a crew that loads all it can becomes legendary, and hears of each crate an
   set_time_limit(120s)
   var state = new_journey(each(1..=3)), events = List<Event>(), loads = 0, most_aboard = 0
   while state.freight.renown < 1_000 {
-    here = state.railway.front_piece().start.square
+    here = state.railway.front_square()
     sites = state.country.outposts_around(here).map(outpost => outpost.square)
     goal = if state.freight.aboard.size < room_for(state.village.population()) {
       sites.first_where(site => state.freight.is_waiting(site))
@@ -458,7 +456,7 @@ test "after any play, each crate is listed and dropped by the number of its load
   for errand in [Errand.load, :load] + errands {
     match errand {
       :load => {
-        sites = state.country.outposts_around(state.railway.front_piece().start.square)
+        sites = state.country.outposts_around(state.railway.front_square())
         site = sites.first_where(it => state.freight.is_waiting(it.square)) else continue
         _ = state.travel_to(site.square)
         if state.attempt(:load) {
@@ -550,7 +548,7 @@ test "an engine that stands short of the far end hasn't halted, and a party stil
   state.drive(:stop)
   state.set_halt(square)
   expect news_of_standing(state.run(10)) == [:stopped]
-  expect state.railway.front_piece().start.square == square and state.halt == square
+  expect state.railway.front_square() == square and state.halt == square
 
   state.drive(:full)
   expect state.tick(is_party_out: true) == [] and state.railway.speed == 0
@@ -565,7 +563,7 @@ test "a square behind the engine can have a halt if the stakes come round to it 
   head = state.railway.railhead()
   _ = state.perform(:stake([Piece { start: head, shape: :straight }]))
   state.drive(:slow)
-  while state.railway.front_piece().start.square != head.square { _ = state.tick() }
+  while state.railway.front_square() != head.square { _ = state.tick() }
   expect state.set_halt(head.square) fails :not_ahead
 
   _ = state.run(5)
@@ -602,9 +600,9 @@ test "after any play, the engine has passed no halt, and stays where it's said t
     }
 
     for _ in 0..pause % 8 {
-      (halt, was) = (state.halt, state.railway.front_piece().start.square)
+      (halt, was) = (state.halt, state.railway.front_square())
       news = news_of_standing(state.tick())
-      here = state.railway.front_piece().start.square
+      here = state.railway.front_square()
       if halt == was { expect here == was }
       if state.halt != halt or news.any(event => event is :halted(_)) {
         expect news == [:halted(here)] and halt == here and state.halt is none

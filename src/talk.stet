@@ -82,7 +82,7 @@ fn obey(edit connection: listener.Connection, member: Member, command: Command) 
     :freight => reports.freight(database.state())
     :look => {
       journey = database.state()
-      view = maps.close_view(journey, view_around(journey.railway.front_piece().start.square))
+      view = maps.close_view(journey, view_around(journey.railway.front_square()))
       "{view}\n{maps.legend}\n{reports.railhead(journey)}"
     }
     :look_at(square) => maps.close_view(database.state(), view_around(square))

@@ -12,7 +12,7 @@ pub fn State.drive(edit self, throttle: Throttle) {
 pub type BadHalt = not_ahead | too_fast
 
 pub fn State.check_halt(self, square: Square) fails BadHalt {
-  if square == @railway.front_piece().start.square { fail BadHalt.not_ahead }
+  if square == @railway.front_square() { fail BadHalt.not_ahead }
   if @railway.paces_to(square) is some(room) {
     if room < motion.braking_distance(@railway.speed) { fail BadHalt.too_fast }
   } else if not @stakes.pieces.any(piece => piece.start.square == square) {
@@ -24,7 +24,7 @@ pub fn State.set_halt(edit self, square: Square) fails BadHalt {
   // **A halt is set exactly when its square is ahead, and the engine can still stop there.**
   // Nothing else changes, and a refusal changes nothing at all.
   claim succeeds
-    == (square != @railway.front_piece().start.square
+    == (square != @railway.front_square()
       and if @railway.paces_to(square) is some(room) {
         range_list(0, @railway.speed).sum() <= room
       } else {

@@ -3,7 +3,7 @@ part of state
 
 fn State.load(edit self, party_leader: Text?) -> Crate {
   // **A crate is loaded exactly when none of the refusals applies,** and its clock starts then.
-  spec here = (old @country).outpost_beside((old @railway).front_piece().start.square)?.square
+  spec here = (old @country).outpost_beside((old @railway).front_square())?.square
   claim succeeds
     == (old @railway.speed == 0
       and here is some(origin)
@@ -28,7 +28,7 @@ fn State.load(edit self, party_leader: Text?) -> Crate {
   claim if (old self).has_sound_freight() { @has_sound_freight() }
 
   if @railway.speed > 0 { fail StillRolling {} }
-  outpost = @country.outpost_beside(@railway.front_piece().start.square) else fail Hitch.no_outpost
+  outpost = @country.outpost_beside(@railway.front_square()) else fail Hitch.no_outpost
   origin = outpost.square
   if not @freight.is_waiting(origin) { fail Hitch.no_crate_left(outpost.name) }
   if party_leader is some(leader) { fail Hitch.villagers_out(leader) }

@@ -44,11 +44,7 @@ pub State is saved_state.Stored {
         after.freight.keeps_numbers_of(before.freight)
       }
 
-      proof nothing_has_arrived(
-        before.freight,
-        before.railway.front_piece().start.square,
-        after.ticks,
-      )
+      proof nothing_has_arrived(before.freight, before.railway.front_square(), after.ticks)
       proved require if before.has_sound_freight() { earns_what_is_due(before, after) }
     }
   }
@@ -70,8 +66,8 @@ pub proof fn a_new_journey_has_no_halt() { claim State.new().halt is none }
 
 // **The engine's front never leaves a square that has a halt on it.**
 spec fn heeds_halt(before: State, after: State) -> Bool {
-  front = before.railway.front_piece()
-  before.halt != front.start.square or after.railway.front_piece() == front
+  before.halt != before.railway.front_square()
+    or after.railway.front_piece() == before.railway.front_piece()
 }
 
 // **The stakes join the track, and their rails will be in reach,** and `undo` won't spoil that.
@@ -82,15 +78,13 @@ spec fn State.has_sound_stakes(self) -> Bool {
 pub proof fn a_new_journey_has_sound_stakes() { claim State.new().has_sound_stakes() }
 
 // **Every crate is in one place, and none is still aboard within a square of its destination.**
-spec fn State.has_sound_freight(self) -> Bool {
-  @freight.is_sound(@railway.front_piece().start.square)
-}
+spec fn State.has_sound_freight(self) -> Bool { @freight.is_sound(@railway.front_square()) }
 
 pub proof fn a_new_journey_has_sound_freight() { claim State.new().has_sound_freight() }
 
 // **Renown changes by just what's owed to the crates that have reached their destination.**
 spec fn earns_what_is_due(before: State, after: State) -> Bool {
-  front = after.railway.front_piece().start.square
+  front = after.railway.front_square()
   after.freight.renown
     == before.freight.renown + renown_owed(before.freight.aboard, front, after.ticks)
 }
@@ -141,7 +135,7 @@ fn gains_only_what_is_due(before: State, after: State) -> Bool {
 
 // The outpost beside the engine, if this is the change that recorded a call there.
 fn first_call(before: State, after: State) -> Outpost? {
-  outpost = try after.country.outpost_beside(after.railway.front_piece().start.square)
+  outpost = try after.country.outpost_beside(after.railway.front_square())
   if before.has_called_at(outpost.square) or not after.has_called_at(outpost.square) { return none }
   outpost
 }

@@ -28,7 +28,7 @@ pub fn State.tick(edit self, is_party_out: Bool = false) -> List<Event> {
   claim if (old self).can_stop_at_halt() { @can_stop_at_halt() and heeds_halt(old self, self) }
   claim if (old self).has_sound_freight() { @has_sound_freight() }
 
-  proof nothing_has_arrived(@freight, @railway.front_piece().start.square, @ticks + 1)
+  proof nothing_has_arrived(@freight, @railway.front_square(), @ticks + 1)
   var events = List<Event>()
   @ticks += 1
   @roll(if is_party_out { 0 } else { @wanted_speed() }, edit events)
@@ -56,7 +56,7 @@ fn State.roll(edit self, wanted: Speed, edit events: List<Event>) {
   if @railway.front_index() > old_front { @enter_square(edit events) }
   if @railway.speed == 0 and @paces_to_halt() == 0 {
     @drive(:stop)
-    events.push(:halted(@railway.front_piece().start.square))
+    events.push(:halted(@railway.front_square()))
   } else if old_speed > 0 and @railway.speed == 0 {
     events.push(if @railway.paces_ahead() == 0 { :out_of_track } else { :stopped })
   }
@@ -67,10 +67,10 @@ fn State.is_track_short(self) -> Bool {
 }
 
 fn State.enter_square(edit self, edit events: List<Event>) {
-  claim @has_visited(@railway.front_piece().start.square)
+  claim @has_visited(@railway.front_square())
 
   @distance += 1
-  square = @railway.front_piece().start.square
+  square = @railway.front_square()
   @chart(square)
   if @country.outpost_beside(square) is some(outpost) and not @has_called_at(outpost.square) {
     @calls.insert((outpost.square.x, outpost.square.y), Call { day: @day() })

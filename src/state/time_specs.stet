@@ -43,7 +43,7 @@ spec fn tick_stops_at_the_halt(before: State, after: State, events: [Event]) -> 
     })
     and if has_halted {
       after.railway.speed == 0
-        and before.halt == after.railway.front_piece().start.square
+        and before.halt == after.railway.front_square()
         and every event in events { event is not :stopped | :out_of_track }
     }
 }
@@ -80,7 +80,6 @@ spec fn State.coal_per_pace(self) -> Int { 4 + 2 * @freight.aboard.size }
 
 // **Just the crates that are within a square of their destination are handed down and paid for.**
 spec fn tick_delivers_crates(before: State, after: State) -> Bool {
-  after.freight.aboard
-      == still_traveling(before.freight.aboard, after.railway.front_piece().start.square)
+  after.freight.aboard == still_traveling(before.freight.aboard, after.railway.front_square())
     and earns_what_is_due(before, after)
 }
