@@ -43,14 +43,18 @@ fn x_labels(area: Area) -> Text {
 }
 
 fn draw_square(state: State, square: Square) -> Text {
-  line = state.railway
-  if line.track.find_where(laid => laid.piece.start.square == square) is some(index) {
-    piece = line.track[index].piece
-    if index == line.front_index() { return "[{arrow(piece.end().heading)}]" }
-    return if line.rear_index() <= index < line.front_index() { "[#]" } else { draw_piece(piece) }
+  railway = state.railway
+  if railway.track.find_where(laid => laid.piece.start.square == square) is some(index) {
+    piece = railway.track[index].piece
+    if index == railway.front_index() { return "[{arrow(piece.end().heading)}]" }
+    return if railway.rear_index() <= index < railway.front_index() {
+      "[#]"
+    } else {
+      draw_piece(piece)
+    }
   }
 
-  next = state.stakes.end(line)
+  next = state.stakes.end(railway)
   if square == next.square { return "({arrow(next.heading)})" }
   if state.stakes.pieces.any(piece => piece.start.square == square) { return " * " }
   if state.freight.aboard.any(crate => crate.destination == square) { return "\{!}" }

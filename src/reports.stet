@@ -9,16 +9,16 @@ import ./state { Deed, Event, State }
 // ## How things stand
 
 pub fn status(state: State, party_leader: Name?) -> Text {
-  line = state.railway
-  pace: Text = if line.speed == 0 { "standing" } else { "speed {line.speed}" }
-  (behind, ahead) = (line.rear_index(), line.rails_ahead())
+  railway = state.railway
+  pace: Text = if railway.speed == 0 { "standing" } else { "speed {railway.speed}" }
+  (behind, ahead) = (railway.rear_index(), railway.rails_ahead())
   halt: Text = if state.halt is some(square) { " Halt at {place(square)}." } else { "" }
   report = [
-    "Day {state.day()}. Engine at {place(line.front_square())}, {pace}, throttle {state.throttle.name}. Traveled {rail_count(state.distance)}.{halt}",
+    "Day {state.day()}. Engine at {place(railway.front_square())}, {pace}, throttle {state.throttle.name}. Traveled {number_of_rails(state.distance)}.{halt}",
     stores(state),
-    "Track: {behind} behind, {line.track.size - behind - ahead} under the wheels, {ahead} ahead.",
-    "Stern: {symbols(line.stern)}",
-    "Bow:   {queue(line.bow)}",
+    "Track: {behind} behind, {railway.track.size - behind - ahead} under the wheels, {ahead} ahead.",
+    "Stern: {symbols(railway.stern)}",
+    "Bow:   {queue(railway.bow)}",
     railhead(state),
   ].join("\n")
   leader = party_leader else return report
@@ -71,8 +71,8 @@ pub fn work(deeds: [Deed], country: Country) -> Text {
   require not deeds.is_empty()
 
   match deeds[0] {
-    :lifted(_) => "lifted {rail_count(deeds.size)}: {symbols(rails_moved(deeds))}"
-    :passed(_) => "passed {rail_count(deeds.size)} to the bow: {symbols(rails_moved(deeds))}"
+    :lifted(_) => "lifted {number_of_rails(deeds.size)}: {symbols(rails_moved(deeds))}"
+    :passed(_) => "passed {number_of_rails(deeds.size)} to the bow: {symbols(rails_moved(deeds))}"
     :laid(..) => "laid {pieces_laid(deeds).join(", ")}."
     :took_back(kind) => "took back the {kind.name}."
     :surveyed => "surveyed the land ahead."
@@ -100,7 +100,7 @@ pub fn forage(timber: Size) -> Text { "led the villagers out, and brought back {
 
 pub fn news(event: Event) -> Text {
   match event {
-    :track_is_short(rails) => "Only {rail_count(rails)} ahead!"
+    :track_is_short(rails) => "Only {number_of_rails(rails)} ahead!"
     :out_of_track => "The engine stands at the end of the track."
     :stopped => "The engine comes to a stand."
     :halted(square) => "The engine has halted at {place(square)}."
@@ -151,7 +151,7 @@ pub fn supplies(goods: Supplies) -> Text {
   "{goods.coal} coal, {goods.timber} timber and {goods.food} food"
 }
 
-pub fn rail_count(count: Int) -> Text { count.with_noun("rail", "rails") }
+pub fn number_of_rails(count: Int) -> Text { count.with_noun("rail", "rails") }
 
 pub fn in_reach(rails: [Rail]) -> Text {
   if rails.is_empty() { return "nothing" }

@@ -19,21 +19,21 @@ pub type BadRoute =
 pub fn Stakes.new() -> Stakes { Stakes {} }
 
 // Whether the first stake joins the last piece of track, and each of the others the one before it.
-pub spec fn Stakes.join(self, line: Railway) -> Bool {
-  (@pieces.is_empty() or joins(line.track[line.track.size - 1].piece, @pieces[0].start))
+pub spec fn Stakes.join(self, railway: Railway) -> Bool {
+  (@pieces.is_empty() or joins(railway.track[railway.track.size - 1].piece, @pieces[0].start))
     and every i in 1..@pieces.size { joins(@pieces[i - 1], @pieces[i].start) }
 }
 
 // Whether each stake will find its kind of rail in reach when its turn comes.
-pub spec fn Stakes.fit(self, line: Railway) -> Bool {
-  after_laying(line.circuit(), @pieces) is not none
+pub spec fn Stakes.fit(self, railway: Railway) -> Bool {
+  after_laying(railway.circuit(), @pieces) is not none
 }
 
 // Whether this route joins on, isn't too long, and will find its rails in reach.
-pub spec fn Stakes.can_add(self, line: Railway, route: [Piece]) -> Bool {
-  geometry.runs_from(@end(line), route)
+pub spec fn Stakes.can_add(self, railway: Railway, route: [Piece]) -> Bool {
+  geometry.runs_from(@end(railway), route)
     and @pieces.size + route.size <= rail_count
-    and after_laying(line.circuit(), @pieces + route) is not none
+    and after_laying(railway.circuit(), @pieces + route) is not none
 }
 
 // The order of the rails after this route, or none if some piece's rail wouldn't be in reach.
@@ -44,26 +44,26 @@ spec fn after_laying(queue: [Rail], route: [Piece]) -> [Rail]? {
 
 // **The railway accepts the next stake's piece,** once the rails are at the bow and its square is
 // free.
-pub proof fn next_stake_can_be_laid(stakes: Stakes, line: Railway) {
-  require stakes.join(line) and stakes.fit(line) and stakes.pieces.size > 0
-  require line.bow.size >= reach
-  require every laid in line.track { laid.piece.start.square != stakes.pieces[0].start.square }
+pub proof fn next_stake_can_be_laid(stakes: Stakes, railway: Railway) {
+  require stakes.join(railway) and stakes.fit(railway) and stakes.pieces.size > 0
+  require railway.bow.size >= reach
+  require every laid in railway.track { laid.piece.start.square != stakes.pieces[0].start.square }
 
-  claim line.accepts(stakes.pieces[0])
+  claim railway.accepts(stakes.pieces[0])
 }
 
 // Where the next stake goes.
-pub fn Stakes.end(self, line: Railway) -> Joint {
-  @pieces.last().map(piece => piece.end()) else line.railhead()
+pub fn Stakes.end(self, railway: Railway) -> Joint {
+  @pieces.last().map(piece => piece.end()) else railway.railhead()
 }
 
 // The order that the rails will come in once the stakes have been laid.
-pub fn Stakes.queue_at_end(self, line: Railway) -> List<Rail> {
-  claim after_laying(line.circuit(), @pieces) == result
+pub fn Stakes.queue_at_end(self, railway: Railway) -> List<Rail> {
+  claim after_laying(railway.circuit(), @pieces) == result
 
-  var queue = line.circuit()
+  var queue = railway.circuit()
   for index, piece in @pieces {
-    invariant after_laying(queue, @pieces[index..]) == after_laying(line.circuit(), @pieces)
+    invariant after_laying(queue, @pieces[index..]) == after_laying(railway.circuit(), @pieces)
 
     if not use_rail(edit queue, piece) { panic("each stake was checked against the queue") }
   }
@@ -72,11 +72,11 @@ pub fn Stakes.queue_at_end(self, line: Railway) -> List<Rail> {
 }
 
 // Only proofs use this. **Stakes that fit never reach the panic in `queue_at_end`.**
-pub fn Stakes.queue_at_end_if_fit(self, line: Railway) -> List<Rail> {
-  proved require @fit(line)
+pub fn Stakes.queue_at_end_if_fit(self, railway: Railway) -> List<Rail> {
+  proved require @fit(railway)
   claim never panics
 
-  @queue_at_end(line)
+  @queue_at_end(railway)
 }
 
 // Sends the rail for this piece to the back of the queue. Returns false if it isn't in reach.
@@ -90,23 +90,24 @@ fn use_rail(edit queue: List<Rail>, piece: Piece) -> Bool {
 }
 
 // Adds the whole route, if the rails will come in an order that allows it.
-pub fn Stakes.extend(edit self, line: Railway, route: [Piece]) {
+pub fn Stakes.extend(edit self, railway: Railway, route: [Piece]) {
   claim @pieces == if succeeds { old @pieces + route } else { old @pieces }
-  claim if (old self).join(line) { @join(line) }
-  claim if succeeds { @fit(line) }
+  claim if (old self).join(railway) { @join(railway) }
+  claim if succeeds { @fit(railway) }
 
   // A route that joins and isn't too long is refused only if its rails wouldn't be in reach.
-  claim if geometry.runs_from((old self).end(line), route)
+  claim if geometry.runs_from((old self).end(railway), route)
       and old @pieces.size + route.size <= rail_count {
-    succeeds == (after_laying(line.circuit(), old @pieces + route) is not none)
+    succeeds == (after_laying(railway.circuit(), old @pieces + route) is not none)
   }
 
-  if not geometry.runs_from(@end(line), route) { fail Snag.does_not_join }
+  if not geometry.runs_from(@end(railway), route) { fail Snag.does_not_join }
   if @pieces.size + route.size > rail_count { fail BadRoute.too_long }
-  var queue = @queue_at_end(line)
-  proof laying_in_two_parts(line.circuit(), @pieces, route)
+  var queue = @queue_at_end(railway)
+  proof laying_in_two_parts(railway.circuit(), @pieces, route)
   for index, piece in route {
-    invariant after_laying(queue, route[index..]) == after_laying(line.circuit(), @pieces + route)
+    invariant after_laying(queue, route[index..])
+      == after_laying(railway.circuit(), @pieces + route)
 
     if not use_rail(edit queue, piece) { fail BadRoute.no_rail_for(index + 1, piece, queue) }
   }
@@ -117,17 +118,17 @@ pub fn Stakes.extend(edit self, line: Railway, route: [Piece]) {
 // Pulls up the farthest stakes, and returns how many there were.
 pub fn Stakes.pull_up(edit self, count: Size) -> Size {
   claim succeeds == (old @pieces.size > 0)
-  claim every line: Railway {
-    if (old self).fit(line) { @fit(line) }
+  claim every railway: Railway {
+    if (old self).fit(railway) { @fit(railway) }
   }
 
   if @pieces.is_empty() { fail BadRoute.no_stakes }
   pulled = min(count, @pieces.size)
   spec kept = @pieces.size - pulled
-  prove every line: Railway {
-    if @fit(line) { after_laying(line.circuit(), @pieces[..kept]) is not none }
+  prove every railway: Railway {
+    if @fit(railway) { after_laying(railway.circuit(), @pieces[..kept]) is not none }
   } by {
-    laying_in_two_parts(line.circuit(), @pieces[..kept], @pieces[kept..])
+    laying_in_two_parts(railway.circuit(), @pieces[..kept], @pieces[kept..])
   }
 
   @pieces.truncate(@pieces.size - pulled)

@@ -16,7 +16,9 @@ import ./reports
 import ./session { max_line_size }
 import ./state { BadHalt, State, database, view_around }
 
-const speaking_time = 500ms  // so that one player can't drown out the rest
+// These take time so that one player can't drown out the rest.
+const speaking_time = 500ms
+const order_time = 500ms  // To set the throttle or a halt.
 
 const banner: Str = """
   THE LAST FORTY RAILS
@@ -101,7 +103,7 @@ fn obey(edit connection: listener.Connection, member: Member, command: Command) 
 }
 
 fn order_throttle(edit connection: listener.Connection, member: Member, throttle: Throttle) {
-  session.spend_time(edit connection, member, speaking_time)
+  session.spend_time(edit connection, member, order_time)
   notice = news.notice_of_order(member, "the throttle to {throttle.name}")
   news.change_and_tell((edit state) => {
     state.drive(throttle)
@@ -112,7 +114,7 @@ fn order_throttle(edit connection: listener.Connection, member: Member, throttle
 // Like work, it's refused at once if it can't be obeyed, and is judged again when its time is up.
 fn order_halt(edit connection: listener.Connection, member: Member, square: Square) {
   database.state().check_halt(square)
-  session.spend_time(edit connection, member, speaking_time)
+  session.spend_time(edit connection, member, order_time)
   notice = news.notice_of_order(member, "a halt at {reports.place(square)}")
   news.change_and_tell((edit state) => {
     state.set_halt(square)
