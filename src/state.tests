@@ -1,57 +1,34 @@
 import ./geometry { Shape }
 import ./maps
 import ./plans
-import ./railway { kind_of }
 import ./reports
-
-fn new_journey(seed: Int = 1) -> State {
-  var state = State {}
-  state.begin(seed)
-  state
-}
-
-fn State.lay_route(edit self, route: [Shape]) {
-  for piece in geometry.trace_route(@railway.railhead(), route) { _ = @perform(:lay(piece)) }
-}
-
-fn State.run(edit self, ticks: Int) -> List<Event> {
-  var events = List<Event>()
-  for _ in 0..ticks { events.append(@tick()) }
-  events
+import ./state/drivers {
+  attempt, bring_rails_forward, forage_for, journey_with_track, lay_route, new_journey, next_shape,
+  run, run_to_the_end, steer_for, travel_to,
 }
 
 test "coal is burned only to gain speed above slow, and the engine still moves without it" {
   var state = new_journey()
   state.drive(:slow)
-  _ = state.run(2)
+  _ = run(edit state, 2)
   expect state.village.coal == 60
 
   // Each spurt gains one pace, and then gives it up again.
   var events = List<Event>()
   while state.village.coal >= 4 {
-    if state.railway.rails_ahead() < 3 { state.lay_route([next_shape(state)]) }
+    if state.railway.rails_ahead() < 3 { lay_route(edit state, [next_shape(state)]) }
     coal = state.village.coal
     state.drive(:full)
-    events.append(state.run(1))
+    events.append(run(edit state, 1))
     expect (state.railway.speed, state.village.coal) == (3, coal - 4)
     state.drive(:slow)
-    _ = state.run(1)
+    _ = run(edit state, 1)
   }
 
   expect events.count(event => event is :out_of_coal) == 1
   state.drive(:full)
-  _ = state.run(3)
+  _ = run(edit state, 3)
   expect state.railway.speed == 2
-}
-
-// A way to lay the first rail at the bow that keeps to the east or the north.
-fn next_shape(state: State) -> Shape {
-  head = state.railway.railhead()
-  match kind_of(state.railway.bow[0]) {
-    :straight => :straight
-    :curve => if head.heading is :east { :left } else { :right }
-    :ramp => if head.height > state.country.ground(head.square).height { :down } else { :up }
-  }
 }
 
 test "an outpost gives its supplies once, however long the engine is beside it" {
@@ -61,7 +38,7 @@ test "an outpost gives its supplies once, however long the engine is beside it" 
 
   // This passes the outpost's west side, through three of the squares that it's hailed from.
   _ = state.perform(:take_back)
-  state.lay_route([
+  lay_route(edit state, [
     :left,
     :straight,
     :straight,
@@ -74,32 +51,10 @@ test "an outpost gives its supplies once, however long the engine is beside it" 
   ])
   state.drive(:slow)
   timber = state.village.timber
-  expect state.run(59).filter(event => event is :called(..)) == [:called(outpost, true)]
+  expect run(edit state, 59).filter(event => event is :called(..)) == [:called(outpost, true)]
   expect state.railway.front_square() == Square { x: 5, y: 8 }
   expect state.village.timber == timber + outpost.supplies.timber
   expect state.call_count() == 1
-}
-
-// Lays whichever piece in reach heads most nearly for the goal, and rolls onto it.
-fn State.steer_for(edit self, goal: Square) -> List<Event> {
-  while @attempt(:lift) {}
-  while @attempt(:pass) {}
-  pieces = Shape.all.map(shape => Piece { start: @railway.railhead(), shape }).sorted_by(piece => {
-    (square, heading) = (piece.end().square, piece.end().heading)
-    (
-      (square.x + heading.dx - goal.x).abs() + (square.y + heading.dy - goal.y).abs(),
-      @country.timber_for(piece),
-    )
-  })
-
-  for piece in pieces {
-    while @village.timber < @country.timber_for(piece) { _ = @forage() }
-    if @attempt(:lay(piece)) { break }
-  }
-
-  var events = List<Event>()
-  while @railway.paces_ahead() > 0 or @railway.speed > 0 { events.append(@tick()) }
-  events
 }
 
 test "an engine that keeps coming back to an outpost gets its supplies just the first time" {
@@ -109,7 +64,7 @@ test "an engine that keeps coming back to an outpost gets its supplies just the 
 
   var calls = List<Outpost>(), arrivals = 0, was_beside = false
   for _ in 0..300 {
-    for event in state.steer_for(goal.square) {
+    for event in steer_for(edit state, goal.square) {
       if event is :called(outpost, _) { calls.push(outpost) }
     }
 
@@ -129,7 +84,7 @@ test "an engine that keeps coming back to an outpost gets its supplies just the 
 
 test "the village eats once a day" {
   var state = new_journey()
-  expect state.run(120) == [:dawn(2, :enough, 56), :dawn(3, :enough, 52)]
+  expect run(edit state, 120) == [:dawn(2, :enough, 56), :dawn(3, :enough, 52)]
 }
 
 // The rule for which the store would refuse this change, or else "".
@@ -155,7 +110,7 @@ test "the store refuses to forget a call, to change the country or to wipe the m
 
 test "the store refuses track that wasn't paid for" {
   var before = new_journey()
-  before.lay_route([:up])
+  lay_route(edit before, [:up])
   piece = Piece { start: before.railway.railhead(), shape: :straight }
   expect before.country.timber_for(piece) == 1
   expect broken_rule(before, (edit state) => { _ = state.perform(:lay(piece)) }) == ""
@@ -185,9 +140,9 @@ test "the store refuses supplies from an outpost that's far off, or already call
   var before = new_journey()
   outpost = before.country.outpost_of(Square { x: 6, y: 0 })
   if each(true, false) {
-    before.lay_route([:left, :straight, :straight, :straight, :up, :straight, :straight])
+    lay_route(edit before, [:left, :straight, :straight, :straight, :up, :straight, :straight])
     before.drive(:slow)
-    _ = before.run(59)
+    _ = run(edit before, 59)
     expect before.has_called_at(outpost.square)
   }
 
@@ -204,14 +159,6 @@ test "a journey begins only once" {
   expect state.country.seed == 1
 }
 
-// Tries a task as the server does, where a change that fails is dropped.
-fn State.attempt(edit self, task: Task) -> Bool {
-  var draft = copy self
-  _ = draft.perform(task) catch _ { return false }
-  self = draft
-  true
-}
-
 type Move = lift | pass | lay(Shape) | take_back | stake(Shape) | unstake | drive(Throttle) | tick
 
 test "after any play, the stakes can be laid, and the map has every square that was crossed" (
@@ -222,12 +169,12 @@ test "after any play, the stakes can be laid, and the map has every square that 
   for move in moves {
     (head, end) = (state.railway.railhead(), state.stakes.end(state.railway))
     match move {
-      :lift => _ = state.attempt(:lift)
-      :pass => _ = state.attempt(:pass)
-      :lay(shape) => _ = state.attempt(:lay(Piece { start: head, shape }))
-      :take_back => _ = state.attempt(:take_back)
-      :stake(shape) => _ = state.attempt(:stake([Piece { start: end, shape }]))
-      :unstake => _ = state.attempt(:unstake(1))
+      :lift => _ = attempt(edit state, :lift)
+      :pass => _ = attempt(edit state, :pass)
+      :lay(shape) => _ = attempt(edit state, :lay(Piece { start: head, shape }))
+      :take_back => _ = attempt(edit state, :take_back)
+      :stake(shape) => _ = attempt(edit state, :stake([Piece { start: end, shape }]))
+      :unstake => _ = attempt(edit state, :unstake(1))
       :drive(throttle) => state.drive(throttle)
       :tick => _ = state.tick()
     }
@@ -237,14 +184,11 @@ test "after any play, the stakes can be laid, and the map has every square that 
 
   state.drive(:full)
   for piece in copy state.stakes.pieces {
-    while state.railway.paces_ahead() > 0 or state.railway.speed > 0 {
-      _ = state.tick()
-      crossed.add(state.railway.front_square())
-    }
-
-    while state.attempt(:lift) {}
-    while state.attempt(:pass) {}
-    while state.village.timber < state.country.timber_for(piece) { _ = state.forage() }
+    ahead = state.railway.track[state.railway.front_index()..]
+    crossed.extend(ahead.map(laid => laid.piece.start.square))
+    _ = run_to_the_end(edit state)
+    bring_rails_forward(edit state)
+    forage_for(edit state, piece)
     _ = state.perform(:lay(piece))
   }
 
@@ -254,19 +198,11 @@ test "after any play, the stakes can be laid, and the map has every square that 
 test "at full speed, the crew is warned before the brakes go on" {
   var state = new_journey()
   for _ in 0..50 { _ = state.forage() }
-  for _ in 0..16 { state.lay_route([next_shape(state)]) }
+  for _ in 0..16 { lay_route(edit state, [next_shape(state)]) }
   state.drive(:full)
   while not state.tick().any(event => event is :track_is_short(_)) {}
-  _ = state.run(3)
+  _ = run(edit state, 3)
   expect state.railway.speed == motion.top_speed
-}
-
-// Sets a standing engine on a track with this many rails ahead, and the throttle closed.
-fn journey_with_track(rails_ahead: Int) -> State {
-  var state = new_journey()
-  for _ in 0..100 { _ = state.forage() }
-  while state.railway.rails_ahead() < rails_ahead { state.lay_route([next_shape(state)]) }
-  state
 }
 
 test "on any track, however the throttle is worked, the crew is warned before the brakes go on" (
@@ -289,7 +225,8 @@ test "on any track, however the throttle is worked, the crew is warned before th
 test "at any one throttle, the crew is warned just once, with four to eight rails left" {
   var state = journey_with_track(each(5..=37))
   state.drive(each(Throttle.slow, :half, :full))
-  expect state.run(200).filter(event => event is :track_is_short(_)) is [:track_is_short(4..=8)]
+  expect run(edit state, 200).filter(event => event is :track_is_short(_))
+    is [:track_is_short(4..=8)]
 }
 
 // ## Freight
@@ -305,7 +242,7 @@ test "crates make speed dearer, and less than a pace's coal counts as none" {
   var state = journey_with_track(30)
   for _ in 0..crates { state.stow(Square { x: -500, y: 0 }) }
   state.drive(:full)
-  events = state.run(10)
+  events = run(edit state, 10)
   expect (state.railway.speed, state.village.coal) == (speed, coal)
   expect events.count(event => event is :out_of_coal) == if crates == 2 { 0 } else { 1 }
 }
@@ -313,37 +250,29 @@ test "crates make speed dearer, and less than a pace's coal counts as none" {
 const mallow_cross = Square { x: 6, y: 7 }
 const badger_landing = Square { x: 32, y: 8 }
 
-fn State.travel_to(edit self, goal: Square) -> List<Event> {
-  var events = List<Event>()
-  @drive(:slow)
-  while @railway.front_square().distance_to(goal) > 1 { events.append(@steer_for(goal)) }
-
-  events
-}
-
 test "an outpost that has been called at takes its crate, and gives nothing more" {
   var state = new_journey()
-  _ = state.travel_to(badger_landing)
-  _ = state.travel_to(mallow_cross)
+  _ = travel_to(edit state, badger_landing)
+  _ = travel_to(edit state, mallow_cross)
   expect maps.close_view(state, Area.around(badger_landing, 0, 0)).ends_with("\{x}")
 
   // A scout finds the way, so that it can all be laid before the clock starts.
   var scout = copy state, route = List<Shape>()
   while scout.railway.front_square().distance_to(badger_landing) > 1 {
-    _ = scout.steer_for(badger_landing)
+    _ = steer_for(edit scout, badger_landing)
     route.push(scout.railway.front_piece().shape)
   }
 
-  while state.attempt(:lift) and state.attempt(:pass) {}
+  bring_rails_forward(edit state)
   for _ in 0..100 { _ = state.forage() }
-  state.lay_route(route)
+  lay_route(edit state, route)
   _ = state.perform(:load)
   expect maps.close_view(state, Area.around(badger_landing, 0, 0)).ends_with("\{!}")
 
   state.drive(:half)
   while state.railway.rails_ahead() > 1 { _ = state.tick() }
   before = copy state.village
-  expect state.run(10).filter(event => event is not :dawn(..) | :out_of_track)
+  expect run(edit state, 10).filter(event => event is not :dawn(..) | :out_of_track)
     == [:delivered("Badger Landing", "Mallow Cross", true, 27), :new_title("talked of")]
   expect (state.village.coal, state.village.timber) == (before.coal, before.timber)
   expect state.village.food <= before.food and state.village.settlers == before.settlers
@@ -352,7 +281,7 @@ test "an outpost that has been called at takes its crate, and gives nothing more
 
 test "crates go down after the supplies and before the dawn, on the tick that the engine arrives" {
   var state = new_journey()
-  state.lay_route([:left, :straight, :straight, :straight, :up, :straight, :straight])
+  lay_route(edit state, [:left, :straight, :straight, :straight, :up, :straight, :straight])
   state.drive(:slow)
   while state.railway.paces_ahead() > 9 { _ = state.tick() }
 
@@ -379,7 +308,7 @@ test "crates go down after the supplies and before the dawn, on the tick that th
 
 test "crates stay aboard when settlers leave, and no more are taken on" {
   var state = new_journey()
-  _ = state.travel_to(mallow_cross)
+  _ = travel_to(edit state, mallow_cross)
   for _ in 0..3 {
     _ = state.village.call_at(state.country.outpost_of(mallow_cross))
   }
@@ -391,7 +320,7 @@ test "crates stay aboard when settlers leave, and no more are taken on" {
   while state.village.population() > 7 { _ = state.tick() }
   expect reports.freight(state).contains("Crates: 2 of 1.\n1. For ")
   expect reports.freight(state).contains("\n2. For Badger Landing")
-  _ = state.travel_to(Square { x: 8, y: 15 })
+  _ = travel_to(edit state, Square { x: 8, y: 15 })
   expect state.perform(:load) fails Hitch.no_room
 }
 
@@ -421,8 +350,8 @@ test "a crew that loads all it can becomes legendary, and hears of each crate an
       state.freight.aboard[0].destination
     }
 
-    events.append(state.travel_to(goal))
-    if state.attempt(:load) { loads += 1 }
+    events.append(travel_to(edit state, goal))
+    if attempt(edit state, :load) { loads += 1 }
     most_aboard = max(most_aboard, state.freight.aboard.size)
   }
 
@@ -458,8 +387,8 @@ test "after any play, each crate is listed and dropped by the number of its load
       :load => {
         sites = state.country.outposts_around(state.railway.front_square())
         site = sites.first_where(it => state.freight.is_waiting(it.square)) else continue
-        _ = state.travel_to(site.square)
-        if state.attempt(:load) {
+        _ = travel_to(edit state, site.square)
+        if attempt(edit state, :load) {
           loadings.push(copy state)
           numbers.push(loadings.size)
         }
@@ -472,7 +401,8 @@ test "after any play, each crate is listed and dropped by the number of its load
 
         numbers.retain(it => it != number)
       }
-      :deliver(choice) => _ = state.travel_to(newest(loadings[choice % loadings.size]).destination)
+      :deliver(choice) =>
+        _ = travel_to(edit state, newest(loadings[choice % loadings.size]).destination)
     }
 
     // Any crate may have been handed down on the way.
@@ -512,18 +442,18 @@ test "the engine runs to a halt just as it would to the end of a track that stop
 test "a halt is accepted exactly when plain stop wouldn't carry the engine past it" {
   var state = journey_with_track(25)
   state.drive(:full)
-  _ = state.run(each(0..12))
+  _ = run(edit state, each(0..12))
   index = state.railway.front_index() + each(1..=5)
   square = state.railway.track[index].piece.start.square
 
   var braked = copy state
   braked.drive(:stop)
-  _ = braked.run(10)
+  _ = run(edit braked, 10)
   if braked.railway.front_index() > index {
     expect state.set_halt(square) fails :too_fast
   } else {
     state.set_halt(square)
-    expect news_of_standing(state.run(30)) == [:halted(square)]
+    expect news_of_standing(run(edit state, 30)) == [:halted(square)]
   }
 }
 
@@ -533,45 +463,45 @@ test "a halt outlasts a change of route, and works once track is laid there agai
   state.set_halt(square)
   _ = state.perform(:take_back)
   state.drive(:half)
-  expect news_of_standing(state.run(30)) == [:out_of_track]
+  expect news_of_standing(run(edit state, 30)) == [:out_of_track]
   expect state.halt == square and state.throttle is :half
 
-  state.lay_route([:left, :straight])
-  expect news_of_standing(state.run(30)) == [:halted(square)]
+  lay_route(edit state, [:left, :straight])
+  expect news_of_standing(run(edit state, 30)) == [:halted(square)]
 }
 
 test "an engine that stands short of the far end hasn't halted, and a party still holds it" {
   var state = new_journey()
   square = Square { x: 2, y: 0 }
   state.drive(:half)
-  _ = state.run(3)
+  _ = run(edit state, 3)
   state.drive(:stop)
   state.set_halt(square)
-  expect news_of_standing(state.run(10)) == [:stopped]
+  expect news_of_standing(run(edit state, 10)) == [:stopped]
   expect state.railway.front_square() == square and state.halt == square
 
   state.drive(:full)
   expect state.tick(is_party_out: true) == [] and state.railway.speed == 0
-  expect news_of_standing(state.run(10)) == [:halted(square)]
+  expect news_of_standing(run(edit state, 10)) == [:halted(square)]
 }
 
 test "a square behind the engine can have a halt if the stakes come round to it again" {
   var state = new_journey()
   for _ in 0..50 { _ = state.forage() }
-  state.lay_route([:straight, :straight, :up, :straight, :left, :left])
-  state.lay_route([:straight, :straight, :left])
+  lay_route(edit state, [:straight, :straight, :up, :straight, :left, :left])
+  lay_route(edit state, [:straight, :straight, :left])
   head = state.railway.railhead()
   _ = state.perform(:stake([Piece { start: head, shape: :straight }]))
   state.drive(:slow)
   while state.railway.front_square() != head.square { _ = state.tick() }
   expect state.set_halt(head.square) fails :not_ahead
 
-  _ = state.run(5)
+  _ = run(edit state, 5)
   state.set_halt(head.square)
-  expect news_of_standing(state.run(60)) == [:out_of_track]
-  while state.attempt(:lift) {}
-  state.lay_route([:straight, :left])
-  expect news_of_standing(state.run(20)) == [:halted(head.square)]
+  expect news_of_standing(run(edit state, 60)) == [:out_of_track]
+  while attempt(edit state, :lift) {}
+  lay_route(edit state, [:straight, :left])
+  expect news_of_standing(run(edit state, 20)) == [:halted(head.square)]
 }
 
 type Order = lift | lay | take_back | stake | drive(Throttle) | stop_at(u8)
@@ -584,10 +514,11 @@ test "after any play, the engine has passed no halt, and stays where it's said t
   for (order, pause) in turns {
     (head, end) = (state.railway.railhead(), state.stakes.end(state.railway))
     match order {
-      :lift => _ = state.attempt(:lift) and state.attempt(:pass)
-      :lay => _ = Shape.all.any(shape => state.attempt(:lay(Piece { start: head, shape })))
-      :take_back => _ = state.attempt(:take_back)
-      :stake => _ = Shape.all.any(shape => state.attempt(:stake([Piece { start: end, shape }])))
+      :lift => _ = attempt(edit state, :lift) and attempt(edit state, :pass)
+      :lay => _ = Shape.all.any(shape => attempt(edit state, :lay(Piece { start: head, shape })))
+      :take_back => _ = attempt(edit state, :take_back)
+      :stake =>
+        _ = Shape.all.any(shape => attempt(edit state, :stake([Piece { start: end, shape }])))
       :drive(throttle) => {
         state.drive(throttle)
         if throttle is not :stop { halted_at = none }
