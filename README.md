@@ -1,6 +1,8 @@
 # The Last Forty Rails
 
-A game for a crew, played over TCP with any line-by-line client. You drive a village on wheels across endless country, and you own forty rails. So you lift the track from behind, pass it along the deck, and lay it again before the wheels arrive. Carry crates from outpost to outpost, and hurry, until the village is legendary. The crew can't lose. Bad planning costs time, supplies and villagers, but the journey can always go on.
+This is a game that a crew plays together over TCP, with any line-by-line client. You drive a village on wheels across endless country, and you own only forty rails. So you lift the track from behind, pass it along the deck, and lay it again before the wheels arrive.
+
+The goal is to carry crates from outpost to outpost, in good time, until the village has earned enough renown to be legendary. The crew can't lose. Bad planning costs time, supplies and villagers, but the journey can always go on.
 
 ```
  10 -1 -1 -1 -1 -1 (^)-1 -1 -1      [>] engine, [#] village
@@ -11,20 +13,26 @@ A game for a crew, played over TCP with any line-by-line client. You drive a vil
   5  .  .  :  . -1 -1 -1 ~~~~~~
 ```
 
-## Running it
+## Starting a server
+Build the server and start it from the project's folder:
+
     stet build
     tmp/main --listen 127.0.0.1:4040 --seed 1
 
-Each player then connects, as with `nc 127.0.0.1 4040` or telnet, and types a name. The journey is saved in the folder `data`, or the one that `--data` names. `--seed` chooses the country for a new journey, which is otherwise random. There are no passwords and no encryption, so listen only where you trust everyone.
+`--seed` chooses the country for a new journey, which is otherwise random. The journey is saved in the folder `data`, or the one that `--data` names, and carries on from there at the next start. Anyone who can reach the port may play, with no password or encryption, so listen only where you trust everyone.
 
-## Playing
-With seed 1, this reaches the first outpost in half a minute:
+## Delivering your first crate
+This example needs a new journey with seed 1. Connect from another terminal, as with `nc 127.0.0.1 4040` or telnet, and type a name. Then type these lines, which plan a route, lay rails along it and open the throttle. You needn't wait for the replies.
 
     stake lsssussd
     lay
     go
 
-Once the engine stands there, this delivers your first crate:
+In about half a minute the engine reaches an outpost called Mallow Cross. Wait until you hear this:
+
+    * The engine stands at the end of the track.
+
+Now close the throttle, bring the rails forward, lay a line to the east, take the outpost's crate and set off:
 
     stop
     lift
@@ -33,7 +41,14 @@ Once the engine stands there, this delivers your first crate:
     load
     go
 
-Then `lift`, `pass`, `survey` for the next one, and keep going. `help` lists the commands.
+About a minute and a half later, the crate arrives:
+
+    * Badger Landing takes its crate from Mallow Cross, on time: 27 renown.
+
+From there, `lift` and `pass` the rails again, `load` the next crate, and `survey` to find your own way.
+
+## Playing
+`help` lists the commands.
 
 | Command | What it does |
 |-|-|
@@ -62,76 +77,72 @@ A route is made of `straight`, `left`, `right`, `up` and `down`, or their initia
 - **Crates are heavy.** There's room for one for every four villagers, rounded down, and each adds 2 coal to the 4 that a pace of speed above slow burns.
 - **Renown** makes the village talked of at 25, trusted at 100, famous at 300 and legendary at 1000. The journey goes on after that.
 
-## What's proved
-A tick is one second of the journey, a pace is an eighth of a rail, and speed is in paces a tick. A job is one command's work, such as `lift 3`, and a task is one step of it, such as lifting one rail.
+## What's proved, and what's only tested
+The compiler shows that a proved rule holds in every case. A tested one is only known to hold in the cases that the tests try. To check both, run `stet prove --thorough` and `stet test --thorough --scripts`.
 
-These hold for every state of the railway, and only src/railway.stet can change one.
-- Each of the forty rails is in exactly one place: in the track, at the stern or at the bow.
-- Lifting a rail or taking one back never changes what's under the engine's wheels. The rear rail can always be lifted once the last wheel has left it.
-- The railway accepts a piece exactly when its position, heading and height join the last, its square is free and its kind of rail is in reach. The track is never broken.
-- The engine always has room to stop before the track ends, and its speed never changes by more than one pace in a tick.
-- Lifting and passing never change the order of the rails. Laying takes one of the first four at the bow, and leaves the others in order.
-- Laying any number of rails and then taking them all back leaves every rail in the order that it had before. Any that were passed forward before the taking back began stay behind the others at the bow.
+A tick is one second of the journey, a pace is an eighth of a rail, and speed is in paces a tick. A rule marked † is proved for a journey that this release began. It isn't checked when a saved journey is opened, so for an older one it's only tested.
 
-These hold for each task of work and each tick.
-- A tick rolls the engine once, and onto at most one new rail. Its speed goes a pace toward the throttle's, unless the track is too short, a halt is too near, there's too little coal for that with the crates aboard, or a foraging party is out. No work moves it.
-- A tick that begins while a party is out leaves a standing engine where it is, and treats the throttle, the days and the meals as usual. No other tick holds the engine.
-- When the engine comes to a stand at the far end of its halt's rail, that tick sets the throttle to stop, clears the halt, and reports it in place of any other news of standing. No other tick reports a halt, and no other tick or task changes the throttle or the halt.
-- A piece is laid exactly when the railway accepts it and the village can pay, and it takes just its price in timber. For plain `lay`, it also has to be staked next. Foraging brings one timber for every two villagers. No other work touches the stores.
-- An outpost's supplies come aboard in full when the engine first rolls onto a square beside it, and never again. Otherwise a tick only burns coal for speed and feeds the village at dawn. The village never spends timber or coal that it doesn't have.
-- Lifting, passing, taking back and pulling up stakes are never refused when the railway or the stakes allow them.
-- A route that joins on, and makes no more than 40 stakes in all, is accepted exactly when its rails will be in reach. Stakes are only pulled up by `unstake`, or by laying something else.
-- A crate is loaded exactly when the engine stands beside an outpost whose crate is waiting, no party is out and there's room. It's bound for the right outpost, takes the next number, and its clock starts then.
-- A tick hands down just the crates whose destination is within a square of the engine's front. A drop takes just its own crate, and no other work takes any.
+### The three rules of the brief
+These three, from SPEC.md, are proved for every state that the railway can be in.
+1. **Every rail is in exactly one place, and none can be lifted from under a wheel.** A rail is in the track, at the stern or at the bow. `undo` can't take one from under a wheel either, and the rear rail can always be lifted once the last wheel has left it.
+2. **A piece is accepted only if its position, heading and height join the last.** So the track is never broken. A piece that joins is laid exactly when its square is free, its kind of rail is in reach and the village has the timber.
+3. **The engine brakes in time to stop before the track ends.** It always has room to stop, though its speed never changes by more than one pace in a tick.
 
-These hold for each order to the driver.
-- A halt is set exactly when its square is laid or staked ahead, isn't under the engine's front, and the engine can still stop there. Nothing else changes, and a refusal changes nothing.
-- Setting the throttle to stop clears the halt, and opening it doesn't. Only `go` and plain `stop` give a throttle order.
+### Rails come round in order, so you can plan ahead
+It's proved that lifting and passing keep the rails in order, and that laying takes one of the first four at the bow and leaves the others in order. Laying any number of rails and taking them all back restores that order. Any that were passed forward before the taking back began stay behind the others.
 
-These hold for each job, whatever the rest of the crew does meanwhile.
-- Plain `lay` only lays the piece that's staked next, and leaves the other stakes standing. Plain `unstake` leaves none.
-- `drop N` only throws away the crate whose number is N.
-- If a job has done any work, the rest of the crew is sent news, even when its player's connection drops partway.
-- A job sends news to everyone, its own player included, exactly when it has loaded a crate, and the village could pay for a pace of speed just before that and can't just after.
+It's also proved that a route which joins on, and makes no more than 40 stakes in all, can be staked exactly when its rails will be in reach. The stakes stay joined and go on finding their rails, even after `undo`.† Plain `lay` lays only the piece that's staked next, and plain `unstake` leaves none standing. Laying a piece off the route pulls up all the stakes, and nothing else but `unstake` pulls up any.
 
-These hold for each forage.
-- A second party can't go out while one is out.
-- Timber is only gathered once the party has gone out, and it brings at most one load.
-- The party ends once its timber has been saved, or the save has failed. The rest of the crew is sent news if the save succeeded.
-- Taking the leader off the crew ends the party, and taking anyone else off doesn't.
+It's only tested that the check of whether a route joins on lets every good one through, and that the journey can always go on.
 
-These hold for every change that's saved, so a command that's added later has to prove them too. They're in src/state/rules.stet, and all but the last six are also checked before each save.
-- The country never changes, the map never loses anything, and a call at an outpost is never forgotten.
-- New track is paid for.
-- The engine skips no square. Each one that it rolls onto is charted, and any outpost beside it has been called at.
-- The stores grow only by an outpost's first call, or by what a standing village can forage.
-- A crate comes aboard exactly when it leaves its outpost, and it never goes back, so none is loaded twice.
-- An engine that stands with its throttle at stop stays on its square. So one that has halted waits until a `go` takes effect, though that may be one that was typed before the halt.
-- If the track leads to a halt, the engine has room to stop there, however the route is changed. Its front never leaves a square that has a halt on it.
-- No crate aboard is also waiting, is aboard twice, or is within a square of its destination. So the engine never carries one past there, and none is paid for twice.
-- A crate keeps its number, and a new one's is higher than any that has been given. So no two crates ever have the same one.
-- Renown changes by just what's owed to the crates that have reached their destination: the worth of each that's on time, and half of each that's late.
-- The stakes join the track and each other, and each will find its rail in reach, even after `undo`. So working out their rails never panics, and the railway accepts the next one once four rails are at the bow and its square is free.
+### The engine obeys the throttle and stops at a halt
+It's proved that each tick takes the speed a pace toward the throttle's, unless the track is too short, a halt is too near, the coal is too low or a foraging party is out. No work moves the engine, or touches the throttle or the halt. Only `go` and plain `stop` give a throttle order, and an order clears the halt just when it closes the throttle.
 
-### Where the proofs stop
-- The last five rules, about room to stop at a halt, crates aboard, their numbers, renown and stakes, are proved for a journey that this release began. They aren't checked when a saved journey is opened. That an older one obeys them, and opens with no halt and with the crates, numbers and renown that it had, is only tested.
-- The proofs about news say that a tick reports it, or that a job or a forage sends some. That it reaches each player is only tested.
-- Orders and ticks are proved to go through the one function that keeps their news in order. That everyone then hears of throttle orders and halts in the order that they took effect is only tested. The news of other work that ends at the same moment may come in either order.
-- Stakes are proved to join on. That the check for this lets every good route through is only tested.
-- The proof about loading takes the server's word for whether a party is out. That, and which refusal is given when several apply, are only tested.
-- The proofs about tasks don't say that a job goes on to do each of its tasks. That's only tested.
-- The proofs about parties cover one tick or one forage, and not how they overlap. That a party only leaves a standing engine, even while a tick is being saved, is only tested. So is that it's out for 5 s, and that a leader who has gone is taken off the crew.
-- Prices and supplies are proved against the country as it's generated. That a seed gives the same ground and outposts in every release is only tested.
-- The map is proved to keep each square at its closest zoom. The wider zooms are only tested.
-- The proofs take Stet's store at its word, including that a change which fails is dropped whole. Apart from the stakes' rails, they don't rule out a panic.
+It's also proved that a halt is set exactly when its square is laid or staked ahead and the engine can still stop there, and that a refusal changes nothing. The engine never rolls past a halt, however the route is changed.† When it comes to a stand at the far end of that rail, the throttle closes and the halt is cleared. It then stays on that square until a `go` takes effect, though that may be one that was typed long before.
 
-## What's only tested
-That includes parsing, that each command asks for the right tasks, that work takes its time, the wording of replies and news, that the lists show each crate's number, a tick's warnings of short track and no coal, the news that time stands still and moves on, the titles, that the news of a delivery comes in order and tells what was earned, when settlers come and go, that an older saved journey opens, that the journey can always go on, the drawing of maps, and players acting at once. So is that confirmed work survives a crash, a power failure or a bad disk, which is simulated for each kind of work, for the throttle, for setting and reaching a halt, for a call at an outpost and for a delivery.
+The warning of short track is only tested.
+
+### The stores add up
+It's proved that a piece costs just its price in timber, which `undo` doesn't give back, and that no other work but foraging touches the stores. An outpost's supplies come aboard in full when the engine first rolls beside it, and never again. Otherwise the village only burns coal to gain speed and eats at dawn, and it never spends timber or coal that it doesn't have.
+
+When settlers come and go is only tested.
+
+### The engine waits for a foraging party
+It's proved that a second party can't go out while one is out. A tick that begins while a party is out leaves a standing engine where it is, though time passes as usual. Timber is only gathered by a party that has gone out, and it brings at most one load, of one timber for every two villagers. The party ends whether or not that's saved, and it ends when its leader is taken off the crew, but not when anyone else is.
+
+It's only tested that a party leaves only a standing engine, even while a tick is being saved, that it's out for 5 s, and that a leader who has gone is taken off the crew.
+
+### Each crate is carried once, and paid for once
+It's proved that a crate is loaded exactly when the engine stands beside an outpost whose crate is waiting, there's room, and the server says that no party is out. It's bound for the right outpost, it takes the next number, and its clock starts then. It never goes back, so it can't be loaded twice. It keeps its number, and no other crate gets that.† `drop N` throws away only the crate whose number is N, and no other work takes any.
+
+It's also proved that a crate is handed down just when the engine comes within a square of its destination.† It then earns its worth, or half if it's late, and nothing else changes the renown.†
+
+It's only tested that the server is right about the party, which refusal is given when several apply, and which title goes with the renown.
+
+### The map keeps the whole journey
+It's proved that the engine skips no square, that each one it rolls onto is charted, and that the map never loses anything. A journey keeps its seed, and never forgets a call at an outpost.
+
+The map's wider zooms and the drawing of every map are only tested. So is that a seed gives the same ground and outposts in every release.
+
+### The crew hears what happens
+It's proved that the rest of the crew is sent news of any work that's done, even if its player's connection drops partway, and of any timber that a party is known to have saved. Work sends news to everyone exactly when it has loaded a crate, and the village could pay for a pace of speed just before that and can't just after. A tick reports a halt just when the engine comes to a stand there, in place of any other news of standing.
+
+It's only tested that news reaches each player, and that everyone hears of throttle orders and halts in the order that they took effect. The proof only shows that those all go through the one function that keeps them in order. News of other work that ends at the same moment may come in either order. The wording of every reply and piece of news is only tested too, as is the news of deliveries, of burning the last coal and of time standing still.
+
+### Commands do what they say, and confirmed work is kept
+It's proved that a step of work, such as lifting, passing or taking back one rail, surveying or pulling up stakes, is never refused by the rules when the railway and the stakes allow it.
+
+It's only tested that a line is read as the right command, that a command asks for the right steps and goes on to do each, that work takes its time, and that players can act at once. So is that confirmed work survives a crash, a power failure or a bad disk. The tests simulate those for each kind of work, for the throttle, for setting and reaching a halt, for a call at an outpost and for a delivery. That a journey from an older release opens as it stood is only tested too.
+
+All the proofs take Stet's store at its word, including that a change which fails is dropped whole. They don't rule out a panic, except in working out the stakes' rails.†
 
 ## The code
-- **The rules** never wait: geometry, motion, railway, country, village, freight, stakes, atlas and notices. state joins them into the saved journey, and state_rules says how that may change. The files named _lemmas hold only proofs.
-- **The words and pictures** are in reports, survey and maps.
-- **The server** is main, with talk and session for each connection, protocol to parse a line, jobs and foraging for work that takes time, crew for who's aboard and who's out, clock to move the engine, and driving to keep the news of orders and ticks in order.
+NOTES.md has the rules that must always hold, and the finer ones that this page leaves out. The program is in src, in three layers.
+- **The rules** never wait. They're in geometry, motion, railway, country, village, freight, stakes and atlas, and state joins them into the saved journey. Its parts are in src/state, where rules.stet says what every saved change has to prove, including those of commands that are added later. A job is one command's work, such as `lift 3`, and plans turns it into tasks, such as lifting one rail. The files named _specs spell out claims, and those named _lemmas hold only proofs.
+- **The words and pictures** for the journey are in reports, refusals, survey and maps. Those about players and their typing stay with talk, crew, news and protocol.
+- **The server** starts in main. For each connection, talk and session carry the conversation, protocol parses a line, and jobs and foraging do the work that takes time. clock moves the engine, and crew knows who's aboard and who's out. Begin with news to see how anything reaches the other players.
+
+A module's own tests are beside it. Those in test/scenes run the whole server on a simulated network, disk and clock, with a file for each subject. test/journeys holds journeys that older releases saved, and test/crowd.py runs the built server with a full crew.
 
 ## Journeys from older releases
 A journey that an older release saved opens as it stood, and gains what that release lacked.
