@@ -98,7 +98,7 @@ It's only tested that the check of whether a route joins on lets every good one 
 ### The engine obeys the throttle and stops at a halt
 It's proved that each tick takes the speed a pace toward the throttle's, unless the track is too short, a halt is too near, the coal is too low or a foraging party is out. No work moves the engine, or touches the throttle or the halt. Only `go` and plain `stop` give a throttle order, and an order clears the halt just when it closes the throttle.
 
-It's also proved that a halt is set exactly when its square is laid or staked ahead and the engine can still stop there, and that a refusal changes nothing. The engine never rolls past a halt, however the route is changed.† When it comes to a stand at the far end of that rail, the throttle closes and the halt is cleared. It then stays on that square until a `go` takes effect, though that may be one that was typed long before.
+It's also proved that a halt is set exactly when its square is laid or staked ahead, isn't under the engine's front, and the engine can still stop there, and that a refusal changes nothing. The engine never rolls past a halt, however the route is changed.† When it comes to a stand at the far end of that rail, the throttle closes and the halt is cleared. It then stays on that square until a `go` takes effect, though that may be one that was typed long before.
 
 The warning of short track is only tested.
 
@@ -130,9 +130,9 @@ It's proved that the rest of the crew is sent news of any work that's done, even
 It's only tested that news reaches each player, and that everyone hears of throttle orders and halts in the order that they took effect. The proof only shows that those all go through the one function that keeps them in order. News of other work that ends at the same moment may come in either order. The wording of every reply and piece of news is only tested too, as is the news of deliveries, of burning the last coal and of time standing still.
 
 ### Commands do what they say, and confirmed work is kept
-It's proved that a step of work, such as lifting, passing or taking back one rail, surveying or pulling up stakes, is never refused by the rules when the railway and the stakes allow it.
+It's proved that the rules never refuse a survey. Nor do they refuse to lift, pass or take back a rail, or to pull up stakes, when the railway and the stakes allow it.
 
-It's only tested that a line is read as the right command, that a command asks for the right steps and goes on to do each, that work takes its time, and that players can act at once. So is that confirmed work survives a crash, a power failure or a bad disk. The tests simulate those for each kind of work, for the throttle, for setting and reaching a halt, for a call at an outpost and for a delivery. That a journey from an older release opens as it stood is only tested too.
+It's only tested that a line is read as the right command, that a command asks for the right steps of work and goes on to do each, that work takes its time, and that players can act at once. So is that confirmed work survives a crash, a power failure or a bad disk. The tests simulate those for each kind of work, for the throttle, for setting and reaching a halt, for a call at an outpost and for a delivery. That a journey from an older release opens as it stood is only tested too.
 
 All the proofs take Stet's store at its word, including that a change which fails is dropped whole. They don't rule out a panic, except in working out the stakes' rails.†
 
